@@ -1,0 +1,22 @@
+# Notes
+
+## Open questions
+- **When is a new shelf cut?** SPEC.md says that shelves are "shared by pictures of similar height",
+  and that "among existing shelves with room, the one wasting the least height is chosen". They pull
+  apart when the only shelf with room is far taller than the picture. Here the least wasteful shelf
+  is always the candidate, but if it would waste more than half the picture's height again, and an
+  empty shelf can be cut to fit, the picture gets the new shelf. `max_waste_percent: none` gives the
+  other reading, in which a shelf is cut only when no shelf in use has room.
+- **Does the rectangle that fills "the whole usable area" include its border?** Here it does, since a
+  border may never leave the atlas. The usable area is all but the reserved rows.
+
+## Rules that must always hold
+1. No picture or border overlaps another, leaves the atlas or touches the reserved rows.
+2. Among the shelves in use that have room, my picture goes on the one that wastes the least height.
+3. Space that I free comes back: freed neighbors merge, empty shelves join, and once everything is
+   freed, a rectangle that fills the whole usable area fits again.
+4. A picture isn't refused for lack of room while some shelf, in use or empty, has room for it.
+5. My pictures stay as I drew them. Placing, freeing or drawing another never moves or changes them.
+6. A call that's refused changes nothing, so freeing a picture twice can't free somebody else's.
+7. Placing and freeing never hold up a frame: they don't use the heap or search through the
+   pictures, and their records are in the buffer's reserved rows.
