@@ -1,0 +1,3 @@
+// Carves rectangles for glyphs and sprites from one pixel buffer.
+
+pub module

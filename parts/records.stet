@@ -1,0 +1,63 @@
+// How a record is laid out in the reserved rows, which every function here is given as `memory`.
+//
+// A record describes a block and the gap that follows it. Across a shelf, that's a picture and the
+// free space to its right. Down the atlas, it's a shelf and the empty shelf below it. Free space
+// has no records of its own, so two gaps can never be neighbors, and freeing never needs a record.
+
+// Records are numbered from the start of the reserved rows.
+pub type Record = u32
+
+// Record 0 is never used, so zeroed memory has no links. It does take up room, so that a list can
+// write to its neighbor without first asking whether there is one.
+pub const no_record: Record = 0
+
+pub const record_size = 40
+
+// A record's numbers, in pixels. The last two are 0 in the records that run down the atlas.
+pub table Measure | offset: Size {
+  gap_start       | 0
+  gap_size        | 2
+  shelf_top       | 4
+  shelf_height    | 6
+}
+
+// `previous` and `next` are the neighboring blocks, and the other links belong to gap_set.
+pub table Link   | offset: Size {
+  previous       | 8
+  next           | 12
+  previous_equal | 16
+  next_equal     | 20
+  smaller        | 24
+  larger         | 28
+}
+
+const serial_offset = 32
+
+pub inline fn measure(memory: [u8], record: Record, field: Measure) -> Int {
+  memory.load_le16(start_of(record) + field.offset)
+}
+
+pub inline fn set_measure(edit memory: [u8], record: Record, field: Measure, pixels: Int) {
+  memory.store_le16(start_of(record) + field.offset, u16(pixels))
+}
+
+pub inline fn link(memory: [u8], record: Record, field: Link) -> Record {
+  memory.load_le32(address_of(record, field))
+}
+
+pub inline fn set_link(edit memory: [u8], record: Record, field: Link, to: Record) {
+  memory.store_le32(address_of(record, field), to)
+}
+
+// Says which placement a picture's record belongs to. It's 0 in every other record.
+pub inline fn serial(memory: [u8], record: Record) -> u64 {
+  memory.load_le64(start_of(record) + serial_offset)
+}
+
+pub inline fn set_serial(edit memory: [u8], record: Record, number: u64) {
+  memory.store_le64(start_of(record) + serial_offset, number)
+}
+
+pub inline fn address_of(record: Record, field: Link) -> Int { start_of(record) + field.offset }
+
+inline fn start_of(record: Record) -> Int { Int(record) * record_size }

@@ -1,0 +1,12 @@
+test "each field keeps its own value, and stays inside its record" {
+  var memory = List.filled(3 * record_size, u8(0))
+  for i, field in Measure.all { set_measure(edit memory, 1, field, 0xffff - i) }
+  for i, field in Link.all { set_link(edit memory, 1, field, u32(0xffff_ff00 + i)) }
+  set_serial(edit memory, 1, u64.max_value())
+
+  for i, field in Measure.all { expect measure(memory, 1, field) == 0xffff - i }
+  for i, field in Link.all { expect link(memory, 1, field) == 0xffff_ff00 + i }
+  expect serial(memory, 1) == u64.max_value()
+  expect memory[..record_size].all(byte => byte == 0)
+  expect memory[2 * record_size..].all(byte => byte == 0)
+}
