@@ -1,3 +1,117 @@
 // Carves rectangles for glyphs and sprites from one pixel buffer.
+//
+// Pictures are placed on shelves, which are horizontal strips that pictures of similar height
+// share. The records of what's where are kept in the buffer's last rows.
 
 pub module
+
+import ./parts/shelves { Shelves }
+
+// The records hold positions in 16 bits.
+pub type Side = Int where 1 <= it <= 65_535
+pub type Padding = Int where 0 <= it <= 65_535
+
+// From an 8-bit mask up to four 32-bit channels.
+pub type PixelSize = Int where 1 <= it <= 16
+
+pub data Options {
+  // The size of the whole buffer, including its reserved rows.
+  width: Side,
+  height: Side,
+  // The most pictures that can be in the atlas at once. Each reserves about 40 bytes.
+  max_pictures: Size,
+  bytes_per_pixel: PixelSize = 4,
+  // The width of the border on each side of a picture. Borders aren't shared.
+  padding: Padding = 1,
+  // If the best shelf with room is taller than a picture and its border by more than this, a new
+  // shelf is cut, provided that one can be. With none, a shelf in use is always preferred.
+  max_waste_percent: u16? = 50,
+}
+
+// The buffer can't hold the records for `max_pictures` as well as one pixel and its border.
+pub data TooSmall {}
+
+TooSmall is Shown {
+  fn text(self) -> Text { "the atlas is too small for its max_pictures and padding" }
+}
+
+pub type PlaceError = too_large | too_many_pictures | no_room
+
+PlaceError is Shown {
+  fn text(self) -> Text {
+    match self {
+      :too_large => "the picture wouldn't fit even in an empty atlas"
+      :too_many_pictures => "the atlas already has its max_pictures"
+      :no_room => "no shelf has room for the picture"
+    }
+  }
+}
+
+// Where a picture is, in pixels from the buffer's top left. The border lies around this rectangle.
+pub type Picture {
+  pub readonly x: Int,
+  pub readonly y: Int,
+  pub readonly width: Int,
+  pub readonly height: Int,
+}
+
+Picture is Equal
+
+pub type Atlas {
+  pub readonly options: Options,
+  // The rows above this one are for pictures, and the rest are reserved.
+  pub readonly usable_height: Side,
+  pub readonly picture_count: Size,
+  buffer: List<u8>,
+  shelves: Shelves,
+}
+
+// Makes an empty atlas. This is the only call that allocates.
+pub fn Atlas.new(options: Options) -> Atlas fails TooSmall {
+  // More records than this wouldn't fit in the largest buffer.
+  max_cells = u32.of(options.max_pictures) else fail TooSmall {}
+  index = shelves.plan_memory(u16(options.height), max_cells, cell_side(0, options.padding))
+
+  row_size = options.width * options.bytes_per_pixel
+  usable_height = options.height - index.end.ceil_div(row_size)
+  if min(options.width, usable_height) < cell_side(1, options.padding) { fail TooSmall {} }
+
+  var buffer = List.filled(options.height * row_size, u8(0))
+  empty = Shelves.new(
+    edit buffer[usable_height * row_size..],
+    index,
+    u16(options.width),
+    u16(usable_height),
+    options.max_waste_percent,
+  )
+  Atlas { options, usable_height, picture_count: 0, buffer, shelves: empty }
+}
+
+// The size of the picture that, with its border, fills the whole usable area.
+pub fn Atlas.max_picture_width(self) -> Int { @options.width - 2 * @options.padding }
+
+pub fn Atlas.max_picture_height(self) -> Int { @usable_height - 2 * @options.padding }
+
+// Finds a place for a picture and its border. It doesn't touch the pixels there.
+pub fn Atlas.place(edit self, width: Size, height: Size) -> Picture fails PlaceError {
+  claim never allocates
+
+  if width > @max_picture_width() or height > @max_picture_height() { fail :too_large }
+  if @picture_count == @options.max_pictures { fail :too_many_pictures }
+
+  padding = @options.padding
+  cell_width = u16(cell_side(width, padding))
+  cell_height = u16(cell_side(height, padding))
+  reserved = @reserved_start()
+  (cell, _) = @shelves.place(edit @buffer[reserved..], cell_width, cell_height) else fail :no_room
+  @picture_count += 1
+  Picture { x: cell.x + padding, y: cell.y + padding, width, height }
+}
+
+// A blank picture, such as a font's space, still takes up a pixel if it has no border.
+fn cell_side(side: Int, padding: Padding) -> Int { max(side + 2 * padding, 1) }
+
+fn Atlas.reserved_start(self) -> Int { @usable_height * @row_size() }
+
+// The number of bytes in each row of the buffer.
+pub fn Atlas.row_size(self) -> Int { @options.width * @options.bytes_per_pixel }

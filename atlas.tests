@@ -1,0 +1,75 @@
+fn small_atlas(padding: Padding = 0, max_waste_percent: u16? = 50) -> Atlas {
+  Atlas(Options { width: 100, height: 120, max_pictures: 40, padding, max_waste_percent })
+}
+
+fn corner(picture: Picture) -> (Int, Int) { (picture.x, picture.y) }
+
+test "each picture has a border of its own" {
+  var atlas = small_atlas(padding: 2)
+  first = atlas.place(10, 8)
+  expect corner(first) == (2, 2) and first.width == 10 and first.height == 8
+  expect corner(atlas.place(5, 8)) == (16, 2)
+  expect corner(atlas.place(80, 8)) == (2, 14)
+  expect atlas.picture_count == 3
+}
+
+test "the shelf with room that wastes the least height is chosen" {
+  var atlas = small_atlas(max_waste_percent: each(some(u16(50)), none))
+  expect [atlas.place(90, 14).y, atlas.place(95, 10).y, atlas.place(80, 12).y] == [0, 14, 24]
+  expect corner(atlas.place(5, 10)) == (95, 14)
+  expect corner(atlas.place(15, 10)) == (80, 24)
+  expect corner(atlas.place(6, 10)) == (90, 0)
+  expect corner(atlas.place(5, 11)) == (95, 24)
+}
+
+test "a much shorter picture gets a new shelf while one can be cut" {
+  var atlas = small_atlas()
+  _ = atlas.place(10, 30)
+  expect corner(atlas.place(10, 20)) == (10, 0)
+  expect corner(atlas.place(100, 19)) == (0, 30)
+  expect corner(atlas.place(10, 19)) == (0, 49)
+  _ = atlas.place(100, atlas.usable_height - 68)
+  expect corner(atlas.place(10, 1)) == (10, 49)
+}
+
+test "with no limit on waste, a shelf is only cut when none has room" {
+  var atlas = small_atlas(max_waste_percent: none)
+  _ = atlas.place(10, 90)
+  expect corner(atlas.place(90, 1)) == (10, 0)
+  expect corner(atlas.place(1, 1)) == (0, 90)
+}
+
+test "a refusal says why" {
+  var atlas = small_atlas(padding: 1)
+  expect atlas.place(99, 1) fails :too_large
+  expect atlas.place(1, atlas.usable_height - 1) fails :too_large
+  expect atlas.place(1 << 56, 1 << 56) fails :too_large
+  expect corner(atlas.place(98, atlas.usable_height - 2)) == (1, 1)
+  expect atlas.place(0, 0) fails :no_room
+}
+
+test "there are records for max_pictures, even if each has a shelf to itself" {
+  var atlas = small_atlas()
+  for row in 0..40 { expect corner(atlas.place(100, 1)) == (0, row) }
+  expect atlas.place(1, 1) fails :too_many_pictures
+}
+
+test "a blank picture has a place too" {
+  var atlas = small_atlas()
+  expect corner(atlas.place(0, 0)) == (0, 0) and corner(atlas.place(0, 0)) == (1, 0)
+}
+
+test "a buffer that can't hold its records and a picture is refused" {
+  expect Atlas(Options { width: 8, height: 8, max_pictures: 1 }) fails TooSmall {}
+  expect Atlas(Options { width: 99, height: 99, max_pictures: 1, padding: 47 }) fails TooSmall {}
+  expect Atlas(Options {
+    width: 2,
+    height: 9999,
+    max_pictures: 1,
+    bytes_per_pixel: 16,
+  }) fails TooSmall {}
+
+  max_pictures = each(2_000_000_000, (1 << 32) - 1, 1 << 56)
+  largest = Options { width: 65_535, height: 65_535, bytes_per_pixel: 16, max_pictures }
+  expect Atlas(largest) fails TooSmall {}
+}
