@@ -5,7 +5,7 @@
 
 pub module
 
-import ./parts/shelves { Shelves }
+import ./parts/shelves { Cell, Shelves, Ticket }
 
 // The records hold positions in 16 bits.
 pub type Side = Int where 1 <= it <= 65_535
@@ -47,12 +47,20 @@ PlaceError is Shown {
   }
 }
 
+// The picture has already been freed, or was placed in another atlas.
+pub data UnknownPicture {}
+
+UnknownPicture is Shown {
+  fn text(self) -> Text { "the picture isn't in this atlas" }
+}
+
 // Where a picture is, in pixels from the buffer's top left. The border lies around this rectangle.
 pub type Picture {
   pub readonly x: Int,
   pub readonly y: Int,
   pub readonly width: Int,
   pub readonly height: Int,
+  ticket: Ticket,
 }
 
 Picture is Equal
@@ -103,9 +111,37 @@ pub fn Atlas.place(edit self, width: Size, height: Size) -> Picture fails PlaceE
   cell_width = u16(cell_side(width, padding))
   cell_height = u16(cell_side(height, padding))
   reserved = @reserved_start()
-  (cell, _) = @shelves.place(edit @buffer[reserved..], cell_width, cell_height) else fail :no_room
+  (cell, ticket) =
+    @shelves.place(edit @buffer[reserved..], cell_width, cell_height) else fail :no_room
   @picture_count += 1
-  Picture { x: cell.x + padding, y: cell.y + padding, width, height }
+  Picture { x: cell.x + padding, y: cell.y + padding, width, height, ticket }
+}
+
+// Gives a picture's space back. Its pixels stay in the buffer until they're drawn over.
+pub fn Atlas.free(edit self, picture: Picture) fails UnknownPicture {
+  claim never allocates
+  claim fails == not (old self).has(picture)
+  claim if fails { identical(self, old self) }
+
+  if not @has(picture) { fail UnknownPicture {} }
+  reserved = @reserved_start()
+  @shelves.free(edit @buffer[reserved..], picture.ticket)
+  @picture_count -= 1
+}
+
+// Whether a picture has been placed here and not yet freed.
+pub fn Atlas.has(self, picture: Picture) -> Bool {
+  @shelves.holds(@buffer[@reserved_start()..], picture.ticket, @cell_of(picture))
+}
+
+fn Atlas.cell_of(self, picture: Picture) -> Cell {
+  padding = @options.padding
+  Cell {
+    x: picture.x - padding,
+    y: picture.y - padding,
+    width: cell_side(picture.width, padding),
+    height: cell_side(picture.height, padding),
+  }
 }
 
 // A blank picture, such as a font's space, still takes up a pixel if it has no border.

@@ -73,3 +73,63 @@ test "a buffer that can't hold its records and a picture is refused" {
   largest = Options { width: 65_535, height: 65_535, bytes_per_pixel: 16, max_pictures }
   expect Atlas(largest) fails TooSmall {}
 }
+
+test "freed neighbors merge, in any order" {
+  var atlas = small_atlas()
+  row = List.filled_by(5, _ => atlas.place(20, atlas.usable_height))
+  for at in each([1, 2, 3], [3, 2, 1], [1, 3, 2], [2, 1, 3]) {
+    expect atlas.place(60, 1) fails :no_room
+    atlas.free(row[at])
+  }
+
+  expect atlas.place(61, 1) fails :no_room
+  expect corner(atlas.place(60, 1)) == (20, 0)
+}
+
+test "empty shelves join, and are cut to new heights" {
+  var atlas = small_atlas()
+  column = List.filled_by(4, _ => atlas.place(100, 10))
+  _ = atlas.place(100, atlas.usable_height - 40)
+  for at in each([1, 2, 3], [3, 2, 1], [1, 3, 2], [2, 1, 3]) {
+    expect atlas.place(1, 25) fails :no_room
+    atlas.free(column[at])
+  }
+
+  expect corner(atlas.place(100, 25)) == (0, 10)
+  expect corner(atlas.place(100, 5)) == (0, 35)
+}
+
+test "once everything is freed, the whole usable area fits again" {
+  var atlas = small_atlas(padding: 1)
+  pictures = List.filled_by(30, i => atlas.place(1 + i % 7, 1 + i % 11))
+  for i in 0..30 { atlas.free(pictures[i * 7 % 30]) }
+  expect atlas.picture_count == 0
+  expect corner(atlas.place(98, atlas.usable_height - 2)) == (1, 1)
+}
+
+test "freeing twice doesn't free the picture that took the same place" {
+  var atlas = small_atlas()
+  first = atlas.place(10, 10)
+  atlas.free(first)
+  expect atlas.free(first) fails UnknownPicture {}
+
+  second = atlas.place(10, 10)
+  expect corner(second) == corner(first) and second != first
+  expect atlas.free(first) fails UnknownPicture {}
+  expect atlas.has(second) and not atlas.has(first)
+}
+
+test "a picture from another atlas isn't mistaken for a different one here" {
+  var atlas = small_atlas(), other = small_atlas(), padded = small_atlas(padding: 1)
+  _ = atlas.place(10, 10)
+  (width, height) = each((9, 10), (11, 10), (10, 11))
+  expect atlas.free(other.place(width, height)) fails UnknownPicture {}
+  expect atlas.free(other.place(10, 10)) fails UnknownPicture {}
+  expect atlas.free(padded.place(9, 9)) fails UnknownPicture {}
+}
+
+test "a steady turnover never runs out of records" {
+  var atlas = Atlas(Options { width: 100, height: 120, max_pictures: 1 })
+  for n in 0..2000 { atlas.free(atlas.place(1 + n % 98, 1 + n % 97)) }
+  expect corner(atlas.place(98, atlas.usable_height - 2)) == (1, 1)
+}

@@ -1,5 +1,5 @@
-// Cuts an area into shelves, and shelves into cells. It knows nothing of pixels or borders, and is
-// only ever given the reserved rows, as `memory`.
+// Cuts an area into shelves and shelves into cells, and merges them again. It knows nothing of
+// pixels or borders, and is only ever given the reserved rows, as `memory`.
 //
 // Each list of records starts with a block of size 0, which holds the gap before the first real
 // block. A shelf therefore has two records: its block in the list that runs down the atlas, and
@@ -13,12 +13,20 @@ const top_edge: Record = 1
 // A picture's rectangle together with its border.
 pub data Cell { x: Int, y: Int, width: Int, height: Int }
 
+// Names one placement. Records are reused, but serial numbers never are.
+pub type Ticket { record: Record, serial: u64 }
+
+Ticket is Equal
+
 pub type Shelves {
   width: u16,
   max_waste_percent: u16?,
   index: GapIndex,
   // Records from this one on have never been used.
   first_fresh: Record,
+  // The records that have been given back, linked by `next`.
+  first_spare: Record = no_record,
+  last_serial: u64 = 0,
 }
 
 // Sets aside room for the most records that `max_cells` cells can need, and for the index.
@@ -44,8 +52,8 @@ pub fn Shelves.new(
   shelves
 }
 
-// Returns the new cell and its record, or none if no shelf has room.
-pub fn Shelves.place(edit self, edit memory: [u8], width: u16, height: u16) -> (Cell, Record)? {
+// Returns the new cell and its ticket, or none if no shelf has room.
+pub fn Shelves.place(edit self, edit memory: [u8], width: u16, height: u16) -> (Cell, Ticket)? {
   require 1 <= width <= @width, height >= 1
 
   host = @claim_gap(edit memory, width, height)
@@ -53,7 +61,36 @@ pub fn Shelves.place(edit self, edit memory: [u8], width: u16, height: u16) -> (
 
   x = measure(memory, host, :gap_start)
   y = measure(memory, host, :shelf_top)
-  (Cell { x, y, width, height }, @split(edit memory, host, width))
+  record = @split(edit memory, host, width)
+  @last_serial += 1
+  records.set_serial(edit memory, record, @last_serial)
+  (Cell { x, y, width, height }, Ticket { record, serial: @last_serial })
+}
+
+// Whether a cell is still in place. A ticket from another atlas can have the right numbers by
+// chance, so the cell also has to be where the records say.
+pub inline fn Shelves.holds(self, memory: [u8], ticket: Ticket, cell: Cell) -> Bool {
+  record = ticket.record
+  record < @first_fresh
+    and records.serial(memory, record) == ticket.serial
+    and cell.x == gap_end(memory, link(memory, record, :previous))
+    and cell.x + cell.width == measure(memory, record, :gap_start)
+    and cell.y == measure(memory, record, :shelf_top)
+    and cell.height <= measure(memory, record, :shelf_height)
+}
+
+// Frees a cell that `holds` has vouched for, and its shelf too if that leaves it empty.
+pub fn Shelves.free(edit self, edit memory: [u8], ticket: Ticket) {
+  records.set_serial(edit memory, ticket.record, 0)
+  var host = @merge(edit memory, ticket.record)
+
+  if measure(memory, host, :gap_size) == @width {
+    shelf = link(memory, host, :previous)
+    @give_back(edit memory, host)
+    host = @merge(edit memory, shelf)
+  }
+
+  @index.insert(edit memory, host)
 }
 
 // Chooses the gap for a cell, and returns its record, which is then not in the index.
@@ -84,7 +121,7 @@ fn Shelves.cut_shelf(edit self, edit memory: [u8], above: Record, height: u16) -
   @index.remove(edit memory, above)
   shelf = @split(edit memory, above, height)
 
-  left_edge = @new_record()
+  left_edge = @new_record(memory)
   set_measure(edit memory, left_edge, :gap_start, 0)
   set_measure(edit memory, left_edge, :gap_size, @width)
   set_measure(edit memory, left_edge, :shelf_top, top)
@@ -96,7 +133,7 @@ fn Shelves.cut_shelf(edit self, edit memory: [u8], above: Record, height: u16) -
 
 // Puts a block at the start of a gap that's not in the index, and gives it the rest of the gap.
 inline fn Shelves.split(edit self, edit memory: [u8], host: Record, size: u16) -> Record {
-  block = @new_record()
+  block = @new_record(memory)
   set_measure(edit memory, block, :gap_start, measure(memory, host, :gap_start) + size)
   set_measure(edit memory, block, :gap_size, measure(memory, host, :gap_size) - size)
   set_measure(edit memory, block, :shelf_top, measure(memory, host, :shelf_top))
@@ -109,12 +146,39 @@ inline fn Shelves.split(edit self, edit memory: [u8], host: Record, size: u16) -
   block
 }
 
+// Makes one gap of a block and the gaps on both sides of it, and returns the record of that gap,
+// which is then not in the index.
+inline fn Shelves.merge(edit self, edit memory: [u8], block: Record) -> Record {
+  host = link(memory, block, :previous)
+  @index.remove(edit memory, host)
+  @index.remove(edit memory, block)
+
+  size = gap_end(memory, block) - measure(memory, host, :gap_start)
+  set_measure(edit memory, host, :gap_size, size)
+  join(edit memory, host, link(memory, block, :next))
+  @give_back(edit memory, block)
+  host
+}
+
+inline fn gap_end(memory: [u8], record: Record) -> Int {
+  measure(memory, record, :gap_start) + measure(memory, record, :gap_size)
+}
+
 inline fn join(edit memory: [u8], first: Record, second: Record) {
   set_link(edit memory, first, :next, second)
   set_link(edit memory, second, :previous, first)
 }
 
-inline fn Shelves.new_record(edit self) -> Record {
+inline fn Shelves.new_record(edit self, memory: [u8]) -> Record {
+  if @first_spare != no_record {
+    return replace(edit @first_spare, link(memory, @first_spare, :next))
+  }
+
   @first_fresh += 1
   @first_fresh - 1
+}
+
+inline fn Shelves.give_back(edit self, edit memory: [u8], record: Record) {
+  set_link(edit memory, record, :next, @first_spare)
+  @first_spare = record
 }
