@@ -1,0 +1,134 @@
+// Runs an atlas beside the plain version, and checks the rules in NOTES.md at every step.
+import atlas { Atlas, Options, Picture, UnknownPicture }
+import random
+import ./plain { Area, Plain, overlap }
+
+type Trial { real: Atlas, plain: Plain, live: List<Picture> = [], freed: List<Picture> = [] }
+
+fn Trial.new(options: Options) -> Trial {
+  real = Atlas(options)
+  plain = Plain {
+    width: options.width,
+    height: real.usable_height,
+    max_waste_percent: options.max_waste_percent,
+  }
+
+  Trial { real, plain }
+}
+
+fn Trial.bordered(self, side: Int) -> Int { max(1, side + 2 * @real.options.padding) }
+
+fn Trial.area_of(self, picture: Picture) -> Area {
+  padding = @real.options.padding
+  Area {
+    x: picture.x - padding,
+    y: picture.y - padding,
+    width: @bordered(picture.width),
+    height: @bordered(picture.height),
+  }
+}
+
+fn Trial.place(edit self, width: Size, height: Size) {
+  corners = @plain.best_corners(@bordered(width), @bordered(height))
+  if @bordered(width) > @plain.width or @bordered(height) > @plain.height {
+    expect @real.place(width, height) fails :too_large
+  } else if @live.size == @real.options.max_pictures {
+    expect @real.place(width, height) fails :too_many_pictures
+  } else if corners.is_empty() {
+    expect @real.place(width, height) fails :no_room
+  } else {
+    picture = @real.place(width, height)
+    area = @area_of(picture)
+    expect picture.width == width and picture.height == height
+    expect 0 <= area.x and area.x + area.width <= @real.options.width
+    expect 0 <= area.y and area.y + area.height <= @real.usable_height
+    expect not @plain.areas.any(other => overlap(area, other))
+    expect corners.has((area.x, area.y))
+    @plain.add(area)
+    @live.push(picture)
+  }
+
+  expect @real.picture_count == @live.size
+}
+
+fn Trial.free(edit self, pick: Size) {
+  if @live.is_empty() { return }
+  picture = @live.swap_remove(pick % @live.size)
+  @real.free(picture)
+  @plain.remove(@area_of(picture))
+  @freed.push(picture)
+}
+
+fn Trial.free_again(edit self, pick: Size) {
+  if @freed.is_empty() { return }
+  expect @real.free(@freed[pick % @freed.size]) fails UnknownPicture {}
+}
+
+// Frees everything, and then fills the usable area with one picture.
+fn Trial.finish(edit self, seed: Int) {
+  var rng = random.new(seed)
+  while not @live.is_empty() { @free(rng.below(@live.size)) }
+
+  padding = @real.options.padding
+  @place(@real.options.width - 2 * padding, @real.usable_height - 2 * padding)
+  expect @live.size == 1
+}
+
+type Length = Int where 0 <= it <= 50
+type SmallPadding = Int where 0 <= it <= 3
+type Step = place(Length, Length) | free(u8) | free_again(u8)
+
+test "any steps keep the rules" (
+  steps: List<Step>,
+  padding: SmallPadding,
+  max_waste_percent: u16?,
+) {
+  var trial = Trial(Options { width: 48, height: 80, max_pictures: 12, padding, max_waste_percent })
+  for step in steps {
+    match step {
+      :place(width, height) => trial.place(width, height)
+      :free(pick) => trial.free(pick)
+      :free_again(pick) => trial.free_again(pick)
+    }
+  }
+
+  trial.finish(steps.size)
+}
+
+// Fills the atlas and drains it by turns, so that shelves are cut, worn into gaps and joined.
+fn churn(options: Options, widest: Int, tallest: Int, seed: Int) {
+  var trial = Trial(options), rng = random.new(seed)
+  for step in 0..1200 {
+    if rng.chance(if step % 400 < 250 { 0.8 } else { 0.25 }) {
+      trial.place(rng.between(0, widest), rng.between(0, tallest))
+    } else {
+      trial.free(rng.below(1000))
+      trial.free_again(rng.below(1000))
+    }
+  }
+
+  trial.finish(seed)
+}
+
+test "glyphs that come and go keep the rules" {
+  max_waste_percent = each(some(u16(0)), some(u16(50)), none)
+  padding = each(0, 1)
+  churn(
+    Options { width: 128, height: 160, max_pictures: 150, padding, max_waste_percent },
+    24,
+    20,
+    padding,
+  )
+}
+
+test "the rules hold when the records are all in use" {
+  (widest, tallest) = each((3, 3), (64, 2), (10, 12))
+  churn(Options { width: 64, height: 100, max_pictures: 20, padding: 0 }, widest, tallest, 2)
+}
+
+test "the rules hold at the widest and the tallest that an atlas can be" {
+  widest = Options { width: 65_535, height: 12, max_pictures: 200, bytes_per_pixel: 1 }
+  churn(widest, 3000, 2, 3)
+  tallest = Options { width: 12, height: 65_535, max_pictures: 200, bytes_per_pixel: 1 }
+  churn(tallest, 5, 2000, 4)
+}
