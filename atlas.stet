@@ -54,6 +54,15 @@ UnknownPicture is Shown {
   fn text(self) -> Text { "the picture isn't in this atlas" }
 }
 
+// The bytes given to `draw` aren't the size of the picture.
+pub data WrongSize { expected: Int, given: Int }
+
+WrongSize is Shown {
+  fn text(self) -> Text {
+    "the picture takes {@expected} bytes, but was given {@given}"
+  }
+}
+
 // Where a picture is, in pixels from the buffer's top left. The border lies around this rectangle.
 pub type Picture {
   pub readonly x: Int,
@@ -128,6 +137,37 @@ pub fn Atlas.free(edit self, picture: Picture) fails UnknownPicture {
   @shelves.free(edit @buffer[reserved..], picture.ticket)
   @picture_count -= 1
 }
+
+// Copies a picture's pixels in, row by row from the top, and sets its border to zeros so that
+// nothing that was there before can bleed into it.
+pub fn Atlas.draw(edit self, picture: Picture, pixels: [u8]) fails UnknownPicture | WrongSize {
+  claim never allocates
+  claim if not (old self).has(picture) { fails UnknownPicture }
+  claim if fails { identical(self, old self) }
+
+  if not @has(picture) { fail UnknownPicture {} }
+  pixel_size = @options.bytes_per_pixel
+  line_size = picture.width * pixel_size
+  expected = picture.height * line_size
+  if pixels.size != expected { fail WrongSize { expected, given: pixels.size } }
+
+  cell = @cell_of(picture)
+  margin = @options.padding * pixel_size
+  for y in cell.y..cell.y + cell.height {
+    start = y * @row_size() + cell.x * pixel_size
+    edit row = @buffer[start..start + cell.width * pixel_size]
+    row.fill(0)
+
+    line = y - picture.y
+    if 0 <= line < picture.height {
+      row[margin..margin + line_size].copy_from(pixels[line * line_size..(line + 1) * line_size])
+    }
+  }
+}
+
+// The whole buffer, row by row from the top, to upload as a texture. The reserved rows look like
+// noise.
+pub fn Atlas.pixels(self) -> [u8] { @buffer }
 
 // Whether a picture has been placed here and not yet freed.
 pub fn Atlas.has(self, picture: Picture) -> Bool {

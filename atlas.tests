@@ -61,7 +61,9 @@ test "a blank picture has a place too" {
 
 test "a buffer that can't hold its records and a picture is refused" {
   expect Atlas(Options { width: 8, height: 8, max_pictures: 1 }) fails TooSmall {}
-  expect Atlas(Options { width: 99, height: 99, max_pictures: 1, padding: 47 }) fails TooSmall {}
+  tight = Options { width: 99, height: 99, max_pictures: 1, padding: 47 }
+  expect Atlas(tight).usable_height == 96
+  expect Atlas(Options { ..tight, padding: 48 }) fails TooSmall {}
   expect Atlas(Options {
     width: 2,
     height: 9999,
@@ -132,4 +134,28 @@ test "a steady turnover never runs out of records" {
   var atlas = Atlas(Options { width: 100, height: 120, max_pictures: 1 })
   for n in 0..2000 { atlas.free(atlas.place(1 + n % 98, 1 + n % 97)) }
   expect corner(atlas.place(98, atlas.usable_height - 2)) == (1, 1)
+}
+
+test "drawing clears the border of what was there before, and nothing else" {
+  var atlas = Atlas(Options { width: 6, height: 4000, max_pictures: 2, bytes_per_pixel: 1 })
+  before = atlas.place(4, 4)
+  atlas.draw(before, [u8(9); 16])
+  atlas.free(before)
+  atlas.draw(atlas.place(2, 2), [1, 2, 3, 4])
+
+  rows = atlas.pixels()[..30].chunks(6).map(row => row.map(byte => "{byte}").join(""))
+  expect rows == ["000000", "012090", "034090", "000090", "099990"]
+}
+
+test "a drawing that's refused changes nothing" {
+  var atlas = small_atlas()
+  gone = atlas.place(1, 2)
+  atlas.free(gone)
+  picture = atlas.place(1, 2)
+  before = copy atlas.pixels()
+
+  expect atlas.draw(gone, [u8(1); 8]) fails UnknownPicture {}
+  expect atlas.draw(picture, [u8(1); 7]) fails WrongSize { expected: 8, given: 7 }
+  expect atlas.draw(picture, [u8(1); 9]) fails WrongSize { expected: 8, given: 9 }
+  expect atlas.pixels() == before
 }

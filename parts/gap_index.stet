@@ -18,11 +18,11 @@ pub type GapIndex {
   pub readonly end: Size,
 }
 
-// Lays an index out from `start`, for shelves that add up to no more than `rows`.
-pub fn GapIndex.new(start: Size, rows: u16) -> GapIndex {
+// Lays an index out from `start`, for up to `max_shelves` shelves that fit in `rows`.
+pub fn GapIndex.new(start: Size, rows: u16, max_shelves: Size) -> GapIndex {
   // Shelves of k different heights take at least k * (k + 1) / 2 rows, so few heights are in use at
   // once. The extra set is for the empty shelves.
-  max_sets = (2 * Int(rows)).isqrt() + 1
+  max_sets = min((2 * Int(rows)).isqrt(), max_shelves) + 1
   word_count = Int(rows) / 64 + 1
   sets = start + 8 * word_count
   set_numbers = sets + max_sets * set_size

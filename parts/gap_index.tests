@@ -2,7 +2,7 @@ import ./records { record_size, set_measure }
 
 // An index in which record i + 1 has the i'th (height, width).
 fn index_of(rows: u16, gaps: [(Int, Int)]) -> (GapIndex, List<u8>) {
-  var index = GapIndex.new((gaps.size + 1) * record_size, rows)
+  var index = GapIndex.new((gaps.size + 1) * record_size, rows, gaps.size)
   var memory = List.filled(index.end, u8(0))
   for i, (height, width) in gaps {
     set_measure(edit memory, u32(i + 1), :shelf_height, height)

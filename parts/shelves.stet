@@ -35,7 +35,7 @@ pub fn plan_memory(rows: u16, max_cells: u32, lowest_cell: Int) -> GapIndex {
 
   max_shelves = min(Int(max_cells), Int(rows) / lowest_cell)
   record_count = Int(top_edge) + 1 + max_cells + 2 * max_shelves
-  GapIndex.new(record_count * record_size, rows)
+  GapIndex.new(record_count * record_size, rows, max_shelves)
 }
 
 // Starts with one empty shelf. `memory` has to be zeros, as far as the end of the index.

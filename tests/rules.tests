@@ -3,7 +3,14 @@ import atlas { Atlas, Options, Picture, UnknownPicture }
 import random
 import ./plain { Area, Plain, overlap }
 
-type Trial { real: Atlas, plain: Plain, live: List<Picture> = [], freed: List<Picture> = [] }
+type Trial {
+  real: Atlas,
+  plain: Plain,
+  // What the usable rows should hold, if nothing but drawing ever changes them.
+  canvas: List<u8>,
+  live: List<Picture> = [],
+  freed: List<Picture> = [],
+}
 
 fn Trial.new(options: Options) -> Trial {
   real = Atlas(options)
@@ -13,7 +20,11 @@ fn Trial.new(options: Options) -> Trial {
     max_waste_percent: options.max_waste_percent,
   }
 
-  Trial { real, plain }
+  Trial {
+    real,
+    plain,
+    canvas: List.filled(real.usable_height * options.width * options.bytes_per_pixel, u8(0)),
+  }
 }
 
 fn Trial.bordered(self, side: Int) -> Int { max(1, side + 2 * @real.options.padding) }
@@ -46,9 +57,36 @@ fn Trial.place(edit self, width: Size, height: Size) {
     expect corners.has((area.x, area.y))
     @plain.add(area)
     @live.push(picture)
+    @draw(picture)
   }
 
   expect @real.picture_count == @live.size
+}
+
+fn Trial.draw(edit self, picture: Picture) {
+  pixel_size = @real.options.bytes_per_pixel
+  var rng = random.new(@live.size + @freed.size)
+  pixels = rng.bytes(picture.width * picture.height * pixel_size)
+  @real.draw(picture, pixels)
+
+  area = @area_of(picture)
+  var next = 0
+  for y in area.y..area.y + area.height {
+    for x in area.x..area.x + area.width {
+      is_inside = 0 <= x - picture.x < picture.width and 0 <= y - picture.y < picture.height
+      for channel in 0..pixel_size {
+        @canvas[(y * @plain.width + x) * pixel_size + channel] = if is_inside {
+          pixels[next]
+        } else {
+          0
+        }
+
+        next += Int(is_inside)
+      }
+    }
+  }
+
+  expect @real.pixels().starts_with(@canvas)
 }
 
 fn Trial.free(edit self, pick: Size) {
