@@ -10,6 +10,8 @@ import ./records { Record, link, measure, no_record, record_size, set_link, set_
 // The start of the list that runs down the atlas.
 const top_edge: Record = 1
 
+const any_height: u16 = 65_535
+
 // A picture's rectangle together with its border.
 pub data Cell { x: Int, y: Int, width: Int, height: Int }
 
@@ -56,9 +58,7 @@ pub fn Shelves.new(
 pub fn Shelves.place(edit self, edit memory: [u8], width: u16, height: u16) -> (Cell, Ticket)? {
   require 1 <= width <= @width, height >= 1
 
-  host = @claim_gap(edit memory, width, height)
-  if host == no_record { return none }
-
+  host = try @claim_gap(edit memory, width, height)
   x = measure(memory, host, :gap_start)
   y = measure(memory, host, :shelf_top)
   record = @split(edit memory, host, width)
@@ -94,14 +94,18 @@ pub fn Shelves.free(edit self, edit memory: [u8], ticket: Ticket) {
 }
 
 // Chooses the gap for a cell, and returns its record, which is then not in the index.
-inline fn Shelves.claim_gap(edit self, edit memory: [u8], width: u16, height: u16) -> Record {
-  var host = @index.best_fit(memory, width, height, @tallest_similar(height))
+inline fn Shelves.claim_gap(edit self, edit memory: [u8], width: u16, height: u16) -> Record? {
+  similar = @tallest_similar(height)
+  var host = @index.best_fit(memory, width, height, similar)
   if host == no_record {
     above = @index.best_empty_shelf(memory, height)
     if above != no_record { return @cut_shelf(edit memory, above, height) }
 
-    host = @index.best_fit(memory, width, height, u16.max_value())
-    if host == no_record { return no_record }
+    if similar < any_height {
+      host = @index.best_fit(memory, width, similar + 1, any_height)
+    }
+
+    if host == no_record { return none }
   }
 
   @index.remove(edit memory, host)
@@ -110,8 +114,8 @@ inline fn Shelves.claim_gap(edit self, edit memory: [u8], width: u16, height: u1
 
 // The tallest shelf that a cell would rather share than have a new one cut.
 inline fn Shelves.tallest_similar(self, height: u16) -> u16 {
-  percent = @max_waste_percent else return u16.max_value()
-  u16(min(Int(height) * (100 + Int(percent)) / 100, u16.max_value()))
+  percent = @max_waste_percent else return any_height
+  u16(min(Int(height) * (100 + Int(percent)) / 100, any_height))
 }
 
 // Cuts a shelf from the top of the empty one that follows `above`, and returns the start of its
