@@ -82,6 +82,8 @@ pub type Atlas {
   buffer: List<u8>,
   shelves: Shelves,
 }
+  claim @usable_height <= @options.height
+  claim @buffer.size == @options.height * (@options.width * @options.bytes_per_pixel)
 
 // Makes an empty atlas. This is the only call that allocates.
 pub fn Atlas.new(options: Options) -> Atlas fails TooSmall {
@@ -112,6 +114,9 @@ pub fn Atlas.max_picture_height(self) -> Int { @usable_height - 2 * @options.pad
 // Finds a place for a picture and its border. It doesn't touch the pixels there.
 pub fn Atlas.place(edit self, width: Size, height: Size) -> Picture fails PlaceError {
   claim never allocates
+  claim if fails { identical(self, old self) }
+  claim @usable_rows() == (old self).usable_rows()
+  claim if succeeds { result.width == width and result.height == height }
 
   if width > @max_picture_width() or height > @max_picture_height() { fail :too_large }
   if @picture_count == @options.max_pictures { fail :too_many_pictures }
@@ -131,6 +136,7 @@ pub fn Atlas.free(edit self, picture: Picture) fails UnknownPicture {
   claim never allocates
   claim fails == not (old self).has(picture)
   claim if fails { identical(self, old self) }
+  claim @usable_rows() == (old self).usable_rows()
 
   if not @has(picture) { fail UnknownPicture {} }
   reserved = @reserved_start()
@@ -142,8 +148,14 @@ pub fn Atlas.free(edit self, picture: Picture) fails UnknownPicture {
 // nothing that was there before can bleed into it.
 pub fn Atlas.draw(edit self, picture: Picture, pixels: [u8]) fails UnknownPicture | WrongSize {
   claim never allocates
-  claim if not (old self).has(picture) { fails UnknownPicture }
+  claim succeeds
+    == ((old self).has(picture)
+      and pixels.size == picture.height * (picture.width * @options.bytes_per_pixel))
   claim if fails { identical(self, old self) }
+  claim every at, byte in old @buffer {
+    bottom = picture.y - @options.padding + max(picture.height + 2 * @options.padding, 1)
+    @buffer[at] == byte or covers(@options, picture, bottom, at)
+  }
 
   if not @has(picture) { fail UnknownPicture {} }
   pixel_size = @options.bytes_per_pixel
@@ -154,6 +166,10 @@ pub fn Atlas.draw(edit self, picture: Picture, pixels: [u8]) fails UnknownPictur
   cell = @cell_of(picture)
   margin = @options.padding * pixel_size
   for y in cell.y..cell.y + cell.height {
+    invariant every at, byte in old @buffer {
+      @buffer[at] == byte or covers(@options, picture, y, at)
+    }
+
     start = y * @row_size() + cell.x * pixel_size
     edit row = @buffer[start..start + cell.width * pixel_size]
     row.fill(0)
@@ -191,3 +207,15 @@ fn Atlas.reserved_start(self) -> Int { @usable_height * @row_size() }
 
 // The number of bytes in each row of the buffer.
 pub fn Atlas.row_size(self) -> Int { @options.width * @options.bytes_per_pixel }
+
+spec fn Atlas.usable_rows(self) -> [u8] {
+  @buffer[..@usable_height * (@options.width * @options.bytes_per_pixel)]
+}
+
+// Whether a byte of the buffer is part of a picture or its border, in a row above `end_row`.
+spec fn covers(options: Options, picture: Picture, end_row: Int, byte: Int) -> Bool {
+  row_size = options.width * options.bytes_per_pixel
+  left = (picture.x - options.padding) * options.bytes_per_pixel
+  size = max(picture.width + 2 * options.padding, 1) * options.bytes_per_pixel
+  any y in picture.y - options.padding..end_row { 0 <= byte - (y * row_size + left) < size }
+}
