@@ -62,6 +62,32 @@ fn measure(kind: Kind, options: Options) {
   )
 }
 
+// The longest search: as many heights of shelf as there can be, each with a gap that's just too
+// narrow, and no empty shelf.
+fn measure_refusal(side: Int) {
+  var sheet =
+    Atlas(Options { width: side, height: side, max_pictures: 1000, bytes_per_pixel: 1, padding: 0 })
+  var rows_left = sheet.usable_height, heights = 0
+  while rows_left > 0 {
+    heights += 1
+    height = if rows_left > 2 * heights { heights } else { rows_left }
+    _ = sheet.place(side - 1000, height)
+    rows_left -= height
+  }
+
+  var refused = 0
+  start = Clock.monotonic()
+  for _ in 0..100_000 {
+    _ = sheet.place(1001, 1) catch :no_room {
+      refused += 1
+      continue
+    }
+  }
+
+  ns = (Clock.monotonic() - start).micros() * 1000 / refused
+  Console.print("refusing in {side} x {side}, with {heights} heights of shelf: {ns} ns a call")
+}
+
 fn main() {
   large = Options { width: 4096, height: 4096, max_pictures: 50_000 }
   measure(:glyphs, Options { width: 1024, height: 1024, max_pictures: 3000 })
@@ -70,4 +96,6 @@ fn main() {
   measure(:mixed, large)
   measure(:mixed, Options { ..large, max_waste_percent: none })
   measure(:specks, Options { width: 8192, height: 8192, max_pictures: 1_500_000 })
+  measure_refusal(4096)
+  measure_refusal(16_384)
 }
