@@ -18,7 +18,7 @@ pub data Options {
   // The size of the whole buffer, including its reserved rows.
   width: Side,
   height: Side,
-  // The most pictures that can be in the atlas at once. Each reserves about 40 bytes.
+  // The most pictures that can be in the atlas at once. It decides how many rows are reserved.
   max_pictures: Size,
   bytes_per_pixel: PixelSize = 4,
   // The width of the border on each side of a picture. Borders aren't shared.

@@ -130,6 +130,26 @@ test "a picture from another atlas isn't mistaken for a different one here" {
   expect atlas.free(padded.place(9, 9)) fails UnknownPicture {}
 }
 
+test "a picture from another atlas has to match on every side" {
+  // The second pictures differ only in their top edge, or only in their left edge.
+  (here, there) = each(
+    ([(100, 10), (10, 10)], [(100, 11), (10, 10)]),
+    ([(10, 10), (10, 10)], [(5, 10), (15, 10)]),
+  )
+  var atlas = small_atlas(), other = small_atlas()
+  own = here.map(((width, height)) => atlas.place(width, height))
+  foreign = there.map(((width, height)) => other.place(width, height))
+  expect own[1].ticket == foreign[1].ticket
+  expect atlas.has(own[1]) and not atlas.has(foreign[1])
+}
+
+test "a picture from a larger atlas doesn't lead outside the records" {
+  var large = Atlas(Options { width: 256, height: 256, max_pictures: 1000 })
+  pictures = List.filled_by(1000, _ => large.place(1, 1))
+  atlas = small_atlas()
+  expect not pictures.any(picture => atlas.has(picture))
+}
+
 test "a steady turnover never runs out of records" {
   var atlas = Atlas(Options { width: 100, height: 120, max_pictures: 1 })
   for n in 0..2000 { atlas.free(atlas.place(1 + n % 98, 1 + n % 97)) }
