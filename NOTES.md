@@ -6,13 +6,15 @@
   apart when the only shelf with room is far taller than the picture. Here the least wasteful shelf
   is always the candidate, but if it would waste more than half the picture's height again, and an
   empty shelf can be cut to fit, the picture gets the new shelf. `max_waste_percent: none` gives the
-  other reading, in which a shelf is cut only when no shelf in use has room.
+  other reading, in which a shelf is cut only when no shelf in use has room. That isn't the default
+  because glyphs then fill the sprites' shelves: in the benchmark's mix, the atlas is full when 26%
+  of it is covered, against 69%.
 - **Does the rectangle that fills "the whole usable area" include its border?** Here it does, since a
   border may never leave the atlas. The usable area is all but the reserved rows.
 
 ## Rules that must always hold
 1. No picture or border overlaps another, leaves the atlas or touches the reserved rows.
-2. Among the shelves in use that have room, my picture goes on the one that wastes the least height.
+2. My picture never goes on a shelf if another in use has room and would waste less height.
 3. Space that I free comes back: freed neighbors merge, empty shelves join, and once everything is
    freed, a rectangle that fills the whole usable area fits again.
 4. A picture isn't refused for lack of room while some shelf, in use or empty, has room for it.
@@ -20,3 +22,16 @@
 6. A call that's refused changes nothing, so freeing a picture twice can't free somebody else's.
 7. Placing and freeing never hold up a frame: they don't use the heap or search through the
    pictures, and their records are in the buffer's reserved rows.
+
+## Other rules
+- Among shelves of the same height, the narrowest gap that fits is chosen, and the picture goes at
+  its top left. Which of several equal gaps is chosen isn't promised, but the same calls always give
+  the same positions.
+- A new shelf is exactly as tall as its first picture and border. It's cut from the top of the lowest
+  empty shelf that's tall enough, and keeps its height until it's empty again.
+- Each picture has a border of its own, so neighbors are two paddings apart.
+- A picture may have a width or a height of 0, as a font's space does. With no border it still takes
+  one pixel in that direction.
+- Placing and freeing leave old pixels where they are. Only `draw` clears a border.
+- A picture from another atlas is refused, unless it coincides with one here in its position, its
+  width and the order in which it was placed. It's then taken for that one.

@@ -1,2 +1,90 @@
 # atlas
-A Stet package that carves rectangles for glyphs and sprites from one pixel buffer.
+A Stet package that carves rectangles for glyphs and sprites from one pixel buffer. Pictures go on
+shelves, which are horizontal strips that pictures of similar height share. Freed neighbors merge,
+and empty shelves join so that they can be cut to new heights. The records are kept in the buffer's
+last rows, so nothing is allocated after the atlas is made.
+
+Add it to your program with `stet add PATH-TO-THIS-FOLDER game/atlas`, and then:
+
+```stet
+import game/atlas { Atlas, Options }
+
+fn main() {
+  var sheet = Atlas(Options { width: 1024, height: 1024, max_pictures: 2000 })
+
+  coin = sheet.place(16, 16) catch :no_room {
+    Console.print("free something, or start a second atlas")
+    return
+  }
+
+  sheet.draw(coin, List.filled(16 * 16 * 4, u8(255)))
+  Console.print("the coin is at ({coin.x}, {coin.y})")  // (1, 1), inside its border
+
+  texture = sheet.pixels()  // Upload this to the GPU.
+  Console.print("{texture.size} bytes, of which {sheet.usable_height} rows are for pictures")
+  sheet.free(coin)
+}
+```
+
+demo/main.stet prints a tiny atlas as pictures come and go. Build it with
+`stet build demo/main.stet -o tmp/demo`, and run `tmp/demo`.
+
+| Call | What it does |
+|-|-|
+| `Atlas(options)` | Makes an empty atlas, or fails with `TooSmall` if the records would leave no room. |
+| `place(width, height)` | Returns a `Picture`, with `x`, `y`, `width` and `height`. It fails with `:too_large`, `:too_many_pictures` or `:no_room`. |
+| `draw(picture, pixels)` | Copies the pixels in, and sets the border to zeros. It fails with `UnknownPicture` or `WrongSize`. |
+| `free(picture)` | Gives the space back, or fails with `UnknownPicture`. |
+| `has(picture)` | Says whether the picture is still placed. |
+| `pixels()`, `row_size()` | The whole buffer, and the number of bytes in each row. |
+| `usable_height`, `picture_count`, `options` | Fields that you can read. |
+| `max_picture_width()`, `max_picture_height()` | The size that, with its border, fills the usable area. |
+
+| Option | Default | Meaning |
+|-|-|-|
+| `width`, `height` | | The whole buffer's size, up to 65,535 each. |
+| `max_pictures` | | The most pictures that can be placed at once. |
+| `bytes_per_pixel` | 4 | From 1 to 16. |
+| `padding` | 1 | The border on each side of a picture. |
+| `max_waste_percent` | 50 | If the best shelf with room is taller than the picture and its border by more than this, a new shelf is cut, provided that one can be. With `none`, a shelf in use is always preferred. |
+
+The reserved rows take 40 bytes for each picture, 80 for each shelf that there could be, and a few
+kilobytes of index. In the example that's 33 rows of the 1,024. With one byte a pixel it's four times
+as many, so make such a buffer taller. Only the first `usable_height` rows need to be uploaded.
+
+## Speed
+A placement looks once at each height of shelf that's tall enough, until it finds room. A
+4096 x 4096 atlas can't have more than 90 different heights. The work is bounded by the atlas's size,
+however many pictures there are. These times are from bench/main.stet, on one x86-64 machine, for a
+full atlas whose pictures are replaced at random. They include the benchmark's own list of pictures.
+
+| Atlas | Pictures | Area covered | A place or a free |
+|-|-:|-:|-:|
+| 1024 x 1024, glyphs | 2,100 | 83% | 50 ns |
+| 4096 x 4096, glyphs | 36,000 | 88% | 75 ns |
+| 4096 x 4096, sprites | 600 | 68% | 85 ns |
+| 4096 x 4096, both | 14,000 | 69% | 70 ns |
+| 8192 x 8192, specks | 1,100,000 | 90% | 185 ns |
+
+A refusal that has to look at 89 heights takes about 450 ns.
+
+## What's proved
+These are about calls that return or fail, and not ones that panic.
+- `place`, `free` and `draw` never use the heap, and change nothing when they're refused.
+- `place` and `free` change no pixel outside the reserved rows.
+- `draw` changes no byte outside the picture's rectangle and border. What it writes there is only
+  tested.
+- `free` is refused exactly when `has` is false, and `draw` exactly when `has` is false or the
+  pixels are the wrong size. That `has` gives the right answer is only tested.
+
+## What's only tested
+The three rules of placement aren't proved:
+- Pictures and their borders never overlap, or leave the usable area.
+- Of the shelves with room, the one that wastes the least height is chosen, and a picture is only
+  refused for lack of room if there's none.
+- Once everything is freed, the whole usable area fits again.
+
+tests/rules.tests checks them at each step of random runs, against a plain version in
+tests/plain.tests. test/large.stet fills a large atlas and reads every picture back. That the records
+fit in the reserved rows is only tested too. Indexes, sums and the ranges of sizes and options are
+checked at run time, so a negative width, for example, panics.
