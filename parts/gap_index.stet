@@ -1,7 +1,7 @@
 // Finds the lowest shelf with a wide enough gap, by keeping a gap_set for each height of shelf.
 // The empty shelves are kept as the gaps of height 0.
 import ./gap_set { set_size }
-import ./records { Record, measure, no_record }
+import ./records { Record, Reserved, measure, no_record }
 
 // The addresses of the index's tables in `memory`, where they have to start as zeros.
 pub type GapIndex {
@@ -44,19 +44,19 @@ pub inline fn GapIndex.remove(edit self, edit memory: [u8], record: Record) {
   height = measure(memory, record, :shelf_height)
   set = @set_of(memory, height)
   gap_set.remove(edit memory, set, record)
-  if gap_set.is_empty(memory, set) { @close_set(edit memory, height) }
+  if gap_set.is_empty(Reserved { memory }, set) { @close_set(edit memory, height) }
 }
 
 // Returns the record with the narrowest gap that fits, on the lowest shelves that have one, or
 // no_record. It only looks at shelves whose height is from `lowest` to `highest`.
-pub fn GapIndex.best_fit(self, memory: [u8], width: u16, lowest: u16, highest: u16) -> Record {
+pub fn GapIndex.best_fit(self, rows: Reserved, width: u16, lowest: u16, highest: u16) -> Record {
   var wanted = u64.max_value() <<% (lowest % 64)
   for word in Int(lowest) / 64..min(Int(highest) / 64 + 1, @word_count) {
-    var heights = memory.load_le64(@bits + 8 * word) & wanted
+    var heights = rows.memory.load_le64(@bits + 8 * word) & wanted
     while heights != 0 {
       height = 64 * word + heights.trailing_zeros()
       if height > highest { return no_record }
-      found = gap_set.best_fit(memory, @set_of(memory, height), width)
+      found = gap_set.best_fit(rows, @set_of(rows.memory, height), width)
       if found != no_record { return found }
       heights &= heights - 1
     }
@@ -69,8 +69,8 @@ pub fn GapIndex.best_fit(self, memory: [u8], width: u16, lowest: u16, highest: u
 
 // Returns the record that's followed by the lowest empty shelf of at least this height, or
 // no_record.
-pub fn GapIndex.best_empty_shelf(self, memory: [u8], height: u16) -> Record {
-  @best_fit(memory, height, 0, 0)
+pub fn GapIndex.best_empty_shelf(self, rows: Reserved, height: u16) -> Record {
+  @best_fit(rows, height, 0, 0)
 }
 
 fn GapIndex.open_set(edit self, edit memory: [u8], height: Int) {

@@ -6,7 +6,7 @@
 // behind the one that's in the trie.
 //
 // A set is named by its address in `memory`, and is empty if its bytes are all 0.
-import ./records { Record, address_of, link, measure, no_record, set_link }
+import ./records { Record, Reserved, address_of, link, measure, no_record, set_link }
 
 const exact_sizes = 32
 const bin_count = 54
@@ -40,7 +40,7 @@ pub proof fn a_bin_fixes_the_high_bits(a: u16, b: u16) {
   }
 }
 
-pub inline fn is_empty(memory: [u8], set: Int) -> Bool { memory.load_le64(set) == 0 }
+pub inline fn is_empty(rows: Reserved, set: Int) -> Bool { rows.memory.load_le64(set) == 0 }
 
 // Adds a record, whose gap mustn't change until it has been removed.
 pub fn insert(edit memory: [u8], set: Int, record: Record) {
@@ -89,7 +89,8 @@ pub fn remove(edit memory: [u8], set: Int, record: Record) {
 }
 
 // Returns a record with the smallest gap that's at least `size`, or no_record.
-pub fn best_fit(memory: [u8], set: Int, size: u16) -> Record {
+pub fn best_fit(rows: Reserved, set: Int, size: u16) -> Record {
+  memory = rows.memory
   bin = bin_of(size)
   occupied = memory.load_le64(set) >> bin
   if (occupied & 1) != 0 {

@@ -25,7 +25,8 @@ fn Trial.drop_one(edit self, pick: Size) {
 }
 
 fn Trial.check_search(self, size: u16) {
-  found = best_fit(@memory, @set, size)
+  rows = Reserved { memory: @memory }
+  found = best_fit(rows, @set, size)
   wanted = @members.map(record => size_of(@memory, record)).filter(gap => gap >= size).min()
   match wanted {
     some(gap) => {
@@ -34,7 +35,7 @@ fn Trial.check_search(self, size: u16) {
     none => { expect found == no_record }
   }
 
-  expect is_empty(@memory, @set) == @members.is_empty()
+  expect is_empty(rows, @set) == @members.is_empty()
 }
 
 type Step = add(u16) | drop_one(u8) | search(u16)

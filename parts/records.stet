@@ -4,6 +4,10 @@
 // free space to its right. Down the atlas, it's a shelf and the empty shelf below it. Free space
 // has no records of its own, so two gaps can never be neighbors, and freeing never needs a record.
 
+// The reserved rows, as a search reads them. These aren't arbitrary bytes: only this package writes
+// them, so a search follows their links without validating them.
+pub data Reserved { memory: [u8] }
+
 // Records are numbered from the start of the reserved rows.
 pub type Record = u32
 

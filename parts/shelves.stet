@@ -5,7 +5,7 @@
 // block. A shelf therefore has two records: its block in the list that runs down the atlas, and
 // the start of its own list, whose `previous` is that block.
 import ./gap_index { GapIndex }
-import ./records { Record, link, measure, no_record, record_size, set_link, set_measure }
+import ./records { Record, Reserved, link, measure, no_record, record_size, set_link, set_measure }
 
 // The start of the list that runs down the atlas.
 const top_edge: Record = 1
@@ -96,13 +96,13 @@ pub fn Shelves.free(edit self, edit memory: [u8], ticket: Ticket) {
 // Chooses the gap for a cell, and returns its record, which is then not in the index.
 inline fn Shelves.claim_gap(edit self, edit memory: [u8], width: u16, height: u16) -> Record? {
   similar = @tallest_similar(height)
-  var host = @index.best_fit(memory, width, height, similar)
+  var host = @index.best_fit(Reserved { memory }, width, height, similar)
   if host == no_record {
-    above = @index.best_empty_shelf(memory, height)
+    above = @index.best_empty_shelf(Reserved { memory }, height)
     if above != no_record { return @cut_shelf(edit memory, above, height) }
 
     if similar < any_height {
-      host = @index.best_fit(memory, width, similar + 1, any_height)
+      host = @index.best_fit(Reserved { memory }, width, similar + 1, any_height)
     }
 
     if host == no_record { return none }
