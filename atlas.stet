@@ -5,6 +5,7 @@
 
 pub module
 
+import ./parts/paint { Frame, Inset, paint }
 import ./parts/shelves { Cell, Shelves, Ticket }
 
 // The records hold positions in 16 bits.
@@ -152,7 +153,7 @@ pub fn Atlas.draw(edit self, picture: Picture, pixels: [u8]) fails UnknownPictur
     == ((old self).has(picture)
       and pixels.size == picture.height * (picture.width * @options.bytes_per_pixel))
   claim if fails { identical(self, old self) }
-  claim every at, byte in old @buffer {
+  tested claim every at, byte in old @buffer {
     bottom = picture.y - @options.padding + max(picture.height + 2 * @options.padding, 1)
     @buffer[at] == byte or covers(@options, picture, bottom, at)
   }
@@ -164,21 +165,16 @@ pub fn Atlas.draw(edit self, picture: Picture, pixels: [u8]) fails UnknownPictur
   if pixels.size != expected { fail WrongSize { expected, given: pixels.size } }
 
   cell = @cell_of(picture)
-  margin = @options.padding * pixel_size
-  for y in cell.y..cell.y + cell.height {
-    invariant every at, byte in old @buffer {
-      @buffer[at] == byte or covers(@options, picture, y, at)
-    }
-
-    start = y * @row_size() + cell.x * pixel_size
-    edit row = @buffer[start..start + cell.width * pixel_size]
-    row.fill(0)
-
-    line = y - picture.y
-    if 0 <= line < picture.height {
-      row[margin..margin + line_size].copy_from(pixels[line * line_size..(line + 1) * line_size])
-    }
+  padding = @options.padding
+  frame = Frame {
+    start: cell.y * @row_size() + cell.x * pixel_size,
+    stride: @row_size(),
+    size: cell.width * pixel_size,
+    rows: cell.height,
   }
+
+  inset = Inset { top: padding, lines: picture.height, margin: padding * pixel_size, line_size }
+  paint(edit @buffer, frame, inset, pixels)
 }
 
 // The whole buffer, row by row from the top, to upload as a texture. The reserved rows look like

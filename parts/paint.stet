@@ -1,0 +1,116 @@
+// Writes a picture and its border into the buffer.
+//
+// Rows are short and far apart, so nearly all of the time goes in waiting for memory. Each row is
+// therefore prefetched, and is then written from left to right with as few stores as possible.
+
+// A row has at most 65,535 pixels of 16 bytes.
+pub type RowBytes = Int where 0 <= it <= 65_535 * 16
+pub type RowCount = Int where 0 <= it <= 65_535
+
+// The bytes of a picture and its border: `rows` runs of `size` bytes, which are `stride` apart.
+pub data Frame { start: Size, stride: RowBytes, size: RowBytes, rows: RowCount }
+
+// Where the picture is inside its frame: `lines` rows of `line_size` bytes, below `top` rows of
+// border and after `margin` bytes of it.
+pub data Inset { top: RowCount, lines: RowCount, margin: RowBytes, line_size: RowBytes }
+
+const rows_ahead = 3
+const cache_line = 64
+
+// The most that copy_short_lines is used for.
+const short_line = 128
+const short_margin = 8
+
+pub simd fn paint(edit buffer: [u8], frame: Frame, inset: Inset, pixels: [u8]) {
+  require pixels.size == inset.lines * inset.line_size
+
+  for y in 0..rows_ahead {
+    prefetch_row(buffer, frame.start + y * frame.stride, frame.size)
+  }
+
+  each_row(edit buffer, frame, 0, inset.top, (edit row, _) => row.fill(0))
+
+  size = inset.line_size
+  if size < 4 or size > short_line or inset.margin > min(size / 2, short_margin) {
+    copy_any_lines(edit buffer, frame, inset, pixels)
+  } else if size > 96 {
+    copy_short_lines<32, 4>(edit buffer, frame, inset, pixels)
+  } else if size > 64 {
+    copy_short_lines<32, 3>(edit buffer, frame, inset, pixels)
+  } else if size > 32 {
+    copy_short_lines<32, 2>(edit buffer, frame, inset, pixels)
+  } else if size >= 16 {
+    copy_short_lines<16, 2>(edit buffer, frame, inset, pixels)
+  } else if size >= 8 {
+    copy_short_lines<8, 2>(edit buffer, frame, inset, pixels)
+  } else {
+    copy_short_lines<4, 2>(edit buffer, frame, inset, pixels)
+  }
+
+  each_row(edit buffer, frame, inset.top + inset.lines, frame.rows, (edit row, _) => row.fill(0))
+}
+
+inline fn copy_any_lines(edit buffer: [u8], frame: Frame, inset: Inset, pixels: [u8]) {
+  (margin, size) = (inset.margin, inset.line_size)
+  each_row(edit buffer, frame, inset.top, inset.top + inset.lines, (edit row, line) => {
+    clear_margin(edit row[..margin])
+    row[margin..margin + size].copy_from(pixels[line * size..][..size])
+    clear_margin(edit row[margin + size..])
+  })
+}
+
+// The usual margin is one pixel of four bytes, which isn't worth a call.
+inline fn clear_margin(edit margin: [u8]) {
+  if margin.size == 4 { margin.store_le32(0, 0) } else { margin.fill(0) }
+}
+
+// Copies each line in `count` moves of `step` bytes, of which the last may overlap the one before.
+// Each margin is cleared by one store, and the next move covers whatever that overshot.
+inline fn copy_short_lines<step, count>(
+  edit buffer: [u8],
+  frame: Frame,
+  inset: Inset,
+  pixels: [u8],
+) {
+  require (count - 1) * step <= inset.line_size <= count * step
+  require inset.margin <= min(step, short_margin), frame.size == inset.line_size + 2 * inset.margin
+  require pixels.size == inset.lines * inset.line_size
+
+  (margin, size, rim) = (inset.margin, inset.line_size, min(step, short_margin))
+  each_row(edit buffer, frame, inset.top, inset.top + inset.lines, (edit row, line) => {
+    from = pixels[line * size..][..size]
+    row[..rim].fill(0)
+    for k in 0..count - 1 {
+      row[margin + k * step..][..step].copy_from(from[k * step..][..step])
+    }
+
+    row[row.size - rim..].fill(0)
+    row[margin + size - step..][..step].copy_from(from[size - step..])
+  })
+}
+
+// Calls `write` with each row from `first` up to `end`, and with its number counted from `first`.
+inline fn each_row(
+  edit buffer: [u8],
+  frame: Frame,
+  first: RowCount,
+  end: RowCount,
+  write: fn(edit [u8], RowCount),
+) {
+  for y in first..end {
+    ahead = min(y + rows_ahead, frame.rows - 1)
+    prefetch_row(buffer, frame.start + ahead * frame.stride, frame.size)
+    write(edit buffer[frame.start + y * frame.stride..][..frame.size], y - first)
+  }
+}
+
+inline fn prefetch_row(buffer: [u8], start: Int, size: RowBytes) {
+  buffer.prefetch(start)
+  if size > short_line + 2 * short_margin {
+    for at in cache_line..size by cache_line { buffer.prefetch(start + at) }
+  } else {
+    buffer.prefetch(start + size / 2)
+  }
+
+  buffer.prefetch(start + size - 1)
+}
