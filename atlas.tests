@@ -76,6 +76,15 @@ test "a buffer that can't hold its records and a picture is refused" {
   expect Atlas(largest) fails TooSmall {}
 }
 
+test "the reserved rows depend only on the options" {
+  (options, usable_height) = each(
+    (Options { width: 1024, height: 1024, max_pictures: 2000 }, 991),
+    (Options { width: 512, height: 4096, max_pictures: 0, bytes_per_pixel: 1 }, 4078),
+    (Options { width: 1, height: 700, max_pictures: 1, bytes_per_pixel: 16, padding: 0 }, 566),
+  )
+  expect Atlas(options).usable_height == usable_height
+}
+
 test "freed neighbors merge, in any order" {
   var atlas = small_atlas()
   row = List.filled_by(5, _ => atlas.place(20, atlas.usable_height))
