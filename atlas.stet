@@ -81,9 +81,11 @@ pub type Atlas {
   pub readonly usable_height: Side,
   pub readonly picture_count: Size,
   buffer: List<u8>,
+  reserved_start: Size,
   shelves: Shelves,
 }
   claim @usable_height <= @options.height
+  claim @reserved_start == @usable_height * (@options.width * @options.bytes_per_pixel)
   claim @buffer.size == @options.height * (@options.width * @options.bytes_per_pixel)
 
 // Makes an empty atlas. This is the only call that allocates.
@@ -97,14 +99,15 @@ pub fn Atlas.new(options: Options) -> Atlas fails TooSmall {
   if min(options.width, usable_height) < cell_side(1, options.padding) { fail TooSmall {} }
 
   var buffer = List.filled(options.height * row_size, u8(0))
+  reserved_start = usable_height * row_size
   empty = Shelves.new(
-    edit buffer[usable_height * row_size..],
+    edit buffer[reserved_start..],
     index,
     u16(options.width),
     u16(usable_height),
     options.max_waste_percent,
   )
-  Atlas { options, usable_height, picture_count: 0, buffer, shelves: empty }
+  Atlas { options, usable_height, picture_count: 0, buffer, reserved_start, shelves: empty }
 }
 
 // The size of the picture that, with its border, fills the whole usable area.
@@ -125,9 +128,8 @@ pub fn Atlas.place(edit self, width: Size, height: Size) -> Picture fails PlaceE
   padding = @options.padding
   cell_width = u16(cell_side(width, padding))
   cell_height = u16(cell_side(height, padding))
-  reserved = @reserved_start()
   (cell, ticket) =
-    @shelves.place(edit @buffer[reserved..], cell_width, cell_height) else fail :no_room
+    @shelves.place(edit @buffer[@reserved_start..], cell_width, cell_height) else fail :no_room
   @picture_count += 1
   Picture { x: cell.x + padding, y: cell.y + padding, width, height, ticket }
 }
@@ -140,8 +142,7 @@ pub fn Atlas.free(edit self, picture: Picture) fails UnknownPicture {
   claim @usable_rows() == (old self).usable_rows()
 
   if not @has(picture) { fail UnknownPicture {} }
-  reserved = @reserved_start()
-  @shelves.free(edit @buffer[reserved..], picture.ticket)
+  @shelves.free(edit @buffer[@reserved_start..], picture.ticket)
   @picture_count -= 1
 }
 
@@ -182,11 +183,18 @@ pub fn Atlas.draw(edit self, picture: Picture, pixels: [u8]) fails UnknownPictur
 pub fn Atlas.pixels(self) -> [u8] { @buffer }
 
 // Whether a picture has been placed here and not yet freed.
-pub fn Atlas.has(self, picture: Picture) -> Bool {
-  @shelves.holds(@buffer[@reserved_start()..], picture.ticket, @cell_of(picture))
+pub inline fn Atlas.has(self, picture: Picture) -> Bool {
+  found = @shelves.find(@buffer[@reserved_start..], picture.ticket) else return false
+
+  // A ticket from another atlas can have the right numbers by chance.
+  cell = @cell_of(picture)
+  cell.x == found.x
+    and cell.y == found.y
+    and cell.width == found.width
+    and cell.height <= found.height
 }
 
-fn Atlas.cell_of(self, picture: Picture) -> Cell {
+inline fn Atlas.cell_of(self, picture: Picture) -> Cell {
   padding = @options.padding
   Cell {
     x: picture.x - padding,
@@ -198,8 +206,6 @@ fn Atlas.cell_of(self, picture: Picture) -> Cell {
 
 // A blank picture, such as a font's space, still takes up a pixel if it has no border.
 fn cell_side(side: Int, padding: Padding) -> Int { max(side + 2 * padding, 1) }
-
-fn Atlas.reserved_start(self) -> Int { @usable_height * @row_size() }
 
 // The number of bytes in each row of the buffer.
 pub fn Atlas.row_size(self) -> Int { @options.width * @options.bytes_per_pixel }

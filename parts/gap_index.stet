@@ -1,7 +1,7 @@
 // Finds the lowest shelf with a wide enough gap, by keeping a gap_set for each height of shelf.
 // The empty shelves are kept as the gaps of height 0.
 import ./gap_set { set_size }
-import ./records { Record, Reserved, measure, no_record }
+import ./records { Record, Reserved, gap_size, measure, no_record }
 
 // The addresses of the index's tables in `memory`, where they have to start as zeros.
 pub type GapIndex {
@@ -32,7 +32,7 @@ pub fn GapIndex.new(start: Size, rows: u16, max_shelves: Size) -> GapIndex {
 
 // Adds a record's gap, unless its size is 0.
 pub inline fn GapIndex.insert(edit self, edit memory: [u8], record: Record) {
-  if measure(memory, record, :gap_size) == 0 { return }
+  if gap_size(memory, record) == 0 { return }
   height = measure(memory, record, :shelf_height)
   if not @has_gaps(memory, height) { @open_set(edit memory, height) }
   gap_set.insert(edit memory, @set_of(memory, height), record)
@@ -40,7 +40,7 @@ pub inline fn GapIndex.insert(edit self, edit memory: [u8], record: Record) {
 
 // Undoes `insert`.
 pub inline fn GapIndex.remove(edit self, edit memory: [u8], record: Record) {
-  if measure(memory, record, :gap_size) == 0 { return }
+  if gap_size(memory, record) == 0 { return }
   height = measure(memory, record, :shelf_height)
   set = @set_of(memory, height)
   gap_set.remove(edit memory, set, record)

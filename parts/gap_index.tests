@@ -1,12 +1,12 @@
-import ./records { record_size, set_measure }
+import ./records { record_size, set_gap, set_measure }
 
 // An index in which record i + 1 has the i'th (height, width).
 fn index_of(rows: u16, gaps: [(Int, Int)]) -> (GapIndex, List<u8>) {
   var index = GapIndex.new((gaps.size + 1) * record_size, rows, gaps.size)
   var memory = List.filled(index.end, u8(0))
   for i, (height, width) in gaps {
-    set_measure(edit memory, u32(i + 1), :shelf_height, height)
-    set_measure(edit memory, u32(i + 1), :gap_size, width)
+    set_measure(edit memory, u32(i + 1), :shelf_height, u16(height))
+    set_gap(edit memory, u32(i + 1), u16(width))
     index.insert(edit memory, u32(i + 1))
   }
 
@@ -49,7 +49,7 @@ test "a height that has no gaps left gives its set to the next" {
   for height in 2..=200 {
     index.remove(edit memory, 1)
     expect index.best_fit(Reserved { memory }, 1, 1, 200) == no_record
-    set_measure(edit memory, 1, :shelf_height, height)
+    set_measure(edit memory, 1, :shelf_height, u16(height))
     index.insert(edit memory, 1)
     expect index.best_fit(Reserved { memory }, 7, 1, 200) == 1
   }

@@ -6,7 +6,7 @@
 // behind the one that's in the trie.
 //
 // A set is named by its address in `memory`, and is empty if its bytes are all 0.
-import ./records { Record, Reserved, address_of, link, measure, no_record, set_link }
+import ./records { Record, Reserved, address_of, gap_size, link, no_record, set_link }
 
 const exact_sizes = 32
 const bin_count = 54
@@ -44,7 +44,7 @@ pub inline fn is_empty(rows: Reserved, set: Int) -> Bool { rows.memory.load_le64
 
 // Adds a record, whose gap mustn't change until it has been removed.
 pub fn insert(edit memory: [u8], set: Int, record: Record) {
-  size = size_of(memory, record)
+  size = gap_size(memory, record)
   bin = bin_of(size)
   memory.store_le64(set, memory.load_le64(set) | (u64(1) << bin))
 
@@ -75,7 +75,7 @@ pub fn remove(edit memory: [u8], set: Int, record: Record) {
   }
 
   // The record is in the trie. Any record below it shares its path, and so can take its place.
-  size = size_of(memory, record)
+  size = gap_size(memory, record)
   slot = find_slot(memory, set, size)
   heir = if after != no_record { after } else { detach_leaf(edit memory, record) }
   set_link(edit memory, heir, :smaller, link(memory, record, :smaller))
@@ -108,7 +108,7 @@ pub fn best_fit(rows: Reserved, set: Int, size: u16) -> Record {
 inline fn best_in_trie(memory: [u8], top: Record, size: u16) -> Record {
   var best = no_record, passed = no_record, node = top, bit = low_bits(size)
   while node != no_record {
-    found = size_of(memory, node)
+    found = gap_size(memory, node)
     if found == size { return node }
     if found > size { best = tighter(memory, best, node) }
 
@@ -158,7 +158,7 @@ inline fn find_slot(memory: [u8], set: Int, size: u16) -> Int {
   var slot = root_slot(set, bin_of(size))
   for bit in reverse 0..low_bits(size) {
     node = memory.load_le32(slot)
-    if node == no_record or size_of(memory, node) == size { break }
+    if node == no_record or gap_size(memory, node) == size { break }
     slot = if has_bit(size, bit) { address_of(node, :larger) } else { address_of(node, :smaller) }
   }
 
@@ -171,13 +171,11 @@ inline fn first_child_slot(memory: [u8], node: Record) -> Int {
 }
 
 inline fn tighter(memory: [u8], best: Record, other: Record) -> Record {
-  if best == no_record or size_of(memory, other) < size_of(memory, best) { other } else { best }
+  if best == no_record or gap_size(memory, other) < gap_size(memory, best) { other } else { best }
 }
 
 inline fn root(memory: [u8], set: Int, bin: Int) -> Record { memory.load_le32(root_slot(set, bin)) }
 
 inline fn root_slot(set: Int, bin: Int) -> Int { set + 8 + 4 * bin }
-
-inline fn size_of(memory: [u8], record: Record) -> u16 { u16(measure(memory, record, :gap_size)) }
 
 inline fn has_bit(size: u16, bit: Int) -> Bool { ((size >> bit) & 1) != 0 }

@@ -1,5 +1,5 @@
 import random
-import ./records { record_size, set_measure }
+import ./records { record_size, set_gap }
 
 // A set with room for some records, beside a plain list of the ones that are in it.
 type Trial { memory: List<u8>, set: Int, members: List<Record>, spare: List<Record> }
@@ -12,7 +12,7 @@ fn Trial.new(count: Size) -> Trial {
 
 fn Trial.add(edit self, size: u16) {
   record = @spare.pop() else return
-  set_measure(edit @memory, record, :gap_size, size)
+  set_gap(edit @memory, record, size)
   insert(edit @memory, @set, record)
   @members.push(record)
 }
@@ -27,10 +27,10 @@ fn Trial.drop_one(edit self, pick: Size) {
 fn Trial.check_search(self, size: u16) {
   rows = Reserved { memory: @memory }
   found = best_fit(rows, @set, size)
-  wanted = @members.map(record => size_of(@memory, record)).filter(gap => gap >= size).min()
+  wanted = @members.map(record => gap_size(@memory, record)).filter(gap => gap >= size).min()
   match wanted {
     some(gap) => {
-      expect @members.has(found) and size_of(@memory, found) == gap
+      expect @members.has(found) and gap_size(@memory, found) == gap
     }
     none => { expect found == no_record }
   }

@@ -3,6 +3,7 @@
 // A record describes a block and the gap that follows it. Across a shelf, that's a picture and the
 // free space to its right. Down the atlas, it's a shelf and the empty shelf below it. Free space
 // has no records of its own, so two gaps can never be neighbors, and freeing never needs a record.
+// A gap runs from the end of its block to the start of the next.
 
 // The reserved rows, as a search reads them. These aren't arbitrary bytes: only this package writes
 // them, so a search follows their links without validating them.
@@ -12,37 +13,42 @@ pub data Reserved { memory: [u8] }
 pub type Record = u32
 
 // Record 0 is never used, so zeroed memory has no links. It does take up room, so that a list can
-// write to its neighbor without first asking whether there is one.
+// write to its neighbor without first asking whether there is one. Its `start` is the right edge of
+// the atlas, where the last gap of each shelf stops.
 pub const no_record: Record = 0
 
 pub const record_size = 40
 
 // A record's numbers, in pixels. The last two are 0 in the records that run down the atlas.
 pub table Measure | offset: Size {
-  gap_start       | 0
-  gap_size        | 2
-  shelf_top       | 4
-  shelf_height    | 6
+  start           | 8
+  end             | 10
+  shelf_top       | 12
+  shelf_height    | 14
 }
 
 // `previous` and `next` are the neighboring blocks, and the other links belong to gap_set.
 pub table Link   | offset: Size {
-  previous       | 8
-  next           | 12
-  previous_equal | 16
-  next_equal     | 20
-  smaller        | 24
-  larger         | 28
+  previous       | 16
+  next           | 20
+  previous_equal | 24
+  next_equal     | 28
+  smaller        | 32
+  larger         | 36
 }
 
-const serial_offset = 32
+const serial_offset = 0
 
-pub inline fn measure(memory: [u8], record: Record, field: Measure) -> Int {
+pub inline fn measure(memory: [u8], record: Record, field: Measure) -> u16 {
   memory.load_le16(start_of(record) + field.offset)
 }
 
-pub inline fn set_measure(edit memory: [u8], record: Record, field: Measure, pixels: Int) {
-  memory.store_le16(start_of(record) + field.offset, u16(pixels))
+pub inline fn set_measure(edit memory: [u8], record: Record, field: Measure, pixels: u16) {
+  memory.store_le16(start_of(record) + field.offset, pixels)
+}
+
+pub inline fn gap_size(memory: [u8], record: Record) -> u16 {
+  measure(memory, link(memory, record, :next), :start) - measure(memory, record, :end)
 }
 
 pub inline fn link(memory: [u8], record: Record, field: Link) -> Record {

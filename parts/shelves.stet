@@ -5,9 +5,12 @@
 // block. A shelf therefore has two records: its block in the list that runs down the atlas, and
 // the start of its own list, whose `previous` is that block.
 import ./gap_index { GapIndex }
-import ./records { Record, Reserved, link, measure, no_record, record_size, set_link, set_measure }
+import ./records {
+  Record, Reserved, gap_size, link, measure, no_record, record_size, set_link, set_measure,
+}
 
-// The start of the list that runs down the atlas.
+// The start of the list that runs down the atlas. It's also that list's end, so its `start` is the
+// bottom of the usable area.
 const top_edge: Record = 1
 
 const any_height: u16 = 65_535
@@ -49,7 +52,9 @@ pub fn Shelves.new(
   max_waste_percent: u16?,
 ) -> Shelves {
   var shelves = Shelves { width, max_waste_percent, index, first_fresh: top_edge + 1 }
-  set_measure(edit memory, top_edge, :gap_size, height)
+  set_measure(edit memory, no_record, :start, width)
+  set_measure(edit memory, top_edge, :start, height)
+  join(edit memory, top_edge, top_edge)
   shelves.index.insert(edit memory, top_edge)
   shelves
 }
@@ -59,7 +64,7 @@ pub fn Shelves.place(edit self, edit memory: [u8], width: u16, height: u16) -> (
   require 1 <= width <= @width, height >= 1
 
   host = try @claim_gap(edit memory, width, height)
-  x = measure(memory, host, :gap_start)
+  x = measure(memory, host, :end)
   y = measure(memory, host, :shelf_top)
   record = @split(edit memory, host, width)
   @last_serial += 1
@@ -67,24 +72,26 @@ pub fn Shelves.place(edit self, edit memory: [u8], width: u16, height: u16) -> (
   (Cell { x, y, width, height }, Ticket { record, serial: @last_serial })
 }
 
-// Whether a cell is still in place. A ticket from another atlas can have the right numbers by
-// chance, so the cell also has to be where the records say.
-pub inline fn Shelves.holds(self, memory: [u8], ticket: Ticket, cell: Cell) -> Bool {
+// Returns the cell that a ticket names, with the full height of its shelf, or none if it's gone.
+pub inline fn Shelves.find(self, memory: [u8], ticket: Ticket) -> Cell? {
   record = ticket.record
-  record < @first_fresh
-    and records.serial(memory, record) == ticket.serial
-    and cell.x == gap_end(memory, link(memory, record, :previous))
-    and cell.x + cell.width == measure(memory, record, :gap_start)
-    and cell.y == measure(memory, record, :shelf_top)
-    and cell.height <= measure(memory, record, :shelf_height)
+  if record >= @first_fresh or records.serial(memory, record) != ticket.serial { return none }
+
+  x = Int(measure(memory, record, :start))
+  Cell {
+    x,
+    y: measure(memory, record, :shelf_top),
+    width: Int(measure(memory, record, :end)) - x,
+    height: measure(memory, record, :shelf_height),
+  }
 }
 
-// Frees a cell that `holds` has vouched for, and its shelf too if that leaves it empty.
+// Frees a cell that `find` can find, and its shelf too if that leaves it empty.
 pub fn Shelves.free(edit self, edit memory: [u8], ticket: Ticket) {
   records.set_serial(edit memory, ticket.record, 0)
   var host = @merge(edit memory, ticket.record)
 
-  if measure(memory, host, :gap_size) == @width {
+  if gap_size(memory, host) == @width {
     shelf = link(memory, host, :previous)
     @give_back(edit memory, host)
     host = @merge(edit memory, shelf)
@@ -121,13 +128,12 @@ inline fn Shelves.tallest_similar(self, height: u16) -> u16 {
 // Cuts a shelf from the top of the empty one that follows `above`, and returns the start of its
 // list.
 fn Shelves.cut_shelf(edit self, edit memory: [u8], above: Record, height: u16) -> Record {
-  top = measure(memory, above, :gap_start)
+  top = measure(memory, above, :end)
   @index.remove(edit memory, above)
   shelf = @split(edit memory, above, height)
 
   left_edge = @new_record(memory)
-  set_measure(edit memory, left_edge, :gap_start, 0)
-  set_measure(edit memory, left_edge, :gap_size, @width)
+  set_measure(edit memory, left_edge, :end, 0)
   set_measure(edit memory, left_edge, :shelf_top, top)
   set_measure(edit memory, left_edge, :shelf_height, height)
   set_link(edit memory, left_edge, :previous, shelf)
@@ -138,11 +144,10 @@ fn Shelves.cut_shelf(edit self, edit memory: [u8], above: Record, height: u16) -
 // Puts a block at the start of a gap that's not in the index, and gives it the rest of the gap.
 inline fn Shelves.split(edit self, edit memory: [u8], host: Record, size: u16) -> Record {
   block = @new_record(memory)
-  set_measure(edit memory, block, :gap_start, measure(memory, host, :gap_start) + size)
-  set_measure(edit memory, block, :gap_size, measure(memory, host, :gap_size) - size)
+  set_measure(edit memory, block, :start, measure(memory, host, :end))
+  set_measure(edit memory, block, :end, measure(memory, host, :end) + size)
   set_measure(edit memory, block, :shelf_top, measure(memory, host, :shelf_top))
   set_measure(edit memory, block, :shelf_height, measure(memory, host, :shelf_height))
-  set_measure(edit memory, host, :gap_size, 0)
 
   join(edit memory, block, link(memory, host, :next))
   join(edit memory, host, block)
@@ -156,16 +161,9 @@ inline fn Shelves.merge(edit self, edit memory: [u8], block: Record) -> Record {
   host = link(memory, block, :previous)
   @index.remove(edit memory, host)
   @index.remove(edit memory, block)
-
-  size = gap_end(memory, block) - measure(memory, host, :gap_start)
-  set_measure(edit memory, host, :gap_size, size)
   join(edit memory, host, link(memory, block, :next))
   @give_back(edit memory, block)
   host
-}
-
-inline fn gap_end(memory: [u8], record: Record) -> Int {
-  measure(memory, record, :gap_start) + measure(memory, record, :gap_size)
 }
 
 inline fn join(edit memory: [u8], first: Record, second: Record) {
