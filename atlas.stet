@@ -92,17 +92,18 @@ pub type Atlas {
 pub fn Atlas.new(options: Options) -> Atlas fails TooSmall {
   // More records than this wouldn't fit in the largest buffer.
   max_cells = u32.of(options.max_pictures) else fail TooSmall {}
-  index = shelves.plan_memory(u16(options.height), max_cells, cell_side(0, options.padding))
+  lowest_cell = cell_side(0, options.padding)
+  capacity = shelves.capacity_for(u16(options.width), u16(options.height), max_cells, lowest_cell)
 
   row_size = options.width * options.bytes_per_pixel
-  usable_height = options.height - index.end.ceil_div(row_size)
+  usable_height = options.height - shelves.allowance(capacity).ceil_div(row_size)
   if min(options.width, usable_height) < cell_side(1, options.padding) { fail TooSmall {} }
 
   var buffer = List.filled(options.height * row_size, u8(0))
   reserved_start = usable_height * row_size
   empty = Shelves.new(
     edit buffer[reserved_start..],
-    index,
+    shelves.plan_memory(capacity),
     u16(options.width),
     u16(usable_height),
     options.max_waste_percent,

@@ -1,6 +1,7 @@
 // Finds the lowest shelf with a wide enough gap, by keeping a gap_set for each height of shelf.
 // The empty shelves are kept as the gaps of height 0.
-import ./gap_set { set_size }
+import ./gap_set { ExactSizes, GapSets }
+import ./gap_trie { fork_size }
 import ./records { Record, Reserved, gap_size, measure, no_record }
 
 // The addresses of the index's tables in `memory`, where they have to start as zeros.
@@ -14,36 +15,61 @@ pub type GapIndex {
   spares: Size,
   spare_count: Size = 0,
   sets: Size,
+  set_size: Size,
   sets_started: Size = 0,
+  gaps: GapSets,
   pub readonly end: Size,
 }
 
-// Lays an index out from `start`, for up to `max_shelves` shelves that fit in `rows`.
-pub fn GapIndex.new(start: Size, rows: u16, max_shelves: Size) -> GapIndex {
-  // Shelves of k different heights take at least k * (k + 1) / 2 rows, so few heights are in use at
-  // once. The extra set is for the empty shelves.
-  max_sets = min((2 * Int(rows)).isqrt(), max_shelves) + 1
-  word_count = Int(rows) / 64 + 1
+// The most that an index will be asked to hold.
+pub data Capacity { width: u16, rows: u16, shelves: Size, gaps: Size }
+
+// Shelves of k different heights take at least k * (k + 1) / 2 rows, so few heights are in use at
+// once. The extra set is for the empty shelves.
+pub fn Capacity.sets(self) -> Size { min((2 * Int(@rows)).isqrt(), @shelves) + 1 }
+
+// The most gaps that can be this large, across the shelves and down the atlas.
+fn Capacity.gaps_of_at_least(self, size: ExactSizes) -> Size {
+  min(@gaps, @shelves * (@width / size) + @rows / size)
+}
+
+// Lays an index out from `start`.
+pub fn GapIndex.new(start: Size, capacity: Capacity, exact_sizes: ExactSizes) -> GapIndex {
+  word_count = Int(capacity.rows) / 64 + 1
+  set_size = gap_set.set_size(exact_sizes)
   sets = start + 8 * word_count
-  set_numbers = sets + max_sets * set_size
-  spares = set_numbers + 2 * (Int(rows) + 1)
-  GapIndex { bits: start, word_count, set_numbers, spares, sets, end: spares + 2 * max_sets }
+  forks = sets + capacity.sets() * set_size
+  set_numbers = forks + capacity.gaps_of_at_least(exact_sizes) * fork_size
+  spares = set_numbers + 2 * (Int(capacity.rows) + 1)
+  gaps = GapSets.new(exact_sizes, forks)
+  GapIndex {
+    bits: start,
+    word_count,
+    set_numbers,
+    spares,
+    sets,
+    set_size,
+    gaps,
+    end: spares + 2 * capacity.sets(),
+  }
 }
 
 // Adds a record's gap, unless its size is 0.
 pub inline fn GapIndex.insert(edit self, edit memory: [u8], record: Record) {
-  if gap_size(memory, record) == 0 { return }
+  size = gap_size(memory, record)
+  if size == 0 { return }
   height = measure(memory, record, :shelf_height)
   if not @has_gaps(memory, height) { @open_set(edit memory, height) }
-  gap_set.insert(edit memory, @set_of(memory, height), record)
+  @gaps.insert(edit memory, @set_of(memory, height), record, size)
 }
 
 // Undoes `insert`.
 pub inline fn GapIndex.remove(edit self, edit memory: [u8], record: Record) {
-  if gap_size(memory, record) == 0 { return }
+  size = gap_size(memory, record)
+  if size == 0 { return }
   height = measure(memory, record, :shelf_height)
   set = @set_of(memory, height)
-  gap_set.remove(edit memory, set, record)
+  @gaps.remove(edit memory, set, record, size)
   if gap_set.is_empty(Reserved { memory }, set) { @close_set(edit memory, height) }
 }
 
@@ -56,7 +82,7 @@ pub fn GapIndex.best_fit(self, rows: Reserved, width: u16, lowest: u16, highest:
     while heights != 0 {
       height = 64 * word + heights.trailing_zeros()
       if height > highest { return no_record }
-      found = gap_set.best_fit(rows, @set_of(rows.memory, height), width)
+      found = @gaps.best_fit(rows, @set_of(rows.memory, height), width)
       if found != no_record { return found }
       heights &= heights - 1
     }
@@ -93,7 +119,7 @@ fn GapIndex.close_set(edit self, edit memory: [u8], height: Int) {
 }
 
 inline fn GapIndex.set_of(self, memory: [u8], height: Int) -> Int {
-  @sets + Int(memory.load_le16(@set_numbers + 2 * height)) * set_size
+  @sets + Int(memory.load_le16(@set_numbers + 2 * height)) * @set_size
 }
 
 inline fn GapIndex.has_gaps(self, memory: [u8], height: Int) -> Bool {

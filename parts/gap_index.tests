@@ -2,7 +2,8 @@ import ./records { record_size, set_gap, set_measure }
 
 // An index in which record i + 1 has the i'th (height, width).
 fn index_of(rows: u16, gaps: [(Int, Int)]) -> (GapIndex, List<u8>) {
-  var index = GapIndex.new((gaps.size + 1) * record_size, rows, gaps.size)
+  capacity = Capacity { width: 65_535, rows, shelves: gaps.size, gaps: gaps.size }
+  var index = GapIndex.new((gaps.size + 1) * record_size, capacity, 52)
   var memory = List.filled(index.end, u8(0))
   for i, (height, width) in gaps {
     set_measure(edit memory, u32(i + 1), :shelf_height, u16(height))
@@ -37,7 +38,8 @@ test "there's a set for as many heights as can fit at once" {
   heights = each(1, 2, 3, 10, 361)
   gaps = List.filled_by(heights + 1, height => (height, 65_535 - height))
   (index, memory) = index_of(u16(heights * (heights + 1) / 2), gaps)
-  expect index.sets + index.sets_started * set_size <= index.set_numbers
+  expect index.sets + index.sets_started * index.set_size
+    <= index.set_numbers - gaps.size * fork_size
   for height in 1..=heights {
     expect index.best_fit(Reserved { memory }, 1, u16(height), 65_535) == height + 1
   }

@@ -1,47 +1,56 @@
 import random
-import ./records { record_size, set_gap }
+import ./gap_trie { fork_size }
+import ./records { gap_size, record_size, set_gap }
 
-// A set with room for some records, beside a plain list of the ones that are in it.
-type Trial { memory: List<u8>, set: Int, members: List<Record>, spare: List<Record> }
+// A set with room for some records, beside a plain list of the ones that are in it. Equal gaps are
+// in the list in the order in which they should be found.
+type Trial {
+  memory: List<u8>,
+  sets: GapSets,
+  set: Size,
+  members: List<Record>,
+  spare: List<Record>,
+}
 
-fn Trial.new(count: Size) -> Trial {
-  set = (count + 1) * record_size
-  spare = List.filled_by(count, i => u32(i + 1))
-  Trial { memory: List.filled(set + set_size, u8(0)), set, members: [], spare }
+fn Trial.new(count: Size, exact_sizes: ExactSizes) -> Trial {
+  forks = (count + 1) * record_size
+  set = forks + count * fork_size
+  Trial {
+    memory: List.filled(set + set_size(exact_sizes), u8(0)),
+    sets: GapSets.new(exact_sizes, forks),
+    set,
+    members: [],
+    spare: List.filled_by(count, i => u32(i + 1)),
+  }
 }
 
 fn Trial.add(edit self, size: u16) {
   record = @spare.pop() else return
   set_gap(edit @memory, record, size)
-  insert(edit @memory, @set, record)
-  @members.push(record)
+  @sets.insert(edit @memory, @set, record, size)
+  first_equal = @members.find_where(member => gap_size(@memory, member) == size) else -1
+  @members.insert(first_equal + 1, record)
 }
 
 fn Trial.drop_one(edit self, pick: Size) {
   if @members.is_empty() { return }
-  record = @members.swap_remove(pick % @members.size)
-  remove(edit @memory, @set, record)
+  record = @members.remove(pick % @members.size)
+  @sets.remove(edit @memory, @set, record, gap_size(@memory, record))
   @spare.push(record)
 }
 
 fn Trial.check_search(self, size: u16) {
   rows = Reserved { memory: @memory }
-  found = best_fit(rows, @set, size)
-  wanted = @members.map(record => gap_size(@memory, record)).filter(gap => gap >= size).min()
-  match wanted {
-    some(gap) => {
-      expect @members.has(found) and gap_size(@memory, found) == gap
-    }
-    none => { expect found == no_record }
-  }
-
+  roomy = @members.filter(record => gap_size(@memory, record) >= size)
+  wanted = roomy.min_by(record => gap_size(@memory, record)) else no_record
+  expect @sets.best_fit(rows, @set, size) == wanted
   expect is_empty(rows, @set) == @members.is_empty()
 }
 
 type Step = add(u16) | drop_one(u8) | search(u16)
 
-test "it finds what a search of a plain list does" (steps: List<Step>) {
-  var trial = Trial.new(steps.size)
+test "it finds what a search of a plain list does" (steps: List<Step>, exact_sizes: ExactSizes) {
+  var trial = Trial.new(steps.size, exact_sizes)
   for step in steps {
     match step {
       :add(size) => trial.add(size)
@@ -52,8 +61,8 @@ test "it finds what a search of a plain list does" (steps: List<Step>) {
 }
 
 test "crowded bins stay right, and are all zeros again once they're emptied" {
-  (low, high) = each((1, 40), (60, 130), (1024, 1100), (1, 65_535), (49_152, 65_535))
-  var rng = random.new(low), trial = Trial.new(60)
+  (low, high) = each((1, 40), (60, 130), (230, 270), (1024, 1100), (1, 65_535), (49_152, 65_535))
+  var rng = random.new(low), trial = Trial.new(60, each(fewest_exact_sizes, most_exact_sizes))
   for _ in 0..1500 {
     if rng.chance(0.55) {
       trial.add(u16(rng.between(low, high)))
@@ -69,8 +78,8 @@ test "crowded bins stay right, and are all zeros again once they're emptied" {
 }
 
 test "the deepest trie tells neighboring sizes apart" {
-  var trial = Trial.new(16)
-  for bit in reverse 0..14 { trial.add(u16(65_535 - (1 << bit))) }
+  var trial = Trial.new(16, fewest_exact_sizes)
+  for bit in reverse 0..15 { trial.add(u16(65_535 - (1 << bit))) }
   trial.add(65_535)
   while not trial.members.is_empty() {
     for size in 65_500..=65_535 { trial.check_search(u16(size)) }

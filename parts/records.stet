@@ -17,7 +17,7 @@ pub type Record = u32
 // the atlas, where the last gap of each shelf stops.
 pub const no_record: Record = 0
 
-pub const record_size = 40
+pub const record_size = 32
 
 // A record's numbers, in pixels. The last two are 0 in the records that run down the atlas.
 pub table Measure | offset: Size {
@@ -33,8 +33,6 @@ pub table Link   | offset: Size {
   next           | 20
   previous_equal | 24
   next_equal     | 28
-  smaller        | 32
-  larger         | 36
 }
 
 const serial_offset = 0

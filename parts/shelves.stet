@@ -4,7 +4,8 @@
 // Each list of records starts with a block of size 0, which holds the gap before the first real
 // block. A shelf therefore has two records: its block in the list that runs down the atlas, and
 // the start of its own list, whose `previous` is that block.
-import ./gap_index { GapIndex }
+import ./gap_index { Capacity, GapIndex }
+import ./gap_set { fewest_exact_sizes, most_exact_sizes }
 import ./records {
   Record, Reserved, gap_size, link, measure, no_record, record_size, set_link, set_measure,
 }
@@ -34,13 +35,30 @@ pub type Shelves {
   last_serial: u64 = 0,
 }
 
-// Sets aside room for the most records that `max_cells` cells can need, and for the index.
-pub fn plan_memory(rows: u16, max_cells: u32, lowest_cell: Int) -> GapIndex {
+// Counts the most shelves and gaps that `max_cells` cells can make.
+pub fn capacity_for(width: u16, rows: u16, max_cells: u32, lowest_cell: Int) -> Capacity {
   require lowest_cell >= 1
 
-  max_shelves = min(Int(max_cells), Int(rows) / lowest_cell)
-  record_count = Int(top_edge) + 1 + max_cells + 2 * max_shelves
-  GapIndex.new(record_count * record_size, rows, max_shelves)
+  shelves = min(Int(max_cells), Int(rows) / lowest_cell)
+  Capacity { width, rows, shelves, gaps: 1 + max_cells + 2 * shelves }
+}
+
+// The bytes to reserve. Callers see this in the usable height, so it's fixed, and the layout adapts
+// to it: whatever the records and the smallest index don't need goes on a faster index.
+pub fn allowance(capacity: Capacity) -> Size {
+  rows = Int(capacity.rows)
+  40 * (capacity.gaps + 1) + 226 * capacity.sets() + 8 * (rows / 64 + 1) + 2 * (rows + 1)
+}
+
+// Lays out a record for each gap, and then the fastest index that fits in the allowance.
+pub fn plan_memory(capacity: Capacity) -> GapIndex {
+  start = (capacity.gaps + 1) * record_size
+  for fewer in 0..most_exact_sizes - fewest_exact_sizes by 16 {
+    index = GapIndex.new(start, capacity, most_exact_sizes - fewer)
+    if index.end <= allowance(capacity) { return index }
+  }
+
+  GapIndex.new(start, capacity, fewest_exact_sizes)
 }
 
 // Starts with one empty shelf. `memory` has to be zeros, as far as the end of the index.
