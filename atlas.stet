@@ -117,7 +117,7 @@ pub fn Atlas.max_picture_width(self) -> Int { @options.width - 2 * @options.padd
 pub fn Atlas.max_picture_height(self) -> Int { @usable_height - 2 * @options.padding }
 
 // Finds a place for a picture and its border. It doesn't touch the pixels there.
-pub fn Atlas.place(edit self, width: Size, height: Size) -> Picture fails PlaceError {
+pub simd fn Atlas.place(edit self, width: Size, height: Size) -> Picture fails PlaceError {
   claim never allocates
   claim if fails { identical(self, old self) }
   claim @usable_rows() == (old self).usable_rows()

@@ -1,22 +1,35 @@
 // Finds the lowest shelf with a wide enough gap, by keeping a gap_set for each height of shelf.
 // The empty shelves are kept as the gaps of height 0.
+//
+// Each set's height and its widest gap are in two short tables, so a search compares all of the
+// sets at once with vector instructions, and then looks in just one.
 import ./gap_set { ExactSizes, GapSets }
 import ./gap_trie { fork_size }
-import ./records { Record, Reserved, gap_size, measure, no_record }
+import ./records { Record, Reserved }
 
-// The addresses of the index's tables in `memory`, where they have to start as zeros.
+pub type SetNumber = u16
+
+// The set for height 0, which is always open.
+pub const empty_shelves: SetNumber = 0
+
+// How many sets a search compares in one step.
+const lanes = 16
+
+// The addresses of the index's tables in `memory`, where they have to start as zeros. All but
+// `sets` are tables of u16s.
 pub type GapIndex {
-  // A bit for each height, which is set if there are gaps of that height.
-  bits: Size,
-  word_count: Size,
-  // For each height whose bit is set, the u16 number of its gap_set.
+  // By set number. These are 0 for a set that isn't open, and go on to a whole number of steps.
+  heights: Size,
+  widest: Size,
+  shelf_counts: Size,
+  // By height. It's 0 if no shelf has that height.
   set_numbers: Size,
-  // The u16 numbers of the sets that have been given back.
+  // The numbers of the sets that have been closed.
   spares: Size,
-  spare_count: Size = 0,
+  spare_count: u16 = 0,
   sets: Size,
-  set_size: Size,
-  sets_started: Size = 0,
+  set_size: u16,
+  sets_started: u16 = 1,
   gaps: GapSets,
   pub readonly end: Size,
 }
@@ -35,100 +48,140 @@ fn Capacity.gaps_of_at_least(self, size: ExactSizes) -> Size {
 
 // Lays an index out from `start`.
 pub fn GapIndex.new(start: Size, capacity: Capacity, exact_sizes: ExactSizes) -> GapIndex {
-  word_count = Int(capacity.rows) / 64 + 1
-  set_size = gap_set.set_size(exact_sizes)
-  sets = start + 8 * word_count
-  forks = sets + capacity.sets() * set_size
-  set_numbers = forks + capacity.gaps_of_at_least(exact_sizes) * fork_size
-  spares = set_numbers + 2 * (Int(capacity.rows) + 1)
-  gaps = GapSets.new(exact_sizes, forks)
+  set_count = capacity.sets()
+  set_size = u16(gap_set.set_size(exact_sizes))
+  widest = start + 2 * set_count.round_up(lanes)
+  sets = widest + 2 * set_count.round_up(lanes)
+  forks = sets + set_count * set_size
+  shelf_counts = forks + capacity.gaps_of_at_least(exact_sizes) * fork_size
+  spares = shelf_counts + 2 * set_count
+  set_numbers = spares + 2 * set_count
   GapIndex {
-    bits: start,
-    word_count,
+    heights: start,
+    widest,
+    shelf_counts,
     set_numbers,
     spares,
     sets,
     set_size,
-    gaps,
-    end: spares + 2 * capacity.sets(),
+    gaps: GapSets.new(exact_sizes, forks),
+    end: set_numbers + 2 * (Int(capacity.rows) + 1),
   }
 }
 
-// Adds a record's gap, unless its size is 0.
-pub inline fn GapIndex.insert(edit self, edit memory: [u8], record: Record) {
-  size = gap_size(memory, record)
-  if size == 0 { return }
-  height = measure(memory, record, :shelf_height)
-  if not @has_gaps(memory, height) { @open_set(edit memory, height) }
-  @gaps.insert(edit memory, @set_of(memory, height), record, size)
+// Counts a new shelf, and returns the set for its gaps.
+pub fn GapIndex.add_shelf(edit self, edit memory: [u8], height: u16) -> SetNumber {
+  var set = @set_for(memory, height)
+  if set == empty_shelves {
+    set = @unused_set(memory)
+    set_entry(edit memory, @set_numbers, height, set)
+    set_entry(edit memory, @heights, set, height)
+  }
+
+  set_entry(edit memory, @shelf_counts, set, entry(memory, @shelf_counts, set) + 1)
+  set
 }
 
-// Undoes `insert`.
-pub inline fn GapIndex.remove(edit self, edit memory: [u8], record: Record) {
-  size = gap_size(memory, record)
-  if size == 0 { return }
-  height = measure(memory, record, :shelf_height)
-  set = @set_of(memory, height)
-  @gaps.remove(edit memory, set, record, size)
-  if gap_set.is_empty(Reserved { memory }, set) { @close_set(edit memory, height) }
+// Undoes `add_shelf`, once the shelf's gaps have been removed.
+pub fn GapIndex.remove_shelf(edit self, edit memory: [u8], set: SetNumber) {
+  shelves_left = entry(memory, @shelf_counts, set) - 1
+  set_entry(edit memory, @shelf_counts, set, shelves_left)
+  @remeasure(edit memory, set)
+  if shelves_left == 0 {
+    set_entry(edit memory, @set_numbers, @height_of(memory, set), empty_shelves)
+    set_entry(edit memory, @heights, set, 0)
+    set_entry(edit memory, @spares, @spare_count, set)
+    @spare_count += 1
+  }
 }
 
-// Returns the record with the narrowest gap that fits, on the lowest shelves that have one, or
-// no_record. It only looks at shelves whose height is from `lowest` to `highest`.
-pub fn GapIndex.best_fit(self, rows: Reserved, width: u16, lowest: u16, highest: u16) -> Record {
-  var wanted = u64.max_value() <<% (lowest % 64)
-  for word in Int(lowest) / 64..min(Int(highest) / 64 + 1, @word_count) {
-    var heights = rows.memory.load_le64(@bits + 8 * word) & wanted
-    while heights != 0 {
-      height = 64 * word + heights.trailing_zeros()
-      if height > highest { return no_record }
-      found = @gaps.best_fit(rows, @set_of(rows.memory, height), width)
-      if found != no_record { return found }
-      heights &= heights - 1
+pub inline fn GapIndex.set_for(self, memory: [u8], height: u16) -> SetNumber {
+  entry(memory, @set_numbers, height)
+}
+
+pub inline fn GapIndex.height_of(self, memory: [u8], set: SetNumber) -> u16 {
+  entry(memory, @heights, set)
+}
+
+pub inline fn GapIndex.widest_gap(self, memory: [u8], set: SetNumber) -> u16 {
+  entry(memory, @widest, set)
+}
+
+// Adds a record's gap, which may have a size of 0.
+pub inline fn GapIndex.insert(
+  edit self,
+  edit memory: [u8],
+  set: SetNumber,
+  record: Record,
+  size: u16,
+) {
+  @gaps.insert(edit memory, @address_of(set), record, size)
+  if size > @widest_gap(memory, set) { set_entry(edit memory, @widest, set, size) }
+}
+
+// Undoes `insert`. It leaves the set's widest gap as it was, so it has to be followed by inserting
+// a gap that's at least as wide, by `remove_shelf` or by `remeasure`.
+pub inline fn GapIndex.remove(
+  edit self,
+  edit memory: [u8],
+  set: SetNumber,
+  record: Record,
+  size: u16,
+) {
+  @gaps.remove(edit memory, @address_of(set), record, size)
+}
+
+pub inline fn GapIndex.remeasure(self, edit memory: [u8], set: SetNumber) {
+  set_entry(edit memory, @widest, set, @gaps.largest(Reserved { memory }, @address_of(set)))
+}
+
+// Returns the height of the lowest shelves that are this tall and have a gap this wide, or none.
+pub inline fn GapIndex.lowest_with_room(self, rows: Reserved, width: u16, height: u16) -> u16? {
+  require height >= 1
+
+  size = 2 * lanes * ((Int(@sets_started) + lanes - 1) / lanes)
+  heights = rows.memory[@heights..][..size]
+  widest = rows.memory[@widest..][..size]
+
+  // For a shelf that's too low, the waste wraps around to more than any shelf could waste.
+  var least = [u16.max_value(); lanes]
+  var at = 0
+  while at + 2 * lanes <= size {
+    for lane in 0..lanes {
+      waste = heights.load_le16(at + 2 * lane) -% height
+      least[lane] = min(
+        least[lane],
+        if widest.load_le16(at + 2 * lane) >= width { waste } else { u16.max_value() },
+      )
     }
 
-    wanted = u64.max_value()
+    at += 2 * lanes
   }
 
-  no_record
+  var least_waste = u16.max_value()
+  for lane in 0..lanes { least_waste = min(least_waste, least[lane]) }
+  height.checked_add(least_waste)
 }
 
-// Returns the record that's followed by the lowest empty shelf of at least this height, or
-// no_record.
-pub fn GapIndex.best_empty_shelf(self, rows: Reserved, height: u16) -> Record {
-  @best_fit(rows, height, 0, 0)
+// Returns the record with the narrowest gap that fits, in a set whose widest does.
+pub inline fn GapIndex.best_fit(self, rows: Reserved, set: SetNumber, size: u16) -> Record {
+  @gaps.best_fit(rows, @address_of(set), size)
 }
 
-fn GapIndex.open_set(edit self, edit memory: [u8], height: Int) {
-  number = if @spare_count > 0 {
+fn GapIndex.unused_set(edit self, memory: [u8]) -> SetNumber {
+  if @spare_count > 0 {
     @spare_count -= 1
-    memory.load_le16(@spares + 2 * @spare_count)
-  } else {
-    @sets_started += 1
-    u16(@sets_started - 1)
+    return entry(memory, @spares, @spare_count)
   }
 
-  memory.store_le16(@set_numbers + 2 * height, number)
-  @flip_bit(edit memory, height)
+  @sets_started += 1
+  @sets_started - 1
 }
 
-fn GapIndex.close_set(edit self, edit memory: [u8], height: Int) {
-  memory.store_le16(@spares + 2 * @spare_count, memory.load_le16(@set_numbers + 2 * height))
-  @spare_count += 1
-  @flip_bit(edit memory, height)
-}
+inline fn GapIndex.address_of(self, set: SetNumber) -> Size { @sets + Int(set) * @set_size }
 
-inline fn GapIndex.set_of(self, memory: [u8], height: Int) -> Int {
-  @sets + Int(memory.load_le16(@set_numbers + 2 * height)) * @set_size
-}
+inline fn entry(memory: [u8], start: Size, at: u16) -> u16 { memory.load_le16(start + 2 * Int(at)) }
 
-inline fn GapIndex.has_gaps(self, memory: [u8], height: Int) -> Bool {
-  ((memory.load_le64(@word_of(height)) >> (height % 64)) & 1) != 0
+inline fn set_entry(edit memory: [u8], start: Size, at: u16, value: u16) {
+  memory.store_le16(start + 2 * Int(at), value)
 }
-
-inline fn GapIndex.flip_bit(self, edit memory: [u8], height: Int) {
-  word = @word_of(height)
-  memory.store_le64(word, memory.load_le64(word) ^ (u64(1) << (height % 64)))
-}
-
-inline fn GapIndex.word_of(self, height: Int) -> Int { @bits + 8 * (height / 64) }

@@ -1,60 +1,88 @@
-import ./records { record_size, set_gap, set_measure }
+import ./records { no_record, record_size, set_gap }
 
-// An index in which record i + 1 has the i'th (height, width).
-fn index_of(rows: u16, gaps: [(Int, Int)]) -> (GapIndex, List<u8>) {
+type Trial { index: GapIndex, memory: List<u8> }
+
+// An index in which record i + 1 has the i'th (height, width), on a shelf of its own.
+fn Trial.new(rows: u16, gaps: [(Int, Int)]) -> Trial {
   capacity = Capacity { width: 65_535, rows, shelves: gaps.size, gaps: gaps.size }
-  var index = GapIndex.new((gaps.size + 1) * record_size, capacity, 52)
-  var memory = List.filled(index.end, u8(0))
-  for i, (height, width) in gaps {
-    set_measure(edit memory, u32(i + 1), :shelf_height, u16(height))
-    set_gap(edit memory, u32(i + 1), u16(width))
-    index.insert(edit memory, u32(i + 1))
-  }
+  index = GapIndex.new((gaps.size + 1) * record_size, capacity, 52)
+  var trial = Trial { index, memory: List.filled(index.end, u8(0)) }
+  for i, (height, width) in gaps { trial.add(u32(i + 1), u16(height), u16(width)) }
+  trial
+}
 
-  (index, memory)
+fn Trial.add(edit self, record: Record, height: u16, width: u16) {
+  set = if height == 0 { empty_shelves } else { @index.add_shelf(edit @memory, height) }
+  set_gap(edit @memory, record, width)
+  @index.insert(edit @memory, set, record, width)
+}
+
+fn Trial.drop_shelf(edit self, record: Record, height: u16, width: u16) {
+  set = @index.set_for(@memory, height)
+  @index.remove(edit @memory, set, record, width)
+  @index.remove_shelf(edit @memory, set)
+}
+
+fn Trial.find(self, width: u16, height: u16) -> Record {
+  rows = Reserved { memory: @memory }
+  lowest = @index.lowest_with_room(rows, width, height) else return no_record
+  @index.best_fit(rows, @index.set_for(@memory, lowest), width)
+}
+
+fn Trial.find_empty_shelf(self, height: u16) -> Record {
+  @index.best_fit(Reserved { memory: @memory }, empty_shelves, height)
 }
 
 test "the lowest shelf with room wins, and then the narrowest gap" {
-  (index, memory) = index_of(1000, [(10, 5), (63, 90), (63, 20), (64, 100), (700, 300)])
-  expect index.best_fit(Reserved { memory }, 5, 1, 65_535) == 1
-  expect index.best_fit(Reserved { memory }, 6, 1, 65_535) == 3
-  expect index.best_fit(Reserved { memory }, 21, 63, 65_535) == 2
-  expect index.best_fit(Reserved { memory }, 5, 64, 65_535) == 4
-  expect index.best_fit(Reserved { memory }, 101, 11, 700) == 5
-  expect index.best_fit(Reserved { memory }, 101, 11, 699) == no_record
-  expect index.best_fit(Reserved { memory }, 301, 1, 65_535) == no_record
+  trial = Trial(1000, [(10, 5), (63, 90), (63, 20), (64, 100), (700, 300)])
+  expect trial.find(5, 1) == 1
+  expect trial.find(6, 1) == 3
+  expect trial.find(21, 63) == 2
+  expect trial.find(5, 64) == 4
+  expect trial.find(101, 11) == 5
+  expect trial.find(101, 701) == no_record
+  expect trial.find(301, 1) == no_record
 }
 
-test "empty shelves are kept apart from gaps, and a gap of nothing isn't kept" {
-  (index, memory) = index_of(100, [(0, 30), (0, 12), (8, 11), (5, 0)])
-  expect index.best_empty_shelf(Reserved { memory }, 10) == 2
-  expect index.best_empty_shelf(Reserved { memory }, 13) == 1
-  expect index.best_empty_shelf(Reserved { memory }, 31) == no_record
-  expect index.best_fit(Reserved { memory }, 12, 1, 100) == no_record
-  expect index.sets_started == 2
+test "heights are compared rightly at both ends of their range" {
+  height = u16(each(1, 32_768, 65_535))
+  trial = Trial(65_535, [(0, 9), (Int(height), 65_535)])
+  expect trial.find(65_535, 1) == 2 and trial.find(1, height) == 2
+  expect (trial.find(1, 65_535) == 2) == (height == 65_535)
+}
+
+test "empty shelves are kept apart from gaps, and a gap of nothing isn't found" {
+  trial = Trial(100, [(0, 30), (0, 12), (8, 11), (5, 0)])
+  expect trial.find_empty_shelf(10) == 2
+  expect trial.find_empty_shelf(13) == 1
+  expect trial.find_empty_shelf(31) == no_record
+  expect trial.find(12, 1) == no_record
+  expect trial.find(1, 1) == 3
 }
 
 test "there's a set for as many heights as can fit at once" {
-  heights = each(1, 2, 3, 10, 361)
+  heights = each(1, 2, 3, 10, 15, 16, 361)
   gaps = List.filled_by(heights + 1, height => (height, 65_535 - height))
-  (index, memory) = index_of(u16(heights * (heights + 1) / 2), gaps)
-  expect index.sets + index.sets_started * index.set_size
-    <= index.set_numbers - gaps.size * fork_size
-  for height in 1..=heights {
-    expect index.best_fit(Reserved { memory }, 1, u16(height), 65_535) == height + 1
-  }
+  rows = u16(heights * (heights + 1) / 2)
+  trial = Trial(rows, gaps)
+  expect trial.index.sets_started <= Capacity { width: 1, rows, shelves: heights, gaps: 1 }.sets()
+  for height in 1..=heights { expect trial.find(1, u16(height)) == height + 1 }
 }
 
-test "a height that has no gaps left gives its set to the next" {
-  (first_index, first_memory) = index_of(200, [(1, 7)])
-  var index = copy first_index, memory = copy first_memory
+test "a shelf that goes takes its widest gap with it" {
+  var trial = Trial(100, [(8, 70), (8, 65_535), (9, 80)])
+  trial.drop_shelf(2, 8, 65_535)
+  expect trial.find(70, 8) == 1 and trial.find(71, 8) == 3
+}
+
+test "a height that has no shelves left gives its set to the next" {
+  var trial = Trial(200, [(1, 7)])
   for height in 2..=200 {
-    index.remove(edit memory, 1)
-    expect index.best_fit(Reserved { memory }, 1, 1, 200) == no_record
-    set_measure(edit memory, 1, :shelf_height, u16(height))
-    index.insert(edit memory, 1)
-    expect index.best_fit(Reserved { memory }, 7, 1, 200) == 1
+    trial.drop_shelf(1, u16(height - 1), 7)
+    expect trial.find(1, 1) == no_record
+    trial.add(1, u16(height), 7)
+    expect trial.find(7, 1) == 1
   }
 
-  expect index.sets_started == 1
+  expect trial.index.sets_started == 2
 }

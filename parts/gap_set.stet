@@ -48,13 +48,8 @@ pub proof fn a_bin_fixes_the_high_bits(exact_sizes: ExactSizes, a: u16, b: u16) 
   }
 }
 
-pub inline fn is_empty(rows: Reserved, set: Size) -> Bool {
-  var occupied: u64 = 0
-  for word in 0..word_count { occupied |= rows.memory.load_le64(set + 8 * word) }
-  occupied == 0
-}
-
-// Adds a record with a gap of this size, which mustn't change until it has been removed.
+// Adds a record with a gap of this size, which mustn't change until it has been removed. Gaps of
+// size 0 come too often to branch on, so each is put in a chain that's then forgotten.
 pub inline fn GapSets.insert(edit self, edit memory: [u8], set: Size, record: Record, size: u16) {
   if size >= @exact_sizes { return @insert_large(edit memory, set, record, size) }
 
@@ -65,6 +60,7 @@ pub inline fn GapSets.insert(edit self, edit memory: [u8], set: Size, record: Re
   set_link(edit memory, record, :previous_equal, first)
   set_link(edit memory, record, :next_equal, after)
   set_link(edit memory, after, :previous_equal, record)
+  memory.store_le32(root_slot(set, 0), no_record)
   mark(edit memory, set, size)
 }
 
@@ -81,6 +77,8 @@ pub inline fn GapSets.remove(edit self, edit memory: [u8], set: Size, record: Re
 
 // Returns a record with the smallest gap that's at least `size`, or no_record.
 pub inline fn GapSets.best_fit(self, rows: Reserved, set: Size, size: u16) -> Record {
+  require size >= 1
+
   var bin = bin_of(@exact_sizes, size)
   if size >= @exact_sizes {
     found = @tries.best_fit(rows, root_slot(set, bin), size)
@@ -91,6 +89,20 @@ pub inline fn GapSets.best_fit(self, rows: Reserved, set: Size, size: u16) -> Re
   occupied = first_occupied(rows.memory, set, bin) else return no_record
   top = rows.memory.load_le32(root_slot(set, occupied))
   if occupied < @exact_sizes { top } else { @tries.smallest(rows, top) }
+}
+
+// Returns the size of the largest gap, or 0 if there's none.
+pub inline fn GapSets.largest(self, rows: Reserved, set: Size) -> u16 {
+  for word in reverse 0..word_count {
+    bins = rows.memory.load_le64(set + 8 * word)
+    if bins != 0 {
+      bin = 64 * word + bins.bit_width() - 1
+      if bin < @exact_sizes { return u16(bin) }
+      return @tries.largest(rows, rows.memory.load_le32(root_slot(set, bin)))
+    }
+  }
+
+  0
 }
 
 fn GapSets.insert_large(edit self, edit memory: [u8], set: Size, record: Record, size: u16) {

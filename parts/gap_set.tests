@@ -44,10 +44,13 @@ fn Trial.check_search(self, size: u16) {
   roomy = @members.filter(record => gap_size(@memory, record) >= size)
   wanted = roomy.min_by(record => gap_size(@memory, record)) else no_record
   expect @sets.best_fit(rows, @set, size) == wanted
-  expect is_empty(rows, @set) == @members.is_empty()
+  expect @sets.largest(rows, @set)
+    == (@members.map(record => gap_size(@memory, record)).max() else 0)
 }
 
-type Step = add(u16) | drop_one(u8) | search(u16)
+// No cell is 0 wide, so that's never searched for.
+type Wanted = u16 where it >= 1
+type Step = add(u16) | drop_one(u8) | search(Wanted)
 
 test "it finds what a search of a plain list does" (steps: List<Step>, exact_sizes: ExactSizes) {
   var trial = Trial.new(steps.size, exact_sizes)
@@ -61,7 +64,8 @@ test "it finds what a search of a plain list does" (steps: List<Step>, exact_siz
 }
 
 test "crowded bins stay right, and are all zeros again once they're emptied" {
-  (low, high) = each((1, 40), (60, 130), (230, 270), (1024, 1100), (1, 65_535), (49_152, 65_535))
+  (low, high) =
+    each((0, 3), (1, 40), (60, 130), (230, 270), (1024, 1100), (1, 65_535), (49_152, 65_535))
   var rng = random.new(low), trial = Trial.new(60, each(fewest_exact_sizes, most_exact_sizes))
   for _ in 0..1500 {
     if rng.chance(0.55) {
@@ -70,7 +74,7 @@ test "crowded bins stay right, and are all zeros again once they're emptied" {
       trial.drop_one(rng.below(60))
     }
 
-    trial.check_search(u16(rng.between(low, high)))
+    trial.check_search(u16(rng.between(max(low, 1), high)))
   }
 
   while not trial.members.is_empty() { trial.drop_one(rng.below(60)) }

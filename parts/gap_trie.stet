@@ -102,6 +102,19 @@ pub inline fn Tries.smallest(self, rows: Reserved, top: Record) -> Record {
   }
 }
 
+// Returns the size of the largest gap at or below a node.
+pub inline fn Tries.largest(self, rows: Reserved, top: Record) -> u16 {
+  memory = rows.memory
+  var size: u16 = 0, node = top
+  while node != no_record {
+    size = max(size, gap_size(memory, node))
+    larger = @child(memory, node, :larger)
+    node = if larger != no_record { larger } else { @child(memory, node, :smaller) }
+  }
+
+  size
+}
+
 // Unlinks and returns a leaf below a node, or returns no_record if the node is a leaf itself.
 inline fn Tries.detach_leaf(self, edit memory: [u8], node: Record) -> Record {
   var slot = @first_child_slot(memory, node)

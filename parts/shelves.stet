@@ -4,7 +4,7 @@
 // Each list of records starts with a block of size 0, which holds the gap before the first real
 // block. A shelf therefore has two records: its block in the list that runs down the atlas, and
 // the start of its own list, whose `previous` is that block.
-import ./gap_index { Capacity, GapIndex }
+import ./gap_index { Capacity, GapIndex, SetNumber, empty_shelves }
 import ./gap_set { fewest_exact_sizes, most_exact_sizes }
 import ./records {
   Record, Reserved, gap_size, link, measure, no_record, record_size, set_link, set_measure,
@@ -13,8 +13,6 @@ import ./records {
 // The start of the list that runs down the atlas. It's also that list's end, so its `start` is the
 // bottom of the usable area.
 const top_edge: Record = 1
-
-const any_height: u16 = 65_535
 
 // A picture's rectangle together with its border.
 pub data Cell { x: Int, y: Int, width: Int, height: Int }
@@ -73,20 +71,25 @@ pub fn Shelves.new(
   set_measure(edit memory, no_record, :start, width)
   set_measure(edit memory, top_edge, :start, height)
   join(edit memory, top_edge, top_edge)
-  shelves.index.insert(edit memory, top_edge)
+  shelves.index.insert(edit memory, empty_shelves, top_edge, height)
   shelves
 }
 
 // Returns the new cell and its ticket, or none if no shelf has room.
-pub fn Shelves.place(edit self, edit memory: [u8], width: u16, height: u16) -> (Cell, Ticket)? {
+pub inline fn Shelves.place(
+  edit self,
+  edit memory: [u8],
+  width: u16,
+  height: u16,
+) -> (Cell, Ticket)? {
   require 1 <= width <= @width, height >= 1
 
-  host = try @claim_gap(edit memory, width, height)
-  x = measure(memory, host, :end)
-  y = measure(memory, host, :shelf_top)
-  record = @split(edit memory, host, width)
+  set = try @choose_shelves(edit memory, width, height)
+  record = @split(edit memory, set, width)
   @last_serial += 1
   records.set_serial(edit memory, record, @last_serial)
+  x = measure(memory, record, :start)
+  y = measure(memory, record, :shelf_top)
   (Cell { x, y, width, height }, Ticket { record, serial: @last_serial })
 }
 
@@ -105,83 +108,103 @@ pub inline fn Shelves.find(self, memory: [u8], ticket: Ticket) -> Cell? {
 }
 
 // Frees a cell that `find` can find, and its shelf too if that leaves it empty.
-pub fn Shelves.free(edit self, edit memory: [u8], ticket: Ticket) {
+pub inline fn Shelves.free(edit self, edit memory: [u8], ticket: Ticket) {
   records.set_serial(edit memory, ticket.record, 0)
-  var host = @merge(edit memory, ticket.record)
+  set = @index.set_for(memory, measure(memory, ticket.record, :shelf_height))
+  (host, size) = @merge(edit memory, set, ticket.record)
+  if size == @width {
+    @free_shelf(edit memory, set, host)
+  } else {
+    @index.insert(edit memory, set, host, size)
+  }
+}
 
-  if gap_size(memory, host) == @width {
-    shelf = link(memory, host, :previous)
-    @give_back(edit memory, host)
-    host = @merge(edit memory, shelf)
+// Returns the set of gaps that a cell should go in, after cutting a shelf if it should have one.
+inline fn Shelves.choose_shelves(
+  edit self,
+  edit memory: [u8],
+  width: u16,
+  height: u16,
+) -> SetNumber? {
+  lowest = @index.lowest_with_room(Reserved { memory }, width, height)
+  can_cut = height <= @index.widest_gap(memory, empty_shelves)
+  if lowest is some(shelf_height) and (not can_cut or @is_similar(shelf_height, height)) {
+    return @index.set_for(memory, shelf_height)
   }
 
-  @index.insert(edit memory, host)
+  if can_cut { @cut_shelf(edit memory, height) } else { none }
 }
 
-// Chooses the gap for a cell, and returns its record, which is then not in the index.
-inline fn Shelves.claim_gap(edit self, edit memory: [u8], width: u16, height: u16) -> Record? {
-  similar = @tallest_similar(height)
-  var host = @index.best_fit(Reserved { memory }, width, height, similar)
-  if host == no_record {
-    above = @index.best_empty_shelf(Reserved { memory }, height)
-    if above != no_record { return @cut_shelf(edit memory, above, height) }
-
-    if similar < any_height {
-      host = @index.best_fit(Reserved { memory }, width, similar + 1, any_height)
-    }
-
-    if host == no_record { return none }
-  }
-
-  @index.remove(edit memory, host)
-  host
+// Whether a cell would rather share a shelf of this height than have a new one cut.
+inline fn Shelves.is_similar(self, shelf_height: u16, height: u16) -> Bool {
+  percent = @max_waste_percent else return true
+  100 * Int(shelf_height) <= Int(height) * (100 + Int(percent))
 }
 
-// The tallest shelf that a cell would rather share than have a new one cut.
-inline fn Shelves.tallest_similar(self, height: u16) -> u16 {
-  percent = @max_waste_percent else return any_height
-  u16(min(Int(height) * (100 + Int(percent)) / 100, any_height))
-}
-
-// Cuts a shelf from the top of the empty one that follows `above`, and returns the start of its
-// list.
-fn Shelves.cut_shelf(edit self, edit memory: [u8], above: Record, height: u16) -> Record {
-  top = measure(memory, above, :end)
-  @index.remove(edit memory, above)
-  shelf = @split(edit memory, above, height)
-
+// Cuts a shelf from the top of the lowest empty one that's tall enough. Its set then has no other
+// gap that fits, or that one would have been chosen.
+fn Shelves.cut_shelf(edit self, edit memory: [u8], height: u16) -> SetNumber {
+  shelf = @split(edit memory, empty_shelves, height)
   left_edge = @new_record(memory)
   set_measure(edit memory, left_edge, :end, 0)
-  set_measure(edit memory, left_edge, :shelf_top, top)
+  set_measure(edit memory, left_edge, :shelf_top, measure(memory, shelf, :start))
   set_measure(edit memory, left_edge, :shelf_height, height)
   set_link(edit memory, left_edge, :previous, shelf)
   set_link(edit memory, left_edge, :next, no_record)
-  left_edge
+
+  set = @index.add_shelf(edit memory, height)
+  @index.insert(edit memory, set, left_edge, @width)
+  set
 }
 
-// Puts a block at the start of a gap that's not in the index, and gives it the rest of the gap.
-inline fn Shelves.split(edit self, edit memory: [u8], host: Record, size: u16) -> Record {
+// Joins a shelf that has no cells left to the empty ones above and below it.
+fn Shelves.free_shelf(edit self, edit memory: [u8], set: SetNumber, left_edge: Record) {
+  @index.remove_shelf(edit memory, set)
+  shelf = link(memory, left_edge, :previous)
+  @give_back(edit memory, left_edge)
+  (above, size) = @merge(edit memory, empty_shelves, shelf)
+  @index.insert(edit memory, empty_shelves, above, size)
+}
+
+// Puts a block at the start of the narrowest gap that fits it, and gives it the rest of the gap.
+inline fn Shelves.split(edit self, edit memory: [u8], set: SetNumber, size: u16) -> Record {
+  host = @index.best_fit(Reserved { memory }, set, size)
+  room = gap_size(memory, host)
+  @index.remove(edit memory, set, host, room)
+
   block = @new_record(memory)
   set_measure(edit memory, block, :start, measure(memory, host, :end))
   set_measure(edit memory, block, :end, measure(memory, host, :end) + size)
   set_measure(edit memory, block, :shelf_top, measure(memory, host, :shelf_top))
   set_measure(edit memory, block, :shelf_height, measure(memory, host, :shelf_height))
-
   join(edit memory, block, link(memory, host, :next))
   join(edit memory, host, block)
-  @index.insert(edit memory, block)
+
+  // The host's gap is now 0, and has to be in the index like any other.
+  @index.insert(edit memory, set, host, 0)
+  @index.insert(edit memory, set, block, room - size)
+  if room == @index.widest_gap(memory, set) { @index.remeasure(edit memory, set) }
   block
 }
 
-// Makes one gap of a block and the gaps on both sides of it, and returns the record of that gap,
-// which is then not in the index.
-inline fn Shelves.merge(edit self, edit memory: [u8], block: Record) -> Record {
+// Makes one gap of a block and the gaps on both sides of it. Returns the record and the size of
+// that gap, which is then not in the index.
+inline fn Shelves.merge(
+  edit self,
+  edit memory: [u8],
+  set: SetNumber,
+  block: Record,
+) -> (Record, u16) {
   host = link(memory, block, :previous)
-  @index.remove(edit memory, host)
-  @index.remove(edit memory, block)
-  join(edit memory, host, link(memory, block, :next))
+  next = link(memory, block, :next)
+  (from, to) = (measure(memory, host, :end), measure(memory, next, :start))
+  before = measure(memory, block, :start) - from
+  after = to - measure(memory, block, :end)
+  @index.remove(edit memory, set, host, before)
+  @index.remove(edit memory, set, block, after)
+  join(edit memory, host, next)
   @give_back(edit memory, block)
-  host
+  (host, to - from)
 }
 
 inline fn join(edit memory: [u8], first: Record, second: Record) {
