@@ -136,7 +136,7 @@ pub simd fn Atlas.place(edit self, width: Size, height: Size) -> Picture fails P
 }
 
 // Gives a picture's space back. Its pixels stay in the buffer until they're drawn over.
-pub fn Atlas.free(edit self, picture: Picture) fails UnknownPicture {
+pub simd fn Atlas.free(edit self, picture: Picture) fails UnknownPicture {
   claim never allocates
   claim fails == not (old self).has(picture)
   claim if fails { identical(self, old self) }

@@ -5,7 +5,7 @@
 // sets at once with vector instructions, and then looks in just one.
 import ./gap_set { ExactSizes, GapSets }
 import ./gap_trie { fork_size }
-import ./records { Record, Reserved }
+import ./records { Address, Record, Reserved }
 
 pub type SetNumber = u16
 
@@ -19,15 +19,15 @@ const lanes = 16
 // `sets` are tables of u16s.
 pub type GapIndex {
   // By set number. These are 0 for a set that isn't open, and go on to a whole number of steps.
-  heights: Size,
-  widest: Size,
-  shelf_counts: Size,
+  heights: Address,
+  widest: Address,
+  shelf_counts: Address,
   // By height. It's 0 if no shelf has that height.
-  set_numbers: Size,
+  set_numbers: Address,
   // The numbers of the sets that have been closed.
-  spares: Size,
+  spares: Address,
   spare_count: u16 = 0,
-  sets: Size,
+  sets: Address,
   set_size: u16,
   sets_started: u16 = 1,
   gaps: GapSets,
@@ -52,10 +52,10 @@ pub fn GapIndex.new(start: Size, capacity: Capacity, exact_sizes: ExactSizes) ->
   set_size = u16(gap_set.set_size(exact_sizes))
   widest = start + 2 * set_count.round_up(lanes)
   sets = widest + 2 * set_count.round_up(lanes)
-  forks = sets + set_count * set_size
-  shelf_counts = forks + capacity.gaps_of_at_least(exact_sizes) * fork_size
+  shelf_counts = sets + set_count * set_size
   spares = shelf_counts + 2 * set_count
   set_numbers = spares + 2 * set_count
+  forks = set_numbers + 2 * (Int(capacity.rows) + 1)
   GapIndex {
     heights: start,
     widest,
@@ -65,7 +65,7 @@ pub fn GapIndex.new(start: Size, capacity: Capacity, exact_sizes: ExactSizes) ->
     sets,
     set_size,
     gaps: GapSets.new(exact_sizes, forks),
-    end: set_numbers + 2 * (Int(capacity.rows) + 1),
+    end: forks + (capacity.gaps_of_at_least(exact_sizes) + 1) * fork_size,
   }
 }
 
@@ -88,7 +88,7 @@ pub fn GapIndex.remove_shelf(edit self, edit memory: [u8], set: SetNumber) {
   set_entry(edit memory, @shelf_counts, set, shelves_left)
   @remeasure(edit memory, set)
   if shelves_left == 0 {
-    set_entry(edit memory, @set_numbers, @height_of(memory, set), empty_shelves)
+    set_entry(edit memory, @set_numbers, entry(memory, @heights, set), empty_shelves)
     set_entry(edit memory, @heights, set, 0)
     set_entry(edit memory, @spares, @spare_count, set)
     @spare_count += 1
@@ -99,39 +99,36 @@ pub inline fn GapIndex.set_for(self, memory: [u8], height: u16) -> SetNumber {
   entry(memory, @set_numbers, height)
 }
 
-pub inline fn GapIndex.height_of(self, memory: [u8], set: SetNumber) -> u16 {
-  entry(memory, @heights, set)
-}
-
 pub inline fn GapIndex.widest_gap(self, memory: [u8], set: SetNumber) -> u16 {
   entry(memory, @widest, set)
 }
 
 // Adds a record's gap, which may have a size of 0.
-pub inline fn GapIndex.insert(
-  edit self,
-  edit memory: [u8],
-  set: SetNumber,
-  record: Record,
-  size: u16,
-) {
+pub inline fn GapIndex.insert(self, edit memory: [u8], set: SetNumber, record: Record, size: u16) {
   @gaps.insert(edit memory, @address_of(set), record, size)
   if size > @widest_gap(memory, set) { set_entry(edit memory, @widest, set, size) }
 }
 
 // Undoes `insert`. It leaves the set's widest gap as it was, so it has to be followed by inserting
-// a gap that's at least as wide, by `remove_shelf` or by `remeasure`.
-pub inline fn GapIndex.remove(
-  edit self,
-  edit memory: [u8],
-  set: SetNumber,
-  record: Record,
-  size: u16,
-) {
+// a gap that's at least as wide, or by `remove_shelf`.
+pub inline fn GapIndex.remove(self, edit memory: [u8], set: SetNumber, record: Record, size: u16) {
   @gaps.remove(edit memory, @address_of(set), record, size)
 }
 
-pub inline fn GapIndex.remeasure(self, edit memory: [u8], set: SetNumber) {
+// Removes the narrowest gap that fits, from a set whose widest does, and returns its record and its
+// size. The record is left with a gap of size 0.
+pub inline fn GapIndex.take_best_fit(
+  self,
+  edit memory: [u8],
+  set: SetNumber,
+  size: u16,
+) -> (Record, u16) {
+  (record, room) = @gaps.take_best_fit(edit memory, @address_of(set), size)
+  if room == @widest_gap(memory, set) { @remeasure(edit memory, set) }
+  (record, room)
+}
+
+inline fn GapIndex.remeasure(self, edit memory: [u8], set: SetNumber) {
   set_entry(edit memory, @widest, set, @gaps.largest(Reserved { memory }, @address_of(set)))
 }
 
@@ -139,33 +136,24 @@ pub inline fn GapIndex.remeasure(self, edit memory: [u8], set: SetNumber) {
 pub inline fn GapIndex.lowest_with_room(self, rows: Reserved, width: u16, height: u16) -> u16? {
   require height >= 1
 
-  size = 2 * lanes * ((Int(@sets_started) + lanes - 1) / lanes)
-  heights = rows.memory[@heights..][..size]
-  widest = rows.memory[@widest..][..size]
-
   // For a shelf that's too low, the waste wraps around to more than any shelf could waste.
-  var least = [u16.max_value(); lanes]
-  var at = 0
-  while at + 2 * lanes <= size {
+  var least = [u16.max_value(); lanes], at: Size = 0
+  loop {
+    heights = step_of(rows.memory, @heights + at)
+    widest = step_of(rows.memory, @widest + at)
     for lane in 0..lanes {
-      waste = heights.load_le16(at + 2 * lane) -% height
-      least[lane] = min(
-        least[lane],
-        if widest.load_le16(at + 2 * lane) >= width { waste } else { u16.max_value() },
-      )
+      has_room = widest.load_le16(2 * lane) >= width
+      waste = heights.load_le16(2 * lane) -% height
+      least[lane] = min(least[lane], if has_room { waste } else { u16.max_value() })
     }
 
     at += 2 * lanes
+    if at >= 2 * Int(@sets_started) { break }
   }
 
   var least_waste = u16.max_value()
   for lane in 0..lanes { least_waste = min(least_waste, least[lane]) }
   height.checked_add(least_waste)
-}
-
-// Returns the record with the narrowest gap that fits, in a set whose widest does.
-pub inline fn GapIndex.best_fit(self, rows: Reserved, set: SetNumber, size: u16) -> Record {
-  @gaps.best_fit(rows, @address_of(set), size)
 }
 
 fn GapIndex.unused_set(edit self, memory: [u8]) -> SetNumber {
@@ -178,10 +166,23 @@ fn GapIndex.unused_set(edit self, memory: [u8]) -> SetNumber {
   @sets_started - 1
 }
 
-inline fn GapIndex.address_of(self, set: SetNumber) -> Size { @sets + Int(set) * @set_size }
+inline fn GapIndex.address_of(self, set: SetNumber) -> Address { @sets + Int(set) * @set_size }
 
-inline fn entry(memory: [u8], start: Size, at: u16) -> u16 { memory.load_le16(start + 2 * Int(at)) }
+inline fn step_of(memory: [u8], start: Size) -> [u8] {
+  require start <= memory.size - 2 * lanes
+  claim result.size == 2 * lanes
 
-inline fn set_entry(edit memory: [u8], start: Size, at: u16, value: u16) {
+  memory[start..start + 2 * lanes]
+}
+
+inline fn entry(memory: [u8], start: Address, at: u16) -> u16 {
+  require start <= memory.size - 2 * Int(at) - 2
+
+  memory.load_le16(start + 2 * Int(at))
+}
+
+inline fn set_entry(edit memory: [u8], start: Address, at: u16, value: u16) {
+  require start <= memory.size - 2 * Int(at) - 2
+
   memory.store_le16(start + 2 * Int(at), value)
 }

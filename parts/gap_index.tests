@@ -24,13 +24,19 @@ fn Trial.drop_shelf(edit self, record: Record, height: u16, width: u16) {
 }
 
 fn Trial.find(self, width: u16, height: u16) -> Record {
-  rows = Reserved { memory: @memory }
-  lowest = @index.lowest_with_room(rows, width, height) else return no_record
-  @index.best_fit(rows, @index.set_for(@memory, lowest), width)
+  lowest =
+    @index.lowest_with_room(Reserved { memory: @memory }, width, height) else return no_record
+  @best_fit(@index.set_for(@memory, lowest), width)
 }
 
 fn Trial.find_empty_shelf(self, height: u16) -> Record {
-  @index.best_fit(Reserved { memory: @memory }, empty_shelves, height)
+  if height > @index.widest_gap(@memory, empty_shelves) { return no_record }
+  @best_fit(empty_shelves, height)
+}
+
+fn Trial.best_fit(self, set: SetNumber, size: u16) -> Record {
+  var scratch = copy @memory
+  @index.take_best_fit(edit scratch, set, size).0
 }
 
 test "the lowest shelf with room wins, and then the narrowest gap" {
@@ -85,4 +91,14 @@ test "a height that has no shelves left gives its set to the next" {
   }
 
   expect trial.index.sets_started == 2
+}
+
+test "there are forks for as many wide gaps as the shelves can hold" {
+  capacity = Capacity { width: 300, rows: 40, shelves: 40, gaps: 1000 }
+  index = GapIndex.new(1001 * record_size, capacity, 52)
+  var trial = Trial { index, memory: List.filled(index.end, u8(0)) }
+
+  // Five gaps of 52 fit across each shelf. Equal gaps would share a fork, so these all differ.
+  for n in 0..200 { trial.add(u32(n + 1), u16(1 + n % 8), u16(52 + n / 8)) }
+  expect trial.find(76, 8) == 200
 }

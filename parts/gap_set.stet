@@ -5,19 +5,23 @@
 // In both, a new record goes second in the chain of its size, and a search finds the first.
 //
 // A set is named by its address in `memory`, and is empty if its bytes are all 0.
+import hint
 import ./gap_trie { Tries, low_bits }
-import ./records { Record, Reserved, address_of, link, no_record, set_link }
+import ./records { Address, Record, Reserved, address_of, gap_size, link, no_record, set_link }
 
 // Each power of two from 16 up has a trie.
 const trie_count = 12
 const word_count = 4
+const bin_count = 64 * word_count
+
+type Bin = Int where 0 <= it < bin_count
 
 // The number of sizes, from 0 up, that have bins to themselves. More are faster, but take more
 // room.
 pub type ExactSizes = Int where fewest_exact_sizes <= it <= most_exact_sizes
 
 pub const fewest_exact_sizes = 20
-pub const most_exact_sizes = 64 * word_count - trie_count
+pub const most_exact_sizes = bin_count - trie_count
 
 // The words of occupied bins, and then each bin's root.
 pub fn set_size(exact_sizes: ExactSizes) -> Size { 8 * word_count + 4 * (exact_sizes + trie_count) }
@@ -26,8 +30,8 @@ pub fn set_size(exact_sizes: ExactSizes) -> Size { 8 * word_count + 4 * (exact_s
 pub type GapSets { exact_sizes: ExactSizes, tries: Tries }
 
 // `forks` is the address of enough forks for every gap that isn't below `exact_sizes`.
-pub fn GapSets.new(exact_sizes: ExactSizes, forks: Size) -> GapSets {
-  GapSets { exact_sizes, tries: Tries.new(forks) }
+pub fn GapSets.new(exact_sizes: ExactSizes, forks: Address) -> GapSets {
+  GapSets { exact_sizes, tries: Tries { forks } }
 }
 
 inline fn bin_of(exact_sizes: ExactSizes, size: u16) -> Int {
@@ -50,49 +54,54 @@ pub proof fn a_bin_fixes_the_high_bits(exact_sizes: ExactSizes, a: u16, b: u16) 
 
 // Adds a record with a gap of this size, which mustn't change until it has been removed. Gaps of
 // size 0 come too often to branch on, so each is put in a chain that's then forgotten.
-pub inline fn GapSets.insert(edit self, edit memory: [u8], set: Size, record: Record, size: u16) {
-  if size >= @exact_sizes { return @insert_large(edit memory, set, record, size) }
-
-  first = memory.load_le32(root_slot(set, size))
-  slot = slot_after(first, root_slot(set, size))
-  after = memory.load_le32(slot)
-  memory.store_le32(slot, record)
-  set_link(edit memory, record, :previous_equal, first)
-  set_link(edit memory, record, :next_equal, after)
-  set_link(edit memory, after, :previous_equal, record)
-  memory.store_le32(root_slot(set, 0), no_record)
-  mark(edit memory, set, size)
+pub inline fn GapSets.insert(self, edit memory: [u8], set: Address, record: Record, size: u16) {
+  if size < @exact_sizes {
+    insert_small(edit memory, set, record, size)
+  } else {
+    hint.cold_path()
+    @insert_large(edit memory, set, record, size)
+  }
 }
 
 // Removes a record that's in the set, and has a gap of this size.
-pub inline fn GapSets.remove(edit self, edit memory: [u8], set: Size, record: Record, size: u16) {
-  if size >= @exact_sizes { return @remove_large(edit memory, set, record, size) }
-
-  before = link(memory, record, :previous_equal)
-  after = link(memory, record, :next_equal)
-  memory.store_le32(slot_after(before, root_slot(set, size)), after)
-  set_link(edit memory, after, :previous_equal, before)
-  unmark_if(edit memory, set, size, (before | after) == no_record)
+pub inline fn GapSets.remove(self, edit memory: [u8], set: Address, record: Record, size: u16) {
+  if size < @exact_sizes {
+    remove_small(edit memory, set, record, size)
+  } else {
+    hint.cold_path()
+    @remove_large(edit memory, set, record, size)
+  }
 }
 
-// Returns a record with the smallest gap that's at least `size`, or no_record.
-pub inline fn GapSets.best_fit(self, rows: Reserved, set: Size, size: u16) -> Record {
+// Removes the smallest gap that's at least `size`, and returns its record and its size. There has
+// to be one. The record is left as if it had been inserted with a gap of size 0.
+pub inline fn GapSets.take_best_fit(
+  self,
+  edit memory: [u8],
+  set: Address,
+  size: u16,
+) -> (Record, u16) {
   require size >= 1
 
-  var bin = bin_of(@exact_sizes, size)
-  if size >= @exact_sizes {
-    found = @tries.best_fit(rows, root_slot(set, bin), size)
-    if found != no_record { return found }
-    bin += 1
+  bin = if size < @exact_sizes { first_occupied(memory, set, size) } else { bin_count }
+  if bin >= @exact_sizes {
+    hint.cold_path()
+    return @take_large(edit memory, set, size)
   }
 
-  occupied = first_occupied(rows.memory, set, bin) else return no_record
-  top = rows.memory.load_le32(root_slot(set, occupied))
-  if occupied < @exact_sizes { top } else { @tries.smallest(rows, top) }
+  record = root(memory, set, bin)
+  after = link(memory, record, :next_equal)
+  set_root(edit memory, set, bin, after)
+  set_link(edit memory, record, :next_equal, no_record)
+  set_link(edit memory, after, :previous_equal, no_record)
+  unmark_if(edit memory, set, bin, after == no_record)
+  (record, u16(bin))
 }
 
 // Returns the size of the largest gap, or 0 if there's none.
-pub inline fn GapSets.largest(self, rows: Reserved, set: Size) -> u16 {
+pub inline fn GapSets.largest(self, rows: Reserved, set: Address) -> u16 {
+  require has_bin(rows.memory, set, 0)
+
   for word in reverse 0..word_count {
     bins = rows.memory.load_le64(set + 8 * word)
     if bins != 0 {
@@ -105,44 +114,117 @@ pub inline fn GapSets.largest(self, rows: Reserved, set: Size) -> u16 {
   0
 }
 
-fn GapSets.insert_large(edit self, edit memory: [u8], set: Size, record: Record, size: u16) {
+inline fn insert_small(edit memory: [u8], set: Address, record: Record, bin: Bin) {
+  require has_bin(memory, set, bin)
+
+  first = root(memory, set, bin)
+  slot = slot_after(memory, set, bin, first)
+  after = memory.load_le32(slot)
+  memory.store_le32(slot, record)
+  set_link(edit memory, record, :previous_equal, first)
+  set_link(edit memory, record, :next_equal, after)
+  set_link(edit memory, after, :previous_equal, record)
+  set_root(edit memory, set, 0, no_record)
+  mark(edit memory, set, bin)
+}
+
+inline fn remove_small(edit memory: [u8], set: Address, record: Record, bin: Bin) {
+  require has_bin(memory, set, bin)
+
+  before = link(memory, record, :previous_equal)
+  after = link(memory, record, :next_equal)
+  memory.store_le32(slot_after(memory, set, bin, before), after)
+  set_link(edit memory, after, :previous_equal, before)
+  unmark_if(edit memory, set, bin, (before | after) == no_record)
+}
+
+fn GapSets.insert_large(self, edit memory: [u8], set: Address, record: Record, size: u16) {
   bin = bin_of(@exact_sizes, size)
   @tries.insert(edit memory, root_slot(set, bin), record, size)
   mark(edit memory, set, bin)
 }
 
-fn GapSets.remove_large(edit self, edit memory: [u8], set: Size, record: Record, size: u16) {
+fn GapSets.remove_large(self, edit memory: [u8], set: Address, record: Record, size: u16) {
   bin = bin_of(@exact_sizes, size)
   @tries.remove(edit memory, root_slot(set, bin), record, size)
-  unmark_if(edit memory, set, bin, memory.load_le32(root_slot(set, bin)) == no_record)
+  unmark_if(edit memory, set, bin, root(memory, set, bin) == no_record)
 }
 
-inline fn first_occupied(memory: [u8], set: Size, from: Int) -> Int? {
-  var wanted = u64.max_value() <<% (from % 64)
-  for word in from / 64..word_count {
-    bins = memory.load_le64(set + 8 * word) & wanted
-    if bins != 0 { return 64 * word + bins.trailing_zeros() }
-    wanted = u64.max_value()
+// `take_best_fit`, when no gap that has a bin to itself fits.
+fn GapSets.take_large(self, edit memory: [u8], set: Address, size: u16) -> (Record, u16) {
+  hint.no_inline()
+  bin = bin_of(@exact_sizes, size)
+  var record = no_record
+  if size >= @exact_sizes {
+    record = @tries.best_fit(Reserved { memory }, root_slot(set, bin), size)
   }
 
-  none
+  if record == no_record {
+    top = root(memory, set, first_occupied(memory, set, bin + 1))
+    record = @tries.smallest(Reserved { memory }, top)
+  }
+
+  room = gap_size(memory, record)
+  @remove_large(edit memory, set, record, room)
+  set_link(edit memory, record, :previous_equal, no_record)
+  set_link(edit memory, record, :next_equal, no_record)
+  (record, room)
+}
+
+// Returns the first bin from this one on that has anything in it, or bin_count.
+inline fn first_occupied(memory: [u8], set: Address, from: Bin) -> Int {
+  require has_bin(memory, set, 0)
+  claim from <= result <= bin_count
+
+  near = memory.load_le64(set + 8 * (from >> 6)) >> (from & 63)
+  if near != 0 { return from + near.trailing_zeros() }
+  for word in (from >> 6) + 1..word_count {
+    bins = memory.load_le64(set + 8 * word)
+    if bins != 0 { return 64 * word + bins.trailing_zeros() }
+  }
+
+  bin_count
 }
 
 // The address of the link that follows a record in a chain, or of the chain's root for no_record.
-// Which it is can't be predicted, so this doesn't branch.
-inline fn slot_after(record: Record, root: Int) -> Int {
-  slot = address_of(record, :next_equal)
-  if record == no_record { root } else { slot }
+// Which it is can't be predicted, so both are worked out, and the choice needs no branch.
+inline fn slot_after(memory: [u8], set: Address, bin: Bin, record: Record) -> Int {
+  require has_bin(memory, set, bin), records.has_record(memory, record)
+  claim 0 <= result <= memory.size - 4
+
+  (top, slot) = (root_slot(set, bin), address_of(record, :next_equal))
+  if record == no_record { top } else { slot }
 }
 
-inline fn mark(edit memory: [u8], set: Size, bin: Int) {
-  word = set + 8 * (bin / 64)
-  memory.store_le64(word, memory.load_le64(word) | (u64(1) << (bin % 64)))
+inline fn mark(edit memory: [u8], set: Address, bin: Bin) {
+  require has_bin(memory, set, bin)
+
+  word = set + 8 * (bin >> 6)
+  memory.store_le64(word, memory.load_le64(word) | (u64(1) << (bin & 63)))
 }
 
-inline fn unmark_if(edit memory: [u8], set: Size, bin: Int, is_emptied: Bool) {
-  word = set + 8 * (bin / 64)
-  memory.store_le64(word, memory.load_le64(word) & ~(u64(is_emptied) << (bin % 64)))
+inline fn unmark_if(edit memory: [u8], set: Address, bin: Bin, is_emptied: Bool) {
+  require has_bin(memory, set, bin)
+
+  word = set + 8 * (bin >> 6)
+  memory.store_le64(word, memory.load_le64(word) & ~(u64(is_emptied) << (bin & 63)))
 }
 
-inline fn root_slot(set: Size, bin: Int) -> Int { set + 8 * word_count + 4 * bin }
+inline fn root(memory: [u8], set: Address, bin: Bin) -> Record {
+  require has_bin(memory, set, bin)
+
+  memory.load_le32(root_slot(set, bin))
+}
+
+inline fn set_root(edit memory: [u8], set: Address, bin: Bin, record: Record) {
+  require has_bin(memory, set, bin)
+
+  memory.store_le32(root_slot(set, bin), record)
+}
+
+// One check of bounds covers a bin's root, and all of the set before it.
+inline fn has_bin(memory: [u8], set: Address, bin: Bin) -> Bool {
+  root_slot(set, bin) + 4 <= memory.size
+}
+
+inline fn root_slot(set: Address, bin: Bin) -> Int { set + 8 * word_count + 4 * bin }

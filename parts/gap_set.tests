@@ -7,14 +7,14 @@ import ./records { gap_size, record_size, set_gap }
 type Trial {
   memory: List<u8>,
   sets: GapSets,
-  set: Size,
+  set: Address,
   members: List<Record>,
   spare: List<Record>,
 }
 
 fn Trial.new(count: Size, exact_sizes: ExactSizes) -> Trial {
   forks = (count + 1) * record_size
-  set = forks + count * fork_size
+  set = forks + (count + 1) * fork_size
   Trial {
     memory: List.filled(set + set_size(exact_sizes), u8(0)),
     sets: GapSets.new(exact_sizes, forks),
@@ -40,17 +40,25 @@ fn Trial.drop_one(edit self, pick: Size) {
 }
 
 fn Trial.check_search(self, size: u16) {
-  rows = Reserved { memory: @memory }
+  largest = @members.map(record => gap_size(@memory, record)).max() else 0
+  expect @sets.largest(Reserved { memory: @memory }, @set) == largest
+
   roomy = @members.filter(record => gap_size(@memory, record) >= size)
-  wanted = roomy.min_by(record => gap_size(@memory, record)) else no_record
-  expect @sets.best_fit(rows, @set, size) == wanted
-  expect @sets.largest(rows, @set)
-    == (@members.map(record => gap_size(@memory, record)).max() else 0)
+  wanted = roomy.min_by(record => gap_size(@memory, record)) else return
+  var scratch = copy @memory
+  expect @sets.take_best_fit(edit scratch, @set, size) == (wanted, gap_size(@memory, wanted))
+}
+
+// Takes the best fit, as a placement does, and so leaves its record with a gap of 0.
+fn Trial.fill(edit self, size: u16) {
+  if size > @sets.largest(Reserved { memory: @memory }, @set) { return }
+  (record, _) = @sets.take_best_fit(edit @memory, @set, size)
+  set_gap(edit @memory, record, 0)
 }
 
 // No cell is 0 wide, so that's never searched for.
 type Wanted = u16 where it >= 1
-type Step = add(u16) | drop_one(u8) | search(Wanted)
+type Step = add(u16) | drop_one(u8) | search(Wanted) | fill(Wanted)
 
 test "it finds what a search of a plain list does" (steps: List<Step>, exact_sizes: ExactSizes) {
   var trial = Trial.new(steps.size, exact_sizes)
@@ -58,6 +66,7 @@ test "it finds what a search of a plain list does" (steps: List<Step>, exact_siz
     match step {
       :add(size) => trial.add(size)
       :drop_one(pick) => trial.drop_one(pick)
+      :fill(size) => trial.fill(size)
       :search(size) => trial.check_search(size)
     }
   }
@@ -70,6 +79,8 @@ test "crowded bins stay right, and are all zeros again once they're emptied" {
   for _ in 0..1500 {
     if rng.chance(0.55) {
       trial.add(u16(rng.between(low, high)))
+    } else if rng.chance(0.2) {
+      trial.fill(u16(rng.between(max(low, 1), high)))
     } else {
       trial.drop_one(rng.below(60))
     }

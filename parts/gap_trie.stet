@@ -6,11 +6,12 @@
 // from the records because few gaps are wide enough to need one.
 //
 // A trie is named by its `root`, which is the address of the link to its top.
-import ./records { Record, Reserved, gap_size, link, no_record, set_link }
+import ./records { Address, Record, Reserved, gap_size, link, no_record, set_link }
 
 pub const fork_size = 8
 
-// Fork 0 doesn't exist, and ends the list of spares.
+// Fork 0 is never used. Its `smaller` starts the list of the forks that have been given back, and
+// its `larger` counts those that have ever been used.
 type Fork = u32
 
 table Side | offset: Size {
@@ -18,18 +19,11 @@ table Side | offset: Size {
   larger   | 4
 }
 
-pub type Tries {
-  // The address of fork 1.
-  forks: Size,
-  forks_started: Fork = 0,
-  // The forks that have been given back, linked by `smaller`.
-  first_spare: Fork = 0,
-}
-
-pub fn Tries.new(forks: Size) -> Tries { Tries { forks } }
+// The address of the forks, which have to start as zeros.
+pub data Tries { forks: Address }
 
 // Adds a record, whose gap mustn't change until it has been removed.
-pub fn Tries.insert(edit self, edit memory: [u8], root: Size, record: Record, size: u16) {
+pub fn Tries.insert(self, edit memory: [u8], root: Size, record: Record, size: u16) {
   slot = @find_slot(memory, root, size)
   equal = memory.load_le32(slot)
   if equal == no_record {
@@ -47,7 +41,7 @@ pub fn Tries.insert(edit self, edit memory: [u8], root: Size, record: Record, si
 }
 
 // Removes a record that's in the trie.
-pub fn Tries.remove(edit self, edit memory: [u8], root: Size, record: Record, size: u16) {
+pub fn Tries.remove(self, edit memory: [u8], root: Size, record: Record, size: u16) {
   slot = @find_slot(memory, root, size)
   var heir = link(memory, record, :next_equal)
   if memory.load_le32(slot) != record {
@@ -155,28 +149,32 @@ inline fn Tries.child(self, memory: [u8], node: Record, side: Side) -> Record {
 }
 
 inline fn Tries.child_slot(self, memory: [u8], node: Record, side: Side) -> Int {
-  @address_of(fork_of(memory, node)) + side.offset
+  @address_of(fork_of(memory, node), side)
 }
 
 // Returns a fork with no children.
-inline fn Tries.new_fork(edit self, edit memory: [u8]) -> Fork {
-  if @first_spare == 0 {
-    @forks_started += 1
-    return @forks_started
+inline fn Tries.new_fork(self, edit memory: [u8]) -> Fork {
+  spare = memory.load_le32(@address_of(0, :smaller))
+  if spare == 0 {
+    fresh = memory.load_le32(@address_of(0, :larger)) + 1
+    memory.store_le32(@address_of(0, :larger), fresh)
+    return fresh
   }
 
-  at = @address_of(@first_spare)
-  next_spare = memory.load_le32(at)
-  memory.store_le32(at, no_record)
-  replace(edit @first_spare, next_spare)
+  memory.store_le32(@address_of(0, :smaller), memory.load_le32(@address_of(spare, :smaller)))
+  memory.store_le32(@address_of(spare, :smaller), no_record)
+  spare
 }
 
 // Takes back a fork that has no children.
-inline fn Tries.give_back(edit self, edit memory: [u8], fork: Fork) {
-  memory.store_le32(@address_of(fork), replace(edit @first_spare, fork))
+inline fn Tries.give_back(self, edit memory: [u8], fork: Fork) {
+  memory.store_le32(@address_of(fork, :smaller), memory.load_le32(@address_of(0, :smaller)))
+  memory.store_le32(@address_of(0, :smaller), fork)
 }
 
-inline fn Tries.address_of(self, fork: Fork) -> Int { @forks + (Int(fork) - 1) * fork_size }
+inline fn Tries.address_of(self, fork: Fork, side: Side) -> Int {
+  @forks + Int(fork) * fork_size + side.offset
+}
 
 inline fn fork_of(memory: [u8], node: Record) -> Fork { link(memory, node, :previous_equal) }
 

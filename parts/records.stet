@@ -9,6 +9,9 @@
 // them, so a search follows their links without validating them.
 pub data Reserved { memory: [u8] }
 
+// A byte of the reserved rows. The largest buffer has fewer than 2^36.
+pub type Address = Int where 0 <= it < 1 << 40
+
 // Records are numbered from the start of the reserved rows.
 pub type Record = u32
 
@@ -37,11 +40,18 @@ pub table Link   | offset: Size {
 
 const serial_offset = 0
 
+// Every access below requires this and no more, so a record's bounds are checked only once.
+pub inline fn has_record(memory: [u8], record: Record) -> Bool { record < (memory.size >> 5) }
+
 pub inline fn measure(memory: [u8], record: Record, field: Measure) -> u16 {
+  require has_record(memory, record)
+
   memory.load_le16(start_of(record) + field.offset)
 }
 
 pub inline fn set_measure(edit memory: [u8], record: Record, field: Measure, pixels: u16) {
+  require has_record(memory, record)
+
   memory.store_le16(start_of(record) + field.offset, pixels)
 }
 
@@ -50,19 +60,27 @@ pub inline fn gap_size(memory: [u8], record: Record) -> u16 {
 }
 
 pub inline fn link(memory: [u8], record: Record, field: Link) -> Record {
+  require has_record(memory, record)
+
   memory.load_le32(address_of(record, field))
 }
 
 pub inline fn set_link(edit memory: [u8], record: Record, field: Link, to: Record) {
+  require has_record(memory, record)
+
   memory.store_le32(address_of(record, field), to)
 }
 
 // Says which placement a picture's record belongs to. It's 0 in every other record.
 pub inline fn serial(memory: [u8], record: Record) -> u64 {
+  require has_record(memory, record)
+
   memory.load_le64(start_of(record) + serial_offset)
 }
 
 pub inline fn set_serial(edit memory: [u8], record: Record, number: u64) {
+  require has_record(memory, record)
+
   memory.store_le64(start_of(record) + serial_offset, number)
 }
 

@@ -168,22 +168,20 @@ fn Shelves.free_shelf(edit self, edit memory: [u8], set: SetNumber, left_edge: R
 
 // Puts a block at the start of the narrowest gap that fits it, and gives it the rest of the gap.
 inline fn Shelves.split(edit self, edit memory: [u8], set: SetNumber, size: u16) -> Record {
-  host = @index.best_fit(Reserved { memory }, set, size)
-  room = gap_size(memory, host)
-  @index.remove(edit memory, set, host, room)
+  (host, room) = @index.take_best_fit(edit memory, set, size)
+  start = measure(memory, host, :end)
+  top = measure(memory, host, :shelf_top)
+  height = measure(memory, host, :shelf_height)
+  next = link(memory, host, :next)
 
   block = @new_record(memory)
-  set_measure(edit memory, block, :start, measure(memory, host, :end))
-  set_measure(edit memory, block, :end, measure(memory, host, :end) + size)
-  set_measure(edit memory, block, :shelf_top, measure(memory, host, :shelf_top))
-  set_measure(edit memory, block, :shelf_height, measure(memory, host, :shelf_height))
-  join(edit memory, block, link(memory, host, :next))
+  set_measure(edit memory, block, :start, start)
+  set_measure(edit memory, block, :end, start + size)
+  set_measure(edit memory, block, :shelf_top, top)
+  set_measure(edit memory, block, :shelf_height, height)
+  join(edit memory, block, next)
   join(edit memory, host, block)
-
-  // The host's gap is now 0, and has to be in the index like any other.
-  @index.insert(edit memory, set, host, 0)
   @index.insert(edit memory, set, block, room - size)
-  if room == @index.widest_gap(memory, set) { @index.remeasure(edit memory, set) }
   block
 }
 
