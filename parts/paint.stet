@@ -1,7 +1,7 @@
 // Writes a picture and its border into the buffer.
 //
 // Rows are short and far apart, so nearly all of the time goes in waiting for memory. Each row is
-// therefore prefetched, and is then written from left to right with as few stores as possible.
+// therefore prefetched, and is then written with as few stores as possible.
 
 // A row has at most 65,535 pixels of 16 bytes.
 pub type RowBytes = Int where 0 <= it <= 65_535 * 16
@@ -14,7 +14,7 @@ pub data Frame { start: Size, stride: RowBytes, size: RowBytes, rows: RowCount }
 // border and after `margin` bytes of it.
 pub data Inset { top: RowCount, lines: RowCount, margin: RowBytes, line_size: RowBytes }
 
-const rows_ahead = 3
+const rows_ahead = 2
 const cache_line = 64
 
 // The most that copy_short_lines is used for.
@@ -53,15 +53,24 @@ pub simd fn paint(edit buffer: [u8], frame: Frame, inset: Inset, pixels: [u8]) {
 inline fn copy_any_lines(edit buffer: [u8], frame: Frame, inset: Inset, pixels: [u8]) {
   (margin, size) = (inset.margin, inset.line_size)
   each_row(edit buffer, frame, inset.top, inset.top + inset.lines, (edit row, line) => {
-    clear_margin(edit row[..margin])
+    clear_margins(edit row, margin, size)
     row[margin..margin + size].copy_from(pixels[line * size..][..size])
-    clear_margin(edit row[margin + size..])
   })
 }
 
-// The usual margin is one pixel of four bytes, which isn't worth a call.
-inline fn clear_margin(edit margin: [u8]) {
-  if margin.size == 4 { margin.store_le32(0, 0) } else { margin.fill(0) }
+// Makes as few calls as it can. The usual margin is one pixel of four bytes, which needs none.
+inline fn clear_margins(edit row: [u8], margin: RowBytes, line_size: RowBytes) {
+  if row.size == line_size { return }
+
+  if margin == 4 {
+    row.store_le32(0, 0)
+    row.store_le32(margin + line_size, 0)
+  } else if line_size <= short_line {
+    row.fill(0)
+  } else {
+    row[..margin].fill(0)
+    row[margin + line_size..].fill(0)
+  }
 }
 
 // Copies each line in `count` moves of `step` bytes, of which the last may overlap the one before.
