@@ -155,7 +155,7 @@ pub fn Atlas.draw(edit self, picture: Picture, pixels: [u8]) fails UnknownPictur
     == ((old self).has(picture)
       and pixels.size == picture.height * (picture.width * @options.bytes_per_pixel))
   claim if fails { identical(self, old self) }
-  tested claim every at, byte in old @buffer {
+  claim every at, byte in old @buffer {
     bottom = picture.y - @options.padding + max(picture.height + 2 * @options.padding, 1)
     @buffer[at] == byte or covers(@options, picture, bottom, at)
   }
@@ -169,7 +169,8 @@ pub fn Atlas.draw(edit self, picture: Picture, pixels: [u8]) fails UnknownPictur
   cell = @cell_of(picture)
   padding = @options.padding
   frame = Frame {
-    start: cell.y * @row_size() + cell.x * pixel_size,
+    top: cell.y,
+    left: cell.x * pixel_size,
     stride: @row_size(),
     size: cell.width * pixel_size,
     rows: cell.height,

@@ -7,8 +7,16 @@
 pub type RowBytes = Int where 0 <= it <= 65_535 * 16
 pub type RowCount = Int where 0 <= it <= 65_535
 
-// The bytes of a picture and its border: `rows` runs of `size` bytes, which are `stride` apart.
-pub data Frame { start: Size, stride: RowBytes, size: RowBytes, rows: RowCount }
+// The bytes of a picture and its border: `rows` runs of `size` bytes, which are `stride` apart. The
+// first is `left` bytes into row `top` of the buffer.
+pub data Frame { top: RowCount, left: RowBytes, stride: RowBytes, size: RowBytes, rows: RowCount }
+
+inline fn Frame.row_start(self, y: Int) -> Int { (@top + y) * @stride + @left }
+
+// Whether a byte of the buffer is in the frame, in a row above `end_row`.
+pub spec fn Frame.covers(self, end_row: Int, byte: Int) -> Bool {
+  any y in @top..@top + end_row { 0 <= byte - (y * @stride + @left) < @size }
+}
 
 // Where the picture is inside its frame: `lines` rows of `line_size` bytes, below `top` rows of
 // border and after `margin` bytes of it.
@@ -22,11 +30,10 @@ const short_line = 128
 const short_margin = 8
 
 pub simd fn paint(edit buffer: [u8], frame: Frame, inset: Inset, pixels: [u8]) {
-  require pixels.size == inset.lines * inset.line_size
+  require pixels.size == inset.lines * inset.line_size, inset.top + inset.lines <= frame.rows
+  claim every at, byte in old buffer { buffer[at] == byte or frame.covers(frame.rows, at) }
 
-  for y in 0..rows_ahead {
-    prefetch_row(buffer, frame.start + y * frame.stride, frame.size)
-  }
+  for y in 0..rows_ahead { prefetch_row(buffer, frame.row_start(y), frame.size) }
 
   each_row(edit buffer, frame, 0, inset.top, (edit row, _) => row.fill(0))
 
@@ -51,6 +58,10 @@ pub simd fn paint(edit buffer: [u8], frame: Frame, inset: Inset, pixels: [u8]) {
 }
 
 inline fn copy_any_lines(edit buffer: [u8], frame: Frame, inset: Inset, pixels: [u8]) {
+  claim every at, byte in old buffer {
+    buffer[at] == byte or frame.covers(inset.top + inset.lines, at)
+  }
+
   (margin, size) = (inset.margin, inset.line_size)
   each_row(edit buffer, frame, inset.top, inset.top + inset.lines, (edit row, line) => {
     clear_margins(edit row, margin, size)
@@ -84,6 +95,9 @@ inline fn copy_short_lines<step, count>(
   require (count - 1) * step <= inset.line_size <= count * step
   require inset.margin <= min(step, short_margin), frame.size == inset.line_size + 2 * inset.margin
   require pixels.size == inset.lines * inset.line_size
+  claim every at, byte in old buffer {
+    buffer[at] == byte or frame.covers(inset.top + inset.lines, at)
+  }
 
   (margin, size, rim) = (inset.margin, inset.line_size, min(step, short_margin))
   each_row(edit buffer, frame, inset.top, inset.top + inset.lines, (edit row, line) => {
@@ -106,10 +120,14 @@ inline fn each_row(
   end: RowCount,
   write: fn(edit [u8], RowCount),
 ) {
+  claim every at, byte in old buffer { buffer[at] == byte or frame.covers(end, at) }
+
   for y in first..end {
+    invariant every at, byte in old buffer { buffer[at] == byte or frame.covers(y, at) }
+
     ahead = min(y + rows_ahead, frame.rows - 1)
-    prefetch_row(buffer, frame.start + ahead * frame.stride, frame.size)
-    write(edit buffer[frame.start + y * frame.stride..][..frame.size], y - first)
+    prefetch_row(buffer, frame.row_start(ahead), frame.size)
+    write(edit buffer[frame.row_start(y)..][..frame.size], y - first)
   }
 }
 

@@ -3,7 +3,7 @@ import random
 // The plain version, which clears each row and then copies its line.
 fn plain_paint(edit buffer: [u8], frame: Frame, inset: Inset, pixels: [u8]) {
   for y in 0..frame.rows {
-    edit row = buffer[frame.start + y * frame.stride..][..frame.size]
+    edit row = buffer[(frame.top + y) * frame.stride + frame.left..][..frame.size]
     row.fill(0)
 
     line = y - inset.top
@@ -17,10 +17,17 @@ fn plain_paint(edit buffer: [u8], frame: Frame, inset: Inset, pixels: [u8]) {
 // The frame ends at the buffer's last byte, and has three bytes of a neighbor before each row.
 fn compare(inset: Inset) {
   size = max(inset.line_size + 2 * inset.margin, 1)
-  frame = Frame { start: 3, stride: size + 3, size, rows: max(inset.lines + 2 * inset.top, 1) }
+  frame = Frame {
+    top: 1,
+    left: 3,
+    stride: size + 3,
+    size,
+    rows: max(inset.lines + 2 * inset.top, 1),
+  }
+
   var rng = random.new(size)
   pixels = rng.bytes(inset.lines * inset.line_size)
-  var fast = List.filled(frame.rows * frame.stride, u8(0xee))
+  var fast = List.filled((1 + frame.rows) * frame.stride, u8(0xee))
   var plain = copy fast
 
   paint(edit fast, frame, inset, pixels)

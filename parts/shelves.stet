@@ -50,6 +50,8 @@ pub fn allowance(capacity: Capacity) -> Size {
 
 // Lays out a record for each gap, and then the fastest index that fits in the allowance.
 pub fn plan_memory(capacity: Capacity) -> GapIndex {
+  claim result.end <= allowance(capacity)
+
   start = (capacity.gaps + 1) * record_size
   for fewer in 0..most_exact_sizes - fewest_exact_sizes by 16 {
     index = GapIndex.new(start, capacity, most_exact_sizes - fewer)
