@@ -149,7 +149,7 @@ pub simd fn Atlas.free(edit self, picture: Picture) fails UnknownPicture {
 
 // Copies a picture's pixels in, row by row from the top, and sets its border to zeros so that
 // nothing that was there before can bleed into it.
-pub fn Atlas.draw(edit self, picture: Picture, pixels: [u8]) fails UnknownPicture | WrongSize {
+pub simd fn Atlas.draw(edit self, picture: Picture, pixels: [u8]) fails UnknownPicture | WrongSize {
   claim never allocates
   claim succeeds
     == ((old self).has(picture)

@@ -5,7 +5,6 @@
 // In both, a new record goes second in the chain of its size, and a search finds the first.
 //
 // A set is named by its address in `memory`, and is empty if its bytes are all 0.
-import hint
 import ./gap_trie { Tries, low_bits }
 import ./records { Address, Record, Reserved, address_of, gap_size, link, no_record, set_link }
 
@@ -58,7 +57,6 @@ pub inline fn GapSets.insert(self, edit memory: [u8], set: Address, record: Reco
   if size < @exact_sizes {
     insert_small(edit memory, set, record, size)
   } else {
-    hint.cold_path()
     @insert_large(edit memory, set, record, size)
   }
 }
@@ -68,7 +66,6 @@ pub inline fn GapSets.remove(self, edit memory: [u8], set: Address, record: Reco
   if size < @exact_sizes {
     remove_small(edit memory, set, record, size)
   } else {
-    hint.cold_path()
     @remove_large(edit memory, set, record, size)
   }
 }
@@ -84,10 +81,7 @@ pub inline fn GapSets.take_best_fit(
   require size >= 1
 
   bin = if size < @exact_sizes { first_occupied(memory, set, size) } else { bin_count }
-  if bin >= @exact_sizes {
-    hint.cold_path()
-    return @take_large(edit memory, set, size)
-  }
+  if bin >= @exact_sizes { return @take_large(edit memory, set, size) }
 
   record = root(memory, set, bin)
   after = link(memory, record, :next_equal)
@@ -152,7 +146,6 @@ fn GapSets.remove_large(self, edit memory: [u8], set: Address, record: Record, s
 
 // `take_best_fit`, when no gap that has a bin to itself fits.
 fn GapSets.take_large(self, edit memory: [u8], set: Address, size: u16) -> (Record, u16) {
-  hint.no_inline()
   bin = bin_of(@exact_sizes, size)
   var record = no_record
   if size >= @exact_sizes {

@@ -29,7 +29,7 @@ const cache_line = 64
 const short_line = 128
 const short_margin = 8
 
-pub simd fn paint(edit buffer: [u8], frame: Frame, inset: Inset, pixels: [u8]) {
+pub inline fn paint(edit buffer: [u8], frame: Frame, inset: Inset, pixels: [u8]) {
   require pixels.size == inset.lines * inset.line_size, inset.top + inset.lines <= frame.rows
   claim every at, byte in old buffer { buffer[at] == byte or frame.covers(frame.rows, at) }
 
