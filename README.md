@@ -49,24 +49,30 @@ demo/main.stet prints a tiny atlas as pictures come and go. Build it with
 | `max_waste_percent` | 50 | If the best shelf with room is taller than the picture and its border by more than this, a new shelf is cut, provided that one can be. With `none`, a shelf in use is always preferred. |
 
 The reserved rows take 40 bytes for each picture, 80 for each shelf that there could be, and a few
-kilobytes of index. In the example that's 33 rows of the 1,024. With one byte a pixel it's four times
-as many, so make such a buffer taller. Only the first `usable_height` rows need to be uploaded.
+kilobytes besides. A record takes 32 of each 40, and the rest goes on the index. In the example
+that's 33 rows of the 1,024. With one byte a pixel it's four times as many, so make such a buffer
+taller. Only the first `usable_height` rows need to be uploaded.
 
 ## Speed
-A placement looks once at each height of shelf that's tall enough, until it finds room. A
-4096 x 4096 atlas can't have more than 90 different heights. The work is bounded by the atlas's size,
-however many pictures there are. These times are from bench/main.stet, on one x86-64 machine, for a
-full atlas whose pictures are replaced at random. They include the benchmark's own list of pictures.
+A placement compares every height of shelf at once, 16 to a step, and then takes the tightest gap of
+the best height. A 4096 x 4096 atlas can't have more than 90 different heights. The work is bounded
+by the atlas's size, however many pictures there are. These times are from bench/main.stet, on one
+x86-64 machine, for a full atlas whose pictures are replaced at random. They include the benchmark's
+own list of pictures.
 
 | Atlas | Pictures | Area covered | A place or a free |
 |-|-:|-:|-:|
-| 1024 x 1024, glyphs | 2,100 | 83% | 50 ns |
-| 4096 x 4096, glyphs | 36,000 | 88% | 75 ns |
-| 4096 x 4096, sprites | 600 | 68% | 85 ns |
-| 4096 x 4096, both | 14,000 | 69% | 70 ns |
-| 8192 x 8192, specks | 1,100,000 | 90% | 185 ns |
+| 1024 x 1024, glyphs | 2,100 | 83% | 45 ns |
+| 4096 x 4096, glyphs | 36,000 | 88% | 40 ns |
+| 4096 x 4096, sprites | 600 | 68% | 40 ns |
+| 4096 x 4096, both | 14,000 | 69% | 30 ns |
+| 8192 x 8192, specks | 1,100,000 | 90% | 120 ns |
 
-A refusal that has to look at 89 heights takes about 450 ns.
+A refusal that has to look at 89 heights takes about 15 ns.
+
+bench/levels.stet plays a game's cache of glyphs and sprites in a 4096 x 4096 atlas. Its 100 levels
+place and free about 11 million pictures and ask about 50 million, in 1.8 s. Drawing every picture
+too makes that 7 to 8 s, most of which is spent waiting for memory.
 
 ## What's proved
 These are about calls that return or fail, and not ones that panic.
@@ -76,6 +82,7 @@ These are about calls that return or fail, and not ones that panic.
   tested.
 - `free` is refused exactly when `has` is false, and `draw` exactly when `has` is false or the
   pixels are the wrong size. That `has` gives the right answer is only tested.
+- The tables of records and of the index are laid out within the bytes that are set aside for them.
 
 ## What's only tested
 The three rules of placement aren't proved:
@@ -85,6 +92,7 @@ The three rules of placement aren't proved:
 - Once everything is freed, the whole usable area fits again.
 
 tests/rules.tests checks them at each step of random runs, against a plain version in
-tests/plain.tests. test/large.stet fills a large atlas and reads every picture back. That the records
-fit in the reserved rows is only tested too. Indexes, sums and the ranges of sizes and options are
-checked at run time, so a negative width, for example, panics.
+tests/plain.tests. tests/answers.tests pins the choice among equal gaps, and parts/paint.tests
+compares drawing with a plain loop. test/large.stet fills a large atlas and reads every picture
+back. That the tables are large enough for `max_pictures` is only tested too. Indexes, sums and the
+ranges of sizes and options are checked at run time, so a negative width, for example, panics.
