@@ -82,7 +82,6 @@ These are about calls that return or fail, and not ones that panic.
   tested.
 - `free` is refused exactly when `has` is false, and `draw` exactly when `has` is false or the
   pixels are the wrong size. That `has` gives the right answer is only tested.
-- The tables of records and of the index are laid out within the bytes that are set aside for them.
 
 ## What's only tested
 The three rules of placement aren't proved:
@@ -94,5 +93,5 @@ The three rules of placement aren't proved:
 tests/rules.tests checks them at each step of random runs, against a plain version in
 tests/plain.tests. tests/answers.tests pins the choice among equal gaps, and parts/paint.tests
 compares drawing with a plain loop. test/large.stet fills a large atlas and reads every picture
-back. That the tables are large enough for `max_pictures` is only tested too. Indexes, sums and the
-ranges of sizes and options are checked at run time, so a negative width, for example, panics.
+back. That the records fit in the reserved rows is only tested too. Indexes, sums and the ranges of
+sizes and options are checked at run time, so a negative width, for example, panics.
