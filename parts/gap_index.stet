@@ -5,7 +5,7 @@
 // sets at once with vector instructions, and then looks in just one.
 import ./gap_set { ExactSizes, GapSets }
 import ./gap_trie { fork_size }
-import ./records { Address, Record, Reserved }
+import ./records { Address, Record, Reserved, record_size }
 
 pub type SetNumber = u16
 
@@ -30,6 +30,8 @@ pub type GapIndex {
   sets: Address,
   set_size: u16,
   sets_started: u16 = 1,
+  set_count: Size,
+  tallest_shelf: u16,
   gaps: GapSets,
   pub readonly end: Size,
 }
@@ -56,6 +58,7 @@ pub fn GapIndex.new(start: Size, capacity: Capacity, exact_sizes: ExactSizes) ->
   spares = shelf_counts + 2 * set_count
   set_numbers = spares + 2 * set_count
   forks = set_numbers + 2 * (Int(capacity.rows) + 1)
+  last_fork = capacity.gaps_of_at_least(exact_sizes)
   GapIndex {
     heights: start,
     widest,
@@ -64,13 +67,20 @@ pub fn GapIndex.new(start: Size, capacity: Capacity, exact_sizes: ExactSizes) ->
     spares,
     sets,
     set_size,
-    gaps: GapSets.new(exact_sizes, forks),
-    end: forks + (capacity.gaps_of_at_least(exact_sizes) + 1) * fork_size,
+    set_count,
+    tallest_shelf: capacity.rows,
+    gaps: GapSets.new(exact_sizes, forks, last_fork),
+    end: forks + (last_fork + 1) * fork_size,
   }
 }
 
+// The records take all of `memory` before the index.
+pub inline fn GapIndex.record_count(self) -> Size { @heights / record_size }
+
 // Counts a new shelf, and returns the set for its gaps.
 pub fn GapIndex.add_shelf(edit self, edit memory: [u8], height: u16) -> SetNumber {
+  require 1 <= height <= @tallest_shelf
+
   var set = @set_for(memory, height)
   if set == empty_shelves {
     set = @unused_set(memory)
@@ -162,6 +172,7 @@ fn GapIndex.unused_set(edit self, memory: [u8]) -> SetNumber {
     return entry(memory, @spares, @spare_count)
   }
 
+  if @sets_started >= @set_count { panic("the table of sets is full") }
   @sets_started += 1
   @sets_started - 1
 }

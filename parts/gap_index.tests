@@ -1,4 +1,4 @@
-import ./records { no_record, record_size, set_gap }
+import ./records { no_record, panic_of, record_size, set_gap }
 
 type Trial { index: GapIndex, memory: List<u8> }
 
@@ -101,4 +101,28 @@ test "there are forks for as many wide gaps as the shelves can hold" {
   // Five gaps of 52 fit across each shelf. Equal gaps would share a fork, so these all differ.
   for n in 0..200 { trial.add(u32(n + 1), u16(1 + n % 8), u16(52 + n / 8)) }
   expect trial.find(76, 8) == 200
+}
+
+test "a set too many panics before it can run into the next table" {
+  message = panic_of(() => {
+    var trial = Trial(100, [(1, 7), (2, 7)])
+    _ = trial.index.add_shelf(edit trial.memory, 3)
+  })
+
+  expect message == "the table of sets is full"
+}
+
+test "so does a shelf that's taller than the atlas" {
+  expect panic_of(() => { _ = Trial(100, [(101, 7)]) }) == ""
+}
+
+test "so does a fork too many, even if the reserved rows go on" {
+  message = panic_of(() => {
+    index = GapIndex.new(3 * record_size, Capacity { width: 60, rows: 1, shelves: 1, gaps: 2 }, 52)
+    var trial = Trial { index, memory: List.filled(index.end + 100, u8(0)) }
+    trial.add(1, 1, 52)
+    trial.add(2, 1, 53)
+  })
+
+  expect message == "the table of forks is full"
 }

@@ -28,9 +28,9 @@ pub fn set_size(exact_sizes: ExactSizes) -> Size { 8 * word_count + 4 * (exact_s
 // What all of the sets share.
 pub type GapSets { exact_sizes: ExactSizes, tries: Tries }
 
-// `forks` is the address of enough forks for every gap that isn't below `exact_sizes`.
-pub fn GapSets.new(exact_sizes: ExactSizes, forks: Address) -> GapSets {
-  GapSets { exact_sizes, tries: Tries { forks } }
+// `forks` is the address of fork 0. Every gap that isn't below `exact_sizes` may need another.
+pub fn GapSets.new(exact_sizes: ExactSizes, forks: Address, last_fork: Size) -> GapSets {
+  GapSets { exact_sizes, tries: Tries { forks, last_fork } }
 }
 
 inline fn bin_of(exact_sizes: ExactSizes, size: u16) -> Int {

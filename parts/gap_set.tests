@@ -17,7 +17,7 @@ fn Trial.new(count: Size, exact_sizes: ExactSizes) -> Trial {
   set = forks + (count + 1) * fork_size
   Trial {
     memory: List.filled(set + set_size(exact_sizes), u8(0)),
-    sets: GapSets.new(exact_sizes, forks),
+    sets: GapSets.new(exact_sizes, forks, count),
     set,
     members: [],
     spare: List.filled_by(count, i => u32(i + 1)),

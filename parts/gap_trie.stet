@@ -19,8 +19,8 @@ table Side | offset: Size {
   larger   | 4
 }
 
-// The address of the forks, which have to start as zeros.
-pub data Tries { forks: Address }
+// The address of the forks, which have to start as zeros, and the last that there's room for.
+pub data Tries { forks: Address, last_fork: Size }
 
 // Adds a record, whose gap mustn't change until it has been removed.
 pub fn Tries.insert(self, edit memory: [u8], root: Size, record: Record, size: u16) {
@@ -157,6 +157,7 @@ inline fn Tries.new_fork(self, edit memory: [u8]) -> Fork {
   spare = memory.load_le32(@address_of(0, :smaller))
   if spare == 0 {
     fresh = memory.load_le32(@address_of(0, :larger)) + 1
+    if fresh > @last_fork { panic("the table of forks is full") }
     memory.store_le32(@address_of(0, :larger), fresh)
     return fresh
   }

@@ -1,3 +1,7 @@
+import runtime
+import sim
+import tasks
+
 test "each field keeps its own value, and stays inside its record" {
   var memory = List.filled(3 * record_size, u8(0))
   for i, field in Measure.all { set_measure(edit memory, 1, field, u16(0xffff - i)) }
@@ -15,4 +19,11 @@ test "each field keeps its own value, and stays inside its record" {
 pub fn set_gap(edit memory: [u8], record: Record, size: u16) {
   set_measure(edit memory, no_record, :start, 65_535)
   set_measure(edit memory, record, :end, 65_535 - size)
+}
+
+// Runs code that should panic, and returns its message, which is empty for a failed `require`.
+pub fn panic_of(misuse: concurrent fn()) -> Text? {
+  sim.allow_panics(1)
+  tasks.isolated(() => misuse()) catch _ { return runtime.last_stop()?.message }
+  none
 }

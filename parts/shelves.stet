@@ -217,6 +217,7 @@ inline fn Shelves.new_record(edit self, memory: [u8]) -> Record {
     return replace(edit @first_spare, link(memory, @first_spare, :next))
   }
 
+  if @first_fresh >= @index.record_count() { panic("the table of records is full") }
   @first_fresh += 1
   @first_fresh - 1
 }

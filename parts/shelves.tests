@@ -1,3 +1,5 @@
+import ./records { panic_of }
+
 test "the records and the index fit in their allowance" (
   width: u16,
   rows: u16,
@@ -15,4 +17,15 @@ test "they fit in the smallest allowances too" {
       expect plan_memory(capacity).end <= allowance(capacity)
     }
   }
+}
+
+test "a record too many panics before it can run into the index" {
+  message = panic_of(() => {
+    index = plan_memory(capacity_for(10, 10, 1, 1))
+    var memory = List.filled(index.end, u8(0))
+    var shelves = Shelves.new(edit memory, index, 10, 10, none)
+    for _ in 0..2 { _ = shelves.place(edit memory, 1, 1) }
+  })
+
+  expect message == "the table of records is full"
 }
