@@ -36,6 +36,9 @@ pub type GapIndex {
   pub readonly end: Size,
 }
 
+// The free space after a record's block. Its size may be 0.
+pub data Gap { record: Record, size: u16 }
+
 // The most that an index will be asked to hold.
 pub data Capacity { width: u16, rows: u16, shelves: Size, gaps: Size }
 
@@ -92,8 +95,16 @@ pub fn GapIndex.add_shelf(edit self, edit memory: [u8], height: u16) -> SetNumbe
   set
 }
 
-// Undoes `add_shelf`, once the shelf's gaps have been removed.
-pub fn GapIndex.remove_shelf(edit self, edit memory: [u8], set: SetNumber) {
+// Undoes `add_shelf`, and removes the gaps on both sides of the shelf's last block.
+pub fn GapIndex.remove_shelf(
+  edit self,
+  edit memory: [u8],
+  set: SetNumber,
+  before: Gap,
+  after: Gap,
+) {
+  @remove(edit memory, set, before)
+  @remove(edit memory, set, after)
   shelves_left = entry(memory, @shelf_counts, set) - 1
   set_entry(edit memory, @shelf_counts, set, shelves_left)
   @remeasure(edit memory, set)
@@ -119,20 +130,38 @@ pub inline fn GapIndex.insert(self, edit memory: [u8], set: SetNumber, record: R
   if size > @widest_gap(memory, set) { set_entry(edit memory, @widest, set, size) }
 }
 
-// Undoes `insert`. It leaves the set's widest gap as it was, so it has to be followed by inserting
-// a gap that's at least as wide, or by `remove_shelf`.
-pub inline fn GapIndex.remove(self, edit memory: [u8], set: SetNumber, record: Record, size: u16) {
-  @gaps.remove(edit memory, @address_of(set), record, size)
+// Replaces the gaps on both sides of a block with one of this size, in the first one's record.
+pub inline fn GapIndex.merge(
+  self,
+  edit memory: [u8],
+  set: SetNumber,
+  before: Gap,
+  after: Gap,
+  size: u16,
+) {
+  // The widest gap then can't shrink, so it needn't be measured again.
+  require size >= before.size, size >= after.size
+
+  @remove(edit memory, set, before)
+  @remove(edit memory, set, after)
+  @insert(edit memory, set, before.record, size)
 }
 
-// Removes the narrowest gap that fits, from a set whose widest does, and returns its record and its
-// size. The record is left with a gap of size 0.
+// This is private because it leaves the set's widest gap stale.
+inline fn GapIndex.remove(self, edit memory: [u8], set: SetNumber, gap: Gap) {
+  @gaps.remove(edit memory, @address_of(set), gap.record, gap.size)
+}
+
+// Removes the narrowest gap that fits, and returns its record and its size. The record is left with
+// a gap of size 0.
 pub inline fn GapIndex.take_best_fit(
   self,
   edit memory: [u8],
   set: SetNumber,
   size: u16,
 ) -> (Record, u16) {
+  require 1 <= size <= @widest_gap(memory, set)
+
   (record, room) = @gaps.take_best_fit(edit memory, @address_of(set), size)
   if room == @widest_gap(memory, set) { @remeasure(edit memory, set) }
   (record, room)

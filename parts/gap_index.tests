@@ -2,10 +2,11 @@ import ./records { no_record, panic_of, record_size, set_gap }
 
 type Trial { index: GapIndex, memory: List<u8> }
 
-// An index in which record i + 1 has the i'th (height, width), on a shelf of its own.
+// An index in which record i + 1 has the i'th (height, width), on a shelf of its own. One more
+// record has no gap.
 fn Trial.new(rows: u16, gaps: [(Int, Int)]) -> Trial {
   capacity = Capacity { width: 65_535, rows, shelves: gaps.size, gaps: gaps.size }
-  index = GapIndex.new((gaps.size + 1) * record_size, capacity, 52)
+  index = GapIndex.new((gaps.size + 2) * record_size, capacity, 52)
   var trial = Trial { index, memory: List.filled(index.end, u8(0)) }
   for i, (height, width) in gaps { trial.add(u32(i + 1), u16(height), u16(width)) }
   trial
@@ -19,8 +20,8 @@ fn Trial.add(edit self, record: Record, height: u16, width: u16) {
 
 fn Trial.drop_shelf(edit self, record: Record, height: u16, width: u16) {
   set = @index.set_for(@memory, height)
-  @index.remove(edit @memory, set, record, width)
-  @index.remove_shelf(edit @memory, set)
+  nothing = Gap { record: u32(@index.record_count() - 1), size: 0 }
+  @index.remove_shelf(edit @memory, set, Gap { record, size: width }, nothing)
 }
 
 fn Trial.find(self, width: u16, height: u16) -> Record {
@@ -125,4 +126,26 @@ test "so does a fork too many, even if the reserved rows go on" {
   })
 
   expect message == "the table of forks is full"
+}
+
+test "a merged gap is found, and can't be narrower than one that it replaces" {
+  var trial = Trial(100, [(8, 10), (8, 70), (8, 60)])
+  set = trial.index.set_for(trial.memory, 8)
+  (before, after) = (Gap { record: 1, size: 10 }, Gap { record: 2, size: 70 })
+  message = panic_of(() => {
+    var scratch = copy trial.memory
+    trial.index.merge(edit scratch, set, before, after, 69)
+  })
+
+  expect message == ""
+
+  trial.index.merge(edit trial.memory, set, before, after, 85)
+  set_gap(edit trial.memory, 1, 85)
+  expect trial.find(1, 8) == 3 and trial.find(61, 8) == 1 and trial.find(86, 8) == no_record
+}
+
+test "taking a gap that isn't there panics" {
+  trial = Trial(100, [(8, 10)])
+  (set, size) = (trial.index.set_for(trial.memory, 8), u16(each(11, 300)))
+  expect panic_of(() => { _ = trial.best_fit(set, size) }) == ""
 }

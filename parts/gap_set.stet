@@ -70,8 +70,8 @@ pub inline fn GapSets.remove(self, edit memory: [u8], set: Address, record: Reco
   }
 }
 
-// Removes the smallest gap that's at least `size`, and returns its record and its size. There has
-// to be one. The record is left as if it had been inserted with a gap of size 0.
+// Removes the smallest gap that's at least `size`, and returns its record and its size. It panics
+// if there's none. The record is left as if it had been inserted with a gap of size 0.
 pub inline fn GapSets.take_best_fit(
   self,
   edit memory: [u8],
@@ -153,8 +153,8 @@ fn GapSets.take_large(self, edit memory: [u8], set: Address, size: u16) -> (Reco
   }
 
   if record == no_record {
-    top = root(memory, set, first_occupied(memory, set, bin + 1))
-    record = @tries.smallest(Reserved { memory }, top)
+    later = Bin.of(first_occupied(memory, set, bin + 1)) else panic("no gap in the set fits")
+    record = @tries.smallest(Reserved { memory }, root(memory, set, later))
   }
 
   room = gap_size(memory, record)

@@ -4,7 +4,7 @@
 // Each list of records starts with a block of size 0, which holds the gap before the first real
 // block. A shelf therefore has two records: its block in the list that runs down the atlas, and
 // the start of its own list, whose `previous` is that block.
-import ./gap_index { Capacity, GapIndex, SetNumber, empty_shelves }
+import ./gap_index { Capacity, Gap, GapIndex, SetNumber, empty_shelves }
 import ./gap_set { fewest_exact_sizes, most_exact_sizes }
 import ./records {
   Record, Reserved, gap_size, link, measure, no_record, record_size, set_link, set_measure,
@@ -113,11 +113,12 @@ pub inline fn Shelves.find(self, memory: [u8], ticket: Ticket) -> Cell? {
 pub inline fn Shelves.free(edit self, edit memory: [u8], ticket: Ticket) {
   records.set_serial(edit memory, ticket.record, 0)
   set = @index.set_for(memory, measure(memory, ticket.record, :shelf_height))
-  (host, size) = @merge(edit memory, set, ticket.record)
+  (before, after, size) = gaps_around(memory, ticket.record)
   if size == @width {
-    @free_shelf(edit memory, set, host)
+    @free_shelf(edit memory, set, before, after)
   } else {
-    @index.insert(edit memory, set, host, size)
+    @index.merge(edit memory, set, before, after, size)
+    @unlink(edit memory, before.record, ticket.record)
   }
 }
 
@@ -159,13 +160,17 @@ fn Shelves.cut_shelf(edit self, edit memory: [u8], height: u16) -> SetNumber {
   set
 }
 
-// Joins a shelf that has no cells left to the empty ones above and below it.
-fn Shelves.free_shelf(edit self, edit memory: [u8], set: SetNumber, left_edge: Record) {
-  @index.remove_shelf(edit memory, set)
-  shelf = link(memory, left_edge, :previous)
-  @give_back(edit memory, left_edge)
-  (above, size) = @merge(edit memory, empty_shelves, shelf)
-  @index.insert(edit memory, empty_shelves, above, size)
+// Frees a shelf's only cell, which is between these gaps, and joins the shelf to the empty ones
+// above and below it.
+fn Shelves.free_shelf(edit self, edit memory: [u8], set: SetNumber, left: Gap, right: Gap) {
+  @index.remove_shelf(edit memory, set, left, right)
+  @unlink(edit memory, left.record, right.record)
+  shelf = link(memory, left.record, :previous)
+  @give_back(edit memory, left.record)
+
+  (above, below, size) = gaps_around(memory, shelf)
+  @index.merge(edit memory, empty_shelves, above, below, size)
+  @unlink(edit memory, above.record, shelf)
 }
 
 // Puts a block at the start of the narrowest gap that fits it, and gives it the rest of the gap.
@@ -187,24 +192,19 @@ inline fn Shelves.split(edit self, edit memory: [u8], set: SetNumber, size: u16)
   block
 }
 
-// Makes one gap of a block and the gaps on both sides of it. Returns the record and the size of
-// that gap, which is then not in the index.
-inline fn Shelves.merge(
-  edit self,
-  edit memory: [u8],
-  set: SetNumber,
-  block: Record,
-) -> (Record, u16) {
+// Returns the gaps on both sides of a block, and the size of the one that they'd make without it.
+inline fn gaps_around(memory: [u8], block: Record) -> (Gap, Gap, u16) {
   host = link(memory, block, :previous)
-  next = link(memory, block, :next)
-  (from, to) = (measure(memory, host, :end), measure(memory, next, :start))
-  before = measure(memory, block, :start) - from
-  after = to - measure(memory, block, :end)
-  @index.remove(edit memory, set, host, before)
-  @index.remove(edit memory, set, block, after)
-  join(edit memory, host, next)
+  (from, to) = (measure(memory, host, :end), measure(memory, link(memory, block, :next), :start))
+  before = Gap { record: host, size: measure(memory, block, :start) - from }
+  after = Gap { record: block, size: to - measure(memory, block, :end) }
+  (before, after, to - from)
+}
+
+// Takes a block out of its list, so that its space goes to the gap of `host`, the one before it.
+inline fn Shelves.unlink(edit self, edit memory: [u8], host: Record, block: Record) {
+  join(edit memory, host, link(memory, block, :next))
   @give_back(edit memory, block)
-  (host, to - from)
 }
 
 inline fn join(edit memory: [u8], first: Record, second: Record) {
