@@ -78,8 +78,8 @@ too makes that 7 to 8 s, most of which is spent waiting for memory.
 These are about calls that return or fail, and not ones that panic.
 - `place`, `free` and `draw` never use the heap, and change nothing when they're refused.
 - `place` and `free` change no pixel outside the reserved rows.
-- `draw` changes no byte outside the picture's rectangle and border. What it writes there is only
-  tested.
+- `draw` puts the pixels in the picture's rectangle and zeros in its border, and changes no other
+  byte.
 - `free` is refused exactly when `has` is false, and `draw` exactly when `has` is false or the
   pixels are the wrong size. That `has` gives the right answer is only tested.
 

@@ -160,6 +160,8 @@ pub simd fn Atlas.draw(edit self, picture: Picture, pixels: [u8]) fails UnknownP
     @buffer[at] == byte or covers(@options, picture, bottom, at)
   }
 
+  claim if succeeds { @shows(picture, pixels) }
+
   if not @has(picture) { fail UnknownPicture {} }
   pixel_size = @options.bytes_per_pixel
   line_size = picture.width * pixel_size
@@ -222,4 +224,23 @@ spec fn covers(options: Options, picture: Picture, end_row: Int, byte: Int) -> B
   left = (picture.x - options.padding) * options.bytes_per_pixel
   size = max(picture.width + 2 * options.padding, 1) * options.bytes_per_pixel
   any y in picture.y - options.padding..end_row { 0 <= byte - (y * row_size + left) < size }
+}
+
+// Whether the buffer has these pixels in a picture's rectangle, and zeros in its border.
+spec fn Atlas.shows(self, picture: Picture, pixels: [u8]) -> Bool {
+  (padding, pixel_size) = (@options.padding, @options.bytes_per_pixel)
+  (margin, line_size) = (padding * pixel_size, picture.width * pixel_size)
+  every y in 0..picture.height + 2 * padding {
+    every x in 0..line_size + 2 * margin {
+      row_start = (picture.y - padding + y) * (@options.width * pixel_size)
+      is_inside = 0 <= y - padding < picture.height and 0 <= x - margin < line_size
+      wanted: u8 = if is_inside {
+        pixels.get((y - padding) * line_size + x - margin) else 0
+      } else {
+        0
+      }
+
+      @buffer.get(row_start + (picture.x - padding) * pixel_size + x) == wanted
+    }
+  }
 }

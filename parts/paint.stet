@@ -22,6 +22,33 @@ pub spec fn Frame.covers(self, end_row: Int, byte: Int) -> Bool {
 // border and after `margin` bytes of it.
 pub data Inset { top: RowCount, lines: RowCount, margin: RowBytes, line_size: RowBytes }
 
+// What byte `x` of the frame's row `y` should be: one of the picture's, or 0 in the border.
+pub spec fn Inset.byte_at(self, pixels: [u8], y: Int, x: Int) -> u8 {
+  (line, column) = (y - @top, x - @margin)
+  if 0 <= line < @lines and 0 <= column < @line_size {
+    pixels.get(line * @line_size + column) else 0
+  } else {
+    0
+  }
+}
+
+pub spec fn Frame.byte_at(self, buffer: [u8], y: Int, x: Int) -> u8? {
+  buffer.get((@top + y) * @stride + @left + x)
+}
+
+// Whether the frame's rows above `end` are as they should be.
+pub spec fn Frame.shows(self, buffer: [u8], inset: Inset, pixels: [u8], end: Int) -> Bool {
+  every y in 0..end {
+    every x in 0..@size { @byte_at(buffer, y, x) == inset.byte_at(pixels, y, x) }
+  }
+}
+
+// The rows don't overlap, and are as wide as a line and its margins, or else have neither.
+pub spec fn Frame.suits(self, inset: Inset) -> Bool {
+  @size <= @stride
+    and (@size == inset.line_size + 2 * inset.margin or inset.line_size + inset.margin == 0)
+}
+
 const rows_ahead = 2
 const cache_line = 64
 
@@ -31,11 +58,15 @@ const short_margin = 8
 
 pub inline fn paint(edit buffer: [u8], frame: Frame, inset: Inset, pixels: [u8]) {
   require pixels.size == inset.lines * inset.line_size, inset.top + inset.lines <= frame.rows
+  require frame.size <= frame.stride
+  proved require frame.size == inset.line_size + 2 * inset.margin
+    or inset.line_size + inset.margin == 0
+  claim frame.shows(buffer, inset, pixels, frame.rows)
   claim every at, byte in old buffer { buffer[at] == byte or frame.covers(frame.rows, at) }
 
   for y in 0..rows_ahead { prefetch_row(buffer, frame.row_start(y), frame.size) }
 
-  each_row(edit buffer, frame, 0, inset.top, (edit row, _) => row.fill(0))
+  clear_rows(edit buffer, frame, inset, pixels, 0, inset.top)
 
   size = inset.line_size
   if size < 4 or size > short_line or inset.margin > min(size / 2, short_margin) {
@@ -54,23 +85,65 @@ pub inline fn paint(edit buffer: [u8], frame: Frame, inset: Inset, pixels: [u8])
     copy_short_lines<4, 2>(edit buffer, frame, inset, pixels)
   }
 
-  each_row(edit buffer, frame, inset.top + inset.lines, frame.rows, (edit row, _) => row.fill(0))
+  clear_rows(edit buffer, frame, inset, pixels, inset.top + inset.lines, frame.rows)
+}
+
+inline fn clear_rows(
+  edit buffer: [u8],
+  frame: Frame,
+  inset: Inset,
+  pixels: [u8],
+  first: RowCount,
+  end: RowCount,
+) {
+  proved require first <= end, end <= inset.top or first >= inset.top + inset.lines
+  proved require frame.suits(inset), frame.shows(buffer, inset, pixels, first)
+  claim frame.shows(buffer, inset, pixels, end)
+  claim every at, byte in old buffer { buffer[at] == byte or frame.covers(end, at) }
+
+  for y in first..end {
+    invariant every at, byte in old buffer { buffer[at] == byte or frame.covers(y, at) }
+    invariant frame.shows(buffer, inset, pixels, y)
+
+    spec before = buffer
+    start = begin_row(buffer, frame, y)
+    buffer[start..][..frame.size].fill(0)
+    proof one_more_row(before, buffer, frame, inset, pixels, y, start)
+  }
 }
 
 inline fn copy_any_lines(edit buffer: [u8], frame: Frame, inset: Inset, pixels: [u8]) {
+  proved require frame.suits(inset), frame.shows(buffer, inset, pixels, inset.top)
+  claim frame.shows(buffer, inset, pixels, inset.top + inset.lines)
   claim every at, byte in old buffer {
     buffer[at] == byte or frame.covers(inset.top + inset.lines, at)
   }
 
-  (margin, size) = (inset.margin, inset.line_size)
-  each_row(edit buffer, frame, inset.top, inset.top + inset.lines, (edit row, line) => {
-    clear_margins(edit row, margin, size)
-    row[margin..margin + size].copy_from(pixels[line * size..][..size])
-  })
+  for y in inset.top..inset.top + inset.lines {
+    invariant every at, byte in old buffer { buffer[at] == byte or frame.covers(y, at) }
+    invariant frame.shows(buffer, inset, pixels, y)
+
+    spec before = buffer
+    start = begin_row(buffer, frame, y)
+    line = pixels[(y - inset.top) * inset.line_size..][..inset.line_size]
+    copy_any_line(edit buffer[start..][..frame.size], line, inset.margin)
+    proof one_more_row(before, buffer, frame, inset, pixels, y, start)
+  }
+}
+
+inline fn copy_any_line(edit row: [u8], line: [u8], margin: RowBytes) {
+  proved require row.size == line.size + 2 * margin or line.size + margin == 0
+  claim every x in 0..row.size { row[x] == (line.get(x - margin) else 0) }
+
+  clear_margins(edit row, margin, line.size)
+  row[margin..margin + line.size].copy_from(line)
 }
 
 // Makes as few calls as it can. The usual margin is one pixel of four bytes, which needs none.
 inline fn clear_margins(edit row: [u8], margin: RowBytes, line_size: RowBytes) {
+  proved require row.size == line_size + 2 * margin or line_size + margin == 0
+  claim every x in 0..row.size { margin <= x < margin + line_size or row[x] == 0 }
+
   if row.size == line_size { return }
 
   if margin == 4 {
@@ -84,8 +157,6 @@ inline fn clear_margins(edit row: [u8], margin: RowBytes, line_size: RowBytes) {
   }
 }
 
-// Copies each line in `count` moves of `step` bytes, of which the last may overlap the one before.
-// Each margin is cleared by one store, and the next move covers whatever that overshot.
 inline fn copy_short_lines<step, count>(
   edit buffer: [u8],
   frame: Frame,
@@ -95,40 +166,49 @@ inline fn copy_short_lines<step, count>(
   require (count - 1) * step <= inset.line_size <= count * step
   require inset.margin <= min(step, short_margin), frame.size == inset.line_size + 2 * inset.margin
   require pixels.size == inset.lines * inset.line_size
+  proved require frame.suits(inset), frame.shows(buffer, inset, pixels, inset.top)
+  claim frame.shows(buffer, inset, pixels, inset.top + inset.lines)
   claim every at, byte in old buffer {
     buffer[at] == byte or frame.covers(inset.top + inset.lines, at)
   }
 
-  (margin, size, rim) = (inset.margin, inset.line_size, min(step, short_margin))
-  each_row(edit buffer, frame, inset.top, inset.top + inset.lines, (edit row, line) => {
-    from = pixels[line * size..][..size]
-    row[..rim].fill(0)
-    for k in 0..count - 1 {
-      row[margin + k * step..][..step].copy_from(from[k * step..][..step])
-    }
+  for y in inset.top..inset.top + inset.lines {
+    invariant every at, byte in old buffer { buffer[at] == byte or frame.covers(y, at) }
+    invariant frame.shows(buffer, inset, pixels, y)
 
-    row[row.size - rim..].fill(0)
-    row[margin + size - step..][..step].copy_from(from[size - step..])
-  })
+    spec before = buffer
+    start = begin_row(buffer, frame, y)
+    line = pixels[(y - inset.top) * inset.line_size..][..inset.line_size]
+    copy_short_line<step, count>(edit buffer[start..][..frame.size], line, inset.margin)
+    proof one_more_row(before, buffer, frame, inset, pixels, y, start)
+  }
 }
 
-// Calls `write` with each row from `first` up to `end`, and with its number counted from `first`.
-inline fn each_row(
-  edit buffer: [u8],
-  frame: Frame,
-  first: RowCount,
-  end: RowCount,
-  write: fn(edit [u8], RowCount),
-) {
-  claim every at, byte in old buffer { buffer[at] == byte or frame.covers(end, at) }
+// Copies a line in `count` moves of `step` bytes, of which the last may overlap the one before.
+// Each margin is cleared by one store, and the next move covers whatever that overshot.
+inline fn copy_short_line<step, count>(edit row: [u8], line: [u8], margin: RowBytes) {
+  proved require (count - 1) * step <= line.size <= count * step
+  proved require margin <= min(step, short_margin), row.size == line.size + 2 * margin
+  claim every x in 0..row.size { row[x] == (line.get(x - margin) else 0) }
 
-  for y in first..end {
-    invariant every at, byte in old buffer { buffer[at] == byte or frame.covers(y, at) }
+  (size, rim) = (line.size, min(step, short_margin))
+  row[..rim].fill(0)
+  for k in 0..count - 1 {
+    invariant every x in 0..margin + k * step { row[x] == (line.get(x - margin) else 0) }
 
-    ahead = min(y + rows_ahead, frame.rows - 1)
-    prefetch_row(buffer, frame.row_start(ahead), frame.size)
-    write(edit buffer[frame.row_start(y)..][..frame.size], y - first)
+    row[margin + k * step..][..step].copy_from(line[k * step..][..step])
   }
+
+  row[row.size - rim..].fill(0)
+  row[margin + size - step..][..step].copy_from(line[size - step..])
+}
+
+// Returns where a row starts, and prefetches a later one.
+inline fn begin_row(buffer: [u8], frame: Frame, y: RowCount) -> Int {
+  claim result == (frame.top + y) * frame.stride + frame.left
+
+  prefetch_row(buffer, frame.row_start(min(y + rows_ahead, frame.rows - 1)), frame.size)
+  frame.row_start(y)
 }
 
 inline fn prefetch_row(buffer: [u8], start: Int, size: RowBytes) {
@@ -140,4 +220,25 @@ inline fn prefetch_row(buffer: [u8], start: Int, size: RowBytes) {
   }
 
   buffer.prefetch(start + size - 1)
+}
+
+// Writing a row doesn't disturb those above it.
+proof fn one_more_row(
+  before: [u8],
+  after: [u8],
+  frame: Frame,
+  inset: Inset,
+  pixels: [u8],
+  y: Int,
+  start: Int,
+) {
+  require y >= 0, start == (frame.top + y) * frame.stride + frame.left, start >= 0
+  require frame.size <= frame.stride, after.size == before.size, start + frame.size <= after.size
+  require frame.shows(before, inset, pixels, y), every at in 0..start { after[at] == before[at] }
+  require every x in 0..frame.size { after[start + x] == inset.byte_at(pixels, y, x) }
+  claim frame.shows(after, inset, pixels, y + 1)
+
+  prove every above in 0..y {
+    (frame.top + above) * frame.stride + frame.left + frame.size <= start
+  }
 }
