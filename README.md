@@ -75,23 +75,33 @@ place and free about 11 million pictures and ask about 50 million, in 1.8 s. Dra
 too makes that 7 to 8 s, most of which is spent waiting for memory.
 
 ## What's proved
-These are about calls that return or fail, and not ones that panic.
-- `place`, `free` and `draw` never use the heap, and change nothing when they're refused.
-- `place` and `free` change no pixel outside the reserved rows.
-- `draw` puts the pixels in the picture's rectangle and zeros in its border, and changes no other
-  byte.
+The claims are in atlas.stet. They hold for every atlas and any order of calls, and are proved of the
+tuned code itself, down to the bytes of the reserved rows.
+- Pictures and their borders never overlap, leave the atlas or touch the reserved rows.
+- A picture that goes on a shelf in use goes on the one with room that wastes the least height. It
+  gets a new shelf exactly when one can be cut, and every shelf with room would waste more than
+  `max_waste_percent`. parts/model/rules.stet says what "room" means.
+- `place` refuses a picture exactly when it's too large, the atlas has its `max_pictures`, or no
+  shelf has room and none can be cut, and it says which.
+- Once everything is freed, any picture up to the whole usable area fits, unless `max_pictures` is 0.
+- `has` is true of a picture from when it's placed until it's freed, and false ever after. Placing,
+  freeing or drawing one picture doesn't change that for any other.
 - `free` is refused exactly when `has` is false, and `draw` exactly when `has` is false or the
-  pixels are the wrong size. That `has` gives the right answer is only tested.
+  pixels are the wrong size.
+- `draw` puts the pixels in the picture's rectangle and zeros in its border, and changes no other
+  byte. `place` and `free` change no pixel outside the reserved rows.
+- `place`, `free` and `draw` never use the heap, and change nothing when they're refused.
+- The tables fit in the reserved rows, and no write to one of them changes another.
 
-## What's only tested
-The three rules of placement aren't proved:
-- Pictures and their borders never overlap, or leave the usable area.
-- Of the shelves with room, the one that wastes the least height is chosen, and a picture is only
-  refused for lack of room if there's none.
-- Once everything is freed, the whole usable area fits again.
+The proofs stop at a panic: they're about calls that return or fail.
 
-tests/rules.tests checks them at each step of random runs, against a plain version in
-tests/plain.tests. tests/answers.tests pins the choice among equal gaps, and parts/paint.tests
-compares drawing with a plain loop. test/large.stet fills a large atlas and reads every picture
-back. That the records fit in the reserved rows is only tested too. Indexes, sums and the ranges of
-sizes and options are checked at run time, so a negative width, for example, panics.
+## What's only tested, or checked at run time
+- That there are always enough records, sets and forks is only tested. Each is checked as it's
+  taken, so one too many would panic, and wouldn't run into the next table.
+- That a picture takes the narrowest gap among shelves of one height, and that a new shelf is cut
+  to its height from the lowest empty one. tests/rules.tests checks those and the rules above at each
+  step of random runs, against a plain version. tests/answers.tests pins the choice among equal gaps.
+- When `Atlas(options)` is refused, and how many rows it reserves.
+- Speed is only measured. test/large.stet fills a large atlas and reads every picture back.
+- Indexes, sums and the ranges of sizes and options are checked at run time, so a negative width,
+  for example, panics.

@@ -5,7 +5,9 @@
 
 pub module
 
-import ./parts/paint { Frame, Inset, paint }
+import ./parts/model/rules { Request, fits, is_best_place }
+import ./parts/model/floor { Floor }
+import ./parts/paint { Frame, Inset, ends_above, paint }
 import ./parts/shelves { Cell, Shelves, Ticket }
 
 // The records hold positions in 16 bits.
@@ -72,6 +74,7 @@ pub type Picture {
   pub readonly height: Int,
   ticket: Ticket,
 }
+  claim 0 <= @x <= 65_535 and 0 <= @y <= 65_535 and 0 <= @width <= 65_535 and 0 <= @height <= 65_535
 
 Picture is Equal
 
@@ -87,9 +90,17 @@ pub type Atlas {
   claim @usable_height <= @options.height
   claim @reserved_start == @usable_height * (@options.width * @options.bytes_per_pixel)
   claim @buffer.size == @options.height * (@options.width * @options.bytes_per_pixel)
+  claim @reserved_start <= @buffer.size and @shelves.is_right(@buffer[@reserved_start..])
+  claim @picture_count == @shelves.cell_count(@buffer[@reserved_start..])
+    and @picture_count <= @options.max_pictures
+  claim @shelves.width == @options.width
+    and @shelves.height == @usable_height
+    and @shelves.max_waste_percent == @options.max_waste_percent
 
 // Makes an empty atlas. This is the only call that allocates.
 pub fn Atlas.new(options: Options) -> Atlas fails TooSmall {
+  claim if succeeds { result.options == options and result.picture_count == 0 }
+
   // More records than this wouldn't fit in the largest buffer.
   max_cells = u32.of(options.max_pictures) else fail TooSmall {}
   lowest_cell = cell_side(0, options.padding)
@@ -123,6 +134,53 @@ pub simd fn Atlas.place(edit self, width: Size, height: Size) -> Picture fails P
   claim @usable_rows() == (old self).usable_rows()
   claim if succeeds { result.width == width and result.height == height }
 
+  // A picture is refused for these reasons and no others, and never for lack of room while some
+  // shelf, in use or empty, has room for it.
+  spec across = max(width + 2 * old @options.padding, 1)
+  spec down = max(height + 2 * old @options.padding, 1)
+  claim if across > @options.width or down > @usable_height {
+    fails :too_large
+  } else if old @picture_count == @options.max_pictures {
+    fails :too_many_pictures
+  } else if fits((old self).floor(), across, down) {
+    succeeds
+  } else {
+    fails :no_room
+  }
+
+  // Once everything is freed, anything up to the whole usable area fits again.
+  claim if old @picture_count == 0 and @options.max_pictures > 0 {
+    succeeds == (across <= @options.width and down <= @usable_height)
+  }
+
+  // Among the shelves with room, the one that wastes the least height is chosen.
+  claim if succeeds {
+    request = Request { width: across, height: down, max_waste_percent: @options.max_waste_percent }
+    is_best_place(
+      (old self).floor(),
+      request,
+      result.x - @options.padding,
+      result.y - @options.padding,
+    )
+  }
+
+  // The picture is a new one, and the others are unaffected.
+  claim if succeeds { @holds(result) and @picture_count == old @picture_count + 1 }
+  claim every other: Picture {
+    if (old self).holds(other) { @holds(other) and (fails or not other.is_same_as(result)) }
+  }
+
+  claim if succeeds {
+    every other: Picture {
+      other.is_same_as(result) or @holds(other) == (old self).holds(other)
+    }
+  }
+
+  claim every other: Picture {
+    if (old self).is_gone(other) { @is_gone(other) }
+  }
+
+  proof shelves.everything_fits(@shelves, @reserved(), across, down)
   if width > @max_picture_width() or height > @max_picture_height() { fail :too_large }
   if @picture_count == @options.max_pictures { fail :too_many_pictures }
 
@@ -131,6 +189,15 @@ pub simd fn Atlas.place(edit self, width: Size, height: Size) -> Picture fails P
   cell_height = u16(cell_side(height, padding))
   (cell, ticket) =
     @shelves.place(edit @buffer[@reserved_start..], cell_width, cell_height) else fail :no_room
+  proof shelves.is_inside(
+    @shelves,
+    @buffer[@reserved_start..],
+    ticket,
+    cell.x,
+    cell.y,
+    across,
+    down,
+  )
   @picture_count += 1
   Picture { x: cell.x + padding, y: cell.y + padding, width, height, ticket }
 }
@@ -138,9 +205,22 @@ pub simd fn Atlas.place(edit self, width: Size, height: Size) -> Picture fails P
 // Gives a picture's space back. Its pixels stay in the buffer until they're drawn over.
 pub simd fn Atlas.free(edit self, picture: Picture) fails UnknownPicture {
   claim never allocates
-  claim fails == not (old self).has(picture)
+  claim fails == not (old self).holds(picture)
   claim if fails { identical(self, old self) }
   claim @usable_rows() == (old self).usable_rows()
+
+  // The picture is gone for good, and the others are unaffected.
+  claim if succeeds {
+    @is_gone(picture) and @picture_count == old @picture_count - 1
+  }
+
+  claim every other: Picture {
+    other.is_same_as(picture) or @holds(other) == (old self).holds(other)
+  }
+
+  claim every other: Picture {
+    if (old self).is_gone(other) { @is_gone(other) }
+  }
 
   if not @has(picture) { fail UnknownPicture {} }
   @shelves.free(edit @buffer[@reserved_start..], picture.ticket)
@@ -152,7 +232,7 @@ pub simd fn Atlas.free(edit self, picture: Picture) fails UnknownPicture {
 pub simd fn Atlas.draw(edit self, picture: Picture, pixels: [u8]) fails UnknownPicture | WrongSize {
   claim never allocates
   claim succeeds
-    == ((old self).has(picture)
+    == ((old self).holds(picture)
       and pixels.size == picture.height * (picture.width * @options.bytes_per_pixel))
   claim if fails { identical(self, old self) }
   claim every at, byte in old @buffer {
@@ -162,12 +242,16 @@ pub simd fn Atlas.draw(edit self, picture: Picture, pixels: [u8]) fails UnknownP
 
   claim if succeeds { @shows(picture, pixels) }
 
+  // Drawing never touches the reserved rows, so it changes no picture's place.
+  claim @reserved() == (old self).reserved() and identical(@shelves, old @shelves)
+
   if not @has(picture) { fail UnknownPicture {} }
   pixel_size = @options.bytes_per_pixel
   line_size = picture.width * pixel_size
   expected = picture.height * line_size
   if pixels.size != expected { fail WrongSize { expected, given: pixels.size } }
 
+  proof pictures_stay_inside(self, picture)
   cell = @cell_of(picture)
   padding = @options.padding
   frame = Frame {
@@ -179,7 +263,10 @@ pub simd fn Atlas.draw(edit self, picture: Picture, pixels: [u8]) fails UnknownP
   }
 
   inset = Inset { top: padding, lines: picture.height, margin: padding * pixel_size, line_size }
+  prove frame.left + frame.size <= frame.stride
+  proof ends_above(frame, @usable_height)
   paint(edit @buffer, frame, inset, pixels)
+  prove @buffer[@reserved_start..] == (old @buffer)[@reserved_start..]
 }
 
 // The whole buffer, row by row from the top, to upload as a texture. The reserved rows look like
@@ -188,15 +275,69 @@ pub fn Atlas.pixels(self) -> [u8] { @buffer }
 
 // Whether a picture has been placed here and not yet freed.
 pub inline fn Atlas.has(self, picture: Picture) -> Bool {
-  found = @shelves.find(@buffer[@reserved_start..], picture.ticket) else return false
+  claim result == @holds(picture)
+  claim if @is_gone(picture) { not result }
 
-  // A ticket from another atlas can have the right numbers by chance.
-  cell = @cell_of(picture)
-  cell.x == found.x
-    and cell.y == found.y
-    and cell.width == found.width
-    and cell.height <= found.height
+  @shelves.names(@buffer[@reserved_start..], picture.ticket, @cell_of(picture))
 }
+
+// A picture and its border never leave the atlas, or touch the reserved rows.
+pub proof fn pictures_stay_inside(atlas: Atlas, picture: Picture) {
+  padding = atlas.options.padding
+
+  require atlas.holds(picture)
+
+  claim picture.x >= padding and picture.x + picture.width + padding <= atlas.options.width
+  claim picture.y >= padding and picture.y + picture.height + padding <= atlas.usable_height
+  claim picture.x - padding < atlas.options.width and picture.y - padding < atlas.usable_height
+
+  shelves.is_inside(
+    atlas.shelves,
+    atlas.reserved(),
+    picture.ticket,
+    picture.x - padding,
+    picture.y - padding,
+    atlas.bordered(picture.width),
+    atlas.bordered(picture.height),
+  )
+}
+
+// Two pictures and their borders never overlap.
+pub proof fn pictures_never_overlap(atlas: Atlas, a: Picture, b: Picture) {
+  require atlas.holds(a), atlas.holds(b), not a.is_same_as(b)
+  claim a.x + atlas.bordered(a.width) <= b.x
+    or b.x + atlas.bordered(b.width) <= a.x
+    or a.y + atlas.bordered(a.height) <= b.y
+    or b.y + atlas.bordered(b.height) <= a.y
+
+  shelves.never_overlap(atlas.shelves, atlas.reserved(), a.ticket, b.ticket)
+}
+
+// What `has` returns.
+pub spec fn Atlas.holds(self, picture: Picture) -> Bool {
+  (x, y) = (picture.x - @options.padding, picture.y - @options.padding)
+  @shelves.holds(
+    @reserved(),
+    picture.ticket,
+    x,
+    y,
+    @bordered(picture.width),
+    @bordered(picture.height),
+  )
+}
+
+// The picture isn't here, and no later one will be taken for it.
+pub spec fn Atlas.is_gone(self, picture: Picture) -> Bool {
+  @shelves.is_gone(@reserved(), picture.ticket)
+}
+
+pub spec fn Picture.is_same_as(self, other: Picture) -> Bool { @ticket == other.ticket }
+
+pub spec fn Atlas.bordered(self, side: Int) -> Int { max(side + 2 * @options.padding, 1) }
+
+spec fn Atlas.reserved(self) -> [u8] { @buffer[@reserved_start..] }
+
+spec fn Atlas.floor(self) -> Floor { @shelves.floor(@reserved()) }
 
 inline fn Atlas.cell_of(self, picture: Picture) -> Cell {
   padding = @options.padding

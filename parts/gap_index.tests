@@ -1,13 +1,13 @@
-import ./records { no_record, panic_of, record_size, set_gap }
+import ./records { no_record, panic_of, set_gap }
 
 type Trial { index: GapIndex, memory: List<u8> }
 
 // An index in which record i + 1 has the i'th (height, width), on a shelf of its own. One more
 // record has no gap.
 fn Trial.new(rows: u16, gaps: [(Int, Int)]) -> Trial {
-  capacity = Capacity { width: 65_535, rows, shelves: gaps.size, gaps: gaps.size }
-  index = GapIndex.new((gaps.size + 2) * record_size, capacity, 52)
-  var trial = Trial { index, memory: List.filled(index.end, u8(0)) }
+  capacity = Capacity { width: 65_535, rows, shelves: gaps.size, gaps: gaps.size + 1 }
+  index = GapIndex.new(capacity, 52)
+  var trial = Trial { index, memory: List.filled(index.layout().end, u8(0)) }
   for i, (height, width) in gaps { trial.add(u32(i + 1), u16(height), u16(width)) }
   trial
 }
@@ -19,9 +19,8 @@ fn Trial.add(edit self, record: Record, height: u16, width: u16) {
 }
 
 fn Trial.drop_shelf(edit self, record: Record, height: u16, width: u16) {
-  set = @index.set_for(@memory, height)
-  nothing = Gap { record: u32(@index.record_count() - 1), size: 0 }
-  @index.remove_shelf(edit @memory, set, Gap { record, size: width }, nothing)
+  nothing = Gap { record: u32(@index.layout().record_count - 1), size: 0 }
+  @index.remove_shelf(edit @memory, height, Gap { record, size: width }, nothing)
 }
 
 fn Trial.find(self, width: u16, height: u16) -> Record {
@@ -36,8 +35,8 @@ fn Trial.find_empty_shelf(self, height: u16) -> Record {
 }
 
 fn Trial.best_fit(self, set: SetNumber, size: u16) -> Record {
-  var scratch = copy @memory
-  @index.take_best_fit(edit scratch, set, size).0
+  var scratch = copy @memory, index = copy @index
+  index.take_best_fit(edit scratch, set, size).0
 }
 
 test "the lowest shelf with room wins, and then the narrowest gap" {
@@ -96,8 +95,8 @@ test "a height that has no shelves left gives its set to the next" {
 
 test "there are forks for as many wide gaps as the shelves can hold" {
   capacity = Capacity { width: 300, rows: 40, shelves: 40, gaps: 1000 }
-  index = GapIndex.new(1001 * record_size, capacity, 52)
-  var trial = Trial { index, memory: List.filled(index.end, u8(0)) }
+  index = GapIndex.new(capacity, 52)
+  var trial = Trial { index, memory: List.filled(index.layout().end, u8(0)) }
 
   // Five gaps of 52 fit across each shelf. Equal gaps would share a fork, so these all differ.
   for n in 0..200 { trial.add(u32(n + 1), u16(1 + n % 8), u16(52 + n / 8)) }
@@ -113,14 +112,10 @@ test "a set too many panics before it can run into the next table" {
   expect message == "the table of sets is full"
 }
 
-test "so does a shelf that's taller than the atlas" {
-  expect panic_of(() => { _ = Trial(100, [(101, 7)]) }) == ""
-}
-
 test "so does a fork too many, even if the reserved rows go on" {
   message = panic_of(() => {
-    index = GapIndex.new(3 * record_size, Capacity { width: 60, rows: 1, shelves: 1, gaps: 2 }, 52)
-    var trial = Trial { index, memory: List.filled(index.end + 100, u8(0)) }
+    index = GapIndex.new(Capacity { width: 60, rows: 1, shelves: 1, gaps: 2 }, 52)
+    var trial = Trial { index, memory: List.filled(index.layout().end + 100, u8(0)) }
     trial.add(1, 1, 52)
     trial.add(2, 1, 53)
   })
@@ -128,24 +123,11 @@ test "so does a fork too many, even if the reserved rows go on" {
   expect message == "the table of forks is full"
 }
 
-test "a merged gap is found, and can't be narrower than one that it replaces" {
+test "a merged gap is found in place of those that it replaces" {
   var trial = Trial(100, [(8, 10), (8, 70), (8, 60)])
   set = trial.index.set_for(trial.memory, 8)
   (before, after) = (Gap { record: 1, size: 10 }, Gap { record: 2, size: 70 })
-  message = panic_of(() => {
-    var scratch = copy trial.memory
-    trial.index.merge(edit scratch, set, before, after, 69)
-  })
-
-  expect message == ""
-
   trial.index.merge(edit trial.memory, set, before, after, 85)
   set_gap(edit trial.memory, 1, 85)
   expect trial.find(1, 8) == 3 and trial.find(61, 8) == 1 and trial.find(86, 8) == no_record
-}
-
-test "taking a gap that isn't there panics" {
-  trial = Trial(100, [(8, 10)])
-  (set, size) = (trial.index.set_for(trial.memory, 8), u16(each(11, 300)))
-  expect panic_of(() => { _ = trial.best_fit(set, size) }) == ""
 }

@@ -1,24 +1,23 @@
 import random
-import ./gap_trie { fork_size }
-import ./records { gap_size, record_size, set_gap }
+import ./layout { bytes_of_sets, fewest_exact_sizes, most_exact_sizes }
+import ./records { gap_size, set_gap }
 
 // A set with room for some records, beside a plain list of the ones that are in it. Equal gaps are
 // in the list in the order in which they should be found.
 type Trial {
   memory: List<u8>,
   sets: GapSets,
-  set: Address,
+  set: SetNumber,
   members: List<Record>,
   spare: List<Record>,
 }
 
 fn Trial.new(count: Size, exact_sizes: ExactSizes) -> Trial {
-  forks = (count + 1) * record_size
-  set = forks + (count + 1) * fork_size
+  plan = Layout(count + 1, 1, exact_sizes, 0, count)
   Trial {
-    memory: List.filled(set + set_size(exact_sizes), u8(0)),
-    sets: GapSets.new(exact_sizes, forks, count),
-    set,
+    memory: List.filled(plan.end, u8(0)),
+    sets: GapSets { layout: plan },
+    set: 0,
     members: [],
     spare: List.filled_by(count, i => u32(i + 1)),
   }
@@ -45,8 +44,8 @@ fn Trial.check_search(self, size: u16) {
 
   roomy = @members.filter(record => gap_size(@memory, record) >= size)
   wanted = roomy.min_by(record => gap_size(@memory, record)) else return
-  var scratch = copy @memory
-  expect @sets.take_best_fit(edit scratch, @set, size) == (wanted, gap_size(@memory, wanted))
+  var scratch = copy @memory, sets = copy @sets
+  expect sets.take_best_fit(edit scratch, @set, size) == (wanted, gap_size(@memory, wanted))
 }
 
 // Takes the best fit, as a placement does, and so leaves its record with a gap of 0.
@@ -89,7 +88,7 @@ test "crowded bins stay right, and are all zeros again once they're emptied" {
   }
 
   while not trial.members.is_empty() { trial.drop_one(rng.below(60)) }
-  expect trial.memory[trial.set..].all(byte => byte == 0)
+  expect bytes_of_sets(trial.sets.layout, trial.memory).all(byte => byte == 0)
 }
 
 test "the deepest trie tells neighboring sizes apart" {

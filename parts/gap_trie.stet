@@ -5,185 +5,482 @@
 // keeps the number of its fork there. A fork is the links to two children, and forks are kept apart
 // from the records because few gaps are wide enough to need one.
 //
-// A trie is named by its `root`, which is the address of the link to its top.
-import ./records { Address, Record, Reserved, gap_size, link, no_record, set_link }
-
-pub const fork_size = 8
-
 // Fork 0 is never used. Its `smaller` starts the list of the forks that have been given back, and
 // its `larger` counts those that have ever been used.
-type Fork = u32
-
-table Side | offset: Size {
-  smaller  | 0
-  larger   | 4
-}
-
-// The address of the forks, which have to start as zeros, and the last that there's room for.
-pub data Tries { forks: Address, last_fork: Size }
+part of gap_set
 
 // Adds a record, whose gap mustn't change until it has been removed.
-pub fn Tries.insert(self, edit memory: [u8], root: Size, record: Record, size: u16) {
-  slot = @find_slot(memory, root, size)
-  equal = memory.load_le32(slot)
+fn GapSets.insert_in_trie(edit self, edit memory: [u8], set: SetNumber, record: Record, size: u16) {
+  spec was = (old @layout).tables(old memory)
+  spec model = old @model
+  proved require @can_search(memory), set < @layout.set_count, size >= @layout.exact_sizes
+  proved require 0 < record < @layout.record_count, @model.size(record) <= 0
+  claim @layout == old @layout, @changed_one_trie(memory, was, set, size)
+  claim @model.chains == model.chains.plus(record, set, size)
+
+  (slot, spot) = @find_slot(memory, set, size)
+  proof at_spot(model, was.bins, @layout, spot)
+  equal = @layout.load(memory, slot)
   if equal == no_record {
     fork = @new_fork(edit memory)
     set_link(edit memory, record, :previous_equal, fork)
     set_link(edit memory, record, :next_equal, no_record)
-    memory.store_le32(slot, record)
+    @layout.store(edit memory, slot, record)
+    proof gaps.inserting_node(model, was.bins, @bins(memory), @layout, record, spot, size)
+    @model = proof_only(model.planted(record, spot, size))
   } else {
+    proof at_record(model, was.bins, @layout, equal)
     after = link(memory, equal, :next_equal)
     set_link(edit memory, record, :previous_equal, equal)
     set_link(edit memory, record, :next_equal, after)
     set_link(edit memory, after, :previous_equal, record)
     set_link(edit memory, equal, :next_equal, record)
+    proof gaps.inserting_equal(model, was.bins, @bins(memory), @layout, record, set, size)
+    @model = proof_only(model.chained(record, set, size))
   }
 }
 
-// Removes a record that's in the trie.
-pub fn Tries.remove(self, edit memory: [u8], root: Size, record: Record, size: u16) {
-  slot = @find_slot(memory, root, size)
-  var heir = link(memory, record, :next_equal)
-  if memory.load_le32(slot) != record {
+// Removes a record that's in a trie.
+fn GapSets.remove_from_trie(
+  edit self,
+  edit memory: [u8],
+  set: SetNumber,
+  record: Record,
+  size: u16,
+) {
+  spec was = (old @layout).tables(old memory)
+  spec model = old @model
+  proved require @can_search(memory), set < @layout.set_count, size >= @layout.exact_sizes
+  proved require @model.is_in(set, record), @model.size(record) == size
+  claim @layout == old @layout, @changed_one_trie(memory, was, set, size)
+  claim @model.resizes(model, record, removed)
+
+  (slot, spot) = @find_slot(memory, set, size)
+  proof at_spot(model, was.bins, @layout, spot)
+  proof at_record(model, was.bins, @layout, record)
+  after = link(memory, record, :next_equal)
+  if @layout.load(memory, slot) != record {
     before = link(memory, record, :previous_equal)
-    set_link(edit memory, heir, :previous_equal, before)
-    set_link(edit memory, before, :next_equal, heir)
-    return
+    set_link(edit memory, after, :previous_equal, before)
+    set_link(edit memory, before, :next_equal, after)
+    proof gaps.removing_equal(model, was.bins, @bins(memory), @layout, record)
+    @model = proof_only(model.unchained(record, after, removed))
+  } else if after != no_record {
+    set_link(edit memory, after, :previous_equal, link(memory, record, :previous_equal))
+    @layout.store(edit memory, slot, after)
+    proof gaps.removing_head(model, was.bins, @bins(memory), @layout, record, spot)
+    @model = proof_only(model.succeeded(spot, after))
+  } else {
+    @remove_node(edit memory, slot, spot, record)
   }
-
-  // Any record below this one shares its path, and so can take its place and its fork.
-  if heir == no_record {
-    heir = @detach_leaf(edit memory, record)
-    @give_back(edit memory, fork_of(memory, if heir == no_record { record } else { heir }))
-  }
-
-  set_link(edit memory, heir, :previous_equal, fork_of(memory, record))
-  memory.store_le32(slot, heir)
 }
 
-// Returns a record with the smallest gap that's at least `size`, or no_record. It's either on the
-// path that `size` spells, or is the smallest in the last subtree that the path passed on its
-// larger side.
-pub fn Tries.best_fit(self, rows: Reserved, root: Size, size: u16) -> Record {
+// Removes the only record of its size. Any record below it shares its path, and so a leaf can take
+// its place and its fork.
+inline fn GapSets.remove_node(
+  edit self,
+  edit memory: [u8],
+  slot: Slot,
+  spot: ProofOnly<Spot>,
+  record: Record,
+) {
+  spec was = (old @layout).tables(old memory)
+  spec model = old @model
+  proved require @can_search(memory),
+    @leads_to(slot, spot),
+    @is_node(record, spot),
+    was.bins.next_equal.at(record) == 0
+  claim @layout == old @layout, @model.resizes(model, record, removed)
+  claim @changed_links(memory, was)
+  claim every i: u32 {
+    (spot.path == 1 and i == slot.index) or @bins(memory).root.at(i) == was.bins.root.at(i)
+  }
+
+  (leaf_slot, leaf_spot, leaf) = @find_leaf(memory, slot, spot, record)
+  proof at_spot(model, was.bins, @layout, spot)
+  proof at_spot(model, was.bins, @layout, leaf_spot)
+  (fork, leaf_fork) = (link(memory, record, :previous_equal), link(memory, leaf, :previous_equal))
+  @layout.store(edit memory, leaf_slot, no_record)
+  @give_back(edit memory, leaf_fork)
+  prove @bins(memory) == model.detached(was.bins, @layout, leaf_spot)
+  if leaf == record {
+    proof gaps.removing_leaf(model, was.bins, @bins(memory), @layout, record, spot)
+  } else {
+    set_link(edit memory, leaf, :previous_equal, fork)
+    @layout.store(edit memory, slot, leaf)
+    proof gaps.removing_node(model, was.bins, @bins(memory), @layout, record, spot, leaf_spot)
+  }
+
+  @model = proof_only(model.pruned(spot, leaf_spot))
+}
+
+// Returns a record with the smallest gap that's at least `size` in its trie, or no_record. It's
+// either on the path that `size` spells, or is the smallest in the last subtree that the path
+// passed on its larger side.
+fn GapSets.best_fit(self, rows: Reserved, set: SetNumber, size: u16) -> Record {
+  spec top = top_of(set, size)
+  spec shape = @model.tries.shape
+  proved require @can_search(rows.memory), set < @layout.set_count, size >= @layout.exact_sizes
+  claim result == no_record or (@is_below(result, top) and @model.size(result) >= size)
+  claim every other: u16 {
+    if shape.holds(top, other) and other >= size { @is_as_tight(result, other) }
+  }
+
   memory = rows.memory
-  var best = no_record, passed = no_record, node = memory.load_le32(root), bit = low_bits(size)
+  var best = no_record, passed = no_record, bit = low_bits(size)
+  var spot: ProofOnly<Spot> = proof_only(top), passed_spot: ProofOnly<Spot> = proof_only(top)
+  var node = @follow(memory, @top_slot(set, size), spot)
   while node != no_record {
-    found = gap_size(memory, node)
+    invariant spot.set == set
+      and spot.level == bit
+      and spot.suits(size)
+      and node == @model.tries.node(spot)
+    invariant every other: u16 {
+      if spot.suits(other) or passed_spot.suits(other) { top.suits(other) }
+    }
+
+    invariant best == no_record or (@is_below(best, top) and @model.size(best) >= size)
+    invariant passed == no_record
+      or (@is_node(passed, passed_spot)
+        and passed_spot.set == set
+        and passed_spot.suits(@model.size(passed))
+        and 0 < @model.size(passed) <= 65_535)
+    invariant every a: u16 {
+      every b: u16 {
+        if passed != no_record and spot.suits(a) and passed_spot.suits(b) { a < b }
+      }
+    }
+
+    invariant every other: u16 {
+      if shape.holds(top, other) and other >= size {
+        shape.holds(spot, other) or @is_covered(best, passed, passed_spot, other)
+      }
+    }
+
+    decreases bit
+
+    proof at_spot(@model, @bins(memory), @layout, spot)
+    found = @size_of(memory, node)
     if found == size { return node }
-    if found > size { best = tighter(memory, best, node) }
+    if found > size { best = @tighter(memory, best, node) }
+
+    proof at_fork(@model, @bins(memory), @layout, spot)
+    proof descend(spot, size, found)
+    prove every other: u16 {
+      if shape.holds(top, other) and other >= size {
+        shape.holds(spot.child(0), other)
+          or shape.holds(spot.child(1), other)
+          or @is_covered(best, passed, passed_spot, other)
+      }
+    }
 
     bit -= 1
-    larger = @child(memory, node, :larger)
-    if has_bit(size, bit) {
+    larger = @child(memory, node, spot, :larger)
+    if side_of(size, bit) == :larger {
+      prove every other: u16 {
+        if spot.child(0).suits(other) { other < size }
+      }
+
       node = larger
+      spot = proof_only(spot.child(1))
     } else {
-      if larger != no_record { passed = larger }
-      node = @child(memory, node, :smaller)
+      if larger != no_record {
+        prove spot.suits(@model.size(larger))
+        prove every other: u16 {
+          if @is_covered(best, passed, passed_spot, other) {
+            @is_as_tight(best, other) or @is_as_tight(larger, other)
+          }
+        }
+
+        passed = larger
+        passed_spot = proof_only(spot.child(1))
+      }
+
+      node = @child(memory, node, spot, :smaller)
+      spot = proof_only(spot.child(0))
     }
   }
 
-  if passed == no_record { best } else { tighter(memory, best, @smallest(rows, passed)) }
+  proof nothing_below(@model, @bins(memory), @layout, spot)
+  if passed == no_record {
+    best
+  } else {
+    @tighter(memory, best, @smallest(rows, passed, passed_spot))
+  }
 }
 
 // A node can have any size that fits its path, so each one on the way down is a candidate.
-pub inline fn Tries.smallest(self, rows: Reserved, top: Record) -> Record {
+inline fn GapSets.smallest(self, rows: Reserved, top: Record, top_spot: ProofOnly<Spot>) -> Record {
+  spec shape = @model.tries.shape
+  proved require @can_search(rows.memory), @is_node(top, top_spot)
+  claim result != no_record, @is_below(result, top_spot), @model.size(result) <= @model.size(top)
+  claim every size: u16 {
+    if shape.holds(top_spot, size) { @model.size(result) <= size }
+  }
+
   memory = rows.memory
-  var best = top, node = top
+  var best = top, node = top, spot = top_spot
+  proof at_spot(@model, @bins(memory), @layout, spot)
   loop {
-    node = memory.load_le32(@first_child_slot(memory, node))
+    invariant @is_node(node, spot) and spot.set == top_spot.set and spot.level >= 0
+    invariant best != no_record
+      and @is_below(best, top_spot)
+      and @model.size(best) <= min(@model.size(node), @model.size(top))
+    invariant every size: u16 {
+      if spot.suits(size) { top_spot.suits(size) }
+    }
+
+    invariant every size: u16 {
+      if shape.holds(top_spot, size) { shape.holds(spot, size) or @model.size(best) <= size }
+    }
+
+    spec level = spot.level
+
+    decreases level
+
+    proof at_fork(@model, @bins(memory), @layout, spot)
+    side = @first_side(memory, node, spot)
+    node = @child(memory, node, spot, side)
+    spot = proof_only(spot.child(Int(side)))
     if node == no_record { return best }
-    best = tighter(memory, best, node)
+    best = @tighter(memory, best, node)
   }
 }
 
 // Returns the size of the largest gap at or below a node.
-pub inline fn Tries.largest(self, rows: Reserved, top: Record) -> u16 {
+inline fn GapSets.largest_below(
+  self,
+  rows: Reserved,
+  top: Record,
+  top_spot: ProofOnly<Spot>,
+) -> u16 {
+  spec shape = @model.tries.shape
+  proved require @can_search(rows.memory), @is_node(top, top_spot)
+  claim result >= @model.size(top), @model.has_size(top_spot.set, result)
+  claim every other: u16 {
+    if shape.holds(top_spot, other) { other <= result }
+  }
+
   memory = rows.memory
-  var size: u16 = 0, node = top
-  while node != no_record {
-    size = max(size, gap_size(memory, node))
-    larger = @child(memory, node, :larger)
-    node = if larger != no_record { larger } else { @child(memory, node, :smaller) }
-  }
-
-  size
-}
-
-// Unlinks and returns a leaf below a node, or returns no_record if the node is a leaf itself.
-inline fn Tries.detach_leaf(self, edit memory: [u8], node: Record) -> Record {
-  var slot = @first_child_slot(memory, node)
-  var leaf = memory.load_le32(slot)
-  if leaf == no_record { return no_record }
-
+  proof at_spot(@model, @bins(memory), @layout, top_spot)
+  var size = @size_of(memory, top), node = top, spot = top_spot
   loop {
-    below = @first_child_slot(memory, leaf)
-    child = memory.load_le32(below)
-    if child == no_record { break }
-    (slot, leaf) = (below, child)
-  }
+    invariant @is_node(node, spot) and spot.set == top_spot.set and spot.level >= 0
+    invariant size >= max(@model.size(node), @model.size(top))
+      and @model.has_size(top_spot.set, size)
+    invariant every other: u16 {
+      if shape.holds(top_spot, other) { shape.holds(spot, other) or other <= size }
+    }
 
-  memory.store_le32(slot, no_record)
-  leaf
+    spec level = spot.level
+
+    decreases level
+
+    proof at_fork(@model, @bins(memory), @layout, spot)
+    larger = @child(memory, node, spot, :larger)
+    node = if larger != no_record { larger } else { @child(memory, node, spot, :smaller) }
+    spot = proof_only(if larger != no_record { spot.child(1) } else { spot.child(0) })
+    if node == no_record { return size }
+    size = max(size, @size_of(memory, node))
+  }
 }
 
-// Returns the address of the link to the trie's node of this size, or of the empty link where one
-// would go.
-inline fn Tries.find_slot(self, memory: [u8], root: Size, size: u16) -> Int {
-  var slot: Int = root
+// Returns a leaf at or below a node, with the link to it.
+inline fn GapSets.find_leaf(
+  self,
+  memory: [u8],
+  top_slot: Slot,
+  top_spot: ProofOnly<Spot>,
+  top: Record,
+) -> (Slot, ProofOnly<Spot>, Record) {
+  proved require @can_search(memory), @leads_to(top_slot, top_spot), @is_node(top, top_spot)
+  claim @leads_to(result.0, result.1), @is_node(result.2, result.1), @model.is_leaf(result.1)
+  claim result.1.set == top_spot.set, top_spot.suits(@model.size(result.2))
+  claim if result.2 == top {
+    result.1 == top_spot
+  } else {
+    result.1.level < top_spot.level and result.1.path > 1
+  }
+
+  var slot = top_slot, spot = top_spot, leaf = top
+  proof at_fork(@model, @bins(memory), @layout, spot)
+  loop {
+    invariant @leads_to(slot, spot)
+      and @is_node(leaf, spot)
+      and spot.set == top_spot.set
+      and spot.level >= 0
+    invariant spot == top_spot or (spot.level < top_spot.level and spot.path > 1)
+    invariant every size: u16 {
+      if spot.suits(size) { top_spot.suits(size) }
+    }
+
+    spec level = spot.level
+
+    decreases level
+
+    proof at_fork(@model, @bins(memory), @layout, spot)
+    side = @first_side(memory, leaf, spot)
+    child = @child(memory, leaf, spot, side)
+    if child == no_record { return (slot, spot, leaf) }
+    (slot, leaf) = (@child_slot(memory, leaf, spot, side), child)
+    spot = proof_only(spot.child(Int(side)))
+  }
+}
+
+// Returns the link to the node of this size, or the empty link where one would go.
+inline fn GapSets.find_slot(
+  self,
+  memory: [u8],
+  set: SetNumber,
+  size: u16,
+) -> (Slot, ProofOnly<Spot>) {
+  spec shape = @model.tries.shape
+  proved require @can_search(memory), set < @layout.set_count, size >= @layout.exact_sizes
+  claim @leads_to(result.0, result.1), result.1.set == set, result.1.suits(size)
+  claim @model.tries.node(result.1) == @model.chains.head(set, size)
+  claim if result.1.path == 1 { result.1 == top_of(set, size) }
+
+  var slot = @top_slot(set, size), spot: ProofOnly<Spot> = proof_only(top_of(set, size))
+  proof in_its_trie(@model, @bins(memory), @layout, set, size)
   for bit in reverse 0..low_bits(size) {
-    node = memory.load_le32(slot)
-    if node == no_record or gap_size(memory, node) == size { break }
-    slot = @child_slot(memory, node, if has_bit(size, bit) { :larger } else { :smaller })
+    invariant @leads_to(slot, spot) and spot.set == set and spot.level == bit and spot.suits(size)
+    invariant if spot.path == 1 { spot == top_of(set, size) }
+    invariant if @model.has_size(set, size) { shape.holds(spot, size) }
+
+    proof at_spot(@model, @bins(memory), @layout, spot)
+    node = @follow(memory, slot, spot)
+    if node == no_record or @size_of(memory, node) == size { break }
+
+    proof visit(shape, spot)
+    proof descend(spot, size, u16(@model.size(node)))
+    side = side_of(size, bit)
+    slot = @child_slot(memory, node, spot, side)
+    spot = proof_only(spot.child(Int(side)))
   }
 
-  slot
+  proof {
+    at_spot(@model, @bins(memory), @layout, spot)
+    nothing_below(@model, @bins(memory), @layout, spot)
+    if shape.size(spot) != 0 and shape.size(spot) != size {
+      descend(spot, size, u16(shape.size(spot)))
+    }
+  }
+
+  (slot, spot)
 }
 
-inline fn Tries.first_child_slot(self, memory: [u8], node: Record) -> Int {
-  has_smaller = @child(memory, node, :smaller) != no_record
-  @child_slot(memory, node, if has_smaller { :smaller } else { :larger })
+inline fn GapSets.top_slot(self, set: SetNumber, size: u16) -> Slot {
+  proved require set < @layout.set_count, size >= @layout.exact_sizes
+  claim @leads_to(result, top_of(set, size)), top_of(set, size).suits(size)
+
+  proof top_suits(set, low_bits(size), size)
+  @layout.root_slot(set, bin_of(@layout.exact_sizes, size))
 }
 
-inline fn Tries.child(self, memory: [u8], node: Record, side: Side) -> Record {
-  memory.load_le32(@child_slot(memory, node, side))
+inline fn GapSets.follow(self, memory: [u8], slot: Slot, spot: ProofOnly<Spot>) -> Record {
+  proved require @can_search(memory), @leads_to(slot, spot)
+  claim result == @model.tries.node(spot)
+
+  proof at_spot(@model, @bins(memory), @layout, spot)
+  @layout.load(memory, slot)
 }
 
-inline fn Tries.child_slot(self, memory: [u8], node: Record, side: Side) -> Int {
-  @address_of(fork_of(memory, node), side)
+inline fn GapSets.first_side(self, memory: [u8], node: Record, spot: ProofOnly<Spot>) -> Side {
+  proved require @can_search(memory), @is_node(node, spot)
+  claim (result == :smaller) == (@model.tries.node(spot.child(0)) != 0)
+
+  if @child(memory, node, spot, :smaller) != no_record { :smaller } else { :larger }
+}
+
+inline fn GapSets.child(
+  self,
+  memory: [u8],
+  node: Record,
+  spot: ProofOnly<Spot>,
+  side: Side,
+) -> Record {
+  proved require @can_search(memory), @is_node(node, spot)
+  claim result == @model.tries.node(spot.child(Int(side)))
+
+  @follow(memory, @child_slot(memory, node, spot, side), proof_only(spot.child(Int(side))))
+}
+
+inline fn GapSets.child_slot(
+  self,
+  memory: [u8],
+  node: Record,
+  spot: ProofOnly<Spot>,
+  side: Side,
+) -> Slot {
+  proved require @can_search(memory), @is_node(node, spot)
+  claim @leads_to(result, spot.child(Int(side)))
+
+  proof at_spot(@model, @bins(memory), @layout, spot)
+  prove spot.child(Int(side)).parent() == spot
+  @layout.child_slot(link(memory, node, :previous_equal), side)
 }
 
 // Returns a fork with no children.
-inline fn Tries.new_fork(self, edit memory: [u8]) -> Fork {
-  spare = memory.load_le32(@address_of(0, :smaller))
+inline fn GapSets.new_fork(self, edit memory: [u8]) -> Fork {
+  spec was = @layout.tables(old memory)
+  proved require @can_search(memory)
+  claim result == @model.tries.pool.next(), result <= @layout.last_fork
+  claim @layout.tables(memory)
+    == Tables { ..was, bins: Bins { ..was.bins, child: fork_taken(was.bins.child) } }
+
+  proof parts_are_right(@model, was.bins, @layout)
+  proof spare_forks(@model.tries, was.bins, @layout.exact_sizes)
+  (spares, count) = (@layout.child_slot(0, :smaller), @layout.child_slot(0, :larger))
+  spare = @layout.load(memory, spares)
   if spare == 0 {
-    fresh = memory.load_le32(@address_of(0, :larger)) + 1
-    if fresh > @last_fork { panic("the table of forks is full") }
-    memory.store_le32(@address_of(0, :larger), fresh)
-    return fresh
+    last = @layout.load(memory, count)
+    if last >= @layout.last_fork { out_of_forks() }
+    @layout.store(edit memory, count, last + 1)
+    return last + 1
   }
 
-  memory.store_le32(@address_of(0, :smaller), memory.load_le32(@address_of(spare, :smaller)))
-  memory.store_le32(@address_of(spare, :smaller), no_record)
+  next = @layout.child_slot(spare, :smaller)
+  @layout.store(edit memory, spares, @layout.load(memory, next))
+  @layout.store(edit memory, next, no_record)
   spare
 }
 
+pub fn out_of_forks() -> never { panic("the table of forks is full") }
+
 // Takes back a fork that has no children.
-inline fn Tries.give_back(self, edit memory: [u8], fork: Fork) {
-  memory.store_le32(@address_of(fork, :smaller), memory.load_le32(@address_of(0, :smaller)))
-  memory.store_le32(@address_of(0, :smaller), fork)
+inline fn GapSets.give_back(self, edit memory: [u8], fork: Fork) {
+  spec was = @layout.tables(old memory)
+  proved require fork <= @layout.last_fork, @layout.end <= memory.size
+  claim @layout.tables(memory)
+    == Tables { ..was, bins: Bins { ..was.bins, child: fork_given_back(was.bins.child, fork) } }
+
+  spares = @layout.child_slot(0, :smaller)
+  @layout.store(edit memory, @layout.child_slot(fork, :smaller), @layout.load(memory, spares))
+  @layout.store(edit memory, spares, fork)
 }
 
-inline fn Tries.address_of(self, fork: Fork, side: Side) -> Int {
-  @forks + Int(fork) * fork_size + side.offset
+inline fn GapSets.size_of(self, memory: [u8], record: Record) -> u16 {
+  proved require @can_search(memory), @model.size(record) > 0
+  claim result == @model.size(record)
+
+  proof at_record(@model, @bins(memory), @layout, record)
+  proof unfold agree(@model.chains.size, @layout.tables(memory).blocks, @layout.record_count)
+  gap_size(memory, record)
 }
 
-inline fn fork_of(memory: [u8], node: Record) -> Fork { link(memory, node, :previous_equal) }
+inline fn GapSets.tighter(self, memory: [u8], best: Record, other: Record) -> Record {
+  proved require @can_search(memory),
+    best == no_record or @model.size(best) > 0,
+    @model.size(other) > 0
+  claim result
+    == if best == no_record or @model.size(other) < @model.size(best) { other } else { best }
 
-inline fn tighter(memory: [u8], best: Record, other: Record) -> Record {
-  if best == no_record or gap_size(memory, other) < gap_size(memory, best) { other } else { best }
+  if best == no_record or @size_of(memory, other) < @size_of(memory, best) { other } else { best }
 }
 
 // How many of a size's bits come after its highest.
-pub inline fn low_bits(size: u16) -> Int { size.bit_width() - 1 }
+inline fn low_bits(size: u16) -> Int { size.bit_width() - 1 }
 
-inline fn has_bit(size: u16, bit: Int) -> Bool { ((size >> bit) & 1) != 0 }
+inline fn side_of(size: u16, bit: Int) -> Side {
+  if ((size >> bit) & 1) != 0 { :larger } else { :smaller }
+}

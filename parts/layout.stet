@@ -23,6 +23,7 @@ pub const fewest_exact_sizes = 20
 pub const most_exact_sizes = bin_count - trie_count
 
 pub type Fork = u32
+pub type Side = smaller | larger
 
 const fork_size = 8
 
@@ -203,12 +204,12 @@ pub inline fn Layout.root_slot(self, set: SetNumber, bin: Bin) -> Slot {
   Slot { address, field: proof_only(:root), index: proof_only(bin_count * set + bin) }
 }
 
-pub inline fn Layout.child_slot(self, fork: Fork, is_larger: Bool) -> Slot {
+pub inline fn Layout.child_slot(self, fork: Fork, side: Side) -> Slot {
   proved require fork <= @last_fork
-  claim @has_slot(result), result.field == Field.child, result.index == 2 * fork + Int(is_larger)
+  claim @has_slot(result), result.field == Field.child, result.index == 2 * fork + Int(side)
 
-  address = @forks + Int(fork) * fork_size + 4 * Int(is_larger)
-  Slot { address, field: proof_only(:child), index: proof_only(2 * fork + Int(is_larger)) }
+  address = @forks + Int(fork) * fork_size + 4 * Int(side)
+  Slot { address, field: proof_only(:child), index: proof_only(2 * fork + Int(side)) }
 }
 
 pub inline fn Layout.next_equal_slot(self, record: records.Record) -> Slot {
@@ -299,8 +300,8 @@ spec fn Layout.column(self, memory: [u8], field: Field) -> Column {
 pub spec fn Layout.tables(self, memory: [u8]) -> Tables {
   opaque
   Tables {
+    serial: @column(memory, :serial),
     blocks: Blocks {
-      serial: @column(memory, :serial),
       start: @column(memory, :start),
       end: @column(memory, :end),
       shelf_top: @column(memory, :shelf_top),
@@ -473,4 +474,11 @@ pub proof fn writes(
   unfold layout.tables(after)
   unfold layout.tables(before)
   cases field
+}
+
+pub proof fn zeros_read_as_zeros(layout: Layout, memory: [u8], field: Field) {
+  require every byte in memory { byte == 0 }
+  claim every index: Int { layout.tables(memory).column(field).at(index) == 0 } by {
+    reads(layout, memory, field, index)
+  }
 }

@@ -242,3 +242,12 @@ proof fn one_more_row(
     (frame.top + above) * frame.stride + frame.left + frame.size <= start
   }
 }
+
+pub proof fn ends_above(frame: Frame, row: Int) {
+  require frame.left + frame.size <= frame.stride, frame.top + frame.rows <= row
+  claim every at: Int {
+    if frame.covers(frame.rows, at) { at < row * frame.stride }
+  }
+
+  prove every y in 0..row { y * frame.stride + frame.stride <= row * frame.stride }
+}

@@ -7,14 +7,14 @@ test "the records and the index fit in their allowance" (
   padding: u16,
 ) {
   capacity = capacity_for(width, rows, max_cells, 1 + Int(padding))
-  expect plan_memory(capacity).end <= allowance(capacity)
+  expect plan_memory(capacity).layout().end <= allowance(capacity)
 }
 
 test "they fit in the smallest allowances too" {
   for rows in 0..70 {
     for max_cells in 0..5 {
       capacity = capacity_for(65_535, u16(rows), u32(max_cells), 1)
-      expect plan_memory(capacity).end <= allowance(capacity)
+      expect plan_memory(capacity).layout().end <= allowance(capacity)
     }
   }
 }
@@ -22,7 +22,7 @@ test "they fit in the smallest allowances too" {
 test "a record too many panics before it can run into the index" {
   message = panic_of(() => {
     index = plan_memory(capacity_for(10, 10, 1, 1))
-    var memory = List.filled(index.end, u8(0))
+    var memory = List.filled(index.layout().end, u8(0))
     var shelves = Shelves.new(edit memory, index, 10, 10, none)
     for _ in 0..2 { _ = shelves.place(edit memory, 1, 1) }
   })

@@ -47,7 +47,6 @@ pub proof fn put_changes_one(column: Column, index: Int, value: Int, other: Int)
 
 // The columns that shelves.stet writes, by record.
 pub spec data Blocks {
-  serial: Column,
   start: Column,
   end: Column,
   shelf_top: Column,
@@ -70,11 +69,11 @@ pub spec data Bins {
 // Those in which gap_index gives each height a set.
 pub spec data Sets { height: Column, shelf_count: Column, spare: Column, set_number: Column }
 
-pub spec data Tables { blocks: Blocks, bins: Bins, sets: Sets, widest: Column }
+pub spec data Tables { serial: Column, blocks: Blocks, bins: Bins, sets: Sets, widest: Column }
 
 pub spec fn Tables.column(self, field: Field) -> Column {
   match field {
-    :serial => @blocks.serial
+    :serial => @serial
     :start => @blocks.start
     :end => @blocks.end
     :shelf_top => @blocks.shelf_top
@@ -98,7 +97,7 @@ pub spec fn Tables.put(self, field: Field, index: Int, value: Int) -> Tables {
   var tables = self
   column = @column(field).put(index, value)
   match field {
-    :serial => tables.blocks.serial = column
+    :serial => tables.serial = column
     :start => tables.blocks.start = column
     :end => tables.blocks.end = column
     :shelf_top => tables.blocks.shelf_top = column
@@ -118,4 +117,13 @@ pub spec fn Tables.put(self, field: Field, index: Int, value: Int) -> Tables {
   }
 
   tables
+}
+
+pub proof fn put_twice(column: Column, index: Int, first: Int, second: Int) {
+  require index >= 0
+  claim column.put(index, first).put(index, second) == column.put(index, second)
+
+  unfold column.put(index, first)
+  unfold column.put(index, second)
+  unfold column.put(index, first).put(index, second)
 }

@@ -17,8 +17,23 @@ pub spec fn Gaps.is_in(self, set: Int, record: Int) -> Bool {
 
 pub spec fn Gaps.has_size(self, set: Int, size: Int) -> Bool { @chains.head(set, size) != 0 }
 
+pub spec fn Gaps.resizes(self, was: Gaps, record: Int, size: Int) -> Bool {
+  @chains.size == was.chains.size.put(record, size) and @chains.set == was.chains.set
+}
+
+pub spec fn Gaps.adds(self, was: Gaps, record: Int, set: Int, size: Int) -> Bool {
+  @chains.size == was.chains.size.put(record, size)
+    and @chains.set == was.chains.set.put(record, set)
+}
+
+// Whether a record was inserted with this size. One of size 0 is in no particular set.
+pub spec fn Gaps.has_gap(self, set: Int, record: Int, size: Int) -> Bool {
+  record != 0 and @size(record) == size and (size == 0 or @set(record) == set)
+}
+
 // A trie reads its sizes from the blocks, so they have to be those that were inserted.
 pub spec fn agree(sizes: Column, blocks: Blocks, count: Int) -> Bool {
+  opaque
   every r: u32 {
     if sizes.at(r) > 0 { blocks.gap(r) == sizes.at(r) and blocks.next.at(r) < count }
   }
@@ -680,4 +695,30 @@ proof fn moved_heads(gaps: Gaps, previous: Column, plan: Layout, spot: Spot, lea
   putting(was, leaf, 0)
   putting(was.put(leaf, 0), spot, u16(size))
   unfold changed.nodes_are_heads(now, plan.exact_sizes)
+}
+
+pub spec fn Gaps.zeroed(self, record: Int) -> Gaps {
+  Gaps { chains: Chains { ..@chains, size: @chains.size.put(record, 0) }, tries: @tries }
+}
+
+pub proof fn zeroing(gaps: Gaps, was: Bins, plan: Layout, record: u32) {
+  now = Bins {
+    ..was,
+    previous_equal: was.previous_equal.put(record, 0),
+    next_equal: was.next_equal.put(record, 0),
+  }
+
+  changed = gaps.zeroed(record)
+
+  require gaps.are_right(was, plan), gaps.size(record) == removed
+
+  claim changed.are_right(now, plan)
+
+  unfold gaps.are_right(was, plan)
+  clearing(gaps.chains, was, plan.record_count, record)
+  unfold gaps.nodes_are_heads(was.previous_equal, plan.exact_sizes)
+  unfold changed.nodes_are_heads(now.previous_equal, plan.exact_sizes)
+  unfold gaps.roots_are_heads(was.root, was.previous_equal, plan.exact_sizes)
+  unfold changed.roots_are_heads(now.root, now.previous_equal, plan.exact_sizes)
+  unfold changed.are_right(now, plan)
 }

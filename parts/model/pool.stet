@@ -49,3 +49,15 @@ pub spec fn Pool.given_back(self, number: Int) -> Pool {
     positions: @positions.put(number, @spare_count + 1),
   }
 }
+
+pub proof fn not_all_spare(pool: Pool, used: Int) {
+  require pool.is_right(), pool.is_used(used)
+  claim pool.spare_count < pool.last
+
+  pigeonhole_in_range(
+    range_list(0, pool.spare_count + 1),
+    i => if i == 0 { used } else { pool.spares.at(i) },
+    1,
+    pool.last + 1,
+  )
+}

@@ -125,6 +125,10 @@ pub proof fn visit(shape: Shape, spot: Spot) {
         and (size == shape.size(spot) or shape.holds(smaller, size) or shape.holds(larger, size)))
   }
 
+  claim every size: u16 {
+    if smaller.suits(size) or larger.suits(size) { spot.suits(size) }
+  }
+
   claim every a: u16 {
     every b: u16 {
       if smaller.suits(a) and larger.suits(b) { a < b }
