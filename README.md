@@ -92,8 +92,11 @@ tuned code itself, down to the bytes of the reserved rows.
   byte. `place` and `free` change no pixel outside the reserved rows.
 - `place`, `free` and `draw` never use the heap, and change nothing when they're refused.
 - The tables fit in the reserved rows, and no write to one of them changes another.
+- No index, sum or conversion can fail, and `place`, `free` and `draw` always end. `stet add` still
+  counts guards and loops, since it doesn't use the claims. `stet prove deps` does.
 
-The proofs stop at a panic: they're about calls that return or fail.
+The proofs stop at a panic: they're about calls that return or fail. The package has five panics,
+for running out of records, sets, forks, a count of shelves, or 64-bit serial numbers.
 
 ## What's only tested, or checked at run time
 - That there are always enough records, sets and forks is only tested. Each is checked as it's
@@ -103,5 +106,5 @@ The proofs stop at a panic: they're about calls that return or fail.
   step of random runs, against a plain version. tests/answers.tests pins the choice among equal gaps.
 - When `Atlas(options)` is refused, and how many rows it reserves.
 - Speed is only measured. test/large.stet fills a large atlas and reads every picture back.
-- Indexes, sums and the ranges of sizes and options are checked at run time, so a negative width,
+- The ranges of the sizes and options that you pass are checked at run time, so a negative width,
   for example, panics.

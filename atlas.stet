@@ -5,6 +5,8 @@
 
 pub module
 
+must only panic explicitly
+
 import ./parts/model/rules { Request, fits, is_best_place }
 import ./parts/model/floor { Floor }
 import ./parts/paint { Frame, Inset, ends_above, paint }
@@ -129,6 +131,7 @@ pub fn Atlas.max_picture_height(self) -> Int { @usable_height - 2 * @options.pad
 
 // Finds a place for a picture and its border. It doesn't touch the pixels there.
 pub simd fn Atlas.place(edit self, width: Size, height: Size) -> Picture fails PlaceError {
+  claim terminates
   claim never allocates
   claim if fails { identical(self, old self) }
   claim @usable_rows() == (old self).usable_rows()
@@ -204,6 +207,7 @@ pub simd fn Atlas.place(edit self, width: Size, height: Size) -> Picture fails P
 
 // Gives a picture's space back. Its pixels stay in the buffer until they're drawn over.
 pub simd fn Atlas.free(edit self, picture: Picture) fails UnknownPicture {
+  claim terminates
   claim never allocates
   claim fails == not (old self).holds(picture)
   claim if fails { identical(self, old self) }
@@ -230,6 +234,7 @@ pub simd fn Atlas.free(edit self, picture: Picture) fails UnknownPicture {
 // Copies a picture's pixels in, row by row from the top, and sets its border to zeros so that
 // nothing that was there before can bleed into it.
 pub simd fn Atlas.draw(edit self, picture: Picture, pixels: [u8]) fails UnknownPicture | WrongSize {
+  claim terminates
   claim never allocates
   claim succeeds
     == ((old self).holds(picture)
@@ -240,7 +245,7 @@ pub simd fn Atlas.draw(edit self, picture: Picture, pixels: [u8]) fails UnknownP
     @buffer[at] == byte or covers(@options, picture, bottom, at)
   }
 
-  claim if succeeds { @shows(picture, pixels) }
+  claim if succeeds { shows(@options, @buffer, picture, pixels) }
 
   // Drawing never touches the reserved rows, so it changes no picture's place.
   claim @reserved() == (old self).reserved() and identical(@shelves, old @shelves)
@@ -264,8 +269,10 @@ pub simd fn Atlas.draw(edit self, picture: Picture, pixels: [u8]) fails UnknownP
 
   inset = Inset { top: padding, lines: picture.height, margin: padding * pixel_size, line_size }
   prove frame.left + frame.size <= frame.stride
-  proof ends_above(frame, @usable_height)
+  proof ends_above(frame, @usable_height, @reserved_start)
+  prove frame.suits(inset) and frame.is_within(@buffer.size)
   paint(edit @buffer, frame, inset, pixels)
+  proof frame_shows_the_picture(@options, @buffer, picture, pixels, frame, inset)
   prove @buffer[@reserved_start..] == (old @buffer)[@reserved_start..]
 }
 
@@ -350,7 +357,7 @@ inline fn Atlas.cell_of(self, picture: Picture) -> Cell {
 }
 
 // A blank picture, such as a font's space, still takes up a pixel if it has no border.
-fn cell_side(side: Int, padding: Padding) -> Int { max(side + 2 * padding, 1) }
+fn cell_side(side: Size, padding: Padding) -> Int { max(side + 2 * padding, 1) }
 
 // The number of bytes in each row of the buffer.
 pub fn Atlas.row_size(self) -> Int { @options.width * @options.bytes_per_pixel }
@@ -368,12 +375,12 @@ spec fn covers(options: Options, picture: Picture, end_row: Int, byte: Int) -> B
 }
 
 // Whether the buffer has these pixels in a picture's rectangle, and zeros in its border.
-spec fn Atlas.shows(self, picture: Picture, pixels: [u8]) -> Bool {
-  (padding, pixel_size) = (@options.padding, @options.bytes_per_pixel)
+spec fn shows(options: Options, buffer: [u8], picture: Picture, pixels: [u8]) -> Bool {
+  (padding, pixel_size) = (options.padding, options.bytes_per_pixel)
   (margin, line_size) = (padding * pixel_size, picture.width * pixel_size)
   every y in 0..picture.height + 2 * padding {
     every x in 0..line_size + 2 * margin {
-      row_start = (picture.y - padding + y) * (@options.width * pixel_size)
+      row_start = (picture.y - padding + y) * (options.width * pixel_size)
       is_inside = 0 <= y - padding < picture.height and 0 <= x - margin < line_size
       wanted: u8 = if is_inside {
         pixels.get((y - padding) * line_size + x - margin) else 0
@@ -381,7 +388,29 @@ spec fn Atlas.shows(self, picture: Picture, pixels: [u8]) -> Bool {
         0
       }
 
-      @buffer.get(row_start + (picture.x - padding) * pixel_size + x) == wanted
+      buffer.get(row_start + (picture.x - padding) * pixel_size + x) == wanted
     }
   }
+}
+
+proof fn frame_shows_the_picture(
+  options: Options,
+  buffer: [u8],
+  picture: Picture,
+  pixels: [u8],
+  frame: Frame,
+  inset: Inset,
+) {
+  (padding, pixel_size) = (options.padding, options.bytes_per_pixel)
+
+  require frame.shows(buffer, inset, pixels, frame.rows), frame.stride == options.width * pixel_size
+  require frame.top == picture.y - padding, frame.left == (picture.x - padding) * pixel_size
+  require frame.rows >= picture.height + 2 * padding,
+    frame.size >= inset.line_size + 2 * inset.margin
+  require inset.top == padding,
+    inset.lines == picture.height,
+    inset.margin == padding * pixel_size,
+    inset.line_size == picture.width * pixel_size
+
+  claim shows(options, buffer, picture, pixels)
 }

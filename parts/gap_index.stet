@@ -26,16 +26,19 @@ pub type GapIndex {
 // The free space after a record's block. Its size may be 0.
 pub data Gap { record: Record, size: u16 }
 
+type GapCount = Int where 0 <= it < 1 << 33
+
 // The most that an index will be asked to hold.
-pub data Capacity { width: u16, rows: u16, shelves: Size, gaps: Size }
+pub data Capacity { width: u16, rows: u16, shelves: u16, gaps: GapCount }
 
 // Shelves of k different heights take at least k * (k + 1) / 2 rows, so few heights are in use at
 // once. The extra set is for the empty shelves.
-pub fn Capacity.sets(self) -> Size { min((2 * Int(@rows)).isqrt(), @shelves) + 1 }
+pub fn Capacity.sets(self) -> Size { min((2 * Int(@rows)).isqrt(), Int(@shelves)) + 1 }
 
 // The most gaps that can be this large, across the shelves and down the atlas.
-fn Capacity.gaps_of_at_least(self, size: ExactSizes) -> Size {
-  min(@gaps, @shelves * (@width / size) + @rows / size)
+fn Capacity.gaps_of_at_least(self, size: ExactSizes) -> u32 {
+  (across, down) = (u16(@width / size), u16(@rows / size))
+  u32(min(@gaps, Int(@shelves) * across + down))
 }
 
 // Lays out a record for each gap, and then an index, whose tables have to start as zeros.
@@ -86,8 +89,9 @@ pub fn GapIndex.add_shelf(edit self, edit memory: [u8], height: u16) -> SetNumbe
     @layout().set_entry(edit memory, :height, set, height)
   }
 
-  @layout()
-    .set_entry(edit memory, :shelf_count, set, @layout().entry(memory, :shelf_count, set) + 1)
+  count = @layout().entry(memory, :shelf_count, set).checked_add(1)
+    else panic("there are more shelves than rows")
+  @layout().set_entry(edit memory, :shelf_count, set, count)
   proof unfold are_numbered(@tables(memory).sets, @open_sets, @layout().tallest_shelf)
   set
 }
@@ -362,9 +366,7 @@ fn GapIndex.unused_set(edit self, memory: [u8]) -> SetNumber {
     return @layout().entry(memory, :spare, @spare_count)
   }
 
-  if @sets_started >= @layout().set_count { out_of_sets() }
+  if @sets_started >= @layout().set_count { panic("the table of sets is full") }
   @sets_started += 1
   @sets_started - 1
 }
-
-pub fn out_of_sets() -> never { panic("the table of sets is full") }

@@ -5,7 +5,7 @@ type Trial { index: GapIndex, memory: List<u8> }
 // An index in which record i + 1 has the i'th (height, width), on a shelf of its own. One more
 // record has no gap.
 fn Trial.new(rows: u16, gaps: [(Int, Int)]) -> Trial {
-  capacity = Capacity { width: 65_535, rows, shelves: gaps.size, gaps: gaps.size + 1 }
+  capacity = Capacity { width: 65_535, rows, shelves: u16(gaps.size), gaps: gaps.size + 1 }
   index = GapIndex.new(capacity, 52)
   var trial = Trial { index, memory: List.filled(index.layout().end, u8(0)) }
   for i, (height, width) in gaps { trial.add(u32(i + 1), u16(height), u16(width)) }
@@ -71,7 +71,8 @@ test "there's a set for as many heights as can fit at once" {
   gaps = List.filled_by(heights + 1, height => (height, 65_535 - height))
   rows = u16(heights * (heights + 1) / 2)
   trial = Trial(rows, gaps)
-  expect trial.index.sets_started <= Capacity { width: 1, rows, shelves: heights, gaps: 1 }.sets()
+  expect trial.index.sets_started
+    <= Capacity { width: 1, rows, shelves: u16(heights), gaps: 1 }.sets()
   for height in 1..=heights { expect trial.find(1, u16(height)) == height + 1 }
 }
 

@@ -15,7 +15,7 @@ import ./model/columns { Bins, Column, Field, Tables }
 import ./model/gaps { Gaps, agree, at_head, at_record, at_spot, is_zeros, parts_are_right }
 import ./model/shape as shapes { Spot, high_bits, high_bits_are_a_shift, visit }
 import ./model/tries { fork_given_back, fork_taken, spare_forks }
-import ./records { Record, Reserved, gap_size, link, no_record, set_link }
+import ./records { Record, Reserved, link, measure, no_record, set_link }
 
 // What all of the sets share.
 pub data GapSets { layout: Layout, model: ProofOnly<Gaps> = proof_only(Gaps {}) }

@@ -13,7 +13,7 @@ type Trial {
 }
 
 fn Trial.new(count: Size, exact_sizes: ExactSizes) -> Trial {
-  plan = Layout(count + 1, 1, exact_sizes, 0, count)
+  plan = Layout(count + 1, 1, exact_sizes, 0, u32(count))
   Trial {
     memory: List.filled(plan.end, u8(0)),
     sets: GapSets { layout: plan },

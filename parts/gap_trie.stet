@@ -434,7 +434,7 @@ inline fn GapSets.new_fork(self, edit memory: [u8]) -> Fork {
   spare = @layout.load(memory, spares)
   if spare == 0 {
     last = @layout.load(memory, count)
-    if last >= @layout.last_fork { out_of_forks() }
+    if last >= @layout.last_fork { panic("the table of forks is full") }
     @layout.store(edit memory, count, last + 1)
     return last + 1
   }
@@ -444,8 +444,6 @@ inline fn GapSets.new_fork(self, edit memory: [u8]) -> Fork {
   @layout.store(edit memory, next, no_record)
   spare
 }
-
-pub fn out_of_forks() -> never { panic("the table of forks is full") }
 
 // Takes back a fork that has no children.
 inline fn GapSets.give_back(self, edit memory: [u8], fork: Fork) {
@@ -465,7 +463,7 @@ inline fn GapSets.size_of(self, memory: [u8], record: Record) -> u16 {
 
   proof at_record(@model, @bins(memory), @layout, record)
   proof unfold agree(@model.chains.size, @layout.tables(memory).blocks, @layout.record_count)
-  gap_size(memory, record)
+  measure(memory, link(memory, record, :next), :start) - measure(memory, record, :end)
 }
 
 inline fn GapSets.tighter(self, memory: [u8], best: Record, other: Record) -> Record {

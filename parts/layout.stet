@@ -22,6 +22,7 @@ pub type ExactSizes = Int where fewest_exact_sizes <= it <= most_exact_sizes
 pub const fewest_exact_sizes = 20
 pub const most_exact_sizes = bin_count - trie_count
 
+pub type RecordCount = Int where 0 <= it <= 1 << 33
 pub type Fork = u32
 pub type Side = smaller | larger
 
@@ -35,7 +36,7 @@ pub type Layout {
   pub readonly set_count: u16,
   pub readonly exact_sizes: ExactSizes,
   pub readonly tallest_shelf: u16,
-  pub readonly last_fork: Size,
+  pub readonly last_fork: Fork,
   set_size: u16,
   // The records come first, and then these. All but `sets` and `forks` are tables of u16s.
   heights: Address,
@@ -66,11 +67,11 @@ spec fn times(a: Int, b: Int) -> Int {
 }
 
 pub fn Layout.new(
-  record_count: Size,
+  record_count: RecordCount,
   set_count: u16,
   exact_sizes: ExactSizes,
   tallest_shelf: u16,
-  last_fork: Size,
+  last_fork: Fork,
 ) -> Layout {
   claim result.record_count == record_count,
     result.set_count == set_count,
@@ -85,7 +86,7 @@ pub fn Layout.new(
   spares = shelf_counts + 2 * Int(set_count)
   set_numbers = spares + 2 * Int(set_count)
   forks = set_numbers + 2 * (Int(tallest_shelf) + 1)
-  end = forks + (last_fork + 1) * fork_size
+  end = forks + (Int(last_fork) + 1) * fork_size
   Layout {
     record_count,
     set_count,
@@ -117,29 +118,32 @@ pub table Entry | field: Field {
 }
 
 pub inline fn Layout.entry(self, memory: [u8], entry: Entry, at: u16) -> u16 {
-  proved require @has(entry.field, at)
+  proved require @has(entry.field, at), @end <= memory.size
   claim result == @tables(memory).column(entry.field).at(at)
 
+  proof is_inside(self, entry.field, at)
   proof reads(self, memory, entry.field, at)
   memory.load_le16(@start_of(entry) + 2 * Int(at))
 }
 
 pub inline fn Layout.set_entry(self, edit memory: [u8], entry: Entry, at: u16, value: u16) {
-  proved require @has(entry.field, at)
+  proved require @has(entry.field, at), @end <= memory.size
   claim @tables(memory) == @tables(old memory).put(entry.field, at, value)
 
+  proof is_inside(self, entry.field, at)
   memory.store_le16(@start_of(entry) + 2 * Int(at), value)
   proof writes(self, old memory, memory, entry.field, at, value)
 }
 
 // The bytes of the entries that a search compares in one step.
 pub inline fn Layout.step(self, memory: [u8], entry: Entry, first: u16) -> [u8] {
-  proved require @has(entry.field, first + lanes - 1)
+  proved require @has(entry.field, first + lanes - 1), @end <= memory.size
   claim result.size == 2 * lanes
   claim every lane in 0..lanes {
     result.load_le16(2 * lane) == @tables(memory).column(entry.field).at(first + lane)
   }
 
+  proof is_inside(self, entry.field, first + lanes - 1)
   start = @start_of(entry) + 2 * Int(first)
   bytes = memory[start..start + 2 * lanes]
   prove every lane in 0..lanes {
@@ -163,20 +167,22 @@ inline fn Layout.start_of(self, entry: Entry) -> Address {
 
 // Has a bit for each of 64 bins.
 pub inline fn Layout.word(self, memory: [u8], set: SetNumber, word: Word) -> u64 {
-  proved require set < @set_count
+  proved require set < @set_count, @end <= memory.size
   claim result == @tables(memory).bins.word.at(word_count * set + word)
 
-  proof reads(self, memory, :word, word_count * set + word)
   proof unfold times(set, @set_size)
+  proof is_inside(self, :word, word_count * set + word)
+  proof reads(self, memory, :word, word_count * set + word)
   memory.load_le64(@start_of_set(set) + 8 * word)
 }
 
 pub inline fn Layout.set_word(self, edit memory: [u8], set: SetNumber, word: Word, bits: u64) {
-  proved require set < @set_count
+  proved require set < @set_count, @end <= memory.size
   claim @tables(memory) == @tables(old memory).put(:word, word_count * set + word, bits)
 
-  memory.store_le64(@start_of_set(set) + 8 * word, bits)
   proof unfold times(set, @set_size)
+  proof is_inside(self, :word, word_count * set + word)
+  memory.store_le64(@start_of_set(set) + 8 * word, bits)
   proof writes(self, old memory, memory, :word, word_count * set + word, bits)
 }
 
@@ -221,20 +227,22 @@ pub inline fn Layout.next_equal_slot(self, record: records.Record) -> Slot {
 }
 
 pub inline fn Layout.load(self, memory: [u8], slot: Slot) -> u32 {
-  proved require @has_slot(slot)
+  proved require @has_slot(slot), @end <= memory.size
   claim result == @tables(memory).column(slot.field).at(slot.index)
 
   proof unfold @has_slot(slot)
+  proof is_inside(self, slot.field, slot.index)
   proof reads(self, memory, slot.field, slot.index)
   memory.load_le32(slot.address)
 }
 
 pub inline fn Layout.store(self, edit memory: [u8], slot: Slot, value: u32) {
-  proved require @has_slot(slot)
+  proved require @has_slot(slot), @end <= memory.size
   claim @tables(memory) == @tables(old memory).put(slot.field, slot.index, value)
 
-  memory.store_le32(slot.address, value)
   proof unfold @has_slot(slot)
+  proof is_inside(self, slot.field, slot.index)
+  memory.store_le32(slot.address, value)
   proof writes(self, old memory, memory, slot.field, slot.index, value)
 }
 
@@ -340,6 +348,13 @@ pub proof fn fields_are_apart(layout: Layout, a: Field, i: Int, b: Field, j: Int
   sets_are_apart(first, layout.set_count, layout.set_size)
   sets_are_apart(second, layout.set_count, layout.set_size)
   cases a
+}
+
+proof fn is_inside(layout: Layout, field: Field, index: Int) {
+  require layout.has(field, index)
+  claim 0 <= layout.address(field, index) <= layout.end - field.bytes
+
+  fields_are_apart(layout, field, index, :child, if index == 0 { 1 } else { 0 })
 }
 
 proof fn sets_are_apart(a: Int, b: Int, size: u16) {

@@ -49,6 +49,10 @@ pub spec fn Frame.suits(self, inset: Inset) -> Bool {
     and (@size == inset.line_size + 2 * inset.margin or inset.line_size + inset.margin == 0)
 }
 
+pub spec fn Frame.is_within(self, size: Int) -> Bool {
+  @left + @size <= @stride and (@top + @rows) * @stride <= size
+}
+
 const rows_ahead = 2
 const cache_line = 64
 
@@ -58,9 +62,7 @@ const short_margin = 8
 
 pub inline fn paint(edit buffer: [u8], frame: Frame, inset: Inset, pixels: [u8]) {
   require pixels.size == inset.lines * inset.line_size, inset.top + inset.lines <= frame.rows
-  require frame.size <= frame.stride
-  proved require frame.size == inset.line_size + 2 * inset.margin
-    or inset.line_size + inset.margin == 0
+  proved require frame.suits(inset), frame.is_within(buffer.size)
   claim frame.shows(buffer, inset, pixels, frame.rows)
   claim every at, byte in old buffer { buffer[at] == byte or frame.covers(frame.rows, at) }
 
@@ -98,6 +100,7 @@ inline fn clear_rows(
 ) {
   proved require first <= end, end <= inset.top or first >= inset.top + inset.lines
   proved require frame.suits(inset), frame.shows(buffer, inset, pixels, first)
+  proved require frame.is_within(buffer.size), end <= frame.rows
   claim frame.shows(buffer, inset, pixels, end)
   claim every at, byte in old buffer { buffer[at] == byte or frame.covers(end, at) }
 
@@ -114,6 +117,7 @@ inline fn clear_rows(
 
 inline fn copy_any_lines(edit buffer: [u8], frame: Frame, inset: Inset, pixels: [u8]) {
   proved require frame.suits(inset), frame.shows(buffer, inset, pixels, inset.top)
+  proved require frame.is_within(buffer.size), inset.top + inset.lines <= frame.rows
   claim frame.shows(buffer, inset, pixels, inset.top + inset.lines)
   claim every at, byte in old buffer {
     buffer[at] == byte or frame.covers(inset.top + inset.lines, at)
@@ -167,6 +171,7 @@ inline fn copy_short_lines<step, count>(
   require inset.margin <= min(step, short_margin), frame.size == inset.line_size + 2 * inset.margin
   require pixels.size == inset.lines * inset.line_size
   proved require frame.suits(inset), frame.shows(buffer, inset, pixels, inset.top)
+  proved require frame.is_within(buffer.size), inset.top + inset.lines <= frame.rows
   claim frame.shows(buffer, inset, pixels, inset.top + inset.lines)
   claim every at, byte in old buffer {
     buffer[at] == byte or frame.covers(inset.top + inset.lines, at)
@@ -205,6 +210,8 @@ inline fn copy_short_line<step, count>(edit row: [u8], line: [u8], margin: RowBy
 
 // Returns where a row starts, and prefetches a later one.
 inline fn begin_row(buffer: [u8], frame: Frame, y: RowCount) -> Int {
+  proved require frame.is_within(buffer.size), y < frame.rows
+  claim 0 <= result <= buffer.size - frame.size
   claim result == (frame.top + y) * frame.stride + frame.left
 
   prefetch_row(buffer, frame.row_start(min(y + rows_ahead, frame.rows - 1)), frame.size)
@@ -243,10 +250,14 @@ proof fn one_more_row(
   }
 }
 
-pub proof fn ends_above(frame: Frame, row: Int) {
-  require frame.left + frame.size <= frame.stride, frame.top + frame.rows <= row
+// A frame that ends above a row has no byte at or after that row's start.
+pub proof fn ends_above(frame: Frame, row: Int, start: Int) {
+  require frame.left + frame.size <= frame.stride,
+    frame.top + frame.rows <= row,
+    start == row * frame.stride
+  claim frame.is_within(start)
   claim every at: Int {
-    if frame.covers(frame.rows, at) { at < row * frame.stride }
+    if frame.covers(frame.rows, at) { at < start }
   }
 
   prove every y in 0..row { y * frame.stride + frame.stride <= row * frame.stride }

@@ -63,10 +63,6 @@ pub inline fn set_measure(edit memory: [u8], record: Record, field: Measure, pix
   memory.store_le16(start_of(record) + field.offset, pixels)
 }
 
-pub inline fn gap_size(memory: [u8], record: Record) -> u16 {
-  measure(memory, link(memory, record, :next), :start) - measure(memory, record, :end)
-}
-
 pub inline fn link(memory: [u8], record: Record, field: Link) -> Record {
   require has_record(memory, record)
   claim holds(memory, field.column, record, result) by {

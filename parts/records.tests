@@ -27,3 +27,7 @@ pub fn panic_of(misuse: concurrent fn()) -> Text? {
   tasks.isolated(() => misuse()) catch _ { return runtime.last_stop()?.message }
   none
 }
+
+pub fn gap_size(memory: [u8], record: Record) -> u16 {
+  measure(memory, link(memory, record, :next), :start) - measure(memory, record, :end)
+}

@@ -51,7 +51,7 @@ pub fn capacity_for(width: u16, rows: u16, max_cells: u32, lowest_cell: Int) -> 
   require lowest_cell >= 1
 
   shelves = min(Int(max_cells), Int(rows) / lowest_cell)
-  Capacity { width, rows, shelves, gaps: 1 + max_cells + 2 * shelves }
+  Capacity { width, rows, shelves: u16(shelves), gaps: 1 + Int(max_cells) + 2 * shelves }
 }
 
 // The bytes to reserve. Callers see this in the usable height, so it's fixed, and the layout adapts
@@ -151,7 +151,7 @@ pub inline fn Shelves.place(
     record,
     @last_serial + 1,
   )
-  @last_serial = @last_serial.checked_add(1) else out_of_serials()
+  @last_serial = @last_serial.checked_add(1) else panic("the atlas has placed 2^64 pictures")
   records.set_serial(edit memory, record, @last_serial)
   x = measure(memory, record, :start)
   y = measure(memory, record, :shelf_top)
@@ -640,6 +640,7 @@ inline fn Shelves.unlink(edit self, edit memory: [u8], host: Record, block: Reco
 }
 
 inline fn join(edit memory: [u8], first: Record, second: Record) {
+  proved require records.has_record(memory, first), records.has_record(memory, second)
   claim every plan: layout.Layout {
     if max(first, second) < plan.record_count {
       plan.tables(memory)
@@ -664,7 +665,7 @@ inline fn Shelves.new_record(edit self, memory: [u8]) -> Record {
     return replace(edit @first_spare, link(memory, @first_spare, :next))
   }
 
-  if @first_fresh >= @index.layout().record_count { out_of_records() }
+  if @first_fresh >= @index.layout().record_count { panic("the table of records is full") }
   @first_fresh += 1
   @first_fresh - 1
 }
@@ -678,7 +679,3 @@ inline fn Shelves.give_back(edit self, edit memory: [u8], record: Record) {
   @first_spare = record
   @roles = proof_only(was.given_back(record).roles)
 }
-
-pub fn out_of_records() -> never { panic("the table of records is full") }
-
-pub fn out_of_serials() -> never { panic("the atlas has placed 2^64 pictures") }
