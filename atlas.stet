@@ -285,7 +285,14 @@ pub inline fn Atlas.has(self, picture: Picture) -> Bool {
   claim result == @holds(picture)
   claim if @is_gone(picture) { not result }
 
-  @shelves.names(@buffer[@reserved_start..], picture.ticket, @cell_of(picture))
+  found = @shelves.find(@buffer[@reserved_start..], picture.ticket) else return false
+
+  // A ticket from another atlas can have the right numbers by chance.
+  cell = @cell_of(picture)
+  cell.x == found.x
+    and cell.y == found.y
+    and cell.width == found.width
+    and cell.height <= found.height
 }
 
 // A picture and its border never leave the atlas, or touch the reserved rows.
@@ -357,7 +364,11 @@ inline fn Atlas.cell_of(self, picture: Picture) -> Cell {
 }
 
 // A blank picture, such as a font's space, still takes up a pixel if it has no border.
-fn cell_side(side: Size, padding: Padding) -> Int { max(side + 2 * padding, 1) }
+fn cell_side(side: Int, padding: Padding) -> Int {
+  proved require 0 <= side <= 65_535
+
+  max(side + 2 * padding, 1)
+}
 
 // The number of bytes in each row of the buffer.
 pub fn Atlas.row_size(self) -> Int { @options.width * @options.bytes_per_pixel }

@@ -158,21 +158,30 @@ pub inline fn Shelves.place(
   (Cell { x, y, width, height }, Ticket { record, serial: @last_serial })
 }
 
-// Whether a ticket names this cell, which may be lower than its shelf.
-pub inline fn Shelves.names(self, memory: [u8], ticket: Ticket, cell: Cell) -> Bool {
+// Returns the cell that a ticket names, with the full height of its shelf, or none if it's gone.
+pub inline fn Shelves.find(self, memory: [u8], ticket: Ticket) -> Cell? {
+  spec area = @floor(memory)
+  spec r = ticket.record
   proved require @is_right(memory)
-  claim result == @holds(memory, ticket, cell.x, cell.y, cell.width, cell.height)
+  claim (result is not none) == @has(memory, ticket)
+  claim if result is some(cell) {
+    cell.x == area.start(r)
+      and cell.x + cell.width == area.end(r)
+      and cell.y == area.top(r)
+      and cell.height == area.shelf_height(r)
+  }
 
   proof names_a_cell(self, memory, ticket)
   record = ticket.record
-  if record >= @first_fresh or records.serial(memory, record) != ticket.serial { return false }
+  if record >= @first_fresh or records.serial(memory, record) != ticket.serial { return none }
 
-  // A ticket from another atlas can have the right numbers by chance.
   x = Int(measure(memory, record, :start))
-  cell.x == x
-    and cell.y == measure(memory, record, :shelf_top)
-    and cell.width == Int(measure(memory, record, :end)) - x
-    and cell.height <= measure(memory, record, :shelf_height)
+  Cell {
+    x,
+    y: measure(memory, record, :shelf_top),
+    width: Int(measure(memory, record, :end)) - x,
+    height: measure(memory, record, :shelf_height),
+  }
 }
 
 // Frees a cell, and its shelf too if that leaves it empty.
