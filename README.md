@@ -99,8 +99,8 @@ The proofs stop at a panic: they're about calls that return or fail. The package
 for running out of records, sets, forks, a count of shelves, or 64-bit serial numbers.
 
 ## What's only tested, or checked at run time
-- That there are always enough records, sets and forks is only tested. Each is checked as it's
-  taken, so one too many would panic, and wouldn't run into the next table.
+- That there are always enough records, sets and forks is only tested, in tests/capacity.tests.
+  Each is checked as it's taken, so one too many would panic, and wouldn't run into the next table.
 - That a picture takes the narrowest gap among shelves of one height, and that a new shelf is cut
   to its height from the lowest empty one. tests/rules.tests checks those and the rules above at each
   step of random runs, against a plain version. tests/answers.tests pins the choice among equal gaps.
