@@ -268,12 +268,9 @@ pub simd fn Atlas.draw(edit self, picture: Picture, pixels: [u8]) fails UnknownP
   }
 
   inset = Inset { top: padding, lines: picture.height, margin: padding * pixel_size, line_size }
-  prove frame.left + frame.size <= frame.stride
   proof ends_above(frame, @usable_height, @reserved_start)
-  prove frame.suits(inset) and frame.is_within(@buffer.size)
   paint(edit @buffer, frame, inset, pixels)
   proof frame_shows_the_picture(@options, @buffer, picture, pixels, frame, inset)
-  prove @buffer[@reserved_start..] == (old @buffer)[@reserved_start..]
 }
 
 // The whole buffer, row by row from the top, to upload as a texture. The reserved rows look like

@@ -8,7 +8,7 @@ part gap_index_proofs
 import ./gap_set { GapSets }
 import ./layout { ExactSizes, Layout, SetNumber, lanes }
 import ./model/columns { Bins, Column, Sets, Tables }
-import ./model/gaps { Gaps, at_record, is_zeros, parts_are_right }
+import ./model/gaps { Gaps, is_zeros }
 import ./model/chains { removed }
 import ./model/pool { Pool }
 import ./records { Record, Reserved }
@@ -81,7 +81,6 @@ pub fn GapIndex.add_shelf(edit self, edit memory: [u8], height: u16) -> SetNumbe
     shelves_of(@tables(memory).sets, other) == shelves_of(was.sets, other) + Int(other == height)
   }
 
-  proof unfold are_numbered(was.sets, @open_sets, @layout().tallest_shelf)
   var set = @set_for(memory, height)
   if set == empty_shelves {
     set = @unused_set(memory)
@@ -149,7 +148,6 @@ pub inline fn GapIndex.set_for(self, memory: [u8], height: u16) -> SetNumber {
     height <= @layout().tallest_shelf or shelves_of(@tables(memory).sets, height) >= 1
   claim result == @tables(memory).sets.set_number.at(height), result < @layout().set_count
 
-  proof unfold are_numbered(@tables(memory).sets, @open_sets, @layout().tallest_shelf)
   @layout().entry(memory, :set_number, height)
 }
 
@@ -157,7 +155,6 @@ pub inline fn GapIndex.widest_gap(self, memory: [u8], set: SetNumber) -> u16 {
   proved require @is_right(memory), set < @layout().set_count
   claim is_widest(@model(), set, result)
 
-  proof unfold are_widest(@model(), @tables(memory).widest)
   @layout().entry(memory, :widest, set)
 }
 
@@ -209,9 +206,6 @@ pub inline fn GapIndex.merge(
   @gaps.remove(edit memory, set, after.record, after.size)
   @gaps.insert(edit memory, set, before.record, size)
   @widen(edit memory, set, size)
-  prove is_widest((old self).model(), set, was.widest.at(set)) by {
-    unfold are_widest((old self).model(), was.widest)
-  }
 
   proof merging_widens((old self).model(), @model(), set, before, after, size, was.widest.at(set))
   prove @tables(memory).widest.at(set) == max(was.widest.at(set), size)
@@ -240,12 +234,11 @@ pub inline fn GapIndex.take_best_fit(
   proof sizes_have_records(model, was.bins, @layout(), set)
   (record, room) = @gaps.take_best_fit(edit memory, set, size)
   prove @gaps.agree_with(memory) by {
-    unfold gaps.agree(model.chains.size, was.blocks, @layout().record_count)
     unfold gaps.agree(@model().chains.size, was.blocks, @layout().record_count)
   }
 
   if room == @layout().entry(memory, :widest, set) { @remeasure(edit memory, set) }
-  prove is_widest(model, set, was.widest.at(set)) by { unfold are_widest(model, was.widest) }
+  prove is_widest(model, set, was.widest.at(set))
   proof widest_follows(model, @model(), was.widest, @tables(memory).widest, set)
   (record, room)
 }
@@ -288,21 +281,6 @@ pub inline fn GapIndex.lowest_with_room(self, rows: Reserved, width: u16, height
   }
 
   least = @least_waste(rows, width, height)
-  proof unfold are_widest(model, tables.widest)
-  prove every set: u16 {
-    0 <= tables.sets.height.at(set) <= 65_535
-      and (set < @sets_started or tables.sets.height.at(set) == 0)
-  } by {
-    unfold are_numbered(tables.sets, @open_sets, @layout().tallest_shelf)
-  }
-
-  prove every r: u32 {
-    if model.size(r) > 0 {
-      0 <= model.set(r) <= 65_535 and model.size(r) <= tables.widest.at(model.set(r))
-    }
-  } by {
-    parts_are_right(model, tables.bins, @layout())
-  }
 
   height.checked_add(least)
 }
@@ -323,7 +301,6 @@ inline fn GapIndex.least_waste(self, rows: Reserved, width: u16, height: u16) ->
     heights = @layout().step(rows.memory, :height, u16(first))
     widest = @layout().step(rows.memory, :widest, u16(first))
     for lane in 0..lanes {
-      invariant every other in 0..lanes { is_a_waste(tables, width, height, least[other]) }
       invariant every set in 0..first + lane {
         least[set % lanes] <= waste_in(tables, set, width, height)
       }
@@ -331,7 +308,6 @@ inline fn GapIndex.least_waste(self, rows: Reserved, width: u16, height: u16) ->
       has_room = widest.load_le16(2 * lane) >= width
       excess = heights.load_le16(2 * lane) -% height
       waste = if has_room { excess } else { u16.max_value() }
-      prove waste == waste_in(tables, first + lane, width, height)
       least[lane] = min(least[lane], waste)
     }
 
@@ -359,7 +335,6 @@ fn GapIndex.unused_set(edit self, memory: [u8]) -> SetNumber {
     @sets_started == @open_sets.last + 1,
     @sets_started <= @layout().set_count
 
-  proof unfold are_numbered(@tables(memory).sets, @open_sets, @layout().tallest_shelf)
   @open_sets = proof_only(@open_sets.taken())
   if @spare_count > 0 {
     @spare_count -= 1

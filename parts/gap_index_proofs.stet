@@ -108,12 +108,6 @@ proof fn widest_follows(before: Gaps, after: Gaps, was: Column, now: Column, set
   }
 
   claim are_widest(after, now)
-
-  prove every other: u16 { is_widest(after, other, now.at(other)) } by {
-    prove is_widest(before, other, was.at(other)) by { unfold are_widest(before, was) }
-  }
-
-  unfold are_widest(after, now)
 }
 
 proof fn sizes_have_records(model: Gaps, bins: Bins, plan: Layout, set: u16) {
@@ -128,8 +122,6 @@ proof fn sizes_have_records(model: Gaps, bins: Bins, plan: Layout, set: u16) {
     head = model.chains.head(set, size)
     head == 0 or (0 < head < 1 << 32 and model.is_in(set, head) and model.size(head) == size)
   }
-
-  parts_are_right(model, bins, plan)
 }
 
 // A height that has a shelf has a set of its own.
@@ -143,8 +135,6 @@ pub proof fn heights_have_sets(index: GapIndex, memory: [u8]) {
     0 <= set < index.layout().set_count
       and if set == 0 { shelves_of(sets, height) == 0 } else { sets.height.at(set) == height }
   }
-
-  unfold are_numbered(sets, index.open_sets, index.layout().tallest_shelf)
 }
 
 pub proof fn starts_right(index: GapIndex, memory: [u8]) {
@@ -164,8 +154,6 @@ pub proof fn starts_right(index: GapIndex, memory: [u8]) {
   claim index.is_right(memory), index.model() == Gaps {}
 
   gap_set.zeros_are_right(index.gaps, tables.bins)
-  unfold are_numbered(tables.sets, index.open_sets, index.layout().tallest_shelf)
-  unfold are_widest(index.model(), tables.widest)
 }
 
 proof fn merging_widens(was: Gaps, now: Gaps, set: u16, a: Gap, b: Gap, size: u16, widest: Int) {
@@ -179,6 +167,4 @@ proof fn merging_widens(was: Gaps, now: Gaps, set: u16, a: Gap, b: Gap, size: u1
   claim is_widest(now, set, max(widest, size))
 
   prove now.has_gap(set, a.record, size)
-
-  cases size >= widest
 }

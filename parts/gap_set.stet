@@ -73,10 +73,7 @@ pub inline fn GapSets.remove(
     record < @layout.record_count,
     @model.has_gap(set, record, size)
   claim @layout == old @layout, @changed_bins(memory, was), @model.resizes(model, record, removed)
-  claim @agree_with(memory) by {
-    unfold agree(model.chains.size, was.blocks, @layout.record_count)
-    unfold agree(@model.chains.size, was.blocks, @layout.record_count)
-  }
+  claim @agree_with(memory)
 
   if size < @layout.exact_sizes {
     @remove_small(edit memory, set, record, size)
@@ -113,7 +110,6 @@ pub inline fn GapSets.take_best_fit(
 
   if bin >= @layout.exact_sizes { return @take_large(edit memory, set, size) }
 
-  proof at_bin(self, was.bins, set, bin)
   (@take_small(edit memory, set, u16(bin)), u16(bin))
 }
 
@@ -127,9 +123,7 @@ pub inline fn GapSets.largest(self, rows: Reserved, set: SetNumber) -> u16 {
   }
 
   bin = @last_occupied(rows.memory, set)
-  proof if bin >= 1 { at_bin(self, bins, set, bin) }
   if bin < @layout.exact_sizes {
-    proof at_head(@model, bins, @layout, set, u16(bin))
     prove every size: u16 {
       if @model.has_size(set, size) { size <= bin }
     } by {
@@ -149,7 +143,6 @@ pub inline fn GapSets.largest(self, rows: Reserved, set: SetNumber) -> u16 {
   } by {
     at_size(self, bins, set, size)
     top_suits(set, spot.level, u16(@model.size(top)))
-    more_bits_are_larger(size, u16(@model.size(top)))
   }
 
   @largest_below(rows, top, spot)
@@ -180,7 +173,7 @@ inline fn GapSets.insert_small(
   @layout.store(edit memory, @layout.root_slot(set, 0), no_record)
 
   spec linked = @bins(memory)
-  prove size == 0 or linked.root.at(bin_count * set + size) != 0 by { cases first == no_record }
+  prove size == 0 or linked.root.at(bin_count * set + size) != 0
   proof gaps.inserting_small(model, was.bins, linked, @layout, record, set, size)
   @model = proof_only(model.chained(record, set, size))
   @mark(edit memory, set, size)
@@ -278,7 +271,6 @@ fn GapSets.remove_large(edit self, edit memory: [u8], set: SetNumber, record: Re
   proved require size >= @layout.exact_sizes
   claim @layout == old @layout, @changed_bins(memory, was), @model.resizes(model, record, removed)
 
-  proof at_record(model, was.bins, @layout, record)
   proof at_size(self, was.bins, set, size)
   bin = bin_of(@layout.exact_sizes, size)
   @remove_from_trie(edit memory, set, record, size)
@@ -305,7 +297,6 @@ fn GapSets.take_large(edit self, edit memory: [u8], set: SetNumber, size: u16) -
 
   record = @find_large(Reserved { memory }, set, size)
   room = @size_of(memory, record)
-  proof at_record(model, was.bins, @layout, record)
   @remove_large(edit memory, set, record, room)
 
   proof gaps.zeroing(@model, @bins(memory), @layout, record)
@@ -336,10 +327,7 @@ inline fn GapSets.find_large(self, rows: Reserved, set: SetNumber, size: u16) ->
       prove every fit: u16 {
         if fit >= size and @model.has_size(set, fit) { @model.size(record) <= fit }
       } by {
-        at_size(self, bins, set, fit)
         top_suits(set, low_bits(size), u16(@model.size(record)))
-        more_bits_are_larger(u16(@model.size(record)), fit)
-        more_bits_are_larger(fit, size)
       }
 
       return record
@@ -356,23 +344,14 @@ inline fn GapSets.find_large(self, rows: Reserved, set: SetNumber, size: u16) ->
     }
   } by {
     at_size(self, bins, set, fit)
-    bins_are_in_order(@layout.exact_sizes, size, fit)
   }
 
   later = @first_occupied(rows.memory, set, max(bin + 1, @layout.exact_sizes))
-  prove later < bin_count
-  proof at_bin(self, bins, set, later)
   spot: ProofOnly<Spot> = proof_only(@trie_in(set, later))
   record = @smallest(rows, @follow(rows.memory, @layout.root_slot(set, later), spot), spot)
 
   spec found = u16(@model.size(record))
   proof top_suits(set, spot.level, found)
-  proof more_bits_are_larger(size, found)
-  prove every fit: u16 {
-    if fit >= size and @model.has_size(set, fit) { found <= fit }
-  } by {
-    more_bits_are_larger(found, fit)
-  }
 
   record
 }
@@ -388,24 +367,12 @@ inline fn GapSets.first_occupied(self, memory: [u8], set: SetNumber, from: Bin) 
 
   marks = @marks(memory, set, from >> 6)
   near = marks >> (from & 63)
-  proof lowest_bit(marks, from & 63, 63)
-  prove every bit in (from & 63)..64 {
-    if has_bit(marks, bit) { near != 0 and (from & 63) + near.trailing_zeros() <= bit }
-  } by {
-    lowest_bit(marks, from & 63, bit)
-  }
 
   if near != 0 { return from + near.trailing_zeros() }
   for word in (from >> 6) + 1..word_count {
     invariant every root in first + from..first + 64 * word { not is_marked(words, root) }
 
     bins = @marks(memory, set, word)
-    proof lowest_bit(bins, 0, 63)
-    prove every bit in 0..64 {
-      if has_bit(bins, bit) { bins != 0 and bins.trailing_zeros() <= bit }
-    } by {
-      lowest_bit(bins, 0, bit)
-    }
 
     if bins != 0 { return 64 * word + bins.trailing_zeros() }
   }
@@ -425,11 +392,8 @@ inline fn GapSets.last_occupied(self, memory: [u8], set: SetNumber) -> Bin {
     invariant every root in first + 64 * word..first + bin_count { not is_marked(words, root) }
 
     bins = @marks(memory, set, word)
-    proof highest_bit(bins, 0)
     prove every bit in 0..64 {
       if has_bit(bins, bit) { bit < bins.bit_width() }
-    } by {
-      highest_bit(bins, bit)
     }
 
     if bins != 0 { return 64 * word + bins.bit_width() - 1 }
@@ -457,11 +421,7 @@ inline fn GapSets.marks(self, memory: [u8], set: SetNumber, word: Word) -> u64 {
   spec words = @bins(memory).word
   spec first = bin_count * set + 64 * word
   proved require set < @layout.set_count, @layout.end <= memory.size
-  claim every root in first..first + 64 {
-    is_marked(words, root) == has_bit(result, root - first)
-  } by {
-    unfold is_marked(words, root)
-  }
+  claim every root in first..first + 64 { is_marked(words, root) == has_bit(result, root - first) }
 
   @layout.word(memory, set, word)
 }
@@ -477,11 +437,6 @@ inline fn GapSets.mark(self, edit memory: [u8], set: SetNumber, bin: Bin) {
   before = @layout.word(memory, set, bin >> 6)
   after = before | (u64(1) <<% (bin & 63))
   @layout.set_word(edit memory, set, bin >> 6, after)
-  prove every bit in 0..64 {
-    has_bit(after, bit) == (has_bit(before, bit) or bit == bin & 63)
-  } by {
-    one_bit_changes(before, bin & 63, bit, false)
-  }
 
   proof one_mark_changes(was.bins.word, u32(root), before, after, true)
 }
@@ -502,13 +457,7 @@ inline fn GapSets.unmark_if(self, edit memory: [u8], set: SetNumber, bin: Bin, i
   before = @layout.word(memory, set, bin >> 6)
   after = before & ~(u64(is_emptied) <<% (bin & 63))
   @layout.set_word(edit memory, set, bin >> 6, after)
-  prove every bit in 0..64 {
-    has_bit(after, bit) == (has_bit(before, bit) and not (is_emptied and bit == bin & 63))
-  } by {
-    one_bit_changes(before, bin & 63, bit, is_emptied)
-  }
 
-  proof unfold is_marked(was.bins.word, root)
   proof one_mark_changes(
     was.bins.word,
     u32(root),

@@ -102,15 +102,6 @@ pub proof fn zeros_are_right(sets: GapSets, bins: Bins) {
   claim sets.are_right(bins)
 
   gaps.zeros_are_right(bins, sets.layout)
-  prove every i: u32 { not is_marked(bins.word, i) } by { unfold is_marked(bins.word, i) }
-  unfold are_marked(bins.word, bins.root, sets.layout.exact_sizes)
-}
-
-proof fn one_bit_changes(bits: u64, bit: Int, other: Int, is_cleared: Bool) {
-  require 0 <= bit < 64, 0 <= other < 64
-  claim has_bit(bits | (u64(1) <<% bit), other) == (has_bit(bits, other) or other == bit) by bits
-  claim has_bit(bits & ~(u64(is_cleared) <<% bit), other)
-    == (has_bit(bits, other) and not (is_cleared and other == bit)) by bits
 }
 
 proof fn one_mark_changes(word: Column, root: u32, was: u64, now: u64, mark: Bool) {
@@ -120,13 +111,6 @@ proof fn one_mark_changes(word: Column, root: u32, was: u64, now: u64, mark: Boo
   }
 
   claim is_remarked(word.put(root / 64, now), word, root, mark)
-
-  prove every i: u32 {
-    is_marked(word.put(root / 64, now), i) == if i == root { mark } else { is_marked(word, i) }
-  } by {
-    unfold is_marked(word.put(root / 64, now), i)
-    unfold is_marked(word, i)
-  }
 }
 
 // Once a bin's links have changed, setting its mark makes everything right again.
@@ -154,36 +138,11 @@ proof fn remarking(
     bin == 0 or is_marked(now.word, root) == (now.root.at(root) != 0)
 
   claim model.are_right(now, plan), are_marked(now.word, now.root, plan.exact_sizes)
-
-  unfold model.are_right(linked, plan)
-  unfold model.are_right(now, plan)
-  unfold are_marked(was.word, was.root, plan.exact_sizes)
-  unfold are_marked(now.word, now.root, plan.exact_sizes)
-}
-
-proof fn lowest_bit(bits: u64, from: Int, bit: Int) {
-  require 0 <= from <= bit < 64
-
-  near = bits >> from
-  claim if near != 0 {
-    from + near.trailing_zeros() < 64 and has_bit(bits, from + near.trailing_zeros())
-  } by bits
-
-  claim if has_bit(bits, bit) { near != 0 and from + near.trailing_zeros() <= bit } by bits
-}
-
-proof fn highest_bit(bits: u64, bit: Int) {
-  require 0 <= bit < 64
-  claim if bits != 0 { has_bit(bits, bits.bit_width() - 1) } by bits
-  claim if has_bit(bits, bit) { bit < bits.bit_width() } by bits
 }
 
 proof fn top_suits(set: Int, level: Int, size: u16) {
   require 0 <= level <= 15
   claim Spot { set, level, path: 1 }.suits(size) == (low_bits(size) == level)
-
-  high_bits_are_a_shift(size, level)
-  prove ((size >> level) == 1) == (low_bits(size) == level) by bits
 }
 
 // Two sizes that suit a spot differ in a lower bit, so a search can go on.
@@ -191,8 +150,6 @@ proof fn descend(spot: Spot, size: u16, other: u16) {
   require spot.suits(size), spot.suits(other), size != other, spot.level <= 15
   claim spot.level >= 1 and spot.child(Int(side_of(size, spot.level - 1))).suits(size)
 
-  unfold high_bits(size, spot.level)
-  unfold high_bits(other, spot.level)
   high_bits_are_a_shift(size, spot.level - 1)
 }
 
@@ -201,12 +158,7 @@ proof fn no_higher_spot(size: u16, level: Int) {
   decreases level
   claim high_bits(size, level) == 0
 
-  unfold high_bits(size, level)
-  if level - 1 > low_bits(size) {
-    no_higher_spot(size, level - 1)
-  } else {
-    top_suits(0, level - 1, size)
-  }
+  if level - 1 > low_bits(size) { no_higher_spot(size, level - 1) }
 }
 
 proof fn in_its_trie(model: Gaps, bins: Bins, plan: Layout, set: u16, size: u16) {
@@ -214,7 +166,6 @@ proof fn in_its_trie(model: Gaps, bins: Bins, plan: Layout, set: u16, size: u16)
   claim model.has_size(set, size) == model.tries.shape.holds(top_of(set, size), size)
 
   parts_are_right(model, bins, plan)
-  top_suits(set, low_bits(size), size)
   level = model.tries.shape.level(set, size)
   if level > low_bits(size) { no_higher_spot(size, level) }
 }
@@ -225,7 +176,6 @@ proof fn nothing_below(model: Gaps, bins: Bins, plan: Layout, spot: Spot) {
     if model.tries.shape.holds(spot, size) { model.tries.node(spot) != 0 }
   }
 
-  at_spot(model, bins, plan, spot)
   visit(model.tries.shape, spot)
 }
 
@@ -267,9 +217,6 @@ proof fn at_fork(model: Gaps, bins: Bins, plan: Layout, spot: Spot) {
     }
   }
 
-  at_spot(model, bins, plan, spot)
-  at_spot(model, bins, plan, smaller)
-  at_spot(model, bins, plan, larger)
   nothing_below(model, bins, plan, smaller)
   nothing_below(model, bins, plan, larger)
   visit(shape, spot)
@@ -281,8 +228,6 @@ proof fn at_bin(sets: GapSets, bins: Bins, set: u16, bin: Bin) {
   (root, exact_sizes) = (bin_count * set + bin, sets.layout.exact_sizes)
   claim is_marked(bins.word, root) == (bins.root.at(root) != 0)
   claim if is_marked(bins.word, root) { bin < exact_sizes + trie_count }
-
-  unfold are_marked(bins.word, bins.root, exact_sizes)
 }
 
 spec fn GapSets.trie_in(self, set: Int, bin: Int) -> Spot {
@@ -303,17 +248,8 @@ proof fn at_size(sets: GapSets, bins: Bins, set: u16, size: u16) {
     bin >= sets.layout.exact_sizes and sets.model.tries.shape.holds(sets.trie_in(set, bin), size)
   }
 
-  at_head(sets.model, bins, sets.layout, set, size)
   if size >= sets.layout.exact_sizes {
-    prove 4 <= low_bits(size) <= 15
     in_its_trie(sets.model, bins, sets.layout, set, size)
     nothing_below(sets.model, bins, sets.layout, top_of(set, size))
-    at_spot(sets.model, bins, sets.layout, top_of(set, size))
   }
-
-  at_bin(sets, bins, set, bin)
-}
-
-proof fn more_bits_are_larger(a: u16, b: u16) {
-  claim if low_bits(a) < low_bits(b) { a < b } by bits
 }

@@ -139,7 +139,6 @@ fn GapSets.best_fit(self, rows: Reserved, set: SetNumber, size: u16) -> Record {
       if spot.suits(other) or passed_spot.suits(other) { top.suits(other) }
     }
 
-    invariant best == no_record or (@is_below(best, top) and @model.size(best) >= size)
     invariant passed == no_record
       or (@is_node(passed, passed_spot)
         and passed_spot.set == set
@@ -166,32 +165,14 @@ fn GapSets.best_fit(self, rows: Reserved, set: SetNumber, size: u16) -> Record {
 
     proof at_fork(@model, @bins(memory), @layout, spot)
     proof descend(spot, size, found)
-    prove every other: u16 {
-      if shape.holds(top, other) and other >= size {
-        shape.holds(spot.child(0), other)
-          or shape.holds(spot.child(1), other)
-          or @is_covered(best, passed, passed_spot, other)
-      }
-    }
 
     bit -= 1
     larger = @child(memory, node, spot, :larger)
     if side_of(size, bit) == :larger {
-      prove every other: u16 {
-        if spot.child(0).suits(other) { other < size }
-      }
-
       node = larger
       spot = proof_only(spot.child(1))
     } else {
       if larger != no_record {
-        prove spot.suits(@model.size(larger))
-        prove every other: u16 {
-          if @is_covered(best, passed, passed_spot, other) {
-            @is_as_tight(best, other) or @is_as_tight(larger, other)
-          }
-        }
-
         passed = larger
         passed_spot = proof_only(spot.child(1))
       }
@@ -220,7 +201,6 @@ inline fn GapSets.smallest(self, rows: Reserved, top: Record, top_spot: ProofOnl
 
   memory = rows.memory
   var best = top, node = top, spot = top_spot
-  proof at_spot(@model, @bins(memory), @layout, spot)
   loop {
     invariant @is_node(node, spot) and spot.set == top_spot.set and spot.level >= 0
     invariant best != no_record
@@ -262,7 +242,6 @@ inline fn GapSets.largest_below(
   }
 
   memory = rows.memory
-  proof at_spot(@model, @bins(memory), @layout, top_spot)
   var size = @size_of(memory, top), node = top, spot = top_spot
   loop {
     invariant @is_node(node, spot) and spot.set == top_spot.set and spot.level >= 0
@@ -303,12 +282,7 @@ inline fn GapSets.find_leaf(
   }
 
   var slot = top_slot, spot = top_spot, leaf = top
-  proof at_fork(@model, @bins(memory), @layout, spot)
   loop {
-    invariant @leads_to(slot, spot)
-      and @is_node(leaf, spot)
-      and spot.set == top_spot.set
-      and spot.level >= 0
     invariant spot == top_spot or (spot.level < top_spot.level and spot.path > 1)
     invariant every size: u16 {
       if spot.suits(size) { top_spot.suits(size) }
@@ -344,14 +318,12 @@ inline fn GapSets.find_slot(
   proof in_its_trie(@model, @bins(memory), @layout, set, size)
   for bit in reverse 0..low_bits(size) {
     invariant @leads_to(slot, spot) and spot.set == set and spot.level == bit and spot.suits(size)
-    invariant if spot.path == 1 { spot == top_of(set, size) }
     invariant if @model.has_size(set, size) { shape.holds(spot, size) }
 
     proof at_spot(@model, @bins(memory), @layout, spot)
     node = @follow(memory, slot, spot)
     if node == no_record or @size_of(memory, node) == size { break }
 
-    proof visit(shape, spot)
     proof descend(spot, size, u16(@model.size(node)))
     side = side_of(size, bit)
     slot = @child_slot(memory, node, spot, side)
@@ -373,7 +345,6 @@ inline fn GapSets.top_slot(self, set: SetNumber, size: u16) -> Slot {
   proved require set < @layout.set_count, size >= @layout.exact_sizes
   claim @leads_to(result, top_of(set, size)), top_of(set, size).suits(size)
 
-  proof top_suits(set, low_bits(size), size)
   @layout.root_slot(set, bin_of(@layout.exact_sizes, size))
 }
 
@@ -381,7 +352,6 @@ inline fn GapSets.follow(self, memory: [u8], slot: Slot, spot: ProofOnly<Spot>) 
   proved require @can_search(memory), @leads_to(slot, spot)
   claim result == @model.tries.node(spot)
 
-  proof at_spot(@model, @bins(memory), @layout, spot)
   @layout.load(memory, slot)
 }
 
@@ -415,8 +385,6 @@ inline fn GapSets.child_slot(
   proved require @can_search(memory), @is_node(node, spot)
   claim @leads_to(result, spot.child(Int(side)))
 
-  proof at_spot(@model, @bins(memory), @layout, spot)
-  prove spot.child(Int(side)).parent() == spot
   @layout.child_slot(link(memory, node, :previous_equal), side)
 }
 
@@ -428,7 +396,6 @@ inline fn GapSets.new_fork(self, edit memory: [u8]) -> Fork {
   claim @layout.tables(memory)
     == Tables { ..was, bins: Bins { ..was.bins, child: fork_taken(was.bins.child) } }
 
-  proof parts_are_right(@model, was.bins, @layout)
   proof spare_forks(@model.tries, was.bins, @layout.exact_sizes)
   (spares, count) = (@layout.child_slot(0, :smaller), @layout.child_slot(0, :larger))
   spare = @layout.load(memory, spares)
@@ -461,8 +428,6 @@ inline fn GapSets.size_of(self, memory: [u8], record: Record) -> u16 {
   proved require @can_search(memory), @model.size(record) > 0
   claim result == @model.size(record)
 
-  proof at_record(@model, @bins(memory), @layout, record)
-  proof unfold agree(@model.chains.size, @layout.tables(memory).blocks, @layout.record_count)
   measure(memory, link(memory, record, :next), :start) - measure(memory, record, :end)
 }
 

@@ -121,7 +121,6 @@ pub inline fn Layout.entry(self, memory: [u8], entry: Entry, at: u16) -> u16 {
   proved require @has(entry.field, at), @end <= memory.size
   claim result == @tables(memory).column(entry.field).at(at)
 
-  proof is_inside(self, entry.field, at)
   proof reads(self, memory, entry.field, at)
   memory.load_le16(@start_of(entry) + 2 * Int(at))
 }
@@ -130,7 +129,6 @@ pub inline fn Layout.set_entry(self, edit memory: [u8], entry: Entry, at: u16, v
   proved require @has(entry.field, at), @end <= memory.size
   claim @tables(memory) == @tables(old memory).put(entry.field, at, value)
 
-  proof is_inside(self, entry.field, at)
   memory.store_le16(@start_of(entry) + 2 * Int(at), value)
   proof writes(self, old memory, memory, entry.field, at, value)
 }
@@ -143,7 +141,6 @@ pub inline fn Layout.step(self, memory: [u8], entry: Entry, first: u16) -> [u8] 
     result.load_le16(2 * lane) == @tables(memory).column(entry.field).at(first + lane)
   }
 
-  proof is_inside(self, entry.field, first + lanes - 1)
   start = @start_of(entry) + 2 * Int(first)
   bytes = memory[start..start + 2 * lanes]
   prove every lane in 0..lanes {
@@ -170,8 +167,6 @@ pub inline fn Layout.word(self, memory: [u8], set: SetNumber, word: Word) -> u64
   proved require set < @set_count, @end <= memory.size
   claim result == @tables(memory).bins.word.at(word_count * set + word)
 
-  proof unfold times(set, @set_size)
-  proof is_inside(self, :word, word_count * set + word)
   proof reads(self, memory, :word, word_count * set + word)
   memory.load_le64(@start_of_set(set) + 8 * word)
 }
@@ -180,8 +175,6 @@ pub inline fn Layout.set_word(self, edit memory: [u8], set: SetNumber, word: Wor
   proved require set < @set_count, @end <= memory.size
   claim @tables(memory) == @tables(old memory).put(:word, word_count * set + word, bits)
 
-  proof unfold times(set, @set_size)
-  proof is_inside(self, :word, word_count * set + word)
   memory.store_le64(@start_of_set(set) + 8 * word, bits)
   proof writes(self, old memory, memory, :word, word_count * set + word, bits)
 }
@@ -205,7 +198,6 @@ pub inline fn Layout.root_slot(self, set: SetNumber, bin: Bin) -> Slot {
   proved require set < @set_count, bin < @exact_sizes + trie_count
   claim @has_slot(result), result.field == Field.root, result.index == bin_count * set + bin
 
-  proof unfold times(set, @set_size)
   address = @start_of_set(set) + 8 * word_count + 4 * bin
   Slot { address, field: proof_only(:root), index: proof_only(bin_count * set + bin) }
 }
@@ -230,8 +222,6 @@ pub inline fn Layout.load(self, memory: [u8], slot: Slot) -> u32 {
   proved require @has_slot(slot), @end <= memory.size
   claim result == @tables(memory).column(slot.field).at(slot.index)
 
-  proof unfold @has_slot(slot)
-  proof is_inside(self, slot.field, slot.index)
   proof reads(self, memory, slot.field, slot.index)
   memory.load_le32(slot.address)
 }
@@ -240,8 +230,6 @@ pub inline fn Layout.store(self, edit memory: [u8], slot: Slot, value: u32) {
   proved require @has_slot(slot), @end <= memory.size
   claim @tables(memory) == @tables(old memory).put(slot.field, slot.index, value)
 
-  proof unfold @has_slot(slot)
-  proof is_inside(self, slot.field, slot.index)
   memory.store_le32(slot.address, value)
   proof writes(self, old memory, memory, slot.field, slot.index, value)
 }
@@ -347,30 +335,15 @@ pub proof fn fields_are_apart(layout: Layout, a: Field, i: Int, b: Field, j: Int
   sets_are_apart(second, first, layout.set_size)
   sets_are_apart(first, layout.set_count, layout.set_size)
   sets_are_apart(second, layout.set_count, layout.set_size)
-  cases a
-}
-
-proof fn is_inside(layout: Layout, field: Field, index: Int) {
-  require layout.has(field, index)
-  claim 0 <= layout.address(field, index) <= layout.end - field.bytes
-
-  fields_are_apart(layout, field, index, :child, if index == 0 { 1 } else { 0 })
 }
 
 proof fn sets_are_apart(a: Int, b: Int, size: u16) {
   claim if 0 <= a < b { 0 <= times(a, size) <= times(b, size) - size }
-
-  unfold times(a, size)
-  unfold times(b, size)
 }
 
 proof fn column_has_values(layout: Layout, memory: [u8], field: Field, index: Int) {
   claim layout.tables(memory).column(field) == layout.column(memory, field)
   claim layout.column(memory, field).at(index) == layout.value(memory, field, index)
-
-  unfold layout.tables(memory)
-  unfold layout.column(memory, field)
-  unfold layout.column(memory, field).at(index)
 }
 
 pub proof fn reads(layout: Layout, memory: [u8], field: Field, index: Int) {
@@ -382,26 +355,12 @@ pub proof fn reads(layout: Layout, memory: [u8], field: Field, index: Int) {
     }
 
   column_has_values(layout, memory, field, index)
-  unfold layout.value(memory, field, index)
 }
 
 pub spec fn is_stored(before: [u8], after: [u8], at: Int, bytes: Int, value: Int) -> Bool {
   after.size == before.size
     and number_at(after, at, bytes) == value
     and every i in 0..after.size { at <= i < at + bytes or after[i] == before[i] }
-}
-
-proof fn other_numbers_stay(
-  before: [u8],
-  after: [u8],
-  at: Int,
-  bytes: Int,
-  value: Int,
-  other: Int,
-  size: Int,
-) {
-  require is_stored(before, after, at, bytes, value), other + size <= at or at + bytes <= other
-  claim number_at(after, other, size) == number_at(before, other, size)
 }
 
 proof fn writes_one_value(
@@ -419,19 +378,8 @@ proof fn writes_one_value(
   claim layout.value(after, other, at)
     == if other == field and at == index { value } else { layout.value(before, other, at) }
 
-  unfold layout.value(after, other, at)
-  unfold layout.value(before, other, at)
   if layout.has(other, at) and (other != field or at != index) {
     fields_are_apart(layout, field, index, other, at)
-    other_numbers_stay(
-      before,
-      after,
-      layout.address(field, index),
-      field.bytes,
-      value,
-      layout.address(other, at),
-      other.bytes,
-    )
   }
 }
 
@@ -456,14 +404,6 @@ proof fn writes_one_column(
   } by {
     writes_one_value(layout, before, after, field, index, value, other, at)
   }
-
-  prove every at in 0..layout.count(other) { was.at(at) == layout.value(before, other, at) } by {
-    column_has_values(layout, before, other, at)
-  }
-
-  unfold layout.column(after, other)
-  unfold layout.column(before, other)
-  unfold was.put(index, value)
 }
 
 // A write within a table changes that one field, and nothing in any other table.
@@ -488,7 +428,6 @@ pub proof fn writes(
 
   unfold layout.tables(after)
   unfold layout.tables(before)
-  cases field
 }
 
 pub proof fn zeros_read_as_zeros(layout: Layout, memory: [u8], field: Field) {

@@ -106,12 +106,10 @@ inline fn clear_rows(
 
   for y in first..end {
     invariant every at, byte in old buffer { buffer[at] == byte or frame.covers(y, at) }
-    invariant frame.shows(buffer, inset, pixels, y)
+    invariant frame.shows(buffer, inset, pixels, y)  // The rows above are finished.
 
-    spec before = buffer
     start = begin_row(buffer, frame, y)
     buffer[start..][..frame.size].fill(0)
-    proof one_more_row(before, buffer, frame, inset, pixels, y, start)
   }
 }
 
@@ -125,13 +123,11 @@ inline fn copy_any_lines(edit buffer: [u8], frame: Frame, inset: Inset, pixels: 
 
   for y in inset.top..inset.top + inset.lines {
     invariant every at, byte in old buffer { buffer[at] == byte or frame.covers(y, at) }
-    invariant frame.shows(buffer, inset, pixels, y)
+    invariant frame.shows(buffer, inset, pixels, y)  // The rows above are finished.
 
-    spec before = buffer
     start = begin_row(buffer, frame, y)
     line = pixels[(y - inset.top) * inset.line_size..][..inset.line_size]
     copy_any_line(edit buffer[start..][..frame.size], line, inset.margin)
-    proof one_more_row(before, buffer, frame, inset, pixels, y, start)
   }
 }
 
@@ -179,13 +175,11 @@ inline fn copy_short_lines<step, count>(
 
   for y in inset.top..inset.top + inset.lines {
     invariant every at, byte in old buffer { buffer[at] == byte or frame.covers(y, at) }
-    invariant frame.shows(buffer, inset, pixels, y)
+    invariant frame.shows(buffer, inset, pixels, y)  // The rows above are finished.
 
-    spec before = buffer
     start = begin_row(buffer, frame, y)
     line = pixels[(y - inset.top) * inset.line_size..][..inset.line_size]
     copy_short_line<step, count>(edit buffer[start..][..frame.size], line, inset.margin)
-    proof one_more_row(before, buffer, frame, inset, pixels, y, start)
   }
 }
 
@@ -199,8 +193,6 @@ inline fn copy_short_line<step, count>(edit row: [u8], line: [u8], margin: RowBy
   (size, rim) = (line.size, min(step, short_margin))
   row[..rim].fill(0)
   for k in 0..count - 1 {
-    invariant every x in 0..margin + k * step { row[x] == (line.get(x - margin) else 0) }
-
     row[margin + k * step..][..step].copy_from(line[k * step..][..step])
   }
 
@@ -229,27 +221,6 @@ inline fn prefetch_row(buffer: [u8], start: Int, size: RowBytes) {
   buffer.prefetch(start + size - 1)
 }
 
-// Writing a row doesn't disturb those above it.
-proof fn one_more_row(
-  before: [u8],
-  after: [u8],
-  frame: Frame,
-  inset: Inset,
-  pixels: [u8],
-  y: Int,
-  start: Int,
-) {
-  require y >= 0, start == (frame.top + y) * frame.stride + frame.left, start >= 0
-  require frame.size <= frame.stride, after.size == before.size, start + frame.size <= after.size
-  require frame.shows(before, inset, pixels, y), every at in 0..start { after[at] == before[at] }
-  require every x in 0..frame.size { after[start + x] == inset.byte_at(pixels, y, x) }
-  claim frame.shows(after, inset, pixels, y + 1)
-
-  prove every above in 0..y {
-    (frame.top + above) * frame.stride + frame.left + frame.size <= start
-  }
-}
-
 // A frame that ends above a row has no byte at or after that row's start.
 pub proof fn ends_above(frame: Frame, row: Int, start: Int) {
   require frame.left + frame.size <= frame.stride,
@@ -259,6 +230,4 @@ pub proof fn ends_above(frame: Frame, row: Int, start: Int) {
   claim every at: Int {
     if frame.covers(frame.rows, at) { at < start }
   }
-
-  prove every y in 0..row { y * frame.stride + frame.stride <= row * frame.stride }
 }

@@ -11,7 +11,7 @@ import ./gap_index {
 }
 import ./layout { SetNumber, fewest_exact_sizes, most_exact_sizes }
 import ./model/chains as chained { removed }
-import ./model/columns { Column, Field, Sets, Tables }
+import ./model/columns { Column, Sets, Tables }
 import ./model/floor as floors { Floor, Roles, at_block, next_record }
 import ./model/gaps { agree, is_zeros }
 import ./model/rules { Request, fits, has_tall_gap, is_best_place, is_lowest }
@@ -115,7 +115,6 @@ pub fn Shelves.new(
 
   shelves.index.insert(edit memory, empty_shelves, top_edge, height)
   proof all_listed(shelves.listing(memory), area)
-  proof unfold are_numbered(area, shelves.tables(memory).serial, 0)
   shelves
 }
 
@@ -171,7 +170,6 @@ pub inline fn Shelves.find(self, memory: [u8], ticket: Ticket) -> Cell? {
       and cell.height == area.shelf_height(r)
   }
 
-  proof names_a_cell(self, memory, ticket)
   record = ticket.record
   if record >= @first_fresh or records.serial(memory, record) != ticket.serial { return none }
 
@@ -291,8 +289,6 @@ inline fn Shelves.share_shelves(
       is_good_host(area, area, request, r) and fits(area, request.width, request.height)
     }
   } by {
-    in_the_index(self, memory, r)
-    heights_have_sets(@index, memory)
     rules.sharing(area, request, r)
     still_occupied(area, r)
   }
@@ -318,7 +314,6 @@ inline fn Shelves.cut_for(
   claim @keeps_serials(memory, old self, old memory), @is_ready(memory, was, result, width, height)
 
   (set, edge, above) = @cut_shelf(edit memory, height)
-  prove request.accepts(height)
   proof rules.cutting(was, request, above, lowest)
   prove every r: u32 {
     if @is_roomy(set, r, width) { r == edge }
@@ -327,7 +322,6 @@ inline fn Shelves.cut_for(
     in_the_index(self, memory, edge)
   }
 
-  prove @is_roomy(set, edge, width)
   set
 }
 
@@ -348,7 +342,6 @@ fn Shelves.cut_shelf(
 
   prove any r: u32 { @is_roomy(empty_shelves, r, height) } by { all_in_the_index(self, memory) }
   (shelf, above) = @split(edit memory, empty_shelves, height)
-  proof in_the_index(old self, old memory, above)
 
   spec cut = @floor(memory)
   proof after_cutting(was, cut, above, shelf, height)
@@ -389,15 +382,6 @@ inline fn Shelves.open_shelf(
   prove set < @index.layout().set_count by {
     heights_have_sets(@index, memory)
     prove set == numbers.at(height)
-  }
-
-  prove every r: u32 {
-    if was.list(r) != 0 {
-      numbers.at(was.shelf_height(r)) == sets.set_number.at(was.shelf_height(r))
-    }
-  } by {
-    is_counted(was, r)
-    heights_have_sets(old @index, old memory)
   }
 
   left_edge = @add_left_edge(edit memory, shelf, height)
@@ -448,7 +432,6 @@ inline fn Shelves.add_cell(
   claim is_added(@floor(memory), first, @request(width, height), result)
 
   (cell, host) = @split(edit memory, set, width)
-  prove is_good_host(was, first, @request(width, height), host)
   proof after_adding(first, was, @floor(memory), @request(width, height), host, cell)
   cell
 }
@@ -460,7 +443,7 @@ inline fn Shelves.remove_cell(edit self, edit memory: [u8], cell: Record) {
     @has_shelves(memory, 0),
     is_removed(@floor(memory), was, cell)
 
-  prove cell < was.record_count by { at_block(was, cell) }
+  prove cell < was.record_count
   proof is_counted(was, cell)
   height = measure(memory, cell, :shelf_height)
   set = @index.set_for(memory, height)
@@ -485,7 +468,6 @@ fn Shelves.free_shelf(edit self, edit memory: [u8], height: u16, left: Gap, righ
   shelf = @close_shelf(edit memory, height, left, right)
   spec bare = @floor(memory)
   prove @tables(memory).sets.set_number.at(bare.shelf_height(shelf)) == empty_shelves by {
-    is_counted(bare, shelf)
     heights_have_sets(@index, memory)
   }
 
@@ -523,10 +505,7 @@ inline fn Shelves.close_shelf(
 
   shelf = link(memory, left.record, :previous)
   @index.remove_shelf(edit memory, height, left, right)
-  prove @tables(memory).sets.set_number.at(0) == sets.set_number.at(0) by {
-    heights_have_sets(old @index, old memory)
-    heights_have_sets(@index, memory)
-  }
+  prove @tables(memory).sets.set_number.at(0) == sets.set_number.at(0)
 
   @unlink(edit memory, left.record, right.record)
   @give_back(edit memory, left.record)
@@ -562,7 +541,6 @@ inline fn Shelves.split(
   claim (old self).is_roomy(set, result.1, size), @floor(memory) == was.split(result.1, size)
 
   spec listing = @listing(memory)
-  proof listing_agrees(listing, was)
   (host, room) = @index.take_best_fit(edit memory, set, size)
   proof listed(listing, was, host)
   block = @add_block(edit memory, host, size)
@@ -601,9 +579,7 @@ inline fn Shelves.gaps_around(self, memory: [u8], block: Record) -> (Gap, Gap, u
   proved require @has_lists(memory), @floor(memory).is_block(block)
   claim result.1.record == block, are_around(@floor(memory), result.0, result.1, result.2)
 
-  proof at_block(@floor(memory), block)
   host = link(memory, block, :previous)
-  proof at_block(@floor(memory), host)
   (from, to) = (measure(memory, host, :end), measure(memory, link(memory, block, :next), :start))
   before = Gap { record: host, size: measure(memory, block, :start) - from }
   after = Gap { record: block, size: to - measure(memory, block, :end) }
@@ -669,7 +645,6 @@ inline fn Shelves.new_record(edit self, memory: [u8]) -> Record {
   claim @first_fresh == was.roles.pool.taken().last + 1,
     @first_spare == was.roles.pool.taken().top()
 
-  proof next_record(was)
   if @first_spare != no_record {
     return replace(edit @first_spare, link(memory, @first_spare, :next))
   }

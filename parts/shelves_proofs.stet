@@ -273,8 +273,6 @@ proof fn after_cutting(was: Floor, cut: Floor, above: u32, shelf: u32, height: u
   } by {
     is_counted(was, r)
   }
-
-  next_record(was)
 }
 
 proof fn after_opening(
@@ -336,23 +334,11 @@ proof fn after_adding(
 proof fn listed(listing: Listing, area: Floor, r: u32) {
   require listing.covers(area)
   claim listing.covers_at(area, r)
-
-  unfold is_indexed(area, listing.sizes, listing.sets, listing.set_numbers)
 }
 
 proof fn all_listed(listing: Listing, area: Floor) {
   require every r: u32 { listing.covers_at(area, r) }
   claim listing.covers(area)
-
-  unfold is_indexed(area, listing.sizes, listing.sets, listing.set_numbers)
-}
-
-proof fn listing_agrees(listing: Listing, area: Floor) {
-  require listing.covers(area), area.has_lists()
-  claim agree(listing.sizes, area.blocks, area.record_count)
-
-  unfold is_indexed(area, listing.sizes, listing.sets, listing.set_numbers)
-  shelving.sizes_agree(area, listing.sizes)
 }
 
 // A gap that the index has is a real one, in a shelf of its set's height.
@@ -371,16 +357,7 @@ proof fn in_the_index(shelves: Shelves, memory: [u8], r: u32) {
   require are_counted(shelves.floor(memory), shelves.tables(memory).sets)
   claim shelves.indexes(memory, r)
 
-  listed(shelves.listing(memory), shelves.floor(memory), r)
   is_counted(shelves.floor(memory), r)
-  (height, sets) = (shelves.floor(memory).shelf_height(r), shelves.tables(memory).sets)
-  if shelves.floor(memory).list(r) != 0 {
-    prove height == 0 or shelves_of(sets, height) >= 1
-    prove sets.height.at(sets.set_number.at(height)) == height
-        and (sets.set_number.at(height) == 0) == (height == 0) by {
-      heights_have_sets(shelves.index, memory)
-    }
-  }
 }
 
 proof fn all_in_the_index(shelves: Shelves, memory: [u8]) {
@@ -421,14 +398,6 @@ proof fn listing_a_split(
   next_record(was)
   listed(listing, was, block)
   prove every r: u32 { changed.covers_at(now, r) } by { listed(listing, was, r) }
-  prove every r: u32 {
-    if taken.at(r) > 0 { now.list(r) != 0 and taken.at(r) == now.gap(r) }
-  } by {
-    listed(listing, was, r)
-  }
-
-  shelving.sizes_agree(now, taken)
-  all_listed(changed, now)
 }
 
 proof fn listing_an_edge(
@@ -465,16 +434,7 @@ proof fn listing_an_edge(
 
   floors.opening(was, now, shelf)
   next_record(was)
-  listed(listing, was, edge)
   prove every r: u32 { changed.covers_at(now, r) } by { listed(listing, was, r) }
-  prove every r: u32 {
-    if listing.sizes.at(r) > 0 { now.list(r) != 0 and listing.sizes.at(r) == now.gap(r) }
-  } by {
-    listed(listing, was, r)
-  }
-
-  shelving.sizes_agree(now, listing.sizes)
-  all_listed(changed, now)
 }
 
 proof fn listing_a_merge(listing: Listing, was: Floor, host: u32, block: u32, size: u16) {
@@ -537,8 +497,6 @@ proof fn unlisting_a_shelf(
     listed(listing, was, r)
     is_counted(now, r)
   }
-
-  all_listed(changed, now)
 }
 
 proof fn both_are_listed(shelves: Shelves, memory: [u8], before: Gap, after: Gap, size: u16) {
@@ -556,17 +514,11 @@ proof fn both_are_listed(shelves: Shelves, memory: [u8], before: Gap, after: Gap
   at_block(area, before.record)
   at_block(area, after.record)
   listed(shelves.listing(memory), area, before.record)
-  listed(shelves.listing(memory), area, after.record)
-  listing_agrees(shelves.listing(memory), area)
-  heights_have_sets(shelves.index, memory)
 }
 
 proof fn still_occupied(area: Floor, edge: Int) {
   require are_occupied(area, 0)
   claim are_occupied(area, edge)
-
-  unfold are_occupied(area, 0)
-  unfold are_occupied(area, edge)
 }
 
 proof fn names_a_cell(shelves: Shelves, memory: [u8], ticket: Ticket) {
@@ -576,9 +528,6 @@ proof fn names_a_cell(shelves: Shelves, memory: [u8], ticket: Ticket) {
       and ticket.record < shelves.first_fresh
       and ticket.serial <= shelves.last_serial
   }
-
-  unfold are_numbered(shelves.floor(memory), shelves.tables(memory).serial, shelves.last_serial)
-  at_block(shelves.floor(memory), ticket.record)
 }
 
 // A new cell gets the next number, and a freed one gets 0.
@@ -588,9 +537,6 @@ proof fn renumbering(was: Floor, now: Floor, serials: Column, last: Int, cell: u
     now.is_cell(cell) == (number != 0)
   claim are_numbered(now, serials.put(cell, number), max(last, number))
   claim every r: u32 { (serials.at(r) != 0) == was.is_cell(r) }
-
-  unfold are_numbered(was, serials, last)
-  unfold are_numbered(now, serials.put(cell, number), max(last, number))
 }
 
 pub proof fn is_inside(
@@ -605,7 +551,6 @@ pub proof fn is_inside(
   require shelves.is_right(memory), shelves.holds(memory, ticket, x, y, width, height)
   claim 0 <= x <= shelves.width - width, 0 <= y <= shelves.height - height
 
-  names_a_cell(shelves, memory, ticket)
   rules.cells_are_inside(shelves.floor(memory), ticket.record)
 }
 
@@ -621,8 +566,6 @@ pub proof fn never_overlap(shelves: Shelves, memory: [u8], a: Ticket, b: Ticket)
   require shelves.is_right(memory), shelves.has(memory, a), shelves.has(memory, b), a != b
   claim shelves.are_apart(memory, a, b)
 
-  names_a_cell(shelves, memory, a)
-  names_a_cell(shelves, memory, b)
   rules.cells_are_apart(shelves.floor(memory), a.record, b.record)
 }
 

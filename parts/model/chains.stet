@@ -136,8 +136,6 @@ pub proof fn neighbors(chains: Chains, bins: Bins, count: Int, r: u32) {
   claim if chains.size.at(r) > 0 and r != chains.head_of(r) {
     0 < before < min(count, 1 << 32) and chains.are_equal(r, before) and before != r
   }
-
-  unfold chains.are_linked(bins.previous_equal, bins.next_equal)
 }
 
 pub proof fn linking(
@@ -203,12 +201,10 @@ pub proof fn unlinking(chains: Chains, was: Bins, now: Bins, count: Int, record:
   claim shorter.are_right(now, count)
 
   neighbors(chains, was, count, record)
-  unfold chains.are_linked(was.previous_equal, was.next_equal)
   prove shorter.have_heads(count)
   prove shorter.link_forward(now.previous_equal, now.next_equal)
   prove shorter.link_back(now.previous_equal, now.next_equal)
   prove shorter.skip_nothing(now.next_equal)
-  unfold shorter.are_linked(now.previous_equal, now.next_equal)
 }
 
 // Clearing a removed record's links gives it a gap of size 0.
@@ -224,7 +220,4 @@ pub proof fn clearing(chains: Chains, was: Bins, count: Int, record: u32) {
   require chains.are_right(was, count), chains.size.at(record) == removed
 
   claim cleared.are_right(now, count)
-
-  unfold chains.are_linked(was.previous_equal, was.next_equal)
-  unfold cleared.are_linked(now.previous_equal, now.next_equal)
 }

@@ -39,10 +39,6 @@ pub proof fn put_changes_one(column: Column, index: Int, value: Int, other: Int)
   about column.put(index, value).at(other)
   claim column.put(index, value).at(other)
     == if other == index and index >= 0 { value } else { column.at(other) }
-
-  unfold column.put(index, value)
-  unfold column.put(index, value).at(other)
-  unfold column.at(other)
 }
 
 // The columns that shelves.stet writes, by record.
@@ -122,8 +118,4 @@ pub spec fn Tables.put(self, field: Field, index: Int, value: Int) -> Tables {
 pub proof fn put_twice(column: Column, index: Int, first: Int, second: Int) {
   require index >= 0
   claim column.put(index, first).put(index, second) == column.put(index, second)
-
-  unfold column.put(index, first)
-  unfold column.put(index, second)
-  unfold column.put(index, first).put(index, second)
 }

@@ -132,10 +132,6 @@ pub proof fn at_block(floor: Floor, r: u32) {
   require floor.has_lists()
   claim if floor.list(r) != 0 { floor.is_placed(r) and floor.leads_on(r) }
   claim if floor.is_block(r) { floor.leads_back(r) }
-
-  unfold floor.all_are_placed()
-  unfold floor.all_lead_on()
-  unfold floor.all_lead_back()
 }
 
 pub proof fn in_order(floor: Floor, a: u32, b: u32) {
@@ -146,10 +142,6 @@ pub proof fn in_order(floor: Floor, a: u32, b: u32) {
       or (floor.is_block(a)
         and floor.end(b) <= floor.start(floor.next(b)) <= floor.start(a) < floor.end(a))
   }
-
-  at_block(floor, a)
-  at_block(floor, b)
-  unfold floor.all_are_apart()
 }
 
 pub proof fn next_record(floor: Floor) {
@@ -159,8 +151,6 @@ pub proof fn next_record(floor: Floor) {
   claim pool.next() > top_edge, floor.list(pool.next()) == 0, pool.next() <= pool.taken().last
   claim (pool.top() != 0) == (pool.spare_count > 0),
     pool.taken().top() == if pool.top() == 0 { 0 } else { floor.next(pool.top()) }
-
-  unfold floor.lists_spares()
 }
 
 pub spec fn Floor.has_a_spare(self) -> Bool { @roles.pool.taken().last < @record_count }
@@ -232,12 +222,6 @@ pub proof fn starting(now: Floor) {
     now.end(top_edge) == 0,
     now.next(top_edge) == top_edge
   claim now.has_lists()
-
-  unfold now.all_are_placed()
-  unfold now.all_lead_on()
-  unfold now.all_lead_back()
-  unfold now.all_are_apart()
-  unfold now.lists_spares()
 }
 
 pub proof fn splitting(was: Floor, now: Floor, host: u32, size: u16) {
@@ -281,15 +265,9 @@ pub proof fn splitting(was: Floor, now: Floor, host: u32, size: u16) {
     at_block(was, r)
   }
 
-  prove now.all_are_apart() by {
-    unfold was.all_are_apart()
-    unfold now.all_are_apart()
-  }
+  prove now.all_are_apart()
 
-  prove now.lists_spares() by {
-    unfold was.lists_spares()
-    unfold now.lists_spares()
-  }
+  prove now.lists_spares()
 }
 
 pub proof fn opening(was: Floor, now: Floor, shelf: u32) {
@@ -298,36 +276,19 @@ pub proof fn opening(was: Floor, now: Floor, shelf: u32) {
 
   next_record(was)
   at_block(was, shelf)
-  prove now.all_are_placed() by {
-    unfold was.all_are_placed()
-    unfold now.all_are_placed()
-  }
+  prove now.all_are_placed()
 
-  prove now.all_lead_on() by {
-    unfold was.all_lead_on()
-    unfold now.all_lead_on()
-  }
+  prove now.all_lead_on()
 
-  prove now.all_lead_back() by {
-    unfold was.all_lead_back()
-    unfold now.all_lead_back()
-  }
+  prove now.all_lead_back()
 
   prove every r: u32 {
     was.list(r) == 0 or now.start(now.next(r)) == was.start(was.next(r))
-  } by {
-    at_block(was, r)
   }
 
-  prove now.all_are_apart() by {
-    unfold was.all_are_apart()
-    unfold now.all_are_apart()
-  }
+  prove now.all_are_apart()
 
-  prove now.lists_spares() by {
-    unfold was.lists_spares()
-    unfold now.lists_spares()
-  }
+  prove now.lists_spares()
 }
 
 pub proof fn unlinking(was: Floor, now: Floor, host: u32, block: u32) {
@@ -341,45 +302,20 @@ pub proof fn unlinking(was: Floor, now: Floor, host: u32, block: u32) {
 
   at_block(was, block)
   at_block(was, host)
-  prove every other: u32 {
-    if was.list(other) == was.list(block) and other != block and was.end(other) > was.end(host) {
-      was.start(was.next(block)) <= was.start(other)
-    }
-  } by {
-    in_order(was, other, block)
-    in_order(was, other, host)
-  }
 
-  prove now.all_are_placed() by {
-    unfold was.all_are_placed()
-    unfold now.all_are_placed()
-  }
+  prove now.all_are_placed()
 
-  prove now.all_lead_on() by {
-    unfold was.all_lead_on()
-    unfold now.all_lead_on()
-  }
+  prove now.all_lead_on()
 
-  prove now.all_lead_back() by {
-    unfold was.all_lead_back()
-    unfold now.all_lead_back()
-  }
+  prove now.all_lead_back()
 
   prove every r: u32 {
     r == host or r == block or was.list(r) == 0 or now.start(now.next(r)) == was.start(was.next(r))
-  } by {
-    at_block(was, r)
   }
 
-  prove now.all_are_apart() by {
-    unfold was.all_are_apart()
-    unfold now.all_are_apart()
-  }
+  prove now.all_are_apart()
 
-  prove now.lists_spares() by {
-    unfold was.lists_spares()
-    unfold now.lists_spares()
-  }
+  prove now.lists_spares()
 }
 
 pub proof fn closing(was: Floor, now: Floor, edge: u32) {

@@ -1,9 +1,9 @@
 // What it means for gap_set's links to be right: its chains and its tries together.
-import ../layout { Layout, trie_count }
-import ./chains { Chains, clearing, linking, neighbors, removed, unlinking }
+import ../layout { Layout }
+import ./chains { Chains, clearing, linking, removed, unlinking }
 import ./columns { Bins, Blocks, Column }
-import ./shape { Spot, putting, visit }
-import ./tries { Tries, following, fork_given_back, fork_taken, planting, pruning, replacing }
+import ./shape { Spot, putting }
+import ./tries { Tries, fork_given_back, fork_taken, planting, pruning, replacing }
 
 pub spec data Gaps { chains: Chains = Chains {}, tries: Tries = Tries {} }
 
@@ -88,15 +88,6 @@ pub proof fn zeros_are_right(bins: Bins, plan: Layout) {
   claim Gaps {}.are_right(bins, plan)
 
   tries.zeros_are_right(bins.root, bins.child, plan.exact_sizes)
-  prove every set: u16 {
-    every size: u16 { not Gaps {}.tries.shape.has(set, size) }
-  } by {
-    unfold Gaps {}.tries.shape.has(set, size)
-  }
-
-  unfold Gaps {}.nodes_are_heads(bins.previous_equal, plan.exact_sizes)
-  unfold Gaps {}.roots_are_heads(bins.root, bins.previous_equal, plan.exact_sizes)
-  unfold Gaps {}.are_right(bins, plan)
 }
 
 pub proof fn parts_are_right(gaps: Gaps, bins: Bins, plan: Layout) {
@@ -109,10 +100,6 @@ pub proof fn parts_are_right(gaps: Gaps, bins: Bins, plan: Layout) {
       gaps.tries.shape.has(set, size) == (size >= plan.exact_sizes and gaps.has_size(set, size))
     }
   }
-
-  unfold gaps.are_right(bins, plan)
-  unfold gaps.nodes_are_heads(bins.previous_equal, plan.exact_sizes)
-  tries.spare_forks(gaps.tries, bins, plan.exact_sizes)
 }
 
 pub proof fn at_record(gaps: Gaps, bins: Bins, plan: Layout, r: u32) {
@@ -129,9 +116,6 @@ pub proof fn at_record(gaps: Gaps, bins: Bins, plan: Layout, r: u32) {
 
   claim if gaps.size(r) > 0 and after != 0 { gaps.chains.are_equal(r, after) and after != head }
   claim if gaps.size(r) > 0 and r != head { 0 < before < plan.record_count and before != r }
-
-  parts_are_right(gaps, bins, plan)
-  neighbors(gaps.chains, bins, plan.record_count, r)
 }
 
 pub proof fn at_head(gaps: Gaps, bins: Bins, plan: Layout, set: u16, size: u16) {
@@ -145,9 +129,6 @@ pub proof fn at_head(gaps: Gaps, bins: Bins, plan: Layout, set: u16, size: u16) 
   claim if size < plan.exact_sizes {
     head == bins.root.at(256 * set + size) and (head == 0 or bins.previous_equal.at(head) == 0)
   }
-
-  unfold gaps.are_right(bins, plan)
-  unfold gaps.roots_are_heads(bins.root, bins.previous_equal, plan.exact_sizes)
 }
 
 pub proof fn at_spot(gaps: Gaps, bins: Bins, plan: Layout, spot: Spot) {
@@ -168,11 +149,6 @@ pub proof fn at_spot(gaps: Gaps, bins: Bins, plan: Layout, spot: Spot) {
       and bins.previous_equal.at(node) == gaps.tries.fork(spot)
       and 1 <= gaps.tries.fork(spot) <= plan.last_fork
   }
-
-  unfold gaps.are_right(bins, plan)
-  unfold gaps.nodes_are_heads(bins.previous_equal, plan.exact_sizes)
-  following(gaps.tries, bins, plan.exact_sizes, spot)
-  prove size == 0 or spot.suits(size) by { unfold gaps.tries.shape.is_right() }
 }
 
 // The changes that gap_set makes. Each has a lemma, which says that it keeps the tables right.
@@ -210,22 +186,11 @@ pub proof fn inserting_small(
   claim changed.are_right(now, plan)
 
   at_head(gaps, was, plan, set, size)
-  at_head(gaps, was, plan, set, 0)
   at_record(gaps, was, plan, u32(head))
-  unfold gaps.are_right(was, plan)
   linking(gaps.chains, was, now, plan.record_count, record, set, size)
   tries.other_roots(gaps.tries, was, now, plan.exact_sizes, set)
-  prove changed.nodes_are_heads(now.previous_equal, plan.exact_sizes) by {
-    unfold gaps.nodes_are_heads(was.previous_equal, plan.exact_sizes)
-    unfold changed.nodes_are_heads(now.previous_equal, plan.exact_sizes)
-  }
 
-  prove changed.roots_are_heads(now.root, now.previous_equal, plan.exact_sizes) by {
-    unfold gaps.roots_are_heads(was.root, was.previous_equal, plan.exact_sizes)
-    unfold changed.roots_are_heads(now.root, now.previous_equal, plan.exact_sizes)
-  }
-
-  unfold changed.are_right(now, plan)
+  prove changed.roots_are_heads(now.root, now.previous_equal, plan.exact_sizes)
 }
 
 pub proof fn inserting_equal(
@@ -255,19 +220,10 @@ pub proof fn inserting_equal(
 
   at_head(gaps, was, plan, set, size)
   at_record(gaps, was, plan, u32(head))
-  unfold gaps.are_right(was, plan)
   linking(gaps.chains, was, now, plan.record_count, record, set, size)
-  prove changed.nodes_are_heads(now.previous_equal, plan.exact_sizes) by {
-    unfold gaps.nodes_are_heads(was.previous_equal, plan.exact_sizes)
-    unfold changed.nodes_are_heads(now.previous_equal, plan.exact_sizes)
-  }
+  prove changed.nodes_are_heads(now.previous_equal, plan.exact_sizes)
 
-  prove changed.roots_are_heads(now.root, now.previous_equal, plan.exact_sizes) by {
-    unfold gaps.roots_are_heads(was.root, was.previous_equal, plan.exact_sizes)
-    unfold changed.roots_are_heads(now.root, now.previous_equal, plan.exact_sizes)
-  }
-
-  unfold changed.are_right(now, plan)
+  prove changed.roots_are_heads(now.root, now.previous_equal, plan.exact_sizes)
 }
 
 pub spec fn Gaps.planted(self, record: Int, spot: Spot, size: Int) -> Gaps {
@@ -307,12 +263,8 @@ pub proof fn inserting_node(
 
   claim changed.are_right(now, plan)
 
-  unfold gaps.are_right(was, plan)
-  parts_are_right(gaps, was, plan)
-  following(gaps.tries, was, plan.exact_sizes, spot)
   linking(gaps.chains, was, now, plan.record_count, record, u16(spot.set), size)
   planting(gaps.tries, was, plan.exact_sizes, spot, record, size)
-  putting(gaps.tries.shape, spot, size)
   prove every set: u16 {
     every small in 0..plan.exact_sizes {
       now.root.at(256 * set + small) == was.root.at(256 * set + small)
@@ -322,7 +274,6 @@ pub proof fn inserting_node(
   prove now.previous_equal == ready.previous_equal
   planted_heads(gaps, was.previous_equal, plan, record, spot, size)
   small_heads_stay(gaps, changed, was, now, plan, u32(record))
-  unfold changed.are_right(now, plan)
 }
 
 pub spec fn Gaps.unchained(self, record: Int, after: Int, size: Int) -> Gaps {
@@ -402,16 +353,10 @@ pub proof fn taking_small(
   unlinking(gaps.chains, was, now, plan.record_count, record, 0)
   tries.other_roots(gaps.tries, was, now, plan.exact_sizes, set)
   prove changed.nodes_are_heads(now.previous_equal, plan.exact_sizes) by {
-    unfold gaps.nodes_are_heads(was.previous_equal, plan.exact_sizes)
     unfold changed.nodes_are_heads(now.previous_equal, plan.exact_sizes)
   }
 
-  prove changed.roots_are_heads(now.root, now.previous_equal, plan.exact_sizes) by {
-    unfold gaps.roots_are_heads(was.root, was.previous_equal, plan.exact_sizes)
-    unfold changed.roots_are_heads(now.root, now.previous_equal, plan.exact_sizes)
-  }
-
-  unfold changed.are_right(now, plan)
+  prove changed.roots_are_heads(now.root, now.previous_equal, plan.exact_sizes)
 }
 
 pub proof fn removing_equal(gaps: Gaps, was: Bins, now: Bins, plan: Layout, record: u32) {
@@ -432,12 +377,10 @@ pub proof fn removing_equal(gaps: Gaps, was: Bins, now: Bins, plan: Layout, reco
   unlinking(gaps.chains, was, now, plan.record_count, record, removed)
   prove changed.nodes_are_heads(now.previous_equal, plan.exact_sizes) by {
     unfold gaps.nodes_are_heads(was.previous_equal, plan.exact_sizes)
-    unfold changed.nodes_are_heads(now.previous_equal, plan.exact_sizes)
   }
 
   prove changed.roots_are_heads(now.root, now.previous_equal, plan.exact_sizes) by {
     unfold gaps.roots_are_heads(was.root, was.previous_equal, plan.exact_sizes)
-    unfold changed.roots_are_heads(now.root, now.previous_equal, plan.exact_sizes)
   }
 
   unfold changed.are_right(now, plan)
@@ -540,24 +483,13 @@ pub proof fn removing_leaf(
   claim changed.are_right(now, plan)
 
   at_spot(gaps, was, plan, spot)
-  unfold gaps.are_right(was, plan)
-  following(gaps.tries, was, plan.exact_sizes, spot.child(0))
-  following(gaps.tries, was, plan.exact_sizes, spot.child(1))
   unlinking(gaps.chains, was, now, plan.record_count, record, removed)
   pruning(gaps.tries, was, plan.exact_sizes, spot)
   putting(gaps.tries.shape, spot, 0)
   shape.sizes_differ(gaps.tries.shape, spot)
-  prove changed.nodes_are_heads(now.previous_equal, plan.exact_sizes) by {
-    unfold gaps.nodes_are_heads(was.previous_equal, plan.exact_sizes)
-    unfold changed.nodes_are_heads(now.previous_equal, plan.exact_sizes)
-  }
+  prove changed.nodes_are_heads(now.previous_equal, plan.exact_sizes)
 
-  prove changed.roots_are_heads(now.root, now.previous_equal, plan.exact_sizes) by {
-    unfold gaps.roots_are_heads(was.root, was.previous_equal, plan.exact_sizes)
-    unfold changed.roots_are_heads(now.root, now.previous_equal, plan.exact_sizes)
-  }
-
-  unfold changed.are_right(now, plan)
+  prove changed.roots_are_heads(now.root, now.previous_equal, plan.exact_sizes)
 }
 
 pub proof fn removing_node(
@@ -593,9 +525,6 @@ pub proof fn removing_node(
 
   at_spot(gaps, was, plan, spot)
   at_spot(gaps, was, plan, leaf)
-  unfold gaps.are_right(was, plan)
-  following(gaps.tries, was, plan.exact_sizes, leaf.child(0))
-  following(gaps.tries, was, plan.exact_sizes, leaf.child(1))
   unlinking(gaps.chains, was, now, plan.record_count, record, removed)
   pruning(gaps.tries, was, plan.exact_sizes, leaf)
   putting(gaps.tries.shape, leaf, 0)
@@ -609,7 +538,6 @@ pub proof fn removing_node(
   prove now.previous_equal == ready.previous_equal
   moved_heads(gaps, was.previous_equal, plan, spot, leaf)
   small_heads_stay(gaps, changed, was, now, plan, u32(heir))
-  unfold changed.are_right(now, plan)
 }
 
 proof fn small_heads_stay(
@@ -640,9 +568,6 @@ proof fn small_heads_stay(
   }
 
   claim changed.roots_are_heads(now.root, now.previous_equal, plan.exact_sizes)
-
-  unfold gaps.roots_are_heads(was.root, was.previous_equal, plan.exact_sizes)
-  unfold changed.roots_are_heads(now.root, now.previous_equal, plan.exact_sizes)
 }
 
 proof fn planted_heads(
@@ -689,12 +614,10 @@ proof fn moved_heads(gaps: Gaps, previous: Column, plan: Layout, spot: Spot, lea
 
   claim changed.nodes_are_heads(now, plan.exact_sizes)
 
-  unfold gaps.nodes_are_heads(previous, plan.exact_sizes)
   shape.sizes_differ(was, spot)
   shape.sizes_differ(was, leaf)
   putting(was, leaf, 0)
   putting(was.put(leaf, 0), spot, u16(size))
-  unfold changed.nodes_are_heads(now, plan.exact_sizes)
 }
 
 pub spec fn Gaps.zeroed(self, record: Int) -> Gaps {
@@ -714,11 +637,5 @@ pub proof fn zeroing(gaps: Gaps, was: Bins, plan: Layout, record: u32) {
 
   claim changed.are_right(now, plan)
 
-  unfold gaps.are_right(was, plan)
   clearing(gaps.chains, was, plan.record_count, record)
-  unfold gaps.nodes_are_heads(was.previous_equal, plan.exact_sizes)
-  unfold changed.nodes_are_heads(now.previous_equal, plan.exact_sizes)
-  unfold gaps.roots_are_heads(was.root, was.previous_equal, plan.exact_sizes)
-  unfold changed.roots_are_heads(now.root, now.previous_equal, plan.exact_sizes)
-  unfold changed.are_right(now, plan)
 }

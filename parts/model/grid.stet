@@ -42,7 +42,4 @@ pub proof fn put_changes_one(
   about grid.put(a, b, c, value).at(x, y, z)
   claim grid.put(a, b, c, value).at(x, y, z)
     == if x == a and y == b and z == c { value } else { grid.at(x, y, z) }
-
-  unfold grid.put(a, b, c, value)
-  unfold grid.put(a, b, c, value).at(x, y, z)
 }

@@ -1,6 +1,6 @@
 // SPEC.md's rules for where a cell goes. They speak only of where the shelves and cells are, and
 // not of the gaps, the links or the index.
-import ./floor { Floor, at_block, in_order }
+import ./floor { Floor, in_order }
 import ./shelving { are_occupied, cells, count_of, has_shelves, is_counted, is_paired }
 
 const top_edge = 1
@@ -84,17 +84,6 @@ pub spec fn has_tall_gap(floor: Floor, height: Int) -> Bool {
 proof fn gaps_are_free(floor: Floor, r: u32, size: Int) {
   require floor.has_lists(), floor.list(r) != 0, size <= floor.gap(r)
   claim 0 <= floor.end(r) <= 65_535, is_free(floor, floor.list(r), floor.end(r), size)
-
-  at_block(floor, r)
-  prove every block: u32 {
-    if floor.list(block) == floor.list(r) {
-      floor.end(block) <= floor.end(r) or floor.end(r) + size <= floor.start(block)
-    }
-  } by {
-    in_order(floor, r, block)
-  }
-
-  unfold is_free(floor, floor.list(r), floor.end(r), size)
 }
 
 // Freed neighbors merge: any free stretch is within a single gap.
@@ -109,9 +98,6 @@ proof fn free_space_is_a_gap(floor: Floor, r: u32, from: u16, size: Int) {
     floor.list(host) == floor.list(r) and floor.gap(host) >= size
   }
 
-  at_block(floor, r)
-  at_block(floor, u32(floor.next(r)))
-  unfold is_free(floor, floor.list(r), from, size)
   if floor.gap(r) < size { free_space_is_a_gap(floor, u32(floor.next(r)), from, size) }
 }
 
@@ -127,19 +113,12 @@ proof fn room_is_a_gap(floor: Floor, list: u32, size: Int) {
       and floor.shelf_height(host) == floor.shelf_height(list)
   }
 
-  at_block(floor, list)
   prove every from: u16 {
     if is_free(floor, list, from, size) {
       any host: u32 { floor.list(host) == list and floor.gap(host) >= size }
     }
   } by {
     free_space_is_a_gap(floor, list, from, size)
-  }
-
-  prove every host: u32 {
-    if floor.list(host) == list { floor.shelf_height(host) == floor.shelf_height(list) }
-  } by {
-    at_block(floor, host)
   }
 }
 
@@ -165,7 +144,6 @@ pub proof fn refusing(floor: Floor, width: Int, height: Int) {
   claim not fits(floor, width, height)
 
   gaps_show_all_room(floor, width, height, 0)
-  unfold fits(floor, width, height)
 }
 
 pub proof fn sharing(floor: Floor, request: Request, host: u32) {
@@ -178,13 +156,8 @@ pub proof fn sharing(floor: Floor, request: Request, host: u32) {
 
   claim fits(floor, width, height), is_best_place(floor, request, floor.end(host), floor.top(host))
 
-  at_block(floor, host)
   gaps_are_free(floor, host, width)
   gaps_show_all_room(floor, width, height, lowest)
-  prove has_room(floor, floor.list(host), width, height)
-    and is_best_shelf(floor, request, floor.list(host), floor.end(host))
-  unfold fits(floor, width, height)
-  unfold is_best_place(floor, request, floor.end(host), floor.top(host))
 }
 
 pub proof fn cutting(floor: Floor, request: Request, host: u32, lowest: Int) {
@@ -199,25 +172,17 @@ pub proof fn cutting(floor: Floor, request: Request, host: u32, lowest: Int) {
 
   gaps_are_free(floor, host, height)
   gaps_show_all_room(floor, width, height, lowest)
-  unfold fits(floor, width, height)
-  unfold is_best_place(floor, request, 0, floor.end(host))
 }
 
 proof fn on_its_shelf(floor: Floor, cell: u32) {
   require floor.has_lists(), has_shelves(floor), floor.is_cell(cell)
   claim floor.is_placed(cell), is_paired(floor, floor.previous(floor.list(cell)), floor.list(cell))
-
-  at_block(floor, cell)
-  unfold has_shelves(floor)
 }
 
 pub proof fn cells_are_inside(floor: Floor, cell: u32) {
   require floor.has_lists(), has_shelves(floor), floor.is_cell(cell)
   claim 0 <= floor.start(cell) < floor.end(cell) <= floor.width,
     0 <= floor.top(cell) <= floor.height - floor.shelf_height(cell)
-
-  on_its_shelf(floor, cell)
-  at_block(floor, u32(floor.previous(floor.list(cell))))
 }
 
 pub proof fn cells_are_apart(floor: Floor, a: u32, b: u32) {
@@ -229,6 +194,8 @@ pub proof fn cells_are_apart(floor: Floor, a: u32, b: u32) {
 
   on_its_shelf(floor, a)
   on_its_shelf(floor, b)
+
+  // Either they're side by side on one shelf, or one's shelf is above the other's.
   in_order(floor, a, b)
   in_order(floor, u32(floor.previous(floor.list(a))), u32(floor.previous(floor.list(b))))
 }
@@ -242,15 +209,8 @@ pub proof fn all_space_comes_back(floor: Floor, width: Int, height: Int) {
   claim fits(floor, width, height)
 
   prove every edge: u32 { not floor.is_left_edge(edge) } by {
-    at_block(floor, edge)
     is_counted(floor, u32(floor.next(edge)))
-    unfold are_occupied(floor, 0)
   }
 
-  prove is_free(floor, top_edge, 0, height) by {
-    unfold has_shelves(floor)
-    unfold is_free(floor, top_edge, 0, height)
-  }
-
-  unfold fits(floor, width, height)
+  prove is_free(floor, top_edge, 0, height)
 }

@@ -72,11 +72,7 @@ pub proof fn high_bits_are_a_shift(size: u16, level: Int) {
   decreases level
   claim high_bits(size, level) == size >> level
 
-  unfold high_bits(size, level)
-  if level > 0 {
-    high_bits_are_a_shift(size, level - 1)
-    prove (size >> (level - 1)) / 2 == size >> level by { cases level }
-  }
+  if level > 0 { high_bits_are_a_shift(size, level - 1) }
 }
 
 proof fn high_bits_keep_order(a: Int, b: Int, level: Int) {
@@ -84,8 +80,6 @@ proof fn high_bits_keep_order(a: Int, b: Int, level: Int) {
   decreases level
   claim 0 <= high_bits(a, level) <= high_bits(b, level)
 
-  unfold high_bits(a, level)
-  unfold high_bits(b, level)
   if level > 0 { high_bits_keep_order(a, b, level - 1) }
 }
 
@@ -97,14 +91,9 @@ proof fn path_is_filled(shape: Shape, spot: Spot, size: u16) {
     or shape.holds(spot.child(0), size)
     or shape.holds(spot.child(1), size)
 
-  unfold shape.is_right()
-  unfold shape.has(spot.set, size)
-  prove shape.spot_of(spot.set, size).suits(size)
   if shape.level(spot.set, size) < spot.level {
-    unfold high_bits(size, spot.level)
     below = Spot { set: spot.set, level: spot.level - 1, path: high_bits(size, spot.level - 1) }
     path_is_filled(shape, below, size)
-    prove shape.is_reached(below)
   }
 }
 
@@ -135,15 +124,6 @@ pub proof fn visit(shape: Shape, spot: Spot) {
     }
   }
 
-  prove if shape.size(spot) != 0 {
-    0 < shape.size(spot) <= 65_535
-      and shape.holds(spot, shape.size(spot))
-      and shape.level(spot.set, shape.size(spot)) == spot.level
-  } by {
-    unfold shape.is_right()
-    unfold shape.has(spot.set, shape.size(spot))
-  }
-
   prove every size: u16 {
     if shape.holds(spot, size) {
       shape.size(spot) != 0
@@ -151,12 +131,6 @@ pub proof fn visit(shape: Shape, spot: Spot) {
     }
   } by {
     path_is_filled(shape, spot, size)
-  }
-
-  prove every size: u16 {
-    if smaller.suits(size) or larger.suits(size) { spot.suits(size) }
-  } by {
-    unfold high_bits(size, spot.level)
   }
 
   prove every a: u16 {
@@ -189,22 +163,6 @@ pub proof fn putting(shape: Shape, spot: Spot, size: u16) {
         }
     }
   }
-
-  unfold shape.is_right()
-  prove changed.is_right() by { unfold changed.is_right() }
-  prove every set: u16 {
-    every other: u16 {
-      changed.has(set, other)
-        == if set == spot.set and (other == size or other == shape.size(spot)) {
-          other == size and size != 0
-        } else {
-          shape.has(set, other)
-        }
-    }
-  } by {
-    unfold changed.has(set, other)
-    unfold shape.has(set, other)
-  }
 }
 
 pub proof fn sizes_differ(shape: Shape, spot: Spot) {
@@ -212,6 +170,4 @@ pub proof fn sizes_differ(shape: Shape, spot: Spot) {
   claim every other: Spot {
     if other.set == spot.set and shape.size(other) == shape.size(spot) { other == spot }
   }
-
-  unfold shape.is_right()
 }

@@ -18,15 +18,6 @@ spec fn has_partner(floor: Floor, r: Int) -> Bool {
 proof fn pairing(floor: Floor, r: u32) {
   require has_shelves(floor)
   claim has_partner(floor, r)
-
-  unfold has_shelves(floor)
-}
-
-proof fn all_paired(floor: Floor) {
-  require every r: u32 { has_partner(floor, r) }
-  claim has_shelves(floor)
-
-  unfold has_shelves(floor)
 }
 
 pub spec fn is_paired(floor: Floor, shelf: Int, edge: Int) -> Bool {
@@ -91,8 +82,6 @@ proof fn counting(was: Floor, now: Floor, a: u32, b: u32, kind: Int, end: Int) {
     == change_at(was, now, a, kind, end)
       + if a == b { 0 } else { change_at(was, now, b, kind, end) }
 
-  unfold count_below(now, kind, end)
-  unfold count_below(was, kind, end)
   if end > 0 { counting(was, now, a, b, kind, end - 1) }
 }
 
@@ -120,16 +109,6 @@ spec fn change_at(was: Floor, now: Floor, r: Int, kind: Int, end: Int) -> Int {
   }
 }
 
-proof fn counted_below(floor: Floor, kind: Int, end: Int) {
-  require end <= 1 << 32
-  decreases end
-  claim (count_below(floor, kind, end) > 0)
-    == any r: u32 { r < end and kind != 0 and kind_of(floor, r) == kind }
-
-  unfold count_below(floor, kind, end)
-  if end > 0 { counted_below(floor, kind, end - 1) }
-}
-
 pub proof fn is_counted(floor: Floor, r: u32) {
   require floor.has_lists()
   claim if floor.is_cell(r) { count_of(floor, cells) >= 1 }
@@ -142,9 +121,6 @@ pub proof fn is_counted(floor: Floor, r: u32) {
   }
 
   at_block(floor, r)
-  counted_below(floor, cells, floor.record_count)
-  counted_below(floor, floor.shelf_height(r), floor.record_count)
-  prove if floor.is_across(r) { kind_of(floor, floor.list(r)) == floor.shelf_height(r) }
 }
 
 // All cells but one are as they were.
@@ -167,13 +143,6 @@ pub proof fn starting(now: Floor) {
     are_occupied(now, 0),
     count_of(now, cells) == 0,
     every height: u16 { count_of(now, height) == 0 }
-
-  unfold has_shelves(now)
-  unfold are_occupied(now, 0)
-  counted_below(now, cells, now.record_count)
-  prove every height: u16 { count_of(now, height) == 0 } by {
-    counted_below(now, height, now.record_count)
-  }
 }
 
 pub proof fn adding_a_cell(was: Floor, now: Floor, host: u32, cell: u32, width: u16) {
@@ -193,20 +162,11 @@ pub proof fn adding_a_cell(was: Floor, now: Floor, host: u32, cell: u32, width: 
   next_record(was)
   at_block(was, host)
   prove has_shelves(now) by {
-    prove every r: u32 { has_partner(now, r) } by {
-      pairing(was, r)
-      cases now.is_shelf(r)
-    }
-
-    all_paired(now)
+    prove every r: u32 { has_partner(now, r) } by { pairing(was, r) }
   }
 
-  prove are_occupied(now, 0) by {
-    unfold are_occupied(was, host)
-    unfold are_occupied(now, 0)
-  }
+  prove are_occupied(now, 0)
 
-  prove every r: u32 { r == cell or kind_of(now, r) == kind_of(was, r) }
   recounting(was, now, cell, cell)
 }
 
@@ -263,20 +223,11 @@ pub proof fn removing_a_cell(was: Floor, now: Floor, host: u32, cell: u32) {
   at_block(was, cell)
   at_block(was, host)
   prove has_shelves(now) by {
-    prove every r: u32 { has_partner(now, r) } by {
-      pairing(was, r)
-      cases now.is_shelf(r)
-    }
-
-    all_paired(now)
+    prove every r: u32 { has_partner(now, r) } by { pairing(was, r) }
   }
 
-  prove are_occupied(now, 0) by {
-    unfold are_occupied(was, 0)
-    unfold are_occupied(now, 0)
-  }
+  prove are_occupied(now, 0)
 
-  prove every r: u32 { r == cell or kind_of(now, r) == kind_of(was, r) }
   recounting(was, now, cell, cell)
 }
 
@@ -290,11 +241,6 @@ pub proof fn only_cell(was: Floor, edge: u32, cell: u32) {
     was.next(cell) == 0,
     is_paired(was, was.previous(edge), edge),
     was.shelf_height(edge) == was.shelf_height(cell)
-
-  at_block(was, cell)
-  at_block(was, edge)
-  at_block(was, u32(was.next(cell)))
-  unfold has_shelves(was)
 }
 
 // A shelf has lost its last cell and its left edge, and only its block is left.
@@ -371,12 +317,6 @@ pub proof fn sizes_agree(floor: Floor, sizes: Column) {
     }
 
   claim agree(sizes, floor.blocks, floor.record_count)
-
-  prove every r: u32 { floor.list(r) == 0 or floor.next(r) < floor.record_count } by {
-    at_block(floor, r)
-  }
-
-  unfold agree(sizes, floor.blocks, floor.record_count)
 }
 
 spec fn is_unmoved(now: Floor, was: Floor, r: Int) -> Bool {
@@ -415,8 +355,6 @@ proof fn closing_moves_nothing(was: Floor, now: Floor, edge: u32, cell: u32) {
 proof fn unlinking_moves_nothing(was: Floor, now: Floor, shelf: u32) {
   require was.has_lists(), was.is_shelf(shelf), now == was.unlinked(shelf)
   claim now.list(shelf) == 0, every r: u32 { r == shelf or is_unmoved(now, was, r) }
-
-  at_block(was, shelf)
 }
 
 proof fn gaining_a_pair(was: Floor, now: Floor, shelf: u32, edge: u32) {
@@ -434,14 +372,6 @@ proof fn gaining_a_pair(was: Floor, now: Floor, shelf: u32, edge: u32) {
     recounts(now, was, 0, now.shelf_height(edge), 1),
     keeps_cells(now, was, 0)
 
-  prove every r: u32 { has_partner(now, r) } by { pairing(was, r) }
-
-  all_paired(now)
-  prove are_occupied(now, edge) by {
-    unfold are_occupied(was, 0)
-    unfold are_occupied(now, edge)
-  }
-
   recounting(was, now, edge, edge)
 }
 
@@ -453,12 +383,4 @@ proof fn losing_a_pair(was: Floor, now: Floor, shelf: u32, edge: u32, cell: u32)
   }
 
   claim has_shelves(now), are_occupied(now, 0), keeps_cells(now, was, cell)
-
-  prove every r: u32 { has_partner(now, r) } by { pairing(was, r) }
-
-  all_paired(now)
-  prove are_occupied(now, 0) by {
-    unfold are_occupied(was, 0)
-    unfold are_occupied(now, 0)
-  }
 }

@@ -2,7 +2,7 @@
 import ./columns { Bins, Column }
 import ./grid { Grid }
 import ./pool { Pool }
-import ./shape { Shape, Spot, putting, visit }
+import ./shape { Shape, Spot, putting }
 
 // The record and the fork at each spot.
 pub spec data Tries {
@@ -122,9 +122,6 @@ pub spec fn fork_given_back(child: Column, fork: Int) -> Column {
 pub proof fn zeros_are_right(root: Column, child: Column, exact_sizes: Size) {
   require every i: Int { root.at(i) == 0 }, every i: Int { child.at(i) == 0 }
   claim Tries {}.are_right(root, child, exact_sizes)
-
-  unfold Tries {}.are_right(root, child, exact_sizes)
-  unfold Shape {}.is_right()
 }
 
 pub proof fn spare_forks(tries: Tries, bins: Bins, exact_sizes: Int) {
@@ -134,8 +131,6 @@ pub proof fn spare_forks(tries: Tries, bins: Bins, exact_sizes: Int) {
     bins.child.at(0) == tries.pool.top(),
     bins.child.at(1) == tries.pool.last
   claim (bins.child.at(0) == 0) == (tries.pool.spare_count <= 0)
-
-  unfold tries.are_right(bins.root, bins.child, exact_sizes)
 }
 
 pub proof fn following(tries: Tries, bins: Bins, exact_sizes: Int, spot: Spot) {
@@ -145,11 +140,6 @@ pub proof fn following(tries: Tries, bins: Bins, exact_sizes: Int, spot: Spot) {
   claim tries.shape.is_right(), (tries.node(spot) == 0) == (tries.shape.size(spot) == 0)
   claim if tries.has_link(spot) { links.at(tries.link(spot, exact_sizes)) == tries.node(spot) }
   claim if tries.node(spot) != 0 { tries.pool.is_used(tries.fork(spot)) }
-
-  unfold tries.are_right(bins.root, bins.child, exact_sizes)
-  if spot.path > 1 {
-    prove spot == spot.parent().child(0) or spot == spot.parent().child(1)
-  }
 }
 
 pub proof fn replacing(
@@ -170,12 +160,10 @@ pub proof fn replacing(
   following(tries, bins, exact_sizes, spot)
   following(tries, bins, exact_sizes, spot.parent())
   prove changed.shape.is_right() by { putting(tries.shape, spot, size) }
-  unfold tries.are_right(bins.root, bins.child, exact_sizes)
   prove changed.have_roots(now.root, exact_sizes)
-  prove changed.have_children(now.child) by { cases spot.path == 1 }
+  prove changed.have_children(now.child)
   prove changed.share_no_fork()
   prove lists_spares(changed.pool, now.child)
-  unfold changed.are_right(now.root, now.child, exact_sizes)
 }
 
 pub proof fn planting(
@@ -244,7 +232,4 @@ pub proof fn other_roots(tries: Tries, was: Bins, now: Bins, exact_sizes: Size, 
   }
 
   claim tries.are_right(now.root, now.child, exact_sizes)
-
-  unfold tries.are_right(was.root, was.child, exact_sizes)
-  unfold tries.are_right(now.root, now.child, exact_sizes)
 }
