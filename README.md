@@ -75,7 +75,7 @@ place and free about 11 million pictures and ask about 50 million, in 1.8 s. Dra
 too makes that 7 to 8 s, most of which is spent waiting for memory.
 
 ## What's proved
-The claims are in atlas.stet. They hold for every atlas and any order of calls, and are proved of the
+These hold for every atlas and any order of calls. Most are claims in atlas.stet, proved of the
 tuned code itself, down to the bytes of the reserved rows.
 - Pictures and their borders never overlap, leave the atlas or touch the reserved rows.
 - A picture that goes on a shelf in use goes on the one with room that wastes the least height. It
@@ -85,7 +85,8 @@ tuned code itself, down to the bytes of the reserved rows.
   shelf has room and none can be cut, and it says which.
 - Once everything is freed, any picture up to the whole usable area fits, unless `max_pictures` is 0.
 - `has` is true of a picture from when it's placed until it's freed, and false ever after. Placing,
-  freeing or drawing one picture doesn't change that for any other.
+  freeing or drawing one picture doesn't change that for any other of this atlas's pictures.
+  NOTES.md says when one from another atlas is taken for one here.
 - `free` is refused exactly when `has` is false, and `draw` exactly when `has` is false or the
   pixels are the wrong size.
 - `draw` puts the pixels in the picture's rectangle and zeros in its border, and changes no other
@@ -93,10 +94,20 @@ tuned code itself, down to the bytes of the reserved rows.
 - `place`, `free` and `draw` never use the heap, and change nothing when they're refused.
 - The tables fit in the reserved rows, and no write to one of them changes another.
 - No index, sum or conversion can fail, and `place`, `free` and `draw` always end. `stet add` still
-  counts guards and loops, since it doesn't use the claims. `stet prove deps` does.
+  mentions 1 guard and 3 loops, which the claims rule out.
 
 The proofs stop at a panic: they're about calls that return or fail. The package has five panics,
 for running out of records, sets, forks, a count of shelves, or 64-bit serial numbers.
+
+If you change the code, these are the layers of the proof, from the bottom up:
+
+| In parts/ | What it shows |
+|-|-|
+| layout.stet, model/columns.stet | The reserved rows can be read as separate columns of numbers. |
+| model/chains, shape, tries and gaps, and gap_set_proofs.stet | A set finds its tightest fit and its largest gap. |
+| gap_index_proofs.stet | Each height has one set, whose widest gap is never stale. |
+| model/floor and shelving, and shelves_proofs.stet | Blocks don't overlap, and the index has exactly their gaps. |
+| model/rules.stet | SPEC.md's rules follow from that. |
 
 ## What's only tested, or checked at run time
 - That there are always enough records, sets and forks is only tested, in tests/capacity.tests.
