@@ -424,13 +424,8 @@ pub proof fn removing_head(
   unfold gaps.are_right(was, plan)
   unlinking(gaps.chains, was, now, plan.record_count, record, removed)
   replacing(gaps.tries, was, plan.exact_sizes, spot, heir, u16(gaps.size(record)))
-  putting(gaps.tries.shape, spot, u16(gaps.size(record)))
-  shape.sizes_differ(gaps.tries.shape, spot)
-  prove changed.nodes_are_heads(now.previous_equal, plan.exact_sizes) by {
-    unfold gaps.nodes_are_heads(was.previous_equal, plan.exact_sizes)
-    unfold changed.nodes_are_heads(now.previous_equal, plan.exact_sizes)
-  }
-
+  succeeded_heads(gaps, was.previous_equal, plan, spot, u32(heir))
+  prove now.previous_equal == ready.previous_equal
   prove changed.roots_are_heads(now.root, now.previous_equal, plan.exact_sizes) by {
     unfold gaps.roots_are_heads(was.root, was.previous_equal, plan.exact_sizes)
     unfold changed.roots_are_heads(now.root, now.previous_equal, plan.exact_sizes)
@@ -591,6 +586,24 @@ proof fn planted_heads(
   unfold gaps.nodes_are_heads(previous, plan.exact_sizes)
   putting(gaps.tries.shape, spot, size)
   unfold changed.nodes_are_heads(now, plan.exact_sizes)
+}
+
+proof fn succeeded_heads(gaps: Gaps, previous: Column, plan: Layout, spot: Spot, heir: u32) {
+  (was, size) = (gaps.tries.shape, gaps.tries.shape.size(spot))
+
+  require gaps.nodes_are_heads(previous, plan.exact_sizes),
+    gaps.chains.have_heads(plan.record_count),
+    was.is_right()
+  require was.is_reached(spot),
+    0 < size <= 65_535,
+    spot.suits(size),
+    gaps.has_gap(spot.set, heir, size)
+
+  claim gaps.succeeded(spot, heir)
+    .nodes_are_heads(previous.put(heir, gaps.tries.fork(spot)), plan.exact_sizes)
+
+  putting(was, spot, u16(size))
+  shape.sizes_differ(was, spot)
 }
 
 proof fn moved_heads(gaps: Gaps, previous: Column, plan: Layout, spot: Spot, leaf: Spot) {
