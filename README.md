@@ -68,7 +68,8 @@ own list of pictures.
 | 4096 x 4096, both | 14,000 | 69% | 30 ns |
 | 8192 x 8192, specks | 1,100,000 | 90% | 120 ns |
 
-A refusal that has to look at 89 heights takes about 15 ns.
+A refusal that has to look at 89 heights takes about 15 ns. The table is from before the code was
+rearranged for its proofs, which made those calls 4 to 12% slower, and left the load below as it was.
 
 bench/levels.stet plays a game's cache of glyphs and sprites in a 4096 x 4096 atlas. Its 100 levels
 place and free about 11 million pictures and ask about 50 million, in 1.8 s. Drawing every picture
