@@ -36,6 +36,27 @@ test "every gap can be wide, and of a size of its own" {
   expect sheet.place(302, 1).x == 701
 }
 
+test "every empty shelf can be tall, and of a height of its own" {
+  // No gap across a shelf is wide enough for a fork, so the empty shelves have none to spare. How
+  // tall one has to be to need a fork depends on the layout, so this tries each limit it can have.
+  (max_pictures, shortest) = (each(200, 2000), 20 + 16 * each(0..15))
+  var sheet =
+    Atlas(Options { width: 16, height: 4000, max_pictures, padding: 0, bytes_per_pixel: 16 })
+
+  // A divider below each tall picture keeps the empty shelves from joining.
+  var tall = List<Picture>(), rows_left = sheet.usable_height
+  while rows_left > shortest + tall.size {
+    height = shortest + tall.size
+    tall.push(sheet.place(16, height))
+    _ = sheet.place(16, 1)
+    rows_left -= height + 1
+  }
+
+  if rows_left > 0 { _ = sheet.place(16, rows_left) }
+  for picture in tall { sheet.free(picture) }
+  for picture in reverse tall { expect sheet.place(16, picture.height).y == picture.y }
+}
+
 type Length = Int where 1 <= it <= 1500
 type Count = Int where 1 <= it <= 60
 type SmallPadding = Int where 0 <= it <= 2
