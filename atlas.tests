@@ -188,3 +188,10 @@ test "a drawing that's refused changes nothing" {
   expect atlas.draw(picture, [u8(1); 9]) fails WrongSize { expected: 8, given: 9 }
   expect atlas.pixels() == before
 }
+
+test "pixels is the whole buffer, reserved rows included" {
+  bytes_per_pixel = each(1, 3, 4, 16)
+  atlas = Atlas(Options { width: 100, height: 120, max_pictures: 40, bytes_per_pixel })
+  expect atlas.row_size() == 100 * bytes_per_pixel
+  expect atlas.pixels().size == 120 * 100 * bytes_per_pixel
+}
