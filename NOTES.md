@@ -27,8 +27,8 @@
 - Among shelves of the same height, the narrowest gap that fits is chosen, and the picture goes at
   its top left. Which of several equal gaps is chosen isn't promised, but the same calls always give
   the same positions.
-- A new shelf is exactly as tall as its first picture and border. It's cut from the top of the lowest
-  empty shelf that's tall enough, and keeps its height until it's empty again.
+- A new shelf is exactly as tall as its first picture and border. It's cut from the top of the
+  shortest empty shelf that's tall enough, and keeps its height until it's empty again.
 - Each picture has a border of its own, so neighbors are two paddings apart.
 - A picture may have a width or a height of 0, as a font's space does. With no border it still takes
   one pixel in that direction.

@@ -26,6 +26,10 @@ fn main() {
 }
 ```
 
+If you have several atlases, remember which one each picture came from, and don't ask `has` or `==`.
+A `Picture` doesn't say, and two atlases that are filled alike give out equal ones. Passing one to
+the wrong atlas can free or draw over the picture that's in the same place there.
+
 demo/main.stet prints a tiny atlas as pictures come and go. Build it with
 `stet build demo/main.stet -o tmp/demo`, and run `tmp/demo`.
 
@@ -48,10 +52,11 @@ demo/main.stet prints a tiny atlas as pictures come and go. Build it with
 | `padding` | 1 | The border on each side of a picture. |
 | `max_waste_percent` | 50 | If the best shelf with room is taller than the picture and its border by more than this, a new shelf is cut, provided that one can be. With `none`, a shelf in use is always preferred. |
 
-The reserved rows take 40 bytes for each picture, 80 for each shelf that there could be, and a few
-kilobytes besides. A record takes 32 of each 40, and the rest goes on the index. In the example
-that's 33 rows of the 1,024. With one byte a pixel it's four times as many, so make such a buffer
-taller. Only the first `usable_height` rows need to be uploaded.
+The reserved rows take 40 bytes for each picture, 80 for each shelf that there could be, and more
+that depends on the buffer's height: about 4 KB for 128 rows, 13 KB for 1,024 and 29 KB for 4,096.
+In the example that's 33 rows of the 1,024. With one byte a pixel it's four times as many, so make
+such a buffer taller, especially a small one: 128 x 128 with room for 95 pictures has only 25 usable
+rows. Only the first `usable_height` rows need to be uploaded.
 
 ## Speed
 A placement compares every height of shelf at once, 16 to a step, and then takes the tightest gap of
@@ -87,7 +92,7 @@ tuned code itself, down to the bytes of the reserved rows.
 - Once everything is freed, any picture up to the whole usable area fits, unless `max_pictures` is 0.
 - `has` is true of a picture from when it's placed until it's freed, and false ever after. Placing,
   freeing or drawing one picture doesn't change that for any other of this atlas's pictures.
-  NOTES.md says when one from another atlas is taken for one here.
+  It can also be true of a picture from another atlas, as above.
 - `free` is refused exactly when `has` is false, and `draw` exactly when `has` is false or the
   pixels are the wrong size.
 - `draw` puts the pixels in the picture's rectangle and zeros in its border, and changes no other
@@ -114,9 +119,11 @@ If you change the code, these are the layers of the proof, from the bottom up:
 - That there are always enough records, sets and forks is only tested, in tests/capacity.tests.
   Each is checked as it's taken, so one too many would panic, and wouldn't run into the next table.
 - That a picture takes the narrowest gap among shelves of one height, and that a new shelf is cut
-  to its height from the lowest empty one. tests/rules.tests checks those and the rules above at each
-  step of random runs, against a plain version. tests/answers.tests pins the choice among equal gaps.
+  to its height from the shortest empty one that's tall enough. tests/rules.tests checks those and
+  the rules above at each step of random runs, against a plain version. tests/answers.tests pins the
+  choice among equal gaps.
 - When `Atlas(options)` is refused, and how many rows it reserves.
+- That `pixels()` returns the buffer that was drawn in, and which of its two errors `draw` gives.
 - Speed is only measured. test/large.stet fills a large atlas and reads every picture back.
 - The ranges of the sizes and options that you pass are checked at run time, so a negative width,
   for example, panics.
