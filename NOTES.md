@@ -1,6 +1,12 @@
 # Notes
 
 ## Open questions
+- **Should an atlas refuse every picture from another atlas?** SPEC.md speaks of only one. Here a
+  picture from another can be taken for one that has its position, its width and its turn in the
+  order of placing, even if their heights differ. `free` and `draw` then act on that one, with no
+  error. In two atlases of equal tiles, that's so of every picture. Refusing them needs an id for
+  each atlas, either from the caller or drawn at random, and would still not tell a copy of an atlas
+  from its original.
 - **When is a new shelf cut?** SPEC.md says that shelves are "shared by pictures of similar height",
   and that "among existing shelves with room, the one wasting the least height is chosen". They pull
   apart when the only shelf with room is far taller than the picture. Here the least wasteful shelf
@@ -9,6 +15,11 @@
   other reading, in which a shelf is cut only when no shelf in use has room. That isn't the default
   because glyphs then fill the sprites' shelves: in the benchmark's mix, the atlas is full when 26%
   of it is covered, against 69%.
+- **Should a shelf shrink when its tall pictures are freed?** SPEC.md only has empty shelves cut to
+  new heights, so here it doesn't, and one glyph can hold a tall shelf. At worst, if an 8 x 8 glyph
+  goes beside a picture of the full height that's then freed, a 1024 x 1024 atlas is full at 102 such
+  glyphs, with 1% of it covered. Shrinking needs each picture's height in the records, and would
+  change positions.
 - **Does the rectangle that fills "the whole usable area" include its border?** Here it does, since a
   border may never leave the atlas. The usable area is all but the reserved rows.
 
@@ -18,7 +29,8 @@
 3. Space that I free comes back: freed neighbors merge, empty shelves join, and once everything is
    freed, a rectangle that fills the whole usable area fits again.
 4. A picture isn't refused for lack of room while some shelf, in use or empty, has room for it.
-5. My pictures stay as I drew them. Placing, freeing or drawing another never moves or changes them.
+5. My pictures stay as I drew them. Placing, freeing or drawing another of the same atlas never moves
+   or changes them.
 6. A call that's refused changes nothing, so freeing a picture twice can't free somebody else's.
 7. Placing and freeing never hold up a frame: they don't use the heap or search through the
    pictures, and their records are in the buffer's reserved rows.
@@ -33,5 +45,3 @@
 - A picture may have a width or a height of 0, as a font's space does. With no border it still takes
   one pixel in that direction.
 - Placing and freeing leave old pixels where they are. Only `draw` clears a border.
-- A picture from another atlas is refused, unless it coincides with one here in its position, its
-  width and the order in which it was placed. It's then taken for that one.
