@@ -26,8 +26,7 @@ fn main() {
 }
 ```
 
-If you have several atlases, remember which one each picture came from, and don't ask `has` or `==`.
-A `Picture` doesn't say, and two atlases that are filled alike give out equal ones. Passing one to
+If you have several atlases, give each an `id`, and go by a picture's `atlas_id`. Passing one to
 the wrong atlas can free or draw over the picture that's in the same place there.
 
 demo/main.stet prints a tiny atlas as pictures come and go. Build it with
@@ -36,7 +35,7 @@ demo/main.stet prints a tiny atlas as pictures come and go. Build it with
 | Call | What it does |
 |-|-|
 | `Atlas(options)` | Makes an empty atlas, or fails with `TooSmall` if the records would leave no room. |
-| `place(width, height)` | Returns a `Picture`, with `x`, `y`, `width` and `height`. It fails with `:too_large`, `:too_many_pictures` or `:no_room`. |
+| `place(width, height)` | Returns a `Picture`, with `x`, `y`, `width`, `height` and `atlas_id`. It fails with `:too_large`, `:too_many_pictures` or `:no_room`. |
 | `draw(picture, pixels)` | Copies the pixels in, and sets the border to zeros. It fails with `UnknownPicture` or `WrongSize`. |
 | `free(picture)` | Gives the space back, or fails with `UnknownPicture`. |
 | `has(picture)` | Says whether the picture is still placed. |
@@ -51,6 +50,7 @@ demo/main.stet prints a tiny atlas as pictures come and go. Build it with
 | `bytes_per_pixel` | 4 | From 1 to 16. |
 | `padding` | 1 | The border on each side of a picture. |
 | `max_waste_percent` | 50 | If the best shelf with room is taller than the picture and its border by more than this, a new shelf is cut, provided that one can be. With `none`, a shelf in use is always preferred. |
+| `id` | 0 | From 0 to 4,294,967,295. It's the `atlas_id` of each picture that this atlas places, and changes no position or pixel. |
 
 The reserved rows take 40 bytes for each picture, 80 for each shelf that there could be, and more
 that depends on the buffer's height: about 4 KB for 128 rows, 13 KB for 1,024 and 29 KB for 4,096.

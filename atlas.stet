@@ -19,6 +19,8 @@ pub type Padding = Int where 0 <= it <= 65_535
 // From an 8-bit mask up to four 32-bit channels.
 pub type PixelSize = Int where 1 <= it <= 16
 
+pub type AtlasId = Int where 0 <= it <= 4_294_967_295
+
 pub data Options {
   // The size of the whole buffer, including its reserved rows.
   width: Side,
@@ -31,6 +33,8 @@ pub data Options {
   // If the best shelf with room is taller than a picture and its border by more than this, a new
   // shelf is cut, provided that one can be. With none, a shelf in use is always preferred.
   max_waste_percent: u16? = 50,
+  // Names the atlas. Atlases with the same id can't be trusted to tell their pictures apart.
+  id: AtlasId = 0,
 }
 
 // The buffer can't hold the records for `max_pictures` as well as one pixel and its border.
@@ -74,6 +78,8 @@ pub type Picture {
   pub readonly y: Int,
   pub readonly width: Int,
   pub readonly height: Int,
+  // The id of the atlas that placed it.
+  pub readonly atlas_id: AtlasId,
   ticket: Ticket,
 }
   claim 0 <= @x <= 65_535 and 0 <= @y <= 65_535 and 0 <= @width <= 65_535 and 0 <= @height <= 65_535
@@ -136,6 +142,7 @@ pub simd fn Atlas.place(edit self, width: Size, height: Size) -> Picture fails P
   claim if fails { identical(self, old self) }
   claim @usable_rows() == (old self).usable_rows()
   claim if succeeds { result.width == width and result.height == height }
+  claim if succeeds { result.atlas_id == @options.id }
 
   // A picture is refused for these reasons and no others, and never for lack of room while some
   // shelf, in use or empty, has room for it.
@@ -202,7 +209,7 @@ pub simd fn Atlas.place(edit self, width: Size, height: Size) -> Picture fails P
     down,
   )
   @picture_count += 1
-  Picture { x: cell.x + padding, y: cell.y + padding, width, height, ticket }
+  Picture { x: cell.x + padding, y: cell.y + padding, width, height, atlas_id: @options.id, ticket }
 }
 
 // Gives a picture's space back. Its pixels stay in the buffer until they're drawn over.
