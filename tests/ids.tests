@@ -1,8 +1,12 @@
 // Several atlases, and the ids that tell their pictures apart.
-import atlas { Atlas, AtlasId, Options, Picture }
+import atlas { Atlas, AtlasId, Options, Picture, UnknownPicture, WrongSize }
 
 fn small_atlas(id: AtlasId, padding: Int = 1) -> Atlas {
   Atlas(Options { width: 256, height: 256, max_pictures: 50, padding, id })
+}
+
+fn large_atlas(id: AtlasId) -> Atlas {
+  Atlas(Options { width: 512, height: 512, max_pictures: 100, id })
 }
 
 fn corner(picture: Picture) -> (Int, Int) { (picture.x, picture.y) }
@@ -37,4 +41,54 @@ test "a copy of an atlas keeps its id and its pictures" {
 test "an id is from 0 to 4,294,967,295" {
   expect AtlasId.of(0) == 0 and AtlasId.of(4_294_967_295) == 4_294_967_295
   expect AtlasId.of(each(-1, 4_294_967_296)) is none
+}
+
+test "another atlas's coin isn't taken for the door that's in its place" {
+  var coins = small_atlas(1), doors = large_atlas(2)
+  (coin, door) = (coins.place(16, 16), doors.place(16, 32))
+  expect corner(coin) == (1, 1) and corner(door) == (1, 1)
+  expect coin.atlas_id == 1 and door.atlas_id == 2
+  doors.draw(door, [u8(7); 2048])
+  before = copy doors.pixels()
+
+  expect not doors.has(coin)
+  expect doors.draw(coin, [u8(9); 1024]) fails UnknownPicture {}
+  expect doors.free(coin) fails UnknownPicture {}
+  expect doors.pixels() == before and doors.has(door)
+  expect coins.picture_count == 1 and doors.picture_count == 1
+  coins.free(coin)
+}
+
+test "another atlas's picture is unknown, even with pixels of the wrong size" {
+  var coins = small_atlas(1), doors = large_atlas(2)
+  coin = coins.place(16, 16)
+  _ = doors.place(16, 32)
+  expect doors.draw(coin, [u8(9); 5]) fails UnknownPicture {}
+  expect coins.draw(coin, [u8(9); 5]) fails WrongSize { expected: 1024, given: 5 }
+}
+
+test "atlases of equal tiles each have only their own" {
+  options = Options { width: 1024, height: 1024, max_pictures: 2000 }
+  var unnamed = Atlas(options), named = Atlas(Options { ..options, id: 4_294_967_295 })
+  firsts = List.filled_by(2000, _ => unnamed.place(16, 16))
+  seconds = List.filled_by(2000, _ => named.place(16, 16))
+  expect firsts.all(picture => unnamed.has(picture) and not named.has(picture))
+  expect seconds.all(picture => named.has(picture) and not unnamed.has(picture))
+}
+
+test "a remade atlas refuses a picture that's left over from the old one" {
+  var atlas = small_atlas(1)
+  leftover = atlas.place(16, 16)
+  atlas = small_atlas(65_537)
+  picture = atlas.place(16, 16)
+  expect atlas.free(leftover) fails UnknownPicture {}
+  expect atlas.has(picture)
+}
+
+test "a blank picture is only drawn in its own atlas" {
+  var first = small_atlas(1, padding: 0), second = small_atlas(2, padding: 0)
+  blank = first.place(0, 0)
+  expect corner(blank) == (0, 0) and corner(second.place(0, 0)) == (0, 0)
+  expect second.draw(blank, []) fails UnknownPicture {}
+  first.draw(blank, [])
 }
