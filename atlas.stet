@@ -104,6 +104,8 @@ pub type Atlas {
   claim @shelves.width == @options.width
     and @shelves.height == @usable_height
     and @shelves.max_waste_percent == @options.max_waste_percent
+  // An atlas keeps the options that it was made with, and so its id.
+  claim every pub method { @options == old @options }
 
 // Makes an empty atlas. This is the only call that allocates.
 pub fn Atlas.new(options: Options) -> Atlas fails TooSmall {
@@ -217,6 +219,7 @@ pub simd fn Atlas.free(edit self, picture: Picture) fails UnknownPicture {
   claim terminates
   claim never allocates
   claim fails == not (old self).holds(picture)
+  claim if picture.atlas_id != @options.id { fails UnknownPicture }
   claim if fails { identical(self, old self) }
   claim @usable_rows() == (old self).usable_rows()
 
@@ -246,6 +249,7 @@ pub simd fn Atlas.draw(edit self, picture: Picture, pixels: [u8]) fails UnknownP
   claim succeeds
     == ((old self).holds(picture)
       and pixels.size == picture.height * (picture.width * @options.bytes_per_pixel))
+  claim if picture.atlas_id != @options.id { fails UnknownPicture }
   claim if fails { identical(self, old self) }
   claim every at, byte in old @buffer {
     bottom = picture.y - @options.padding + max(picture.height + 2 * @options.padding, 1)
@@ -288,6 +292,7 @@ pub fn Atlas.pixels(self) -> [u8] { @buffer }
 pub inline fn Atlas.has(self, picture: Picture) -> Bool {
   claim result == @holds(picture)
   claim if @is_gone(picture) { not result }
+  claim if picture.atlas_id != @options.id { not result }
 
   found = @shelves.find(@buffer[@reserved_start..], picture.ticket) else return false
 
@@ -329,6 +334,12 @@ pub proof fn pictures_never_overlap(atlas: Atlas, a: Picture, b: Picture) {
     or b.y + atlas.bordered(b.height) <= a.y
 
   shelves.never_overlap(atlas.shelves, atlas.reserved(), a.ticket, b.ticket)
+}
+
+// Pictures from atlases with different ids are never equal.
+pub proof fn ids_tell_pictures_apart(a: Picture, b: Picture) {
+  require a.atlas_id != b.atlas_id
+  claim a != b
 }
 
 // What `has` returns.
