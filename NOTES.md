@@ -1,12 +1,7 @@
 # Notes
 
 ## Open questions
-- **Should an atlas refuse every picture from another atlas?** SPEC.md speaks of only one. Here a
-  picture from another can be taken for one that has its position, its width and its turn in the
-  order of placing, even if their heights differ. `free` and `draw` then act on that one, with no
-  error. In two atlases of equal tiles, that's so of every picture. Refusing them needs an id for
-  each atlas, either from the caller or drawn at random, and would still not tell a copy of an atlas
-  from its original.
+None.
 
 ## Rules that must always hold
 1. No picture or border overlaps another, leaves the atlas or touches the reserved rows.
@@ -19,6 +14,10 @@
 6. A call that's refused changes nothing, so freeing a picture twice can't free somebody else's.
 7. Placing and freeing never hold up a frame: they don't use the heap or search through the
    pictures, and their records are in the buffer's reserved rows.
+8. An atlas never takes a picture from an atlas with another id for one of its own, so no call with
+   such a picture frees or draws over anything.
+9. For a program with one atlas, every position, refusal and pixel stays as it is, whatever the id,
+   and the calls stay as quick.
 
 ## Other rules
 - Among shelves of the same height, the narrowest gap that fits is chosen, and the picture goes at

@@ -26,8 +26,25 @@ fn main() {
 }
 ```
 
-If you have several atlases, give each an `id`, and go by a picture's `atlas_id`. Passing one to
-the wrong atlas can free or draw over the picture that's in the same place there.
+If you have several atlases, give each an `id` of its own. A picture's `atlas_id` then tells you
+which texture to use, and every other atlas refuses it:
+
+```stet
+var items = Atlas(Options { width: 256, height: 256, max_pictures: 50, id: 1 })
+var walls = Atlas(Options { width: 512, height: 512, max_pictures: 100, id: 2 })
+coin = items.place(16, 16)
+door = walls.place(16, 32)
+Console.print("{coin.atlas_id} and {door.atlas_id}")  // 1 and 2
+Console.print("{walls.has(coin)}")  // false, and `free` and `draw` would fail with UnknownPicture
+```
+
+Atlases with the same id can't be trusted to tell each other's pictures apart, so passing one to the
+wrong atlas can free or draw over the picture that's in the same place there. That includes:
+- Two atlases that were given no id, since both have 0.
+- An atlas and the one that it replaces. When you remake an atlas, as for a new level, give it a new
+  id too.
+- A copy of an atlas and its original. The copy keeps the id, and has the pictures that the original
+  had then.
 
 demo/main.stet prints a tiny atlas as pictures come and go. Build it with
 `stet build demo/main.stet -o tmp/demo`, and run `tmp/demo`.
@@ -36,9 +53,9 @@ demo/main.stet prints a tiny atlas as pictures come and go. Build it with
 |-|-|
 | `Atlas(options)` | Makes an empty atlas, or fails with `TooSmall` if the records would leave no room. |
 | `place(width, height)` | Returns a `Picture`, with `x`, `y`, `width`, `height` and `atlas_id`. It fails with `:too_large`, `:too_many_pictures` or `:no_room`. |
-| `draw(picture, pixels)` | Copies the pixels in, and sets the border to zeros. It fails with `UnknownPicture` or `WrongSize`. |
+| `draw(picture, pixels)` | Copies the pixels in, and sets the border to zeros. It fails with `UnknownPicture`, or else with `WrongSize`. |
 | `free(picture)` | Gives the space back, or fails with `UnknownPicture`. |
-| `has(picture)` | Says whether the picture is still placed. |
+| `has(picture)` | Says whether the picture is still placed in this atlas. |
 | `pixels()`, `row_size()` | The whole buffer, and the number of bytes in each row. |
 | `usable_height`, `picture_count`, `options` | Fields that you can read. |
 | `max_picture_width()`, `max_picture_height()` | The size that, with its border, fills the usable area. |
@@ -92,7 +109,10 @@ tuned code itself, down to the bytes of the reserved rows.
 - Once everything is freed, any picture up to the whole usable area fits, unless `max_pictures` is 0.
 - `has` is true of a picture from when it's placed until it's freed, and false ever after. Placing,
   freeing or drawing one picture doesn't change that for any other of this atlas's pictures.
-  It can also be true of a picture from another atlas, as above.
+  It can also be true of a picture from another atlas with the same id, as above.
+- A picture has the id of the atlas that placed it, and no call changes an atlas's id. In an atlas
+  with another id, `has` is false, and `free` and `draw` fail with `UnknownPicture`, whatever the
+  pixels' size. Pictures with different ids are never equal.
 - `free` is refused exactly when `has` is false, and `draw` exactly when `has` is false or the
   pixels are the wrong size.
 - `draw` puts the pixels in the picture's rectangle and zeros in its border, and changes no other
@@ -123,7 +143,10 @@ If you change the code, these are the layers of the proof, from the bottom up:
   the rules above at each step of random runs, against a plain version. tests/answers.tests pins the
   choice among equal gaps.
 - When `Atlas(options)` is refused, and how many rows it reserves.
-- That `pixels()` returns the buffer that was drawn in, and which of its two errors `draw` gives.
+- That `pixels()` returns the buffer that was drawn in, and which of its two errors `draw` gives for
+  a picture with this atlas's id.
+- That the id changes no position, pixel or `usable_height`, and that a copy of an atlas keeps its
+  id and its pictures. Both are in tests/ids.tests.
 - Speed is only measured. test/large.stet fills a large atlas and reads every picture back.
 - The ranges of the sizes and options that you pass are checked at run time, so a negative width,
   for example, panics.

@@ -294,9 +294,10 @@ pub inline fn Atlas.has(self, picture: Picture) -> Bool {
   claim if @is_gone(picture) { not result }
   claim if picture.atlas_id != @options.id { not result }
 
+  if picture.atlas_id != @options.id { return false }
   found = @shelves.find(@buffer[@reserved_start..], picture.ticket) else return false
 
-  // A ticket from another atlas can have the right numbers by chance.
+  // A ticket from another atlas with the same id can have the right numbers by chance.
   cell = @cell_of(picture)
   cell.x == found.x
     and cell.y == found.y
@@ -345,22 +346,25 @@ pub proof fn ids_tell_pictures_apart(a: Picture, b: Picture) {
 // What `has` returns.
 pub spec fn Atlas.holds(self, picture: Picture) -> Bool {
   (x, y) = (picture.x - @options.padding, picture.y - @options.padding)
-  @shelves.holds(
-    @reserved(),
-    picture.ticket,
-    x,
-    y,
-    @bordered(picture.width),
-    @bordered(picture.height),
-  )
+  picture.atlas_id == @options.id
+    and @shelves.holds(
+      @reserved(),
+      picture.ticket,
+      x,
+      y,
+      @bordered(picture.width),
+      @bordered(picture.height),
+    )
 }
 
 // The picture isn't here, and no later one will be taken for it.
 pub spec fn Atlas.is_gone(self, picture: Picture) -> Bool {
-  @shelves.is_gone(@reserved(), picture.ticket)
+  picture.atlas_id != @options.id or @shelves.is_gone(@reserved(), picture.ticket)
 }
 
-pub spec fn Picture.is_same_as(self, other: Picture) -> Bool { @ticket == other.ticket }
+pub spec fn Picture.is_same_as(self, other: Picture) -> Bool {
+  @atlas_id == other.atlas_id and @ticket == other.ticket
+}
 
 pub spec fn Atlas.bordered(self, side: Int) -> Int { max(side + 2 * @options.padding, 1) }
 

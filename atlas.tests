@@ -130,7 +130,7 @@ test "freeing twice doesn't free the picture that took the same place" {
   expect atlas.has(second) and not atlas.has(first)
 }
 
-test "a picture from another atlas isn't mistaken for a different one here" {
+test "a picture from another atlas with the same id isn't mistaken for a different one here" {
   var atlas = small_atlas(), other = small_atlas(), padded = small_atlas(padding: 1)
   _ = atlas.place(10, 10)
   (width, height) = each((9, 10), (11, 10), (10, 11))
@@ -139,7 +139,7 @@ test "a picture from another atlas isn't mistaken for a different one here" {
   expect atlas.free(padded.place(9, 9)) fails UnknownPicture {}
 }
 
-test "a picture from another atlas has to match on every side" {
+test "a picture from another atlas with the same id has to match on every side" {
   // The second pictures differ only in their top edge, or only in their left edge.
   (here, there) = each(
     ([(100, 10), (10, 10)], [(100, 11), (10, 10)]),
