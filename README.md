@@ -67,7 +67,7 @@ demo/main.stet prints a tiny atlas as pictures come and go. Build it with
 | `bytes_per_pixel` | 4 | From 1 to 16. |
 | `padding` | 1 | The border on each side of a picture. |
 | `max_waste_percent` | 50 | If the best shelf with room is taller than the picture and its border by more than this, a new shelf is cut, provided that one can be. With `none`, a shelf in use is always preferred. |
-| `id` | 0 | From 0 to 4,294,967,295. It's the `atlas_id` of each picture that this atlas places, and changes no position or pixel. |
+| `id` | 0 | From 0 to 4,294,967,295. Each picture that this atlas places has it as `atlas_id`, a `u32`. It changes no position or pixel. |
 
 The reserved rows take 40 bytes for each picture, 80 for each shelf that there could be, and more
 that depends on the buffer's height: about 4 KB for 128 rows, 13 KB for 1,024 and 29 KB for 4,096.

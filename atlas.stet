@@ -79,12 +79,18 @@ pub type Picture {
   pub readonly width: Int,
   pub readonly height: Int,
   // The id of the atlas that placed it.
-  pub readonly atlas_id: AtlasId,
-  ticket: Ticket,
+  pub readonly atlas_id: u32,
+  // The parts of its Ticket. Kept loose, they let `record` share 8 bytes with `atlas_id`. A larger
+  // Picture slows a game that keeps many of them.
+  record: u32,
+  serial: u64,
 }
   claim 0 <= @x <= 65_535 and 0 <= @y <= 65_535 and 0 <= @width <= 65_535 and 0 <= @height <= 65_535
+  claim @serial >= 1
 
 Picture is Equal
+
+fn Picture.ticket(self) -> Ticket { Ticket(@record, @serial) }
 
 pub type Atlas {
   pub readonly options: Options,
@@ -211,7 +217,15 @@ pub simd fn Atlas.place(edit self, width: Size, height: Size) -> Picture fails P
     down,
   )
   @picture_count += 1
-  Picture { x: cell.x + padding, y: cell.y + padding, width, height, atlas_id: @options.id, ticket }
+  Picture {
+    x: cell.x + padding,
+    y: cell.y + padding,
+    width,
+    height,
+    atlas_id: u32(@options.id),
+    record: ticket.record,
+    serial: ticket.serial,
+  }
 }
 
 // Gives a picture's space back. Its pixels stay in the buffer until they're drawn over.
@@ -237,7 +251,7 @@ pub simd fn Atlas.free(edit self, picture: Picture) fails UnknownPicture {
   }
 
   if not @has(picture) { fail UnknownPicture {} }
-  @shelves.free(edit @buffer[@reserved_start..], picture.ticket)
+  @shelves.free(edit @buffer[@reserved_start..], picture.ticket())
   @picture_count -= 1
 }
 
@@ -294,8 +308,8 @@ pub inline fn Atlas.has(self, picture: Picture) -> Bool {
   claim if @is_gone(picture) { not result }
   claim if picture.atlas_id != @options.id { not result }
 
+  found = @shelves.find(@buffer[@reserved_start..], picture.ticket()) else return false
   if picture.atlas_id != @options.id { return false }
-  found = @shelves.find(@buffer[@reserved_start..], picture.ticket) else return false
 
   // A ticket from another atlas with the same id can have the right numbers by chance.
   cell = @cell_of(picture)
@@ -318,7 +332,7 @@ pub proof fn pictures_stay_inside(atlas: Atlas, picture: Picture) {
   shelves.is_inside(
     atlas.shelves,
     atlas.reserved(),
-    picture.ticket,
+    picture.ticket(),
     picture.x - padding,
     picture.y - padding,
     atlas.bordered(picture.width),
@@ -334,7 +348,7 @@ pub proof fn pictures_never_overlap(atlas: Atlas, a: Picture, b: Picture) {
     or a.y + atlas.bordered(a.height) <= b.y
     or b.y + atlas.bordered(b.height) <= a.y
 
-  shelves.never_overlap(atlas.shelves, atlas.reserved(), a.ticket, b.ticket)
+  shelves.never_overlap(atlas.shelves, atlas.reserved(), a.ticket(), b.ticket())
 }
 
 // Pictures from atlases with different ids are never equal.
@@ -349,7 +363,7 @@ pub spec fn Atlas.holds(self, picture: Picture) -> Bool {
   picture.atlas_id == @options.id
     and @shelves.holds(
       @reserved(),
-      picture.ticket,
+      picture.ticket(),
       x,
       y,
       @bordered(picture.width),
@@ -359,11 +373,11 @@ pub spec fn Atlas.holds(self, picture: Picture) -> Bool {
 
 // The picture isn't here, and no later one will be taken for it.
 pub spec fn Atlas.is_gone(self, picture: Picture) -> Bool {
-  picture.atlas_id != @options.id or @shelves.is_gone(@reserved(), picture.ticket)
+  picture.atlas_id != @options.id or @shelves.is_gone(@reserved(), picture.ticket())
 }
 
 pub spec fn Picture.is_same_as(self, other: Picture) -> Bool {
-  @atlas_id == other.atlas_id and @ticket == other.ticket
+  @atlas_id == other.atlas_id and @ticket() == other.ticket()
 }
 
 pub spec fn Atlas.bordered(self, side: Int) -> Int { max(side + 2 * @options.padding, 1) }

@@ -148,7 +148,7 @@ test "a picture from another atlas with the same id has to match on every side" 
   var atlas = small_atlas(), other = small_atlas()
   own = here.map(((width, height)) => atlas.place(width, height))
   foreign = there.map(((width, height)) => other.place(width, height))
-  expect own[1].ticket == foreign[1].ticket
+  expect own[1].ticket() == foreign[1].ticket()
   expect atlas.has(own[1]) and not atlas.has(foreign[1])
 }
 

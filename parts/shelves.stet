@@ -28,10 +28,16 @@ const top_edge: Record = 1
 pub data Cell { x: Int, y: Int, width: Int, height: Int }
 
 // Names one placement. Records are reused, but serial numbers never are.
-pub type Ticket { record: Record, serial: u64 }
+pub type Ticket { pub readonly record: Record, pub readonly serial: u64 }
   claim @serial >= 1
 
 Ticket is Equal
+
+pub fn Ticket.new(record: Record, serial: u64) -> Ticket {
+  proved require serial >= 1
+
+  Ticket { record, serial }
+}
 
 pub type Shelves {
   pub readonly width: u16,
