@@ -146,7 +146,7 @@ If you change the code, these are the layers of the proof, from the bottom up:
 - That `pixels()` returns the buffer that was drawn in, and which of its two errors `draw` gives for
   a picture with this atlas's id.
 - That the id changes no position, pixel or `usable_height`, and that a copy of an atlas keeps its
-  id and its pictures. Both are in tests/ids.tests.
+  id and its pictures. Both are in tests/ids.tests, and tests/rules.tests also tries random ids.
 - Speed is only measured. test/large.stet fills a large atlas and reads every picture back.
 - The ranges of the sizes and options that you pass are checked at run time, so a negative width,
   for example, panics.

@@ -1,5 +1,5 @@
 // Runs an atlas beside the plain version, and checks the rules in NOTES.md at every step.
-import atlas { Atlas, Options, Picture, UnknownPicture }
+import atlas { Atlas, AtlasId, Options, Picture, UnknownPicture }
 import random
 import ./plain { Area, Plain, overlap }
 
@@ -51,6 +51,7 @@ fn Trial.place(edit self, width: Size, height: Size) {
     picture = @real.place(width, height)
     area = @area_of(picture)
     expect picture.width == width and picture.height == height
+    expect picture.atlas_id == @real.options.id
     expect 0 <= area.x and area.x + area.width <= @real.options.width
     expect 0 <= area.y and area.y + area.height <= @real.usable_height
     expect not @plain.areas.any(other => overlap(area, other))
@@ -120,8 +121,10 @@ test "any steps keep the rules" (
   steps: List<Step>,
   padding: SmallPadding,
   max_waste_percent: u16?,
+  id: AtlasId,
 ) {
-  var trial = Trial(Options { width: 48, height: 80, max_pictures: 12, padding, max_waste_percent })
+  var trial =
+    Trial(Options { width: 48, height: 80, max_pictures: 12, padding, max_waste_percent, id })
   for step in steps {
     match step {
       :place(width, height) => trial.place(width, height)
