@@ -95,7 +95,8 @@ rearranged for its proofs, which made those calls 4 to 12% slower, and left the 
 
 bench/levels.stet plays a game's cache of glyphs and sprites in a 4096 x 4096 atlas. Its 100 levels
 place and free about 11 million pictures and ask about 50 million, in 1.8 s. Drawing every picture
-too makes that 7 to 8 s, most of which is spent waiting for memory.
+too makes that 7 to 8 s, most of which is spent waiting for memory. Checking the pictures' ids is
+about 2% of the time without drawing.
 
 ## What's proved
 These hold for every atlas and any order of calls. Most are claims in atlas.stet, proved of the
