@@ -10,14 +10,19 @@ None.
    freed, a rectangle that fills the whole usable area, its border included, fits again.
 4. A picture isn't refused for lack of room while some shelf, in use or empty, has room for it.
 5. My pictures stay as I drew them. Placing, freeing or drawing another of the same atlas never moves
-   or changes them.
+   or changes them, and nor does placing a batch. Only a repack moves pictures.
 6. A call that's refused changes nothing, so freeing a picture twice can't free somebody else's.
-7. Placing and freeing never hold up a frame: they don't use the heap or search through the
-   pictures, and their records are in the buffer's reserved rows.
+7. Placing or freeing one picture never holds up a frame: it doesn't use the heap or search through
+   the pictures, and its records are in the buffer's reserved rows. A batch or a repack may use the
+   heap.
 8. An atlas never takes a picture from an atlas with another id for one of its own, so no call with
    such a picture frees or draws over anything.
 9. For a program with one atlas, every position, refusal and pixel stays as it is, whatever the id,
    and the calls stay as quick.
+10. Repacking never loses a picture or changes how one looks, and no picture from before it is ever
+    taken for one from after it.
+11. A refused batch or repack changes nothing: the whole buffer and every later answer are as if I
+    hadn't asked.
 
 ## Other rules
 - Among shelves of the same height, the narrowest gap that fits is chosen, and the picture goes at
@@ -25,10 +30,13 @@ None.
   the same positions.
 - A new shelf is exactly as tall as its first picture and border. It's cut from the top of the
   shortest empty shelf that's tall enough, and keeps its height until it's empty again, so one
-  glyph can hold a tall shelf.
+  glyph can hold a tall shelf until a repack.
 - The usable area is all but the reserved rows. A later version may give more usable rows for the
   same options, but never fewer.
 - Each picture has a border of its own, so neighbors are two paddings apart.
 - A picture may have a width or a height of 0, as a font's space does. With no border it still takes
   one pixel in that direction.
-- Placing and freeing leave old pixels where they are. Only `draw` clears a border.
+- Placing and freeing leave old pixels where they are. Only `draw` and a repack clear a border.
+- A batch is sorted by the sizes that I give, without their borders. So with no border, a height of
+  1 goes before a height of 0, though both take one row.
+- A repack carries over whatever is in a picture's rectangle, even if I never drew it.
