@@ -10,6 +10,7 @@ must only panic explicitly
 import ./parts/model/rules { Request, fits, is_best_place }
 import ./parts/model/floor { Floor }
 import ./parts/paint { Frame, Inset, ends_above, paint }
+import ./parts/records { no_record }
 import ./parts/shelves { Cell, Shelves, Ticket }
 
 // The records hold positions in 16 bits.
@@ -72,6 +73,9 @@ WrongSize is Shown {
   }
 }
 
+// The size of a picture in a batch, without its border.
+pub data Dimensions { width: Size, height: Size }
+
 // Where a picture is, in pixels from the buffer's top left. The border lies around this rectangle.
 pub type Picture {
   pub readonly x: Int,
@@ -113,7 +117,7 @@ pub type Atlas {
   // An atlas keeps the options that it was made with, and so its id.
   claim every pub method { @options == old @options }
 
-// Makes an empty atlas. This is the only call that allocates.
+// Makes an empty atlas.
 pub fn Atlas.new(options: Options) -> Atlas fails TooSmall {
   claim if succeeds { result.options == options and result.picture_count == 0 }
 
@@ -142,6 +146,10 @@ pub fn Atlas.new(options: Options) -> Atlas fails TooSmall {
 pub fn Atlas.max_picture_width(self) -> Int { @options.width - 2 * @options.padding }
 
 pub fn Atlas.max_picture_height(self) -> Int { @usable_height - 2 * @options.padding }
+
+inline fn Atlas.is_too_large(self, width: Size, height: Size) -> Bool {
+  width > @max_picture_width() or height > @max_picture_height()
+}
 
 // Finds a place for a picture and its border. It doesn't touch the pixels there.
 pub simd fn Atlas.place(edit self, width: Size, height: Size) -> Picture fails PlaceError {
@@ -199,7 +207,7 @@ pub simd fn Atlas.place(edit self, width: Size, height: Size) -> Picture fails P
   }
 
   proof shelves.everything_fits(@shelves, @reserved(), across, down)
-  if width > @max_picture_width() or height > @max_picture_height() { fail :too_large }
+  if @is_too_large(width, height) { fail :too_large }
   if @picture_count == @options.max_pictures { fail :too_many_pictures }
 
   padding = @options.padding
@@ -296,6 +304,52 @@ pub simd fn Atlas.draw(edit self, picture: Picture, pixels: [u8]) fails UnknownP
   proof ends_above(frame, @usable_height, @reserved_start)
   paint(edit @buffer, frame, inset, pixels)
   proof frame_shows_the_picture(@options, @buffer, picture, pixels, frame, inset)
+}
+
+// Places all of these sizes or none, and returns their pictures in the same order. The tallest go
+// first, which leaves far less unused than placing them as they come.
+pub fn Atlas.place_batch(edit self, sizes: [Dimensions]) -> List<Picture> fails PlaceError {
+  if sizes.any(size => @is_too_large(size.width, size.height)) { fail :too_large }
+  if sizes.size > @options.max_pictures - @picture_count { fail :too_many_pictures }
+
+  saved = @checkpoint()
+  @place_in_turn(sizes) catch e {
+    @restore(saved)
+    fail e
+  }
+}
+
+// If one is refused, those that went before it stay placed.
+fn Atlas.place_in_turn(edit self, sizes: [Dimensions]) -> List<Picture> fails PlaceError {
+  unplaced = Picture { x: 0, y: 0, width: 0, height: 0, atlas_id: 0, record: no_record, serial: 1 }
+  var pictures = List.filled(sizes.size, unplaced)
+  for at in placing_order(sizes) { pictures[at] = @place(sizes[at].width, sizes[at].height) }
+  pictures
+}
+
+// Returns the positions in the list: the tallest first, then the widest, and then the earliest.
+fn placing_order(sizes: [Dimensions]) -> List<Int> {
+  var order = List.filled_by(sizes.size, at => at)
+  order.sort_by(at => (-sizes[at].height, -sizes[at].width, at))
+  order
+}
+
+// All that placing can change. Freeing what was placed wouldn't undo it, since that leaves other
+// bytes in the reserved rows, and can change which of two equal gaps is chosen next.
+type Checkpoint { picture_count: Size, shelves: Shelves, reserved: List<u8> }
+
+fn Atlas.checkpoint(self) -> Checkpoint {
+  Checkpoint {
+    picture_count: @picture_count,
+    shelves: @shelves,
+    reserved: copy @buffer[@reserved_start..],
+  }
+}
+
+fn Atlas.restore(edit self, saved: Checkpoint) {
+  @picture_count = saved.picture_count
+  @shelves = saved.shelves
+  @buffer[@reserved_start..].copy_from(saved.reserved)
 }
 
 // The whole buffer, row by row from the top, to upload as a texture. The reserved rows look like

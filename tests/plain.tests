@@ -50,6 +50,22 @@ pub fn Plain.remove(edit self, gone: Area) {
   if not @areas.any(area => area.y == gone.y) { _ = @shelves.swap_remove(gone.y) }
 }
 
+// The order in which a batch of widths and heights is placed, as positions in its list.
+pub fn turns(sizes: [(Int, Int)]) -> List<Int> {
+  var waiting = List.filled_by(sizes.size, at => at), order = List<Int>()
+  while not waiting.is_empty() {
+    var best = 0
+    for k, at in waiting {
+      ((width, height), (best_width, best_height)) = (sizes[at], sizes[waiting[best]])
+      if height > best_height or (height == best_height and width > best_width) { best = k }
+    }
+
+    order.push(waiting.remove(best))
+  }
+
+  order
+}
+
 fn Plain.is_similar(self, shelf_height: Int, height: Int) -> Bool {
   percent = @max_waste_percent else return true
   100 * (shelf_height - height) <= height * percent

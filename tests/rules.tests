@@ -1,7 +1,7 @@
 // Runs an atlas beside the plain version, and checks the rules in NOTES.md at every step.
-import atlas { Atlas, AtlasId, Options, Picture, UnknownPicture }
+import atlas { Atlas, AtlasId, Dimensions, Options, Picture, UnknownPicture }
 import random
-import ./plain { Area, Plain, overlap }
+import ./plain { Area, Plain, overlap, turns }
 
 type Trial {
   real: Atlas,
@@ -103,6 +103,40 @@ fn Trial.free_again(edit self, pick: Size) {
   expect @real.free(@freed[pick % @freed.size]) fails UnknownPicture {}
 }
 
+// Places the sizes one by one in a second trial, which a batch then has to match.
+fn Trial.place_batch(edit self, sizes: [Dimensions]) {
+  before = copy @real
+  var single = copy self
+  if sizes.any(
+    size => @bordered(size.width) > @plain.width or @bordered(size.height) > @plain.height
+  ) {
+    expect @real.place_batch(sizes) fails :too_large
+  } else if @live.size + sizes.size > @real.options.max_pictures {
+    expect @real.place_batch(sizes) fails :too_many_pictures
+  } else if single.place_one_by_one(sizes) is some(expected) {
+    expect @real.place_batch(sizes) == expected and @real.pixels().starts_with(@canvas)
+    (@plain, @live) = (single.plain, single.live)
+    for picture in expected { @draw(picture) }
+    return
+  } else {
+    expect @real.place_batch(sizes) fails :no_room
+  }
+
+  expect @real.pixels() == before.pixels() and @real.picture_count == before.picture_count
+}
+
+// Returns the pictures in the list's order, or none if one finds no room in its turn.
+fn Trial.place_one_by_one(edit self, sizes: [Dimensions]) -> List<Picture>? {
+  var placed = Map<Int, Picture>()
+  for at in turns(sizes.map(size => (size.width, size.height))) {
+    count = @live.size
+    @place(sizes[at].width, sizes[at].height)
+    placed[at] = try @live.get(count)
+  }
+
+  List.filled_by(sizes.size, at => placed[at])
+}
+
 // Frees everything, and then fills the usable area with one picture.
 fn Trial.finish(edit self, seed: Int) {
   var rng = random.new(seed)
@@ -115,7 +149,7 @@ fn Trial.finish(edit self, seed: Int) {
 
 type Length = Int where 0 <= it <= 50
 type SmallPadding = Int where 0 <= it <= 3
-type Step = place(Length, Length) | free(u8) | free_again(u8)
+type Step = place(Length, Length) | free(u8) | free_again(u8) | place_batch(List<(Length, Length)>)
 
 test "any steps keep the rules" (
   steps: List<Step>,
@@ -130,6 +164,8 @@ test "any steps keep the rules" (
       :place(width, height) => trial.place(width, height)
       :free(pick) => trial.free(pick)
       :free_again(pick) => trial.free_again(pick)
+      :place_batch(sizes) =>
+        trial.place_batch(sizes.map(((width, height)) => Dimensions { width, height }))
     }
   }
 
@@ -172,4 +208,23 @@ test "the rules hold at the widest and the tallest that an atlas can be" {
   churn(widest, 3000, 2, 3)
   tallest = Options { width: 12, height: 65_535, max_pictures: 200, bytes_per_pixel: 1 }
   churn(tallest, 5, 2000, 4)
+}
+
+test "levels that are loaded in batches keep the rules" {
+  (padding, max_waste_percent) = (each(0, 1), each(some(u16(50)), none))
+  var trial =
+    Trial(Options { width: 64, height: 100, max_pictures: 40, padding, max_waste_percent })
+  var rng = random.new(padding)
+  for _ in 0..60 {
+    // There are few sizes, so that many tie.
+    trial.place_batch(List.filled_by(rng.below(16), _ => Dimensions {
+      width: 6 * rng.below(5),
+      height: 5 * rng.below(5),
+    }))
+
+    for _ in 0..rng.below(10) { trial.free(rng.below(1000)) }
+    trial.free_again(rng.below(1000))
+  }
+
+  trial.finish(1)
 }
