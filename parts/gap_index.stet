@@ -61,6 +61,9 @@ pub fn GapIndex.new(capacity: Capacity, exact_sizes: ExactSizes) -> GapIndex {
   }
 }
 
+// An index with the same layout and no gaps, whose tables have to start as zeros.
+pub fn GapIndex.emptied(self) -> GapIndex { GapIndex { gaps: GapSets { layout: @layout() } } }
+
 pub inline fn GapIndex.layout(self) -> read Layout { @gaps.layout }
 
 // Counts a new shelf, and returns the set for its gaps.

@@ -124,6 +124,13 @@ pub fn Shelves.new(
   shelves
 }
 
+// Frees every cell at once. The serial numbers carry on, so that no old ticket names a later cell.
+pub fn Shelves.clear(edit self, edit memory: [u8]) {
+  memory.fill(0)
+  empty = Shelves.new(edit memory, @index.emptied(), @width, @height, @max_waste_percent)
+  self = Shelves { ..empty, last_serial: @last_serial }
+}
+
 // Returns the new cell and its ticket, or none if no shelf has room.
 pub inline fn Shelves.place(
   edit self,

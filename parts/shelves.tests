@@ -29,3 +29,17 @@ test "a record too many panics before it can run into the index" {
 
   expect message == "the table of records is full"
 }
+
+test "cleared shelves start again from the top, with tickets that are new" {
+  index = plan_memory(capacity_for(10, 10, 2, 1))
+  var memory = List.filled(index.layout().end, u8(0))
+  var shelves = Shelves.new(edit memory, index, 10, 10, none)
+  (first_cell, first) = shelves.place(edit memory, 10, 4) else panic("no room")
+  (_, second) = shelves.place(edit memory, 10, 6) else panic("no room")
+
+  shelves.clear(edit memory)
+  (cell, ticket) = shelves.place(edit memory, 10, 4) else panic("no room")
+  expect cell == first_cell and ticket.record == first.record
+  expect shelves.find(memory, first) is none and shelves.find(memory, second) is none
+  expect shelves.find(memory, ticket) == cell
+}
