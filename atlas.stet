@@ -64,6 +64,15 @@ UnknownPicture is Shown {
   fn text(self) -> Text { "the picture isn't in this atlas" }
 }
 
+// The list given to `repack` repeats one of the atlas's pictures, or leaves one out.
+pub data NotEachPictureOnce {}
+
+NotEachPictureOnce is Shown {
+  fn text(self) -> Text {
+    "the list repeats one of the atlas's pictures, or leaves one out"
+  }
+}
+
 // The bytes given to `draw` aren't the size of the picture.
 pub data WrongSize { expected: Int, given: Int }
 
@@ -317,6 +326,62 @@ pub fn Atlas.place_batch(edit self, sizes: [Dimensions]) -> List<Picture> fails 
     @restore(saved)
     fail e
   }
+}
+
+// Lays all of the atlas's pictures out afresh, as one batch, and moves their pixels with them.
+// Returns their replacements in the same order. The old pictures are gone, as if they'd been freed,
+// and the texture has to be uploaded again. The only PlaceError that it fails with is :no_room.
+pub fn Atlas.repack(edit self, pictures: [Picture]) -> List<Picture>
+    fails UnknownPicture | NotEachPictureOnce | PlaceError {
+  if not pictures.all(picture => @has(picture)) { fail UnknownPicture {} }
+  if pictures.size != @picture_count or has_repeats(pictures) { fail NotEachPictureOnce {} }
+
+  replacements = @place_afresh(pictures)
+
+  // A replacement may lie over any of the old pictures, so all are read before one is drawn.
+  contents = pictures.map(picture => @pixels_of(picture))
+  for at, picture in replacements {
+    @draw(picture, contents[at]) catch _ { panic("a replacement was refused") }
+  }
+
+  replacements
+}
+
+// Among the pictures that an atlas has, each has a record of its own.
+fn has_repeats(pictures: [Picture]) -> Bool {
+  var seen = Set<u32>()
+  for picture in pictures {
+    if seen.has(picture.record) { return true }
+    seen.add(picture.record)
+  }
+
+  false
+}
+
+// Frees everything and places a batch of these pictures' sizes, or else does neither.
+fn Atlas.place_afresh(edit self, pictures: [Picture]) -> List<Picture> fails PlaceError {
+  saved = @checkpoint()
+  @shelves.clear(edit @buffer[@reserved_start..])
+  @picture_count = 0
+
+  sizes = pictures.map(picture => Dimensions { width: picture.width, height: picture.height })
+  @place_in_turn(sizes) catch e {
+    @restore(saved)
+    fail e
+  }
+}
+
+// The bytes in a picture's rectangle, in the order that `draw` takes them.
+fn Atlas.pixels_of(self, picture: Picture) -> List<u8> {
+  pixel_size = @options.bytes_per_pixel
+  line_size = picture.width * pixel_size
+  var pixels = List<u8>()
+  pixels.reserve(picture.height * line_size)
+  for y in picture.y..picture.y + picture.height {
+    pixels.extend(@buffer[y * @row_size() + picture.x * pixel_size..][..line_size])
+  }
+
+  pixels
 }
 
 // If one is refused, those that went before it stay placed.

@@ -137,6 +137,47 @@ fn Trial.place_one_by_one(edit self, sizes: [Dimensions]) -> List<Picture>? {
   List.filled_by(sizes.size, at => placed[at])
 }
 
+// The layout has to match a new atlas's, and each picture has to take its bytes with it.
+fn Trial.repack(edit self, seed: Int) {
+  var rng = random.new(seed), fresh = Trial(@real.options)
+  rng.shuffle(edit @live)
+  before = copy @real
+  sizes = @live.map(picture => Dimensions { width: picture.width, height: picture.height })
+  expected = fresh.place_one_by_one(sizes) else {
+    expect @real.repack(@live) fails :no_room
+    expect @real.pixels() == before.pixels() and @live.all(picture => @real.has(picture))
+    return
+  }
+
+  replacements = @real.repack(@live)
+  expect replacements.map(picture => @area_of(picture))
+    == expected.map(picture => @area_of(picture))
+  expect replacements.map(picture => Dimensions { width: picture.width, height: picture.height })
+    == sizes
+  expect replacements.all(picture => picture.atlas_id == @real.options.id)
+  for at, picture in replacements {
+    // A picture that was drawn already has a border of zeros.
+    expect @bytes_in(@real.pixels(), picture) == @bytes_in(@canvas, @live[at])
+  }
+
+  @freed.extend(@live)
+  expect not @freed.any(picture => @real.has(picture))
+  expect @real.picture_count == @live.size
+  (@plain, @live) = (fresh.plain, replacements)
+  @canvas = copy @real.pixels()[..@canvas.size]
+}
+
+// The bytes of a picture and its border.
+fn Trial.bytes_in(self, buffer: [u8], picture: Picture) -> List<u8> {
+  (area, pixel_size) = (@area_of(picture), @real.options.bytes_per_pixel)
+  var bytes = List<u8>()
+  for y in area.y..area.y + area.height {
+    bytes.extend(buffer[(y * @plain.width + area.x) * pixel_size..][..area.width * pixel_size])
+  }
+
+  bytes
+}
+
 // Frees everything, and then fills the usable area with one picture.
 fn Trial.finish(edit self, seed: Int) {
   var rng = random.new(seed)
@@ -149,7 +190,13 @@ fn Trial.finish(edit self, seed: Int) {
 
 type Length = Int where 0 <= it <= 50
 type SmallPadding = Int where 0 <= it <= 3
-type Step = place(Length, Length) | free(u8) | free_again(u8) | place_batch(List<(Length, Length)>)
+
+type Step =
+  | place(Length, Length)
+  | free(u8)
+  | free_again(u8)
+  | place_batch(List<(Length, Length)>)
+  | repack(u8)
 
 test "any steps keep the rules" (
   steps: List<Step>,
@@ -164,6 +211,7 @@ test "any steps keep the rules" (
       :place(width, height) => trial.place(width, height)
       :free(pick) => trial.free(pick)
       :free_again(pick) => trial.free_again(pick)
+      :repack(seed) => trial.repack(seed)
       :place_batch(sizes) =>
         trial.place_batch(sizes.map(((width, height)) => Dimensions { width, height }))
     }
@@ -224,6 +272,20 @@ test "levels that are loaded in batches keep the rules" {
 
     for _ in 0..rng.below(10) { trial.free(rng.below(1000)) }
     trial.free_again(rng.below(1000))
+  }
+
+  trial.finish(1)
+}
+
+test "a ragged atlas that's repacked keeps the rules" {
+  (padding, bytes_per_pixel) = each((0, 1), (1, 4), (2, 3))
+  var trial =
+    Trial(Options { width: 90, height: 130, max_pictures: 40, padding, bytes_per_pixel, id: 5 })
+  var rng = random.new(padding)
+  for round in 0..40 {
+    for _ in 0..rng.below(10) { trial.free(rng.below(1000)) }
+    for _ in 0..rng.below(25) { trial.place(rng.below(45), rng.below(20)) }
+    trial.repack(round)
   }
 
   trial.finish(1)
