@@ -318,6 +318,26 @@ pub simd fn Atlas.draw(edit self, picture: Picture, pixels: [u8]) fails UnknownP
 // Places all of these sizes or none, and returns their pictures in the same order. The tallest go
 // first, which leaves far less unused than placing them as they come.
 pub fn Atlas.place_batch(edit self, sizes: [Dimensions]) -> List<Picture> fails PlaceError {
+  claim terminates
+  claim if fails { identical(self, old self) }
+  claim @usable_rows() == (old self).usable_rows()
+  claim if any size in sizes {
+    (old self).bordered(size.width) > @options.width
+      or (old self).bordered(size.height) > @usable_height
+  } {
+    fails :too_large
+  } else if old @picture_count + sizes.size > @options.max_pictures {
+    fails :too_many_pictures
+  } else if sizes.is_empty() {
+    succeeds
+  } else {
+    succeeds or fails :no_room
+  }
+
+  // There's a new picture for each size, and the others are unaffected.
+  claim if succeeds { @has_batch(result, sizes) and @adds_only(old self, result) }
+  claim @keeps_pictures_of(old self)
+
   if sizes.any(size => @is_too_large(size.width, size.height)) { fail :too_large }
   if sizes.size > @options.max_pictures - @picture_count { fail :too_many_pictures }
 
@@ -386,14 +406,62 @@ fn Atlas.pixels_of(self, picture: Picture) -> List<u8> {
 
 // If one is refused, those that went before it stay placed.
 fn Atlas.place_in_turn(edit self, sizes: [Dimensions]) -> List<Picture> fails PlaceError {
+  proved require every size in sizes { not @is_too_large(size.width, size.height) }
+  proved require @picture_count + sizes.size <= @options.max_pictures
+  claim terminates
+  claim succeeds or (fails :no_room and not sizes.is_empty())
+  claim @has_canvas_of(old self), @keeps_pictures_of(old self)
+  claim if succeeds { @has_batch(result, sizes) and @adds_only(old self, result) }
+
   unplaced = Picture { x: 0, y: 0, width: 0, height: 0, atlas_id: 0, record: no_record, serial: 1 }
   var pictures = List.filled(sizes.size, unplaced)
-  for at in placing_order(sizes) { pictures[at] = @place(sizes[at].width, sizes[at].height) }
+  order = placing_order(sizes)
+  for turn, at in order {
+    invariant @has_canvas_of(old self) and @keeps_pictures_of(old self)
+    invariant pictures.size == sizes.size and @picture_count == old @picture_count + turn
+    invariant every k in 0..turn {
+      picture = pictures[order[k]]
+      @holds(picture)
+        and not (old self).holds(picture)
+        and picture.width == sizes[order[k]].width
+        and picture.height == sizes[order[k]].height
+    }
+
+    invariant every k in 0..turn {
+      every j in 0..turn {
+        j == k or not pictures[order[j]].is_same_as(pictures[order[k]])
+      }
+    }
+
+    invariant every other: Picture {
+      if @holds(other) {
+        (old self).holds(other) or any k in 0..turn { pictures[order[k]].is_same_as(other) }
+      }
+    }
+
+    pictures[at] = @place(sizes[at].width, sizes[at].height)
+  }
+
   pictures
 }
 
 // Returns the positions in the list: the tallest first, then the widest, and then the earliest.
 fn placing_order(sizes: [Dimensions]) -> List<Int> {
+  claim result.size == sizes.size, every at in result { 0 <= at < sizes.size }
+  claim every at in 0..sizes.size { result.has(at) }
+  claim every k in 0..result.size {
+    every j in 0..k {
+      (first, second) = (sizes[result[j]], sizes[result[k]])
+      if first.height != second.height {
+        first.height > second.height
+      } else if first.width != second.width {
+        first.width > second.width
+      } else {
+        result[j] < result[k]
+      }
+    }
+  }
+
   var order = List.filled_by(sizes.size, at => at)
   order.sort_by(at => (-sizes[at].height, -sizes[at].width, at))
   order
@@ -401,17 +469,31 @@ fn placing_order(sizes: [Dimensions]) -> List<Int> {
 
 // All that placing can change. Freeing what was placed wouldn't undo it, since that leaves other
 // bytes in the reserved rows, and can change which of two equal gaps is chosen next.
-type Checkpoint { picture_count: Size, shelves: Shelves, reserved: List<u8> }
+type Checkpoint {
+  picture_count: Size,
+  shelves: Shelves,
+  reserved: List<u8>,
+  original: ProofOnly<Atlas>,
+}
+  claim @picture_count == @original.picture_count
+    and identical(@shelves, @original.shelves)
+    and @reserved == @original.reserved()
 
 fn Atlas.checkpoint(self) -> Checkpoint {
+  claim identical<Atlas>(result.original, self)
+
   Checkpoint {
     picture_count: @picture_count,
     shelves: @shelves,
     reserved: copy @buffer[@reserved_start..],
+    original: proof_only(self),
   }
 }
 
 fn Atlas.restore(edit self, saved: Checkpoint) {
+  proved require @has_canvas_of(saved.original)
+  claim identical<Atlas>(self, saved.original)
+
   @picture_count = saved.picture_count
   @shelves = saved.shelves
   @buffer[@reserved_start..].copy_from(saved.reserved)
@@ -497,6 +579,47 @@ pub spec fn Atlas.is_gone(self, picture: Picture) -> Bool {
 
 pub spec fn Picture.is_same_as(self, other: Picture) -> Bool {
   @atlas_id == other.atlas_id and @ticket() == other.ticket()
+}
+
+// The atlas has each of these pictures, they have these sizes, and no two are the same.
+pub spec fn Atlas.has_batch(self, pictures: [Picture], sizes: [Dimensions]) -> Bool {
+  pictures.size == sizes.size and are_distinct(pictures) and every at, picture in pictures {
+    @holds(picture) and picture.width == sizes[at].width and picture.height == sizes[at].height
+  }
+}
+
+pub spec fn are_distinct(pictures: [Picture]) -> Bool {
+  every i in 0..pictures.size {
+    every j in 0..pictures.size { i == j or not pictures[i].is_same_as(pictures[j]) }
+  }
+}
+
+// These pictures are new since `before`, and no others are.
+pub spec fn Atlas.adds_only(self, before: Atlas, added: [Picture]) -> Bool {
+  @picture_count == before.picture_count + added.size
+    and (every picture in added { not before.holds(picture) })
+    and every other: Picture {
+      if @holds(other) {
+        before.holds(other) or any picture in added { picture.is_same_as(other) }
+      }
+    }
+}
+
+// What `before` had is still in its place, and what was gone is still gone.
+pub spec fn Atlas.keeps_pictures_of(self, before: Atlas) -> Bool {
+  (every other: Picture {
+    if before.holds(other) { @holds(other) }
+  })
+    and every other: Picture {
+      if before.is_gone(other) { @is_gone(other) }
+    }
+}
+
+// The two can differ only in what a Checkpoint saves.
+spec fn Atlas.has_canvas_of(self, other: Atlas) -> Bool {
+  @options == other.options
+    and @usable_height == other.usable_height
+    and @usable_rows() == other.usable_rows()
 }
 
 pub spec fn Atlas.bordered(self, side: Int) -> Int { max(side + 2 * @options.padding, 1) }
