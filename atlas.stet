@@ -353,14 +353,45 @@ pub fn Atlas.place_batch(edit self, sizes: [Dimensions]) -> List<Picture> fails 
 // and the texture has to be uploaded again. The only PlaceError that it fails with is :no_room.
 pub fn Atlas.repack(edit self, pictures: [Picture]) -> List<Picture>
     fails UnknownPicture | NotEachPictureOnce | PlaceError {
+  claim terminates
+  claim if fails { identical(self, old self) }
+  claim @usable_height == old @usable_height, @picture_count == old @picture_count
+  claim if any picture in pictures { not (old self).holds(picture) } {
+    fails UnknownPicture
+  } else if pictures.size != old @picture_count or not are_distinct(pictures) {
+    fails NotEachPictureOnce
+  } else if pictures.is_empty() {
+    succeeds
+  } else {
+    succeeds or fails :no_room
+  }
+
+  // The atlas has a replacement of the same size for each picture, and nothing else.
+  claim if succeeds { @has_replacements(result, pictures) }
+
+  // No picture from before is ever taken for one from after.
+  claim if succeeds { @has_dropped(old self) }
+
   if not pictures.all(picture => @has(picture)) { fail UnknownPicture {} }
   if pictures.size != @picture_count or has_repeats(pictures) { fail NotEachPictureOnce {} }
+
+  prove every picture in pictures {
+    picture.x + picture.width <= @options.width and picture.y + picture.height <= @usable_height
+  } by {
+    pictures_stay_inside(self, picture)
+  }
 
   replacements = @place_afresh(pictures)
 
   // A replacement may lie over any of the old pictures, so all are read before one is drawn.
   contents = pictures.map(picture => @pixels_of(picture))
+  spec placed = self
   for at, picture in replacements {
+    invariant @options == placed.options
+      and @usable_height == placed.usable_height
+      and @picture_count == placed.picture_count
+    invariant @reserved() == placed.reserved() and identical(@shelves, placed.shelves)
+
     @draw(picture, contents[at]) catch _ { panic("a replacement was refused") }
   }
 
@@ -369,8 +400,15 @@ pub fn Atlas.repack(edit self, pictures: [Picture]) -> List<Picture>
 
 // Among the pictures that an atlas has, each has a record of its own.
 fn has_repeats(pictures: [Picture]) -> Bool {
+  claim result == not pictures.all_distinct(picture => picture.record)
+
   var seen = Set<u32>()
-  for picture in pictures {
+  for at, picture in pictures {
+    invariant pictures[..at].all_distinct(earlier => earlier.record)
+    invariant every record: u32 {
+      seen.has(record) == any k in 0..at { pictures[k].record == record }
+    }
+
     if seen.has(picture.record) { return true }
     seen.add(picture.record)
   }
@@ -380,6 +418,19 @@ fn has_repeats(pictures: [Picture]) -> Bool {
 
 // Frees everything and places a batch of these pictures' sizes, or else does neither.
 fn Atlas.place_afresh(edit self, pictures: [Picture]) -> List<Picture> fails PlaceError {
+  proved require pictures.size == @picture_count, every picture in pictures { @holds(picture) }
+  claim terminates
+  claim succeeds or (fails :no_room and not pictures.is_empty())
+  claim if fails { identical(self, old self) }
+  claim @has_canvas_of(old self)
+  claim if succeeds {
+    @has_replacements(result, pictures) and @has_dropped(old self)
+  }
+
+  prove every picture in pictures { not @is_too_large(picture.width, picture.height) } by {
+    pictures_stay_inside(self, picture)
+  }
+
   saved = @checkpoint()
   @shelves.clear(edit @buffer[@reserved_start..])
   @picture_count = 0
@@ -393,12 +444,18 @@ fn Atlas.place_afresh(edit self, pictures: [Picture]) -> List<Picture> fails Pla
 
 // The bytes in a picture's rectangle, in the order that `draw` takes them.
 fn Atlas.pixels_of(self, picture: Picture) -> List<u8> {
+  proved require picture.x + picture.width <= @options.width,
+    picture.y + picture.height <= @usable_height
+  claim result.size == picture.height * (picture.width * @options.bytes_per_pixel)
+
   pixel_size = @options.bytes_per_pixel
   line_size = picture.width * pixel_size
   var pixels = List<u8>()
   pixels.reserve(picture.height * line_size)
-  for y in picture.y..picture.y + picture.height {
-    pixels.extend(@buffer[y * @row_size() + picture.x * pixel_size..][..line_size])
+  for y in 0..picture.height {
+    invariant pixels.size == y * line_size
+
+    pixels.extend(@buffer[(picture.y + y) * @row_size() + picture.x * pixel_size..][..line_size])
   }
 
   pixels
@@ -613,6 +670,30 @@ pub spec fn Atlas.keeps_pictures_of(self, before: Atlas) -> Bool {
     and every other: Picture {
       if before.is_gone(other) { @is_gone(other) }
     }
+}
+
+// The atlas has just these pictures, and each is the size of the one that it replaces.
+pub spec fn Atlas.has_replacements(self, replacements: [Picture], originals: [Picture]) -> Bool {
+  replacements.size == originals.size
+    and @picture_count == originals.size
+    and are_distinct(replacements)
+    and (every at, picture in replacements {
+      @holds(picture)
+        and picture.width == originals[at].width
+        and picture.height == originals[at].height
+    })
+    and every other: Picture {
+      if @holds(other) {
+        any picture in replacements { picture.is_same_as(other) }
+      }
+    }
+}
+
+// All that `before` had, or had once had, is gone for good.
+pub spec fn Atlas.has_dropped(self, before: Atlas) -> Bool {
+  every other: Picture {
+    if before.holds(other) or before.is_gone(other) { @is_gone(other) }
+  }
 }
 
 // The two can differ only in what a Checkpoint saves.

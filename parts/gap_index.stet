@@ -62,7 +62,12 @@ pub fn GapIndex.new(capacity: Capacity, exact_sizes: ExactSizes) -> GapIndex {
 }
 
 // An index with the same layout and no gaps, whose tables have to start as zeros.
-pub fn GapIndex.emptied(self) -> GapIndex { GapIndex { gaps: GapSets { layout: @layout() } } }
+pub fn GapIndex.emptied(self) -> GapIndex {
+  proved require @layout().set_count >= 1
+  claim result.is_new(), result.layout() == @layout()
+
+  GapIndex { gaps: GapSets { layout: @layout() } }
+}
 
 pub inline fn GapIndex.layout(self) -> read Layout { @gaps.layout }
 

@@ -126,9 +126,22 @@ pub fn Shelves.new(
 
 // Frees every cell at once. The serial numbers carry on, so that no old ticket names a later cell.
 pub fn Shelves.clear(edit self, edit memory: [u8]) {
+  proved require @is_right(memory)
+  claim @is_right(memory), @cell_count(memory) == 0
+  claim @width == old @width, @height == old @height, @max_waste_percent == old @max_waste_percent
+  claim every ticket: Ticket { not @has(memory, ticket) }
+  claim every ticket: Ticket {
+    if (old self).has(old memory, ticket) or (old self).is_gone(old memory, ticket) {
+      @is_gone(memory, ticket)
+    }
+  } by {
+    names_a_cell(old self, old memory, ticket)
+  }
+
   memory.fill(0)
   empty = Shelves.new(edit memory, @index.emptied(), @width, @height, @max_waste_percent)
   self = Shelves { ..empty, last_serial: @last_serial }
+  proof none_are_numbered(empty, memory, @last_serial)
 }
 
 // Returns the new cell and its ticket, or none if no shelf has room.

@@ -539,6 +539,17 @@ proof fn renumbering(was: Floor, now: Floor, serials: Column, last: Int, cell: u
   claim every r: u32 { (serials.at(r) != 0) == was.is_cell(r) }
 }
 
+// With no cells, the serial numbers can carry on from anywhere.
+proof fn none_are_numbered(shelves: Shelves, memory: [u8], last: u64) {
+  (area, serials) = (shelves.floor(memory), shelves.tables(memory).serial)
+
+  require shelves.is_right(memory), shelves.cell_count(memory) == 0
+
+  claim are_numbered(area, serials, last), every r: u32 { serials.at(r) == 0 }
+
+  prove every r: u32 { not area.is_cell(r) } by { is_counted(area, r) }
+}
+
 pub proof fn is_inside(
   shelves: Shelves,
   memory: [u8],
