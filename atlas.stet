@@ -369,6 +369,13 @@ pub fn Atlas.repack(edit self, pictures: [Picture]) -> List<Picture>
   // The atlas has a replacement of the same size for each picture, and nothing else.
   claim if succeeds { @has_replacements(result, pictures) }
 
+  // Each looks as it did, and has a border of zeros.
+  claim if succeeds {
+    every at, picture in result {
+      looks_like(@options, @buffer, picture, (old self).usable_rows(), pictures[at])
+    }
+  }
+
   // No picture from before is ever taken for one from after.
   claim if succeeds { @has_dropped(old self) }
 
@@ -385,14 +392,15 @@ pub fn Atlas.repack(edit self, pictures: [Picture]) -> List<Picture>
 
   // A replacement may lie over any of the old pictures, so all are read before one is drawn.
   contents = pictures.map(picture => @pixels_of(picture))
-  spec placed = self
-  for at, picture in replacements {
-    invariant @options == placed.options
-      and @usable_height == placed.usable_height
-      and @picture_count == placed.picture_count
-    invariant @reserved() == placed.reserved() and identical(@shelves, placed.shelves)
+  prove every at, picture in pictures {
+    is_copy(@options, (old self).usable_rows(), picture, contents[at])
+  }
 
-    @draw(picture, contents[at]) catch _ { panic("a replacement was refused") }
+  @draw_all(replacements, contents)
+  prove every at, picture in replacements {
+    looks_like(@options, @buffer, picture, (old self).usable_rows(), pictures[at])
+  } by {
+    showing_a_copy(@options, @buffer, picture, (old self).usable_rows(), pictures[at], contents[at])
   }
 
   replacements
@@ -447,6 +455,7 @@ fn Atlas.pixels_of(self, picture: Picture) -> List<u8> {
   proved require picture.x + picture.width <= @options.width,
     picture.y + picture.height <= @usable_height
   claim result.size == picture.height * (picture.width * @options.bytes_per_pixel)
+  claim is_copy(@options, @usable_rows(), picture, result)
 
   pixel_size = @options.bytes_per_pixel
   line_size = picture.width * pixel_size
@@ -454,11 +463,38 @@ fn Atlas.pixels_of(self, picture: Picture) -> List<u8> {
   pixels.reserve(picture.height * line_size)
   for y in 0..picture.height {
     invariant pixels.size == y * line_size
+    invariant has_lines(@options, @usable_rows(), picture, pixels, y)
 
     pixels.extend(@buffer[(picture.y + y) * @row_size() + picture.x * pixel_size..][..line_size])
   }
 
   pixels
+}
+
+fn Atlas.draw_all(edit self, pictures: [Picture], contents: [List<u8>]) {
+  proved require are_distinct(pictures), contents.size == pictures.size
+  proved require every at, picture in pictures {
+    @holds(picture)
+      and contents[at].size == picture.height * (picture.width * @options.bytes_per_pixel)
+  }
+
+  claim terminates
+  claim never panics
+  claim @has_places_of(old self)
+  claim every at, picture in pictures { shows(@options, @buffer, picture, contents[at]) }
+
+  for at, picture in pictures {
+    invariant @has_places_of(old self)
+    invariant every k in 0..at { shows(@options, @buffer, pictures[k], contents[k]) }
+
+    spec before = self
+
+    // So the panic can't happen.
+    @draw(picture, contents[at]) catch _ { panic("a picture that the atlas has was refused") }
+    prove every k in 0..at { shows(@options, @buffer, pictures[k], contents[k]) } by {
+      drawing_spares_others(before, @buffer, picture, pictures[k], contents[k])
+    }
+  }
 }
 
 // If one is refused, those that went before it stay placed.
@@ -696,6 +732,15 @@ pub spec fn Atlas.has_dropped(self, before: Atlas) -> Bool {
   }
 }
 
+// The two can differ only in the pixels of their usable rows.
+spec fn Atlas.has_places_of(self, other: Atlas) -> Bool {
+  @options == other.options
+    and @usable_height == other.usable_height
+    and @picture_count == other.picture_count
+    and @reserved() == other.reserved()
+    and identical(@shelves, other.shelves)
+}
+
 // The two can differ only in what a Checkpoint saves.
 spec fn Atlas.has_canvas_of(self, other: Atlas) -> Bool {
   @options == other.options
@@ -758,6 +803,91 @@ spec fn shows(options: Options, buffer: [u8], picture: Picture, pixels: [u8]) ->
       buffer.get(row_start + (picture.x - padding) * pixel_size + x) == wanted
     }
   }
+}
+
+// Byte `x` of a picture's line `y`. Its border is at the numbers just outside its rectangle.
+spec fn byte_of(options: Options, buffer: [u8], picture: Picture, y: Int, x: Int) -> u8? {
+  pixel_size = options.bytes_per_pixel
+  buffer.get((picture.y + y) * (options.width * pixel_size) + picture.x * pixel_size + x)
+}
+
+// Whether a picture's rectangle has the bytes that the original's had, and its border has zeros.
+spec fn looks_like(
+  options: Options,
+  buffer: [u8],
+  picture: Picture,
+  was: [u8],
+  original: Picture,
+) -> Bool {
+  (padding, pixel_size) = (options.padding, options.bytes_per_pixel)
+  (margin, line_size) = (padding * pixel_size, picture.width * pixel_size)
+  every y in 0..picture.height + 2 * padding {
+    every x in 0..line_size + 2 * margin {
+      found = byte_of(options, buffer, picture, y - padding, x - margin)
+      if 0 <= y - padding < picture.height and 0 <= x - margin < line_size {
+        found is not none and found == byte_of(options, was, original, y - padding, x - margin)
+      } else {
+        found == 0
+      }
+    }
+  }
+}
+
+spec fn is_copy(options: Options, buffer: [u8], picture: Picture, pixels: [u8]) -> Bool {
+  has_lines(options, buffer, picture, pixels, picture.height)
+}
+
+// Whether `pixels` starts with this many of a picture's lines.
+spec fn has_lines(
+  options: Options,
+  buffer: [u8],
+  picture: Picture,
+  pixels: [u8],
+  lines: Int,
+) -> Bool {
+  line_size = picture.width * options.bytes_per_pixel
+  every y in 0..lines {
+    every x in 0..line_size {
+      pixels.get(y * line_size + x) is some(byte)
+        and byte_of(options, buffer, picture, y, x) == byte
+    }
+  }
+}
+
+proof fn showing_a_copy(
+  options: Options,
+  buffer: [u8],
+  picture: Picture,
+  was: [u8],
+  original: Picture,
+  pixels: [u8],
+) {
+  require picture.width == original.width, picture.height == original.height
+  require is_copy(options, was, original, pixels), shows(options, buffer, picture, pixels)
+  claim looks_like(options, buffer, picture, was, original)
+}
+
+// Drawing one picture leaves another as it was.
+proof fn drawing_spares_others(
+  atlas: Atlas,
+  buffer: [u8],
+  drawn: Picture,
+  other: Picture,
+  pixels: [u8],
+) {
+  options = atlas.options
+  bottom = drawn.y - options.padding + atlas.bordered(drawn.height)
+
+  require atlas.holds(drawn), atlas.holds(other), not drawn.is_same_as(other)
+  require buffer.size == atlas.buffer.size,
+    every at, byte in atlas.buffer { buffer[at] == byte or covers(options, drawn, bottom, at) }
+  require shows(options, atlas.buffer, other, pixels)
+
+  claim shows(options, buffer, other, pixels)
+
+  pictures_stay_inside(atlas, drawn)
+  pictures_stay_inside(atlas, other)
+  pictures_never_overlap(atlas, drawn, other)
 }
 
 proof fn frame_shows_the_picture(
