@@ -369,6 +369,15 @@ pub fn Atlas.repack(edit self, pictures: [Picture]) -> List<Picture>
   // The atlas has a replacement of the same size for each picture, and nothing else.
   claim if succeeds { @has_replacements(result, pictures) }
 
+  // No picture is lost, since every one that the atlas had is in the list.
+  claim every other: Picture {
+    if succeeds and (old self).holds(other) {
+      any picture in pictures { picture.is_same_as(other) }
+    }
+  } by {
+    lists_every_picture(old self, pictures, other)
+  }
+
   // Each looks as it did, and has a border of zeros.
   claim if succeeds {
     every at, picture in result {
@@ -852,6 +861,15 @@ spec fn has_lines(
         and byte_of(options, buffer, picture, y, x) == byte
     }
   }
+}
+
+proof fn lists_every_picture(atlas: Atlas, pictures: [Picture], other: Picture) {
+  require atlas.holds(other), every picture in pictures { atlas.holds(picture) }
+  require are_distinct(pictures), pictures.size == atlas.picture_count
+  claim any picture in pictures { picture.is_same_as(other) }
+
+  tickets = pictures.map(picture => picture.ticket())
+  shelves.has_every_ticket(atlas.shelves, atlas.reserved(), tickets, other.ticket())
 }
 
 proof fn showing_a_copy(

@@ -123,6 +123,28 @@ pub proof fn is_counted(floor: Floor, r: u32) {
   at_block(floor, r)
 }
 
+// The records that `count_below` counts as cells.
+spec fn cells_below(floor: Floor, end: Int) -> List<Int> {
+  decreases end
+  claim result.size == count_below(floor, cells, end)
+  claim every r in 0..end {
+    if floor.is_cell(r) { result.has(r) }
+  }
+
+  if end <= 0 { return [] }
+  earlier = cells_below(floor, end - 1)
+  if kind_of(floor, end - 1) == cells { earlier + [end - 1] } else { earlier }
+}
+
+// A list of different cells that's as long as their count has them all.
+pub proof fn none_left_out(floor: Floor, listed: [Int], cell: Int) {
+  require listed.all_distinct(r => r), listed.size == count_of(floor, cells)
+  require every r in listed + [cell] { 0 <= r < floor.record_count and floor.is_cell(r) }
+  claim listed.has(cell)
+
+  pigeonhole(listed, r => r, cells_below(floor, floor.record_count))
+}
+
 // All cells but one are as they were.
 pub spec fn keeps_cells(now: Floor, was: Floor, changed: Int) -> Bool {
   every r: u32 {
