@@ -421,7 +421,6 @@ fn has_repeats(pictures: [Picture]) -> Bool {
 
   var seen = Set<u32>()
   for at, picture in pictures {
-    invariant pictures[..at].all_distinct(earlier => earlier.record)
     invariant every record: u32 {
       seen.has(record) == any k in 0..at { pictures[k].record == record }
     }
@@ -480,6 +479,7 @@ fn Atlas.pixels_of(self, picture: Picture) -> List<u8> {
   pixels
 }
 
+// Draws each picture with the pixels at its position in `contents`.
 fn Atlas.draw_all(edit self, pictures: [Picture], contents: [List<u8>]) {
   proved require are_distinct(pictures), contents.size == pictures.size
   proved require every at, picture in pictures {
@@ -493,12 +493,10 @@ fn Atlas.draw_all(edit self, pictures: [Picture], contents: [List<u8>]) {
   claim every at, picture in pictures { shows(@options, @buffer, picture, contents[at]) }
 
   for at, picture in pictures {
-    invariant @has_places_of(old self)
+    // Those that have been drawn stay as they are.
     invariant every k in 0..at { shows(@options, @buffer, pictures[k], contents[k]) }
 
     spec before = self
-
-    // So the panic can't happen.
     @draw(picture, contents[at]) catch _ { panic("a picture that the atlas has was refused") }
     prove every k in 0..at { shows(@options, @buffer, pictures[k], contents[k]) } by {
       drawing_spares_others(before, @buffer, picture, pictures[k], contents[k])
@@ -515,6 +513,7 @@ fn Atlas.place_in_turn(edit self, sizes: [Dimensions]) -> List<Picture> fails Pl
   claim @has_canvas_of(old self), @keeps_pictures_of(old self)
   claim if succeeds { @has_batch(result, sizes) and @adds_only(old self, result) }
 
+  // No atlas has this picture. It stands in for each one until its turn comes.
   unplaced = Picture { x: 0, y: 0, width: 0, height: 0, atlas_id: 0, record: no_record, serial: 1 }
   var pictures = List.filled(sizes.size, unplaced)
   order = placing_order(sizes)

@@ -134,8 +134,6 @@ pub fn Shelves.clear(edit self, edit memory: [u8]) {
     if (old self).has(old memory, ticket) or (old self).is_gone(old memory, ticket) {
       @is_gone(memory, ticket)
     }
-  } by {
-    names_a_cell(old self, old memory, ticket)
   }
 
   memory.fill(0)

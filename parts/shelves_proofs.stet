@@ -547,7 +547,7 @@ proof fn none_are_numbered(shelves: Shelves, memory: [u8], last: u64) {
 
   claim are_numbered(area, serials, last), every r: u32 { serials.at(r) == 0 }
 
-  prove every r: u32 { not area.is_cell(r) } by { is_counted(area, r) }
+  prove every r: u32 { not area.is_cell(r) }
 }
 
 // Tickets for different cells, as many as there are cells, include every cell's ticket.
@@ -556,13 +556,6 @@ pub proof fn has_every_ticket(shelves: Shelves, memory: [u8], tickets: [Ticket],
   require tickets.all_distinct(ticket => ticket.record)
   require shelves.has(memory, other), every ticket in tickets { shelves.has(memory, ticket) }
   claim tickets.has(other)
-
-  names_a_cell(shelves, memory, other)
-  prove every ticket in tickets {
-    shelves.floor(memory).is_cell(ticket.record) and ticket.record < shelves.first_fresh
-  } by {
-    names_a_cell(shelves, memory, ticket)
-  }
 
   shelving.none_left_out(
     shelves.floor(memory),
