@@ -2,7 +2,7 @@
 A Stet package that carves rectangles for glyphs and sprites from one pixel buffer. Pictures go on
 shelves, which are horizontal strips that pictures of similar height share. Freed neighbors merge,
 and empty shelves join so that they can be cut to new heights. The records are kept in the buffer's
-last rows, so nothing is allocated after the atlas is made.
+last rows, so placing, drawing or freeing a picture allocates nothing.
 
 Add it to your program with `stet add PATH-TO-THIS-FOLDER game/atlas`, and then:
 
@@ -25,6 +25,29 @@ fn main() {
   sheet.free(coin)
 }
 ```
+
+To load a level, place its sprites as one batch. They go tallest first, which packs them far better,
+and either all are placed or none is. If there's no room, repack and try again:
+
+```stet
+import game/atlas { Atlas, Dimensions, Picture }
+
+// `kept` is every picture that the atlas still has, such as the glyphs.
+fn load_level(edit sheet: Atlas, edit kept: List<Picture>, sizes: [Dimensions]) -> List<Picture> {
+  sheet.place_batch(sizes) catch :no_room {
+    kept = sheet.repack(kept)  // The old pictures are gone, and these replace them.
+    sheet.place_batch(sizes)
+  }
+}
+```
+
+A size is written `Dimensions { width: 32, height: 64 }`. Draw the new sprites as usual. The kept
+pictures take their pixels with them.
+
+**A repack is the only call that moves pictures, and you have to upload the texture again after
+one.** That's so even if the second batch is refused too, since `kept` has moved by then. A repack
+can itself fail with `:no_room`, because tallest first isn't always the tightest layout, and then
+nothing has changed.
 
 If you have several atlases, give each an `id` of its own. A picture's `atlas_id` then tells you
 which texture to use, and every other atlas refuses it:
@@ -55,6 +78,8 @@ demo/main.stet prints a tiny atlas as pictures come and go. Build it with
 | `place(width, height)` | Returns a `Picture`, with `x`, `y`, `width`, `height` and `atlas_id`. It fails with `:too_large`, `:too_many_pictures` or `:no_room`. |
 | `draw(picture, pixels)` | Copies the pixels in, and sets the border to zeros. It fails with `UnknownPicture`, or else with `WrongSize`. |
 | `free(picture)` | Gives the space back, or fails with `UnknownPicture`. |
+| `place_batch(sizes)` | Returns a `Picture` for each of a list of `Dimensions`, in the list's order. They're placed tallest first, then widest, then earliest. It fails with `:too_large` if any is, or else with `:too_many_pictures`, or else with `:no_room`. |
+| `repack(pictures)` | Takes every picture that the atlas has, each once, and returns their replacements in the same order. They're laid out as one batch in an empty atlas, with their old bytes and borders of zeros. The other usable pixels may be anything. It fails with `UnknownPicture`, or else with `NotEachPictureOnce`, or else with `:no_room`. |
 | `has(picture)` | Says whether the picture is still placed in this atlas. |
 | `pixels()`, `row_size()` | The whole buffer, and the number of bytes in each row. |
 | `usable_height`, `picture_count`, `options` | Fields that you can read. |
@@ -98,6 +123,17 @@ place and free about 11 million pictures and ask about 50 million, in 1.8 s. Dra
 too makes that 7 to 8 s, most of which is spent waiting for memory. Checking the pictures' ids is
 about 2% of the time without drawing.
 
+A batch and a repack use the heap, and are meant for a loading screen. Each copies the reserved rows
+so that it can undo itself, so even a small batch costs more with a larger `max_pictures`. A repack
+also copies the pictures' pixels, and so borrows up to about as much memory as the atlas takes. These
+times are from bench/loading.stet.
+
+| Atlas | `max_pictures` | Pictures | As one batch | A batch of 4 more | A repack |
+|-|-:|-:|-:|-:|-:|
+| 4096 x 4096 | 5,000 | 3,000 of 65 x 65 | 1 ms | 0.02 ms | 30 ms |
+| 4096 x 4096 | 50,000 | 45,000 of 16 x 16 | 9 ms | 0.3 ms | 90 ms |
+| 8192 x 8192 | 1,200,000 | 1,100,000 of 5 x 5 | 160 ms | 12 ms | 370 ms |
+
 ## What's proved
 These hold for every atlas and any order of calls. Most are claims in atlas.stet, proved of the
 tuned code itself, down to the bytes of the reserved rows.
@@ -108,8 +144,8 @@ tuned code itself, down to the bytes of the reserved rows.
 - `place` refuses a picture exactly when it's too large, the atlas has its `max_pictures`, or no
   shelf has room and none can be cut, and it says which.
 - Once everything is freed, any picture up to the whole usable area fits, unless `max_pictures` is 0.
-- `has` is true of a picture from when it's placed until it's freed, and false ever after. Placing,
-  freeing or drawing one picture doesn't change that for any other of this atlas's pictures.
+- `has` is true of a picture from when it's placed until it's freed or repacked, and false ever
+  after. Placing, freeing or drawing doesn't change that for any other of this atlas's pictures.
   It can also be true of a picture from another atlas with the same id, as above.
 - A picture has the id of the atlas that placed it, and no call changes an atlas's id. In an atlas
   with another id, `has` is false, and `free` and `draw` fail with `UnknownPicture`, whatever the
@@ -119,12 +155,26 @@ tuned code itself, down to the bytes of the reserved rows.
 - `draw` puts the pixels in the picture's rectangle and zeros in its border, and changes no other
   byte. `place` and `free` change no pixel outside the reserved rows.
 - `place`, `free` and `draw` never use the heap, and change nothing when they're refused.
+- A batch that succeeds adds one new picture of each size, in the list's order, and no others. No
+  batch moves a picture or changes a pixel outside the reserved rows.
+- A batch is refused as too large exactly when a size is, and otherwise as too many exactly when it
+  would pass `max_pictures`. Any other refusal is for lack of room, and an empty batch succeeds.
+- A repack that succeeds was given every picture that the atlas had, and leaves it with just their
+  replacements. Each has its old picture's size, id and bytes, and a border of zeros. The options,
+  `usable_height` and `picture_count` stay the same.
+- After a repack, `has` is false for good of every picture that the atlas had, or had freed.
+- A repack fails with `UnknownPicture` exactly when `has` is false of a picture in its list, and
+  otherwise with `NotEachPictureOnce` exactly when the list repeats one or its length isn't
+  `picture_count`. Any other refusal is for lack of room. An empty list repacks an empty atlas.
+- A refused batch or repack leaves the whole atlas as it was, its reserved rows included.
 - The tables fit in the reserved rows, and no write to one of them changes another.
-- No index, sum or conversion can fail, and `place`, `free` and `draw` always end. `stet add` still
-  mentions 1 guard and 3 loops, which the claims rule out.
+- No index, sum or conversion can fail, and `place`, `free`, `draw`, `place_batch` and `repack`
+  always end. `stet add` still mentions 1 guard and 3 loops, which the claims rule out.
 
 The proofs stop at a panic: they're about calls that return or fail. The package has five panics,
-for running out of records, sets, forks, a count of shelves, or 64-bit serial numbers.
+for running out of records, sets, forks, a count of shelves, or 64-bit serial numbers, and a sixth
+in repacking that's proved never to happen. The proofs of batches and repacking assume that Stet's
+own library, such as its sort and its Set, does what it says.
 
 If you change the code, these are the layers of the proof, from the bottom up:
 
@@ -143,11 +193,16 @@ If you change the code, these are the layers of the proof, from the bottom up:
   to its height from the shortest empty one that's tall enough. tests/rules.tests checks those and
   the rules above at each step of random runs, against a plain version. tests/answers.tests pins the
   choice among equal gaps.
+- Where a batch or a repack puts each picture, and so when it finds no room. The sort's order is
+  proved, and so is each `place` that's made. That the result matches placing the sizes one by one,
+  in a new atlas for a repack, is tested in tests/rules.tests, tests/batches.tests and
+  tests/repacking.tests.
 - When `Atlas(options)` is refused, and how many rows it reserves.
 - That `pixels()` returns the buffer that was drawn in, and which of its two errors `draw` gives for
   a picture with this atlas's id.
 - That the id changes no position, pixel or `usable_height`, and that a copy of an atlas keeps its
   id and its pictures. Both are in tests/ids.tests, and tests/rules.tests also tries random ids.
-- Speed is only measured. test/large.stet fills a large atlas and reads every picture back.
+- Speed and borrowed memory are only measured. test/large.stet fills a large atlas and reads every
+  picture back, and test/loading.stet does that after a large batch and a repack.
 - The ranges of the sizes and options that you pass are checked at run time, so a negative width,
   for example, panics.

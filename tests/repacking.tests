@@ -1,5 +1,5 @@
 // Laying an atlas's pictures out afresh. tests/rules.tests compares that with the plain version.
-import atlas { Atlas, AtlasId, NotEachPictureOnce, Options, Picture, UnknownPicture }
+import atlas { Atlas, AtlasId, Dimensions, NotEachPictureOnce, Options, Picture, UnknownPicture }
 
 // It has 244 usable rows.
 fn small_atlas(id: AtlasId = 0) -> Atlas {
@@ -141,4 +141,30 @@ test "a picture that was never drawn keeps the bytes that it had" {
   sheet.free(first)
   moved = sheet.repack([undrawn])
   expect shows(sheet, moved[0], solid(undrawn, 3))
+}
+
+// The example in README.md.
+fn load_level(edit sheet: Atlas, edit kept: List<Picture>, sizes: [Dimensions]) -> List<Picture> {
+  sheet.place_batch(sizes) catch :no_room {
+    kept = sheet.repack(kept)  // The old pictures are gone, and these replace them.
+    sheet.place_batch(sizes)
+  }
+}
+
+test "a level is loaded after a repack, and the glyphs are kept whether or not it fits" {
+  var sheet = small_atlas()
+  sprites = [sheet.place(244, 119), sheet.place(244, 120)]
+  var glyphs: List<Picture> = [sheet.place(8, 10), sheet.place(8, 12)]
+  for sprite in sprites { sheet.free(sprite) }
+
+  if each(true, false) {
+    level = load_level(edit sheet, edit glyphs, [Dimensions { width: 200, height: 200 }])
+    expect level.map(corner) == [(1, 15)]
+  } else {
+    expect load_level(edit sheet, edit glyphs, [
+      Dimensions { width: 200, height: 240 },
+    ]) fails :no_room
+  }
+
+  expect glyphs.map(corner) == [(11, 1), (1, 1)] and glyphs.all(glyph => sheet.has(glyph))
 }
