@@ -1,7 +1,9 @@
 # Notes
 
 ## Open questions
-None.
+1. Should a repack keep a tile's border? The ticket for repacking gives every replacement a border of
+   zeros, and the one for tiles doesn't mention repacking. Zeros would bring the seams back, which
+   rule 10 forbids, so a tile keeps its border. Every other picture still gets zeros.
 
 ## Rules that must always hold
 1. No picture or border overlaps another, leaves the atlas or touches the reserved rows.
@@ -12,6 +14,7 @@ None.
 5. My pictures stay as I drew them. Placing, freeing or drawing another of the same atlas never moves
    or changes them, and nor does placing a batch. Only a repack moves pictures.
 6. A call that's refused changes nothing, so freeing a picture twice can't free somebody else's.
+   That includes a draw, whichever way I asked for.
 7. Placing or freeing one picture never holds up a frame: it doesn't use the heap or search through
    the pictures, and its records are in the buffer's reserved rows. A batch or a repack may use the
    heap.
@@ -23,6 +26,9 @@ None.
     taken for one from after it.
 11. A refused batch or repack changes nothing: the whole buffer and every later answer are as if I
     hadn't asked.
+12. Drawing a tile changes no pixel of the usable area outside its own rectangle and border. It
+    doesn't use the heap, and takes no more than about twice as long as the ordinary draw.
+13. The latest draw of a picture decides its border, even after a repack.
 
 ## Other rules
 - Among shelves of the same height, the narrowest gap that fits is chosen, and the picture goes at
@@ -36,7 +42,8 @@ None.
 - Each picture has a border of its own, so neighbors are two paddings apart.
 - A picture may have a width or a height of 0, as a font's space does. With no border it still takes
   one pixel in that direction.
-- Placing and freeing leave old pixels where they are. Only `draw` and a repack clear a border.
+- Placing and freeing leave old pixels where they are. Only drawing and a repack write a border.
 - A batch is sorted by the sizes that I give, without their borders. So with no border, a height of
   1 goes before a height of 0, though both take one row.
-- A repack carries over whatever is in a picture's rectangle, even if I never drew it.
+- A repack carries over whatever is in a picture's rectangle, even if I never drew it. Such a picture
+  gets a border of zeros, even if it lies where a tile was.
