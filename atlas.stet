@@ -9,7 +9,7 @@ must only panic explicitly
 
 import ./parts/model/rules { Request, fits, is_best_place }
 import ./parts/model/floor { Floor }
-import ./parts/paint { Frame, Inset, ends_above, paint }
+import ./parts/paint { Frame, Inset, ends_above, paint, paint_tile }
 import ./parts/records { no_record }
 import ./parts/shelves { Cell, Shelves, Ticket }
 
@@ -73,7 +73,7 @@ NotEachPictureOnce is Shown {
   }
 }
 
-// The bytes given to `draw` aren't the size of the picture.
+// The bytes given to `draw` or `draw_tile` aren't the size of the picture.
 pub data WrongSize { expected: Int, given: Int }
 
 WrongSize is Shown {
@@ -292,6 +292,28 @@ pub simd fn Atlas.draw(edit self, picture: Picture, pixels: [u8]) fails UnknownP
   // Drawing never touches the reserved rows, so it changes no picture's place.
   claim @reserved() == (old self).reserved() and identical(@shelves, old @shelves)
 
+  (frame, inset) = @plan_drawing(picture, pixels)
+  proof ends_above(frame, @usable_height, @reserved_start)
+  paint(edit @buffer, frame, inset, pixels)
+  proof frame_shows_the_picture(@options, @buffer, picture, pixels, frame, inset)
+}
+
+// Copies a picture's pixels in as `draw` does, but gives each pixel of its border the bytes of the
+// picture's nearest pixel, so that tiles show no seams when they're scaled.
+pub simd fn Atlas.draw_tile(edit self, picture: Picture, pixels: [u8])
+    fails UnknownPicture | WrongSize {
+  // With no border, or no edge to repeat, the two ways are the same.
+  if @options.padding == 0 or picture.width == 0 or picture.height == 0 {
+    return @draw(picture, pixels)
+  }
+
+  (frame, inset) = @plan_drawing(picture, pixels)
+  paint_tile(edit @buffer, frame, inset, @options.bytes_per_pixel, pixels)
+}
+
+// Refuses a drawing, or else says which bytes it's to be written to.
+inline fn Atlas.plan_drawing(self, picture: Picture, pixels: [u8]) -> (Frame, Inset)
+    fails UnknownPicture | WrongSize {
   if not @has(picture) { fail UnknownPicture {} }
   pixel_size = @options.bytes_per_pixel
   line_size = picture.width * pixel_size
@@ -309,10 +331,7 @@ pub simd fn Atlas.draw(edit self, picture: Picture, pixels: [u8]) fails UnknownP
     rows: cell.height,
   }
 
-  inset = Inset { top: padding, lines: picture.height, margin: padding * pixel_size, line_size }
-  proof ends_above(frame, @usable_height, @reserved_start)
-  paint(edit @buffer, frame, inset, pixels)
-  proof frame_shows_the_picture(@options, @buffer, picture, pixels, frame, inset)
+  (frame, Inset { top: padding, lines: picture.height, margin: padding * pixel_size, line_size })
 }
 
 // Places all of these sizes or none, and returns their pictures in the same order. The tallest go

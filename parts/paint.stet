@@ -2,6 +2,7 @@
 //
 // Rows are short and far apart, so nearly all of the time goes in waiting for memory. Each row is
 // therefore prefetched, and is then written with as few stores as possible.
+part paint_tile
 
 // A row has at most 65,535 pixels of 16 bytes.
 pub type RowBytes = Int where 0 <= it <= 65_535 * 16

@@ -1,0 +1,114 @@
+// Drawing a picture with its edges repeated into its border. tests/rules.tests compares that with
+// the plain version.
+import atlas { Atlas, Options, Picture, UnknownPicture, WrongSize }
+
+// With four bytes a pixel and a padding of 1, it has 244 usable rows.
+const small = Options { width: 256, height: 256, max_pictures: 50 }
+
+fn corner(picture: Picture) -> (Int, Int) { (picture.x, picture.y) }
+
+fn solid(picture: Picture, byte: u8) -> List<u8> {
+  List.filled(4 * picture.width * picture.height, byte)
+}
+
+// The bytes of `count` pixels that have this in each channel.
+fn run(count: Int, byte: u8) -> List<u8> { List.filled(4 * count, byte) }
+
+// Whether the first rows begin with these bytes, and the rest of the usable area is zeros.
+fn has_only(sheet: Atlas, rows: [List<u8>]) -> Bool {
+  var wanted = List.filled(sheet.usable_height * sheet.row_size(), u8(0))
+  for y, row in rows { wanted[y * sheet.row_size()..][..row.size].copy_from(row) }
+  sheet.pixels().starts_with(wanted)
+}
+
+test "each side repeats the edge beside it, and each corner the picture's corner" {
+  var sheet = Atlas(Options { ..small, bytes_per_pixel: 1 })
+  tile = sheet.place(3, 2)
+  expect corner(tile) == (1, 1)
+  sheet.draw_tile(tile, [1, 2, 3, 4, 5, 6])
+  expect has_only(sheet, [[1, 1, 2, 3, 3], [1, 1, 2, 3, 3], [4, 4, 5, 6, 6], [4, 4, 5, 6, 6]])
+}
+
+test "whole pixels are repeated, for the border's full width" {
+  var sheet = Atlas(Options { ..small, bytes_per_pixel: 3, padding: 2 })
+  tile = sheet.place(2, 1)
+  expect corner(tile) == (2, 2)
+  sheet.draw_tile(tile, [1, 2, 3, 4, 5, 6])
+  row: List<u8> = [1, 2, 3, 1, 2, 3, 1, 2, 3, 4, 5, 6, 4, 5, 6, 4, 5, 6]
+  expect has_only(sheet, List.filled(5, row))
+}
+
+// An 18 x 18 square of zeros with 7s inside, and then one with these bytes.
+fn neighbors(inside: u8, border: u8) -> List<List<u8>> {
+  List.filled_by(18, y => if y == 0 or y == 17 {
+    run(18, 0) + run(18, border)
+  } else {
+    run(1, 0) + run(16, 7) + run(1, 0) + run(1, border) + run(16, inside) + run(1, border)
+  })
+}
+
+test "the latest draw decides a border, and the neighbor never changes" {
+  var sheet = Atlas(small)
+  (first, second) = (sheet.place(16, 16), sheet.place(16, 16))
+  expect corner(first) == (1, 1) and corner(second) == (19, 1)
+  sheet.draw(first, solid(first, 7))
+
+  sheet.draw_tile(second, solid(second, 9))
+  expect has_only(sheet, neighbors(9, 9))
+  sheet.draw(second, solid(second, 9))
+  expect has_only(sheet, neighbors(9, 0))
+  sheet.draw_tile(second, solid(second, 4))
+  expect has_only(sheet, neighbors(4, 4))
+}
+
+test "a tile can fill the usable area without harming the records" {
+  var sheet = Atlas(small)
+  tile = sheet.place(254, 242)
+  sheet.draw_tile(tile, solid(tile, 255))
+  expect sheet.usable_height == 244 and has_only(sheet, List.filled(244, run(256, 255)))
+  expect sheet.has(tile)
+  sheet.free(tile)
+  expect corner(sheet.place(254, 242)) == (1, 1) and not sheet.has(tile)
+}
+
+test "a blank tile has no edge to repeat, so its border gets zeros" {
+  var sheet = Atlas(small)
+  before = sheet.place(16, 16)
+  sheet.draw_tile(before, solid(before, 255))
+  sheet.free(before)
+
+  (width, height, rows) = each(
+    (0, 16, List.filled(18, run(2, 0) + run(16, 255))),
+    (16, 0, List.filled(2, run(18, 0)) + List.filled(16, run(18, 255))),
+  )
+  blank = sheet.place(width, height)
+  expect corner(blank) == (1, 1)
+  sheet.draw_tile(blank, [])
+  expect has_only(sheet, rows)
+}
+
+test "with no padding, the two ways give the same pixels" {
+  var sheet = Atlas(Options { ..small, bytes_per_pixel: 1, padding: 0 })
+  tile = sheet.place(2, 2)
+  expect corner(tile) == (0, 0)
+  var ordinary = copy sheet
+  sheet.draw_tile(tile, [1, 2, 3, 4])
+  ordinary.draw(tile, [1, 2, 3, 4])
+  expect has_only(sheet, [[1, 2], [3, 4]]) and sheet.pixels() == ordinary.pixels()
+}
+
+test "a tile is refused as an ordinary drawing is, and that changes nothing" {
+  options = Options { ..small, padding: each(1, 0) }
+  var sheet = Atlas(options), other = Atlas(Options { ..options, id: 1 })
+  (tile, foreign) = (sheet.place(16, 16), other.place(16, 16))
+  placed = copy sheet.pixels()
+  expect sheet.draw_tile(tile, [u8(9); 5]) fails WrongSize { expected: 1024, given: 5 }
+  expect sheet.draw_tile(foreign, solid(foreign, 9)) fails UnknownPicture {}
+  expect sheet.pixels() == placed
+
+  sheet.free(tile)
+  freed = copy sheet.pixels()
+  expect sheet.draw_tile(tile, [u8(9); 5]) fails UnknownPicture {}
+  expect sheet.draw_tile(foreign, solid(foreign, 9)) fails UnknownPicture {}
+  expect sheet.pixels() == freed
+}
