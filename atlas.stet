@@ -287,12 +287,13 @@ pub simd fn Atlas.draw(edit self, picture: Picture, pixels: [u8]) fails UnknownP
     @buffer[at] == byte or covers(@options, picture, bottom, at)
   }
 
-  claim if succeeds { shows(@options, @buffer, picture, pixels) }
+  claim if succeeds { shows(@options, @buffer, picture, pixels, 0) }
 
   // Drawing never touches the reserved rows, so it changes no picture's place.
   claim @reserved() == (old self).reserved() and identical(@shelves, old @shelves)
 
-  (frame, inset) = @plan_drawing(picture, pixels)
+  @check_drawing(picture, pixels)
+  (frame, inset) = @frame_of(picture)
   proof ends_above(frame, @usable_height, @reserved_start)
   paint(edit @buffer, frame, inset, pixels)
   proof frame_shows_the_picture(@options, @buffer, picture, pixels, frame, inset)
@@ -307,22 +308,34 @@ pub simd fn Atlas.draw_tile(edit self, picture: Picture, pixels: [u8])
     return @draw(picture, pixels)
   }
 
-  (frame, inset) = @plan_drawing(picture, pixels)
+  @check_drawing(picture, pixels)
+  (frame, inset) = @frame_of(picture)
   paint_tile(edit @buffer, frame, inset, @options.bytes_per_pixel, pixels)
+  @shelves.mark(edit @buffer[@reserved_start..], picture.ticket())
 }
 
-// Refuses a drawing, or else says which bytes it's to be written to.
-inline fn Atlas.plan_drawing(self, picture: Picture, pixels: [u8]) -> (Frame, Inset)
+// How many pixels of a picture's border a repack has to carry along. A picture is marked once it's
+// been drawn as a tile. `draw` can leave the mark, since the border that's carried is then zeros.
+fn Atlas.rim_of(self, picture: Picture) -> Padding {
+  if @shelves.is_marked(@buffer[@reserved_start..], picture.ticket()) {
+    @options.padding
+  } else {
+    0
+  }
+}
+
+inline fn Atlas.check_drawing(self, picture: Picture, pixels: [u8])
     fails UnknownPicture | WrongSize {
   if not @has(picture) { fail UnknownPicture {} }
-  pixel_size = @options.bytes_per_pixel
-  line_size = picture.width * pixel_size
-  expected = picture.height * line_size
+  expected = picture.height * (picture.width * @options.bytes_per_pixel)
   if pixels.size != expected { fail WrongSize { expected, given: pixels.size } }
+}
 
+// Where a picture's bytes go, if they include `rim` pixels of its border on each side.
+inline fn Atlas.frame_of(self, picture: Picture, rim: Padding = 0) -> (Frame, Inset) {
   proof pictures_stay_inside(self, picture)
   cell = @cell_of(picture)
-  padding = @options.padding
+  (zeros, pixel_size) = (@options.padding - rim, @options.bytes_per_pixel)
   frame = Frame {
     top: cell.y,
     left: cell.x * pixel_size,
@@ -331,7 +344,14 @@ inline fn Atlas.plan_drawing(self, picture: Picture, pixels: [u8]) -> (Frame, In
     rows: cell.height,
   }
 
-  (frame, Inset { top: padding, lines: picture.height, margin: padding * pixel_size, line_size })
+  inset = Inset {
+    top: zeros,
+    lines: picture.height + 2 * rim,
+    margin: zeros * pixel_size,
+    line_size: (picture.width + 2 * rim) * pixel_size,
+  }
+
+  (frame, inset)
 }
 
 // Places all of these sizes or none, and returns their pictures in the same order. The tallest go
@@ -369,7 +389,8 @@ pub fn Atlas.place_batch(edit self, sizes: [Dimensions]) -> List<Picture> fails 
 
 // Lays all of the atlas's pictures out afresh, as one batch, and moves their pixels with them.
 // Returns their replacements in the same order. The old pictures are gone, as if they'd been freed,
-// and the texture has to be uploaded again. The only PlaceError that it fails with is :no_room.
+// and the texture has to be uploaded again. A tile keeps its border, and the others get zeros. The
+// only PlaceError that it fails with is :no_room.
 pub fn Atlas.repack(edit self, pictures: [Picture]) -> List<Picture>
     fails UnknownPicture | NotEachPictureOnce | PlaceError {
   claim terminates
@@ -397,10 +418,11 @@ pub fn Atlas.repack(edit self, pictures: [Picture]) -> List<Picture>
     lists_every_picture(old self, pictures, other)
   }
 
-  // Each looks as it did, and has a border of zeros.
+  // Each looks as it did. Its border is zeros, unless it has been drawn as a tile.
   claim if succeeds {
     every at, picture in result {
-      looks_like(@options, @buffer, picture, (old self).usable_rows(), pictures[at])
+      rim = (old self).rim_of(pictures[at])
+      looks_like(@options, @buffer, picture, (old self).usable_rows(), pictures[at], rim)
     }
   }
 
@@ -416,19 +438,28 @@ pub fn Atlas.repack(edit self, pictures: [Picture]) -> List<Picture>
     pictures_stay_inside(self, picture)
   }
 
+  rims = pictures.map(picture => @rim_of(picture))
   replacements = @place_afresh(pictures)
 
   // A replacement may lie over any of the old pictures, so all are read before one is drawn.
-  contents = pictures.map(picture => @pixels_of(picture))
+  contents = List.filled_by(pictures.size, at => @pixels_of(pictures[at], rims[at]))
   prove every at, picture in pictures {
-    is_copy(@options, (old self).usable_rows(), picture, contents[at])
+    is_copy(@options, (old self).usable_rows(), picture, contents[at], rims[at])
   }
 
-  @draw_all(replacements, contents)
+  @draw_all(replacements, contents, rims)
   prove every at, picture in replacements {
-    looks_like(@options, @buffer, picture, (old self).usable_rows(), pictures[at])
+    looks_like(@options, @buffer, picture, (old self).usable_rows(), pictures[at], rims[at])
   } by {
-    showing_a_copy(@options, @buffer, picture, (old self).usable_rows(), pictures[at], contents[at])
+    showing_a_copy(
+      @options,
+      @buffer,
+      picture,
+      (old self).usable_rows(),
+      pictures[at],
+      contents[at],
+      rims[at],
+    )
   }
 
   replacements
@@ -477,49 +508,60 @@ fn Atlas.place_afresh(edit self, pictures: [Picture]) -> List<Picture> fails Pla
   }
 }
 
-// The bytes in a picture's rectangle, in the order that `draw` takes them.
-fn Atlas.pixels_of(self, picture: Picture) -> List<u8> {
-  proved require picture.x + picture.width <= @options.width,
-    picture.y + picture.height <= @usable_height
-  claim result.size == picture.height * (picture.width * @options.bytes_per_pixel)
-  claim is_copy(@options, @usable_rows(), picture, result)
+// The bytes in a picture's rectangle and `rim` pixels around it, row by row from the top.
+fn Atlas.pixels_of(self, picture: Picture, rim: Padding) -> List<u8> {
+  proved require rim <= picture.x <= @options.width - picture.width - rim,
+    rim <= picture.y <= @usable_height - picture.height - rim
+  claim result.size == byte_count(@options, picture, rim)
+  claim is_copy(@options, @usable_rows(), picture, result, rim)
 
   pixel_size = @options.bytes_per_pixel
-  line_size = picture.width * pixel_size
+  (top, left) = (picture.y - rim, (picture.x - rim) * pixel_size)
+  (lines, line_size) = (picture.height + 2 * rim, (picture.width + 2 * rim) * pixel_size)
   var pixels = List<u8>()
-  pixels.reserve(picture.height * line_size)
-  for y in 0..picture.height {
+  pixels.reserve(lines * line_size)
+  for y in 0..lines {
     invariant pixels.size == y * line_size
-    invariant has_lines(@options, @usable_rows(), picture, pixels, y)
+    invariant has_lines(@options, @usable_rows(), picture, pixels, rim, y)
 
-    pixels.extend(@buffer[(picture.y + y) * @row_size() + picture.x * pixel_size..][..line_size])
+    pixels.extend(@buffer[(top + y) * @row_size() + left..][..line_size])
   }
 
   pixels
 }
 
-// Draws each picture with the pixels at its position in `contents`.
-fn Atlas.draw_all(edit self, pictures: [Picture], contents: [List<u8>]) {
-  proved require are_distinct(pictures), contents.size == pictures.size
+// Draws each picture with the pixels and the rim at its position in the other lists.
+fn Atlas.draw_all(edit self, pictures: [Picture], contents: [List<u8>], rims: [Padding]) {
+  proved require are_distinct(pictures), contents.size == pictures.size, rims.size == pictures.size
   proved require every at, picture in pictures {
     @holds(picture)
-      and contents[at].size == picture.height * (picture.width * @options.bytes_per_pixel)
+      and (rims[at] == 0 or rims[at] == @options.padding)
+      and contents[at].size == byte_count(@options, picture, rims[at])
   }
 
   claim terminates
   claim never panics
   claim @has_places_of(old self)
-  claim every at, picture in pictures { shows(@options, @buffer, picture, contents[at]) }
+  claim every at, picture in pictures { shows(@options, @buffer, picture, contents[at], rims[at]) }
 
   for at, picture in pictures {
     // Those that have been drawn stay as they are.
-    invariant every k in 0..at { shows(@options, @buffer, pictures[k], contents[k]) }
+    invariant every k in 0..at { shows(@options, @buffer, pictures[k], contents[k], rims[k]) }
 
     spec before = self
-    @draw(picture, contents[at]) catch _ { panic("a picture that the atlas has was refused") }
-    prove every k in 0..at { shows(@options, @buffer, pictures[k], contents[k]) } by {
-      drawing_spares_others(before, @buffer, picture, pictures[k], contents[k])
+    @redraw(picture, contents[at], rims[at])
+    prove every k in 0..at { shows(@options, @buffer, pictures[k], contents[k], rims[k]) } by {
+      drawing_spares_others(before, @buffer, picture, pictures[k], contents[k], rims[k])
     }
+  }
+}
+
+// Puts back what `pixels_of` returned. A picture with a rim is marked for the next repack.
+simd fn Atlas.redraw(edit self, picture: Picture, pixels: [u8], rim: Padding) {
+  (frame, inset) = @frame_of(picture, rim)
+  paint(edit @buffer, frame, inset, pixels)
+  if rim > 0 {
+    @shelves.mark(edit @buffer[@reserved_start..], picture.ticket())
   }
 }
 
@@ -813,19 +855,21 @@ spec fn covers(options: Options, picture: Picture, end_row: Int, byte: Int) -> B
   any y in picture.y - options.padding..end_row { 0 <= byte - (y * row_size + left) < size }
 }
 
-// Whether the buffer has these pixels in a picture's rectangle, and zeros in its border.
-spec fn shows(options: Options, buffer: [u8], picture: Picture, pixels: [u8]) -> Bool {
+spec fn byte_count(options: Options, picture: Picture, rim: Int) -> Int {
+  (picture.height + 2 * rim) * ((picture.width + 2 * rim) * options.bytes_per_pixel)
+}
+
+// Whether the buffer has these pixels in a picture's rectangle and `rim` pixels around it, and
+// zeros in the rest of its border.
+spec fn shows(options: Options, buffer: [u8], picture: Picture, pixels: [u8], rim: Int) -> Bool {
   (padding, pixel_size) = (options.padding, options.bytes_per_pixel)
-  (margin, line_size) = (padding * pixel_size, picture.width * pixel_size)
+  (top, lines) = (padding - rim, picture.height + 2 * rim)
+  (margin, line_size) = (top * pixel_size, (picture.width + 2 * rim) * pixel_size)
   every y in 0..picture.height + 2 * padding {
     every x in 0..line_size + 2 * margin {
       row_start = (picture.y - padding + y) * (options.width * pixel_size)
-      is_inside = 0 <= y - padding < picture.height and 0 <= x - margin < line_size
-      wanted: u8 = if is_inside {
-        pixels.get((y - padding) * line_size + x - margin) else 0
-      } else {
-        0
-      }
+      is_inside = 0 <= y - top < lines and 0 <= x - margin < line_size
+      wanted: u8 = if is_inside { pixels.get((y - top) * line_size + x - margin) else 0 } else { 0 }
 
       buffer.get(row_start + (picture.x - padding) * pixel_size + x) == wanted
     }
@@ -838,20 +882,23 @@ spec fn byte_of(options: Options, buffer: [u8], picture: Picture, y: Int, x: Int
   buffer.get((picture.y + y) * (options.width * pixel_size) + picture.x * pixel_size + x)
 }
 
-// Whether a picture's rectangle has the bytes that the original's had, and its border has zeros.
+// Whether a picture's rectangle and `rim` pixels around it have the bytes that the original's had,
+// and the rest of its border has zeros.
 spec fn looks_like(
   options: Options,
   buffer: [u8],
   picture: Picture,
   was: [u8],
   original: Picture,
+  rim: Int,
 ) -> Bool {
   (padding, pixel_size) = (options.padding, options.bytes_per_pixel)
   (margin, line_size) = (padding * pixel_size, picture.width * pixel_size)
   every y in 0..picture.height + 2 * padding {
     every x in 0..line_size + 2 * margin {
       found = byte_of(options, buffer, picture, y - padding, x - margin)
-      if 0 <= y - padding < picture.height and 0 <= x - margin < line_size {
+      if -rim <= y - padding < picture.height + rim
+          and -rim * pixel_size <= x - margin < line_size + rim * pixel_size {
         found is not none and found == byte_of(options, was, original, y - padding, x - margin)
       } else {
         found == 0
@@ -860,23 +907,24 @@ spec fn looks_like(
   }
 }
 
-spec fn is_copy(options: Options, buffer: [u8], picture: Picture, pixels: [u8]) -> Bool {
-  has_lines(options, buffer, picture, pixels, picture.height)
+spec fn is_copy(options: Options, buffer: [u8], picture: Picture, pixels: [u8], rim: Int) -> Bool {
+  has_lines(options, buffer, picture, pixels, rim, picture.height + 2 * rim)
 }
 
-// Whether `pixels` starts with this many of a picture's lines.
+// Whether `pixels` starts with this many lines of a picture and its rim.
 spec fn has_lines(
   options: Options,
   buffer: [u8],
   picture: Picture,
   pixels: [u8],
+  rim: Int,
   lines: Int,
 ) -> Bool {
-  line_size = picture.width * options.bytes_per_pixel
+  line_size = (picture.width + 2 * rim) * options.bytes_per_pixel
   every y in 0..lines {
     every x in 0..line_size {
       pixels.get(y * line_size + x) is some(byte)
-        and byte_of(options, buffer, picture, y, x) == byte
+        and byte_of(options, buffer, picture, y - rim, x - rim * options.bytes_per_pixel) == byte
     }
   }
 }
@@ -897,10 +945,11 @@ proof fn showing_a_copy(
   was: [u8],
   original: Picture,
   pixels: [u8],
+  rim: Padding,
 ) {
   require picture.width == original.width, picture.height == original.height
-  require is_copy(options, was, original, pixels), shows(options, buffer, picture, pixels)
-  claim looks_like(options, buffer, picture, was, original)
+  require is_copy(options, was, original, pixels, rim), shows(options, buffer, picture, pixels, rim)
+  claim looks_like(options, buffer, picture, was, original, rim)
 }
 
 // Drawing one picture leaves another as it was.
@@ -910,6 +959,7 @@ proof fn drawing_spares_others(
   drawn: Picture,
   other: Picture,
   pixels: [u8],
+  rim: Padding,
 ) {
   options = atlas.options
   bottom = drawn.y - options.padding + atlas.bordered(drawn.height)
@@ -917,9 +967,9 @@ proof fn drawing_spares_others(
   require atlas.holds(drawn), atlas.holds(other), not drawn.is_same_as(other)
   require buffer.size == atlas.buffer.size,
     every at, byte in atlas.buffer { buffer[at] == byte or covers(options, drawn, bottom, at) }
-  require shows(options, atlas.buffer, other, pixels)
+  require shows(options, atlas.buffer, other, pixels, rim)
 
-  claim shows(options, buffer, other, pixels)
+  claim shows(options, buffer, other, pixels, rim)
 
   pictures_stay_inside(atlas, drawn)
   pictures_stay_inside(atlas, other)
@@ -945,5 +995,5 @@ proof fn frame_shows_the_picture(
     inset.margin == padding * pixel_size,
     inset.line_size == picture.width * pixel_size
 
-  claim shows(options, buffer, picture, pixels)
+  claim shows(options, buffer, picture, pixels, 0)
 }

@@ -24,6 +24,9 @@ import ./records { Record, Reserved, link, measure, no_record, set_link, set_mea
 // bottom of the usable area.
 const top_edge: Record = 1
 
+// A record has no spare byte, so a cell's mark is this bit of its serial number.
+const mark_bit: u64 = 1 << 63
+
 // A picture's rectangle together with its border.
 pub data Cell { x: Int, y: Int, width: Int, height: Int }
 
@@ -174,7 +177,8 @@ pub inline fn Shelves.place(
     record,
     @last_serial + 1,
   )
-  @last_serial = @last_serial.checked_add(1) else panic("the atlas has placed 2^64 pictures")
+  if @last_serial >= mark_bit - 1 { panic("the atlas has placed 2^63 pictures") }
+  @last_serial += 1
   records.set_serial(edit memory, record, @last_serial)
   x = measure(memory, record, :start)
   y = measure(memory, record, :shelf_top)
@@ -195,7 +199,9 @@ pub inline fn Shelves.find(self, memory: [u8], ticket: Ticket) -> Cell? {
   }
 
   record = ticket.record
-  if record >= @first_fresh or records.serial(memory, record) != ticket.serial { return none }
+  if record >= @first_fresh or records.serial(memory, record) % mark_bit != ticket.serial {
+    return none
+  }
 
   x = Int(measure(memory, record, :start))
   Cell {
@@ -204,6 +210,15 @@ pub inline fn Shelves.find(self, memory: [u8], ticket: Ticket) -> Cell? {
     width: Int(measure(memory, record, :end)) - x,
     height: measure(memory, record, :shelf_height),
   }
+}
+
+// Marks a cell until it's freed. What a mark means is up to the caller.
+pub inline fn Shelves.mark(self, edit memory: [u8], ticket: Ticket) {
+  records.set_serial(edit memory, ticket.record, ticket.serial + mark_bit)
+}
+
+pub inline fn Shelves.is_marked(self, memory: [u8], ticket: Ticket) -> Bool {
+  records.serial(memory, ticket.record) >= mark_bit
 }
 
 // Frees a cell, and its shelf too if that leaves it empty.

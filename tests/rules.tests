@@ -64,30 +64,32 @@ fn Trial.place(edit self, width: Size, height: Size) {
   expect @real.picture_count == @live.size
 }
 
-fn Trial.draw(edit self, picture: Picture) {
+fn Trial.draw(edit self, picture: Picture, as_tile: Bool = false) {
   pixel_size = @real.options.bytes_per_pixel
   var rng = random.new(@live.size + @freed.size)
   pixels = rng.bytes(picture.width * picture.height * pixel_size)
-  @real.draw(picture, pixels)
+  if as_tile { @real.draw_tile(picture, pixels) } else { @real.draw(picture, pixels) }
 
   area = @area_of(picture)
-  var next = 0
   for y in area.y..area.y + area.height {
     for x in area.x..area.x + area.width {
       is_inside = 0 <= x - picture.x < picture.width and 0 <= y - picture.y < picture.height
-      for channel in 0..pixel_size {
-        @canvas[(y * @plain.width + x) * pixel_size + channel] = if is_inside {
-          pixels[next]
-        } else {
-          0
-        }
-
-        next += Int(is_inside)
+      edit pixel = @canvas[(y * @plain.width + x) * pixel_size..][..pixel_size]
+      if is_inside or (as_tile and not pixels.is_empty()) {
+        nearest_x = (x - picture.x).clamp(0, picture.width - 1)
+        nearest_y = (y - picture.y).clamp(0, picture.height - 1)
+        pixel.copy_from(pixels.chunk(nearest_y * picture.width + nearest_x, pixel_size))
+      } else {
+        pixel.fill(0)
       }
     }
   }
 
   expect @real.pixels().starts_with(@canvas)
+}
+
+fn Trial.draw_again(edit self, pick: Size, as_tile: Bool) {
+  if not @live.is_empty() { @draw(@live[pick % @live.size], as_tile) }
 }
 
 fn Trial.free(edit self, pick: Size) {
@@ -156,7 +158,7 @@ fn Trial.repack(edit self, seed: Int) {
     == sizes
   expect replacements.all(picture => picture.atlas_id == @real.options.id)
   for at, picture in replacements {
-    // A picture that was drawn already has a border of zeros.
+    // Every picture has been drawn, so its border has to come along too.
     expect @bytes_in(@real.pixels(), picture) == @bytes_in(@canvas, @live[at])
   }
 
@@ -193,6 +195,7 @@ type SmallPadding = Int where 0 <= it <= 3
 
 type Step =
   | place(Length, Length)
+  | draw_again(u8, Bool)
   | free(u8)
   | free_again(u8)
   | place_batch(List<(Length, Length)>)
@@ -209,6 +212,7 @@ test "any steps keep the rules" (
   for step in steps {
     match step {
       :place(width, height) => trial.place(width, height)
+      :draw_again(pick, as_tile) => trial.draw_again(pick, as_tile)
       :free(pick) => trial.free(pick)
       :free_again(pick) => trial.free_again(pick)
       :repack(seed) => trial.repack(seed)
@@ -285,6 +289,7 @@ test "a ragged atlas that's repacked keeps the rules" {
   for round in 0..40 {
     for _ in 0..rng.below(10) { trial.free(rng.below(1000)) }
     for _ in 0..rng.below(25) { trial.place(rng.below(45), rng.below(20)) }
+    for pick in 0..round % 12 { trial.draw_again(round * pick, as_tile: pick % 3 != 0) }
     trial.repack(round)
   }
 

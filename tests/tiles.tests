@@ -1,6 +1,6 @@
 // Drawing a picture with its edges repeated into its border. tests/rules.tests compares that with
 // the plain version.
-import atlas { Atlas, Options, Picture, UnknownPicture, WrongSize }
+import atlas { Atlas, Dimensions, Options, Picture, UnknownPicture, WrongSize }
 
 // With four bytes a pixel and a padding of 1, it has 244 usable rows.
 const small = Options { width: 256, height: 256, max_pictures: 50 }
@@ -111,4 +111,62 @@ test "a tile is refused as an ordinary drawing is, and that changes nothing" {
   expect sheet.draw_tile(tile, [u8(9); 5]) fails UnknownPicture {}
   expect sheet.draw_tile(foreign, solid(foreign, 9)) fails UnknownPicture {}
   expect sheet.pixels() == freed
+}
+
+// The bytes of a picture and its border.
+fn looks(sheet: Atlas, picture: Picture) -> List<u8> {
+  (padding, pixel_size) = (sheet.options.padding, sheet.options.bytes_per_pixel)
+  var bytes = List<u8>()
+  for y in picture.y - padding..picture.y + picture.height + padding {
+    start = y * sheet.row_size() + (picture.x - padding) * pixel_size
+    bytes.extend(sheet.pixels()[start..][..(picture.width + 2 * padding) * pixel_size])
+  }
+
+  bytes
+}
+
+test "the latest draw still decides each border after any number of repacks" {
+  (padding, bytes_per_pixel) = each((1, 4), (3, 3))
+  var sheet = Atlas(Options { ..small, padding, bytes_per_pixel })
+  var pictures = List.filled_by(4, n => sheet.place(9, 5 + n))
+  art = pictures.map(picture => {
+    List.filled_by(9 * picture.height * bytes_per_pixel, at => u8(1 + at % 251))
+  })
+
+  for at in [0, 1] { sheet.draw(pictures[at], art[at]) }
+  for at in [1, 2, 3] { sheet.draw_tile(pictures[at], art[at]) }
+  sheet.draw(pictures[3], art[3])
+  before = pictures.map(picture => looks(sheet, picture))
+  expect before.map(bytes => bytes[0]) == [0, 1, 1, 0]
+
+  for _ in 0..3 {
+    pictures = sheet.repack(pictures)
+    expect pictures.map(picture => looks(sheet, picture)) == before
+  }
+}
+
+test "a picture that was never drawn isn't repacked as the tile that was in its place" {
+  var sheet = Atlas(small)
+  tile = sheet.place(16, 16)
+  sheet.draw_tile(tile, solid(tile, 7))
+  sheet.free(tile)
+  undrawn = sheet.place(16, 16)
+  expect looks(sheet, undrawn) == run(18 * 18, 7)
+
+  _ = sheet.repack([undrawn])
+  expect has_only(sheet, neighbors(0, 0))
+}
+
+test "a tile is still one after a batch or a repack is refused" {
+  var sheet = Atlas(small)
+  sizes = [(100, 120), (152, 100), (100, 119), (152, 99)]
+  pictures = sizes.map(((width, height)) => sheet.place(width, height))
+  tile = pictures[3]
+  sheet.draw_tile(tile, solid(tile, 5))
+  expect sheet.repack(pictures) fails :no_room
+  expect sheet.place_batch([Dimensions { width: 50, height: 50 }]) fails :no_room
+
+  for picture in pictures[..3] { sheet.free(picture) }
+  moved = sheet.repack([tile])
+  expect corner(moved[0]) == (1, 1) and looks(sheet, moved[0]) == run(154 * 101, 5)
 }
