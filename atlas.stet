@@ -201,6 +201,8 @@ pub simd fn Atlas.place(edit self, width: Size, height: Size) -> Picture fails P
 
   // The picture is a new one, and the others are unaffected.
   claim if succeeds { @holds(result) and @picture_count == old @picture_count + 1 }
+  claim if succeeds { @rim(result) == 0 }
+  claim @keeps_rims_of(old self)
   claim every other: Picture {
     if (old self).holds(other) { @holds(other) and (fails or not other.is_same_as(result)) }
   }
@@ -267,6 +269,8 @@ pub simd fn Atlas.free(edit self, picture: Picture) fails UnknownPicture {
     if (old self).is_gone(other) { @is_gone(other) }
   }
 
+  claim @keeps_rims_of(old self)
+
   if not @has(picture) { fail UnknownPicture {} }
   @shelves.free(edit @buffer[@reserved_start..], picture.ticket())
   @picture_count -= 1
@@ -296,7 +300,7 @@ pub simd fn Atlas.draw(edit self, picture: Picture, pixels: [u8]) fails UnknownP
   (frame, inset) = @frame_of(picture)
   proof ends_above(frame, @usable_height, @reserved_start)
   paint(edit @buffer, frame, inset, pixels)
-  proof frame_shows_the_picture(@options, @buffer, picture, pixels, frame, inset)
+  proof frame_shows_the_picture(@options, @buffer, picture, pixels, 0, frame, inset)
 }
 
 // Copies a picture's pixels in as `draw` does, but gives each pixel of its border the bytes of the
@@ -310,13 +314,28 @@ pub simd fn Atlas.draw_tile(edit self, picture: Picture, pixels: [u8])
 
   @check_drawing(picture, pixels)
   (frame, inset) = @frame_of(picture)
+  proof ends_above(frame, @usable_height, @reserved_start)
+  proof shelves.has_a_record(@shelves, @reserved())
   paint_tile(edit @buffer, frame, inset, @options.bytes_per_pixel, pixels)
+  prove @reserved() == (old self).reserved()
+  @mark(picture)
+}
+
+// Tells a repack to carry this picture's border along.
+inline fn Atlas.mark(edit self, picture: Picture) {
+  proved require @holds(picture)
+  claim @has_canvas_of(old self), @has_pictures_of(old self)
+  claim @rim(picture) == @options.padding, @keeps_other_rims(old self, picture)
+
   @shelves.mark(edit @buffer[@reserved_start..], picture.ticket())
 }
 
 // How many pixels of a picture's border a repack has to carry along. A picture is marked once it's
 // been drawn as a tile. `draw` can leave the mark, since the border that's carried is then zeros.
 fn Atlas.rim_of(self, picture: Picture) -> Padding {
+  proved require @holds(picture)
+  claim result == @rim(picture)
+
   if @shelves.is_marked(@buffer[@reserved_start..], picture.ticket()) {
     @options.padding
   } else {
@@ -333,6 +352,8 @@ inline fn Atlas.check_drawing(self, picture: Picture, pixels: [u8])
 
 // Where a picture's bytes go, if they include `rim` pixels of its border on each side.
 inline fn Atlas.frame_of(self, picture: Picture, rim: Padding = 0) -> (Frame, Inset) {
+  proved require @holds(picture), rim <= @options.padding
+
   proof pictures_stay_inside(self, picture)
   cell = @cell_of(picture)
   (zeros, pixel_size) = (@options.padding - rim, @options.bytes_per_pixel)
@@ -421,8 +442,9 @@ pub fn Atlas.repack(edit self, pictures: [Picture]) -> List<Picture>
   // Each looks as it did. Its border is zeros, unless it has been drawn as a tile.
   claim if succeeds {
     every at, picture in result {
-      rim = (old self).rim_of(pictures[at])
+      rim = (old self).rim(pictures[at])
       looks_like(@options, @buffer, picture, (old self).usable_rows(), pictures[at], rim)
+        and @rim(picture) == rim
     }
   }
 
@@ -433,7 +455,8 @@ pub fn Atlas.repack(edit self, pictures: [Picture]) -> List<Picture>
   if pictures.size != @picture_count or has_repeats(pictures) { fail NotEachPictureOnce {} }
 
   prove every picture in pictures {
-    picture.x + picture.width <= @options.width and picture.y + picture.height <= @usable_height
+    @options.padding <= picture.x <= @options.width - picture.width - @options.padding
+      and @options.padding <= picture.y <= @usable_height - picture.height - @options.padding
   } by {
     pictures_stay_inside(self, picture)
   }
@@ -490,7 +513,9 @@ fn Atlas.place_afresh(edit self, pictures: [Picture]) -> List<Picture> fails Pla
   claim if fails { identical(self, old self) }
   claim @has_canvas_of(old self)
   claim if succeeds {
-    @has_replacements(result, pictures) and @has_dropped(old self)
+    @has_replacements(result, pictures)
+      and @has_dropped(old self)
+      and every picture in result { @rim(picture) == 0 }
   }
 
   prove every picture in pictures { not @is_too_large(picture.width, picture.height) } by {
@@ -535,34 +560,51 @@ fn Atlas.draw_all(edit self, pictures: [Picture], contents: [List<u8>], rims: [P
   proved require are_distinct(pictures), contents.size == pictures.size, rims.size == pictures.size
   proved require every at, picture in pictures {
     @holds(picture)
+      and @rim(picture) == 0
       and (rims[at] == 0 or rims[at] == @options.padding)
       and contents[at].size == byte_count(@options, picture, rims[at])
   }
 
   claim terminates
   claim never panics
-  claim @has_places_of(old self)
+  claim @has_pictures_of(old self)
+  claim every at, picture in pictures { @rim(picture) == rims[at] }
   claim every at, picture in pictures { shows(@options, @buffer, picture, contents[at], rims[at]) }
 
   for at, picture in pictures {
+    invariant @has_pictures_of(old self)
+    invariant every k in 0..pictures.size {
+      @rim(pictures[k]) == if k < at { rims[k] } else { 0 }
+    }
+
     // Those that have been drawn stay as they are.
     invariant every k in 0..at { shows(@options, @buffer, pictures[k], contents[k], rims[k]) }
 
     spec before = self
     @redraw(picture, contents[at], rims[at])
     prove every k in 0..at { shows(@options, @buffer, pictures[k], contents[k], rims[k]) } by {
-      drawing_spares_others(before, @buffer, picture, pictures[k], contents[k], rims[k])
+      drawing_spares_others(before, self, picture, pictures[k], contents[k], rims[k])
     }
   }
 }
 
 // Puts back what `pixels_of` returned. A picture with a rim is marked for the next repack.
 simd fn Atlas.redraw(edit self, picture: Picture, pixels: [u8], rim: Padding) {
+  proved require @holds(picture), @rim(picture) == 0, rim == 0 or rim == @options.padding
+  proved require pixels.size == byte_count(@options, picture, rim)
+  claim terminates
+  claim never panics
+  claim shows(@options, @buffer, picture, pixels, rim), @rim(picture) == rim
+  claim @has_pictures_of(old self), @keeps_other_rims(old self, picture)
+  claim @keeps_pixels_around(old self, picture)
+
+  if rim > 0 { @mark(picture) }
+  spec marked = self
   (frame, inset) = @frame_of(picture, rim)
+  proof ends_above(frame, @usable_height, @reserved_start)
   paint(edit @buffer, frame, inset, pixels)
-  if rim > 0 {
-    @shelves.mark(edit @buffer[@reserved_start..], picture.ticket())
-  }
+  prove @reserved() == marked.reserved()
+  proof frame_shows_the_picture(@options, @buffer, picture, pixels, rim, frame, inset)
 }
 
 // If one is refused, those that went before it stay placed.
@@ -584,6 +626,7 @@ fn Atlas.place_in_turn(edit self, sizes: [Dimensions]) -> List<Picture> fails Pl
     invariant every k in 0..turn {
       picture = pictures[order[k]]
       @holds(picture)
+        and @rim(picture) == 0
         and not (old self).holds(picture)
         and picture.width == sizes[order[k]].width
         and picture.height == sizes[order[k]].height
@@ -743,10 +786,40 @@ pub spec fn Picture.is_same_as(self, other: Picture) -> Bool {
   @atlas_id == other.atlas_id and @ticket() == other.ticket()
 }
 
-// The atlas has each of these pictures, they have these sizes, and no two are the same.
+// What `rim_of` returns.
+pub spec fn Atlas.rim(self, picture: Picture) -> Int {
+  if @shelves.has_mark(@reserved(), picture.ticket()) { @options.padding } else { 0 }
+}
+
+// Each picture that both have would be repacked in the same way.
+pub spec fn Atlas.keeps_rims_of(self, before: Atlas) -> Bool {
+  every other: Picture {
+    if before.holds(other) and @holds(other) { @rim(other) == before.rim(other) }
+  }
+}
+
+pub spec fn Atlas.keeps_other_rims(self, before: Atlas, changed: Picture) -> Bool {
+  every other: Picture {
+    if before.holds(other) and not other.is_same_as(changed) { @rim(other) == before.rim(other) }
+  }
+}
+
+// No byte of the usable area has changed outside this picture and its border.
+pub spec fn Atlas.keeps_pixels_around(self, before: Atlas, picture: Picture) -> Bool {
+  bottom = picture.y - @options.padding + @bordered(picture.height)
+  @buffer.size == before.buffer.size and every at in 0..before.reserved_start {
+    @buffer[at] == before.buffer[at] or covers(@options, picture, bottom, at)
+  }
+}
+
+// The atlas has each of these pictures, they have these sizes, none is a tile, and no two are the
+// same.
 pub spec fn Atlas.has_batch(self, pictures: [Picture], sizes: [Dimensions]) -> Bool {
   pictures.size == sizes.size and are_distinct(pictures) and every at, picture in pictures {
-    @holds(picture) and picture.width == sizes[at].width and picture.height == sizes[at].height
+    @holds(picture)
+      and @rim(picture) == 0
+      and picture.width == sizes[at].width
+      and picture.height == sizes[at].height
   }
 }
 
@@ -767,10 +840,10 @@ pub spec fn Atlas.adds_only(self, before: Atlas, added: [Picture]) -> Bool {
     }
 }
 
-// What `before` had is still in its place, and what was gone is still gone.
+// What `before` had is still in its place with the same rim, and what was gone is still gone.
 pub spec fn Atlas.keeps_pictures_of(self, before: Atlas) -> Bool {
   (every other: Picture {
-    if before.holds(other) { @holds(other) }
+    if before.holds(other) { @holds(other) and @rim(other) == before.rim(other) }
   })
     and every other: Picture {
       if before.is_gone(other) { @is_gone(other) }
@@ -801,13 +874,15 @@ pub spec fn Atlas.has_dropped(self, before: Atlas) -> Bool {
   }
 }
 
-// The two can differ only in the pixels of their usable rows.
-spec fn Atlas.has_places_of(self, other: Atlas) -> Bool {
+// The two have the same pictures in the same places, whatever their pixels and rims.
+pub spec fn Atlas.has_pictures_of(self, other: Atlas) -> Bool {
   @options == other.options
     and @usable_height == other.usable_height
     and @picture_count == other.picture_count
-    and @reserved() == other.reserved()
     and identical(@shelves, other.shelves)
+    and every picture: Picture {
+      @holds(picture) == other.holds(picture) and @is_gone(picture) == other.is_gone(picture)
+    }
 }
 
 // The two can differ only in what a Checkpoint saves.
@@ -955,25 +1030,64 @@ proof fn showing_a_copy(
 // Drawing one picture leaves another as it was.
 proof fn drawing_spares_others(
   atlas: Atlas,
-  buffer: [u8],
+  after: Atlas,
   drawn: Picture,
   other: Picture,
   pixels: [u8],
   rim: Padding,
 ) {
   options = atlas.options
-  bottom = drawn.y - options.padding + atlas.bordered(drawn.height)
 
   require atlas.holds(drawn), atlas.holds(other), not drawn.is_same_as(other)
-  require buffer.size == atlas.buffer.size,
-    every at, byte in atlas.buffer { buffer[at] == byte or covers(options, drawn, bottom, at) }
+  require after.options == options, after.keeps_pixels_around(atlas, drawn)
   require shows(options, atlas.buffer, other, pixels, rim)
 
-  claim shows(options, buffer, other, pixels, rim)
+  claim shows(options, after.buffer, other, pixels, rim)
 
   pictures_stay_inside(atlas, drawn)
   pictures_stay_inside(atlas, other)
   pictures_never_overlap(atlas, drawn, other)
+  prove every y in 0..other.height + 2 * options.padding {
+    every x in 0..(other.width + 2 * options.padding) * options.bytes_per_pixel {
+      at = (other.y - options.padding + y) * (options.width * options.bytes_per_pixel)
+        + (other.x - options.padding) * options.bytes_per_pixel
+        + x
+      after.buffer.get(at) == atlas.buffer.get(at)
+    }
+  } by {
+    drawing_spares_a_byte(
+      atlas,
+      after,
+      drawn,
+      other.y - options.padding + y,
+      (other.x - options.padding) * options.bytes_per_pixel + x,
+    )
+  }
+}
+
+// Byte `x` of row `y` is left alone if it's above, below or beside what's drawn.
+proof fn drawing_spares_a_byte(atlas: Atlas, after: Atlas, drawn: Picture, y: Int, x: Int) {
+  (padding, pixel_size) = (atlas.options.padding, atlas.options.bytes_per_pixel)
+  (top, left) = (drawn.y - padding, (drawn.x - padding) * pixel_size)
+  row_size = atlas.options.width * pixel_size
+
+  require after.options == atlas.options,
+    after.keeps_pixels_around(atlas, drawn),
+    atlas.holds(drawn)
+  require 0 <= y < atlas.usable_height, 0 <= x < row_size
+  require not (0 <= y - top < atlas.bordered(drawn.height)
+    and 0 <= x - left < atlas.bordered(drawn.width) * pixel_size)
+
+  claim after.buffer.get(y * row_size + x) == atlas.buffer.get(y * row_size + x)
+
+  pictures_stay_inside(atlas, drawn)
+  prove 0 <= y * row_size + x < atlas.reserved_start
+  prove left >= 0 and left + atlas.bordered(drawn.width) * pixel_size <= row_size
+  prove every row: Int {
+    row == y or not 0 <= y * row_size + x - row * row_size < row_size
+  }
+
+  prove not covers(atlas.options, drawn, top + atlas.bordered(drawn.height), y * row_size + x)
 }
 
 proof fn frame_shows_the_picture(
@@ -981,6 +1095,7 @@ proof fn frame_shows_the_picture(
   buffer: [u8],
   picture: Picture,
   pixels: [u8],
+  rim: Padding,
   frame: Frame,
   inset: Inset,
 ) {
@@ -990,10 +1105,10 @@ proof fn frame_shows_the_picture(
   require frame.top == picture.y - padding, frame.left == (picture.x - padding) * pixel_size
   require frame.rows >= picture.height + 2 * padding,
     frame.size >= inset.line_size + 2 * inset.margin
-  require inset.top == padding,
-    inset.lines == picture.height,
-    inset.margin == padding * pixel_size,
-    inset.line_size == picture.width * pixel_size
+  require inset.top == padding - rim,
+    inset.lines == picture.height + 2 * rim,
+    inset.margin == (padding - rim) * pixel_size,
+    inset.line_size == (picture.width + 2 * rim) * pixel_size
 
-  claim shows(options, buffer, picture, pixels, 0)
+  claim shows(options, buffer, picture, pixels, rim)
 }

@@ -161,6 +161,7 @@ pub inline fn Shelves.place(
   claim if result is some((cell, ticket)) {
     is_best_place(was, @request(width, height), cell.x, cell.y)
       and @holds(memory, ticket, cell.x, cell.y, width, height)
+      and not @has_mark(memory, ticket)
       and not (old self).has(old memory, ticket)
       and not (old self).is_gone(old memory, ticket)
       and @keeps_others(memory, old self, old memory, ticket)
@@ -169,6 +170,7 @@ pub inline fn Shelves.place(
 
   set = try @choose_shelves(edit memory, width, height)
   record = @add_cell(edit memory, set, width, proof_only(height), proof_only(was))
+  if @last_serial >= mark_bit - 1 { panic("the atlas has placed 2^63 pictures") }
   proof renumbering(
     was,
     @floor(memory),
@@ -177,7 +179,6 @@ pub inline fn Shelves.place(
     record,
     @last_serial + 1,
   )
-  if @last_serial >= mark_bit - 1 { panic("the atlas has placed 2^63 pictures") }
   @last_serial += 1
   records.set_serial(edit memory, record, @last_serial)
   x = measure(memory, record, :start)
@@ -214,10 +215,30 @@ pub inline fn Shelves.find(self, memory: [u8], ticket: Ticket) -> Cell? {
 
 // Marks a cell until it's freed. What a mark means is up to the caller.
 pub inline fn Shelves.mark(self, edit memory: [u8], ticket: Ticket) {
+  spec area = @floor(old memory)
+  proved require @is_right(memory), @has(memory, ticket)
+  claim @is_right(memory), @floor(memory) == area
+  claim @has(memory, ticket),
+    @has_mark(memory, ticket),
+    @keeps_others(memory, self, old memory, ticket)
+
+  proof names_a_cell(self, memory, ticket)
+  proof renumbering(
+    area,
+    area,
+    @tables(memory).serial,
+    @last_serial,
+    ticket.record,
+    ticket.serial + mark_bit,
+  )
   records.set_serial(edit memory, ticket.record, ticket.serial + mark_bit)
 }
 
 pub inline fn Shelves.is_marked(self, memory: [u8], ticket: Ticket) -> Bool {
+  proved require @is_right(memory), @has(memory, ticket)
+  claim result == @has_mark(memory, ticket)
+
+  proof names_a_cell(self, memory, ticket)
   records.serial(memory, ticket.record) >= mark_bit
 }
 

@@ -59,7 +59,7 @@ spec fn are_counted(area: Floor, sets: Sets) -> Bool {
 spec fn are_numbered(area: Floor, serials: Column, last: Int) -> Bool {
   opaque
   every r: u32 {
-    (serials.at(r) != 0) == area.is_cell(r) and serials.at(r) <= last
+    (serials.at(r) % mark_bit != 0) == area.is_cell(r) and serials.at(r) % mark_bit <= last
   }
 }
 
@@ -83,7 +83,11 @@ spec fn Shelves.keeps_serials(self, memory: [u8], before: Shelves, was: [u8]) ->
 }
 
 pub spec fn Shelves.has(self, memory: [u8], ticket: Ticket) -> Bool {
-  @tables(memory).serial.at(ticket.record) == ticket.serial
+  @tables(memory).serial.at(ticket.record) % mark_bit == ticket.serial
+}
+
+pub spec fn Shelves.has_mark(self, memory: [u8], ticket: Ticket) -> Bool {
+  @tables(memory).serial.at(ticket.record) >= mark_bit
 }
 
 // A ticket's number has been given out, but it names no cell now.
@@ -109,7 +113,7 @@ pub spec fn Shelves.holds(
     and height <= area.shelf_height(r)
 }
 
-// Every ticket but one names what it did before.
+// Every ticket but one names what it did before, with the same mark.
 pub spec fn Shelves.keeps_others(
   self,
   memory: [u8],
@@ -126,7 +130,8 @@ pub spec fn Shelves.keeps_others(
           or (now.start(r) == then.start(r)
             and now.end(r) == then.end(r)
             and now.top(r) == then.top(r)
-            and now.shelf_height(r) == then.shelf_height(r))))
+            and now.shelf_height(r) == then.shelf_height(r)
+            and @has_mark(memory, other) == before.has_mark(was, other))))
   }
 }
 
@@ -530,13 +535,13 @@ proof fn names_a_cell(shelves: Shelves, memory: [u8], ticket: Ticket) {
   }
 }
 
-// A new cell gets the next number, and a freed one gets 0.
+// A new cell gets the next number, a marked one keeps its own, and a freed one gets 0.
 proof fn renumbering(was: Floor, now: Floor, serials: Column, last: Int, cell: u32, number: Int) {
   require are_numbered(was, serials, last),
     keeps_cells(now, was, cell),
-    now.is_cell(cell) == (number != 0)
-  claim are_numbered(now, serials.put(cell, number), max(last, number))
-  claim every r: u32 { (serials.at(r) != 0) == was.is_cell(r) }
+    now.is_cell(cell) == (number % mark_bit != 0)
+  claim are_numbered(now, serials.put(cell, number), max(last, number % mark_bit))
+  claim every r: u32 { (serials.at(r) % mark_bit != 0) == was.is_cell(r) }
 }
 
 // With no cells, the serial numbers can carry on from anywhere.
@@ -545,7 +550,7 @@ proof fn none_are_numbered(shelves: Shelves, memory: [u8], last: u64) {
 
   require shelves.is_right(memory), shelves.cell_count(memory) == 0
 
-  claim are_numbered(area, serials, last), every r: u32 { serials.at(r) == 0 }
+  claim are_numbered(area, serials, last), every r: u32 { serials.at(r) % mark_bit == 0 }
 
   prove every r: u32 { not area.is_cell(r) }
 }
@@ -603,4 +608,10 @@ pub proof fn everything_fits(shelves: Shelves, memory: [u8], width: Int, height:
   if shelves.cell_count(memory) == 0 and height <= shelves.height {
     rules.all_space_comes_back(shelves.floor(memory), width, height)
   }
+}
+
+// The reserved rows have at least the record that's never used.
+pub proof fn has_a_record(shelves: Shelves, memory: [u8]) {
+  require shelves.is_right(memory)
+  claim memory.size >= records.record_size
 }
