@@ -285,6 +285,12 @@ pub simd fn Atlas.draw(edit self, picture: Picture, pixels: [u8]) fails UnknownP
     == ((old self).holds(picture)
       and pixels.size == picture.height * (picture.width * @options.bytes_per_pixel))
   claim if picture.atlas_id != @options.id { fails UnknownPicture }
+  claim if not (old self).holds(picture) {
+    fails UnknownPicture
+  } else {
+    succeeds or fails WrongSize
+  }
+
   claim if fails { identical(self, old self) }
   claim every at, byte in old @buffer {
     bottom = picture.y - @options.padding + max(picture.height + 2 * @options.padding, 1)
@@ -307,7 +313,32 @@ pub simd fn Atlas.draw(edit self, picture: Picture, pixels: [u8]) fails UnknownP
 // picture's nearest pixel, so that tiles show no seams when they're scaled.
 pub simd fn Atlas.draw_tile(edit self, picture: Picture, pixels: [u8])
     fails UnknownPicture | WrongSize {
-  // With no border, or no edge to repeat, the two ways are the same.
+  claim terminates
+  claim never allocates
+  claim if not (old self).holds(picture) {
+    fails UnknownPicture
+  } else if pixels.size != picture.height * (picture.width * @options.bytes_per_pixel) {
+    fails WrongSize
+  } else {
+    succeeds
+  }
+
+  claim if fails { identical(self, old self) }
+
+  // With no border, or no edge to repeat, the two ways are the same. Otherwise each pixel has the
+  // bytes of the picture's nearest, and a repack will carry the whole border along.
+  claim if succeeds {
+    if @options.padding == 0 or picture.width == 0 or picture.height == 0 {
+      shows(@options, @buffer, picture, pixels, 0)
+    } else {
+      shows_tile(@options, @usable_rows(), picture, pixels) and @rim(picture) == @options.padding
+    }
+  }
+
+  // No other picture's pixels, place or border changes.
+  claim @keeps_pixels_around(old self, picture)
+  claim @has_pictures_of(old self), @keeps_other_rims(old self, picture)
+
   if @options.padding == 0 or picture.width == 0 or picture.height == 0 {
     return @draw(picture, pixels)
   }
@@ -318,7 +349,9 @@ pub simd fn Atlas.draw_tile(edit self, picture: Picture, pixels: [u8])
   proof shelves.has_a_record(@shelves, @reserved())
   paint_tile(edit @buffer, frame, inset, @options.bytes_per_pixel, pixels)
   prove @reserved() == (old self).reserved()
+  spec painted = @buffer
   @mark(picture)
+  proof frame_shows_the_tile(@options, painted, @usable_rows(), picture, pixels, frame, inset)
 }
 
 // Tells a repack to carry this picture's border along.
@@ -951,6 +984,32 @@ spec fn shows(options: Options, buffer: [u8], picture: Picture, pixels: [u8], ri
   }
 }
 
+// Whether each pixel of a picture and its border has the bytes of the nearest of `pixels`.
+spec fn shows_tile(options: Options, buffer: [u8], picture: Picture, pixels: [u8]) -> Bool {
+  every y in -options.padding..picture.height + options.padding {
+    every x in -options.padding..picture.width + options.padding {
+      every channel in 0..options.bytes_per_pixel {
+        has_nearest(options, buffer, picture, pixels, y, x, channel)
+      }
+    }
+  }
+}
+
+spec fn has_nearest(
+  options: Options,
+  buffer: [u8],
+  picture: Picture,
+  pixels: [u8],
+  y: Int,
+  x: Int,
+  channel: Int,
+) -> Bool {
+  pixel_size = options.bytes_per_pixel
+  nearest = max(0, min(y, picture.height - 1)) * picture.width + max(0, min(x, picture.width - 1))
+  pixels.get(nearest * pixel_size + channel) is some(byte)
+    and byte_of(options, buffer, picture, y, x * pixel_size + channel) == byte
+}
+
 // Byte `x` of a picture's line `y`. Its border is at the numbers just outside its rectangle.
 spec fn byte_of(options: Options, buffer: [u8], picture: Picture, y: Int, x: Int) -> u8? {
   pixel_size = options.bytes_per_pixel
@@ -1111,4 +1170,84 @@ proof fn frame_shows_the_picture(
     inset.line_size == (picture.width + 2 * rim) * pixel_size
 
   claim shows(options, buffer, picture, pixels, rim)
+}
+
+// The frame is the picture and its border, and its rows are the first of `buffer`'s.
+spec fn is_tile_frame(
+  options: Options,
+  buffer: [u8],
+  picture: Picture,
+  frame: Frame,
+  inset: Inset,
+) -> Bool {
+  (padding, pixel_size) = (options.padding, options.bytes_per_pixel)
+  frame.stride == options.width * pixel_size
+    and frame.top == picture.y - padding
+    and frame.left == (picture.x - padding) * pixel_size
+    and inset.top == padding
+    and inset.lines == picture.height
+    and inset.margin == padding * pixel_size
+    and inset.line_size == picture.width * pixel_size
+    and frame.suits_tile(inset, pixel_size)
+    and frame.is_within(buffer.size)
+}
+
+proof fn frame_shows_the_tile(
+  options: Options,
+  buffer: [u8],
+  usable: [u8],
+  picture: Picture,
+  pixels: [u8],
+  frame: Frame,
+  inset: Inset,
+) {
+  require is_tile_frame(options, usable, picture, frame, inset),
+    pixels.size == inset.lines * inset.line_size
+  require usable.size <= buffer.size, usable == buffer[..usable.size]
+  require frame.shows_tile(buffer, inset, options.bytes_per_pixel, pixels, 0, frame.rows)
+  claim shows_tile(options, usable, picture, pixels)
+
+  prove frame.shows_tile(usable, inset, options.bytes_per_pixel, pixels, 0, frame.rows)
+  prove every y in -options.padding..picture.height + options.padding {
+    every x in -options.padding..picture.width + options.padding {
+      every channel in 0..options.bytes_per_pixel {
+        has_nearest(options, usable, picture, pixels, y, x, channel)
+      }
+    }
+  } by {
+    frame_has_nearest(options, usable, picture, pixels, frame, inset, y, x, channel)
+  }
+}
+
+proof fn frame_has_nearest(
+  options: Options,
+  buffer: [u8],
+  picture: Picture,
+  pixels: [u8],
+  frame: Frame,
+  inset: Inset,
+  y: Int,
+  x: Int,
+  channel: Int,
+) {
+  (padding, pixel_size) = (options.padding, options.bytes_per_pixel)
+  (row, at) = (y + padding, (x + padding) * pixel_size + channel)
+  (line, column) = (max(0, min(y, picture.height - 1)), max(0, min(x, picture.width - 1)))
+
+  require is_tile_frame(options, buffer, picture, frame, inset),
+    pixels.size == inset.lines * inset.line_size
+  require frame.shows_tile(buffer, inset, pixel_size, pixels, 0, frame.rows)
+  require -padding <= y < picture.height + padding,
+    -padding <= x < picture.width + padding,
+    0 <= channel < pixel_size
+
+  claim has_nearest(options, buffer, picture, pixels, y, x, channel)
+
+  prove 0 <= at < frame.size
+  prove frame.byte_at(buffer, row, at) == inset.tile_byte_at(pixels, pixel_size, row, at)
+  prove 0 <= line * inset.line_size + column * pixel_size + channel < pixels.size
+  prove inset.tile_byte_at(pixels, pixel_size, row, at)
+      == pixels[line * inset.line_size + column * pixel_size + channel] by {
+    cases pixel_size
+  }
 }
