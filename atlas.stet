@@ -346,6 +346,8 @@ pub simd fn Atlas.draw_tile(edit self, picture: Picture, pixels: [u8])
   @check_drawing(picture, pixels)
   (frame, inset) = @frame_of(picture)
   proof ends_above(frame, @usable_height, @reserved_start)
+
+  // paint_tile reads a few bytes past the frame, which may be in the reserved rows.
   proof shelves.has_a_record(@shelves, @reserved())
   paint_tile(edit @buffer, frame, inset, @options.bytes_per_pixel, pixels)
   prove @reserved() == (old self).reserved()
@@ -1103,7 +1105,6 @@ proof fn drawing_spares_others(
 
   claim shows(options, after.buffer, other, pixels, rim)
 
-  pictures_stay_inside(atlas, drawn)
   pictures_stay_inside(atlas, other)
   pictures_never_overlap(atlas, drawn, other)
   prove every y in 0..other.height + 2 * options.padding {
@@ -1145,8 +1146,6 @@ proof fn drawing_spares_a_byte(atlas: Atlas, after: Atlas, drawn: Picture, y: In
   prove every row: Int {
     row == y or not 0 <= y * row_size + x - row * row_size < row_size
   }
-
-  prove not covers(atlas.options, drawn, top + atlas.bordered(drawn.height), y * row_size + x)
 }
 
 proof fn frame_shows_the_picture(
@@ -1207,7 +1206,6 @@ proof fn frame_shows_the_tile(
   require frame.shows_tile(buffer, inset, options.bytes_per_pixel, pixels, 0, frame.rows)
   claim shows_tile(options, usable, picture, pixels)
 
-  prove frame.shows_tile(usable, inset, options.bytes_per_pixel, pixels, 0, frame.rows)
   prove every y in -options.padding..picture.height + options.padding {
     every x in -options.padding..picture.width + options.padding {
       every channel in 0..options.bytes_per_pixel {
@@ -1243,11 +1241,7 @@ proof fn frame_has_nearest(
 
   claim has_nearest(options, buffer, picture, pixels, y, x, channel)
 
-  prove 0 <= at < frame.size
   prove frame.byte_at(buffer, row, at) == inset.tile_byte_at(pixels, pixel_size, row, at)
-  prove 0 <= line * inset.line_size + column * pixel_size + channel < pixels.size
   prove inset.tile_byte_at(pixels, pixel_size, row, at)
-      == pixels[line * inset.line_size + column * pixel_size + channel] by {
-    cases pixel_size
-  }
+    == pixels[line * inset.line_size + column * pixel_size + channel]
 }

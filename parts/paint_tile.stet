@@ -147,7 +147,6 @@ inline fn repeat_row(
 
   from = begin_row(buffer, frame, source)
   for y in first..end {
-    invariant every at, byte in old buffer { buffer[at] == byte or frame.covers(frame.rows, at) }
     invariant frame.has_copies(buffer, old buffer, source, first, y)
 
     proof covers_row(frame, frame.top + y)
@@ -179,7 +178,6 @@ inline fn repeat_sides<step>(
   margin = inset.margin
   pattern = Pattern<step>.new(pixel_size, margin)
   for y in inset.top..inset.top + inset.lines {
-    invariant every at, byte in old buffer { buffer[at] == byte or frame.covers(frame.rows, at) }
     invariant frame.shows_inside(buffer, inset, pixels)
     invariant frame.shows_tile(buffer, inset, pixel_size, pixels, inset.top, y)
 
@@ -242,7 +240,7 @@ inline fn Pattern.new(pixel_size: PixelBytes, margin: RowBytes) -> Pattern<step>
 }
 
 inline fn order_from(start: RowBytes, pixel_size: PixelBytes) -> Vector {
-  claim is_order(result, pixel_size, start) by { cases pixel_size }
+  claim is_order(result, pixel_size, start)
 
   vector_at(channels[pixel_size - 1], start % pixel_size)
 }

@@ -238,7 +238,6 @@ pub inline fn Shelves.is_marked(self, memory: [u8], ticket: Ticket) -> Bool {
   proved require @is_right(memory), @has(memory, ticket)
   claim result == @has_mark(memory, ticket)
 
-  proof names_a_cell(self, memory, ticket)
   records.serial(memory, ticket.record) >= mark_bit
 }
 
