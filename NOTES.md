@@ -1,9 +1,9 @@
 # Notes
 
 ## Open questions
-1. Should a repack keep a tile's border? The ticket for repacking gives every replacement a border of
-   zeros, and the one for tiles doesn't mention repacking. Zeros would bring the seams back, which
-   rule 10 forbids, so a tile keeps its border. Every other picture still gets zeros.
+1. Should a repack keep a tile's border? The ticket for repacking gives every replacement a border
+   of zeros, and the one for tiles doesn't mention repacking. Zeros would bring the seams back,
+   which rule 10 forbids, so a tile keeps its border. Every other picture still gets zeros.
 
 ## Rules that must always hold
 1. No picture or border overlaps another, leaves the atlas or touches the reserved rows.
@@ -45,5 +45,5 @@
 - Placing and freeing leave old pixels where they are. Only drawing and a repack write a border.
 - A batch is sorted by the sizes that I give, without their borders. So with no border, a height of
   1 goes before a height of 0, though both take one row.
-- A repack carries over whatever is in a picture's rectangle, even if I never drew it. Such a picture
-  gets a border of zeros, even if it lies where a tile was.
+- A repack carries over whatever is in a picture's rectangle, even if I never drew it. Such a
+  picture gets a border of zeros, even if it lies where a tile was.

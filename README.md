@@ -26,6 +26,20 @@ fn main() {
 }
 ```
 
+There are two ways to draw, and you choose each time. When a picture is scaled, the graphics card
+blends its edge pixels with the border beside them.
+- Use `draw` for glyphs and sprites. It sets the border to zeros, so their edges fade to nothing.
+- Use `draw_tile` for pictures that have to meet without a seam, such as floor tiles. It repeats the
+  picture's edges into the border. **A tile needs a `padding` of at least 1,** which is the default.
+  With 0 there's no border, and the two ways give the same pixels.
+
+```stet
+grass = sheet.place(16, 16)
+sheet.draw_tile(grass, List.filled(16 * 16 * 4, u8(255)))  // Its border is 255s too.
+```
+
+The latest draw decides a picture's border, and a repack keeps it.
+
 To load a level, place its sprites as one batch. They go tallest first, which packs them far better,
 and either all are placed or none is. If there's no room, repack and try again:
 
@@ -42,7 +56,7 @@ fn load_level(edit sheet: Atlas, edit kept: List<Picture>, sizes: [Dimensions]) 
 ```
 
 A size is written `Dimensions { width: 32, height: 64 }`. Draw the new sprites as usual. The kept
-pictures take their pixels with them.
+pictures take their pixels with them, and tiles their borders too.
 
 **A repack is the only call that moves pictures, and you have to upload the texture again after
 one.** That's so even if the second batch is refused too, since `kept` has moved by then. A repack
@@ -58,7 +72,7 @@ var walls = Atlas(Options { width: 512, height: 512, max_pictures: 100, id: 2 })
 coin = items.place(16, 16)
 door = walls.place(16, 32)
 Console.print("{coin.atlas_id} and {door.atlas_id}")  // 1 and 2
-Console.print("{walls.has(coin)}")  // false, and `free` and `draw` would fail with UnknownPicture
+Console.print("{walls.has(coin)}")  // false, and freeing or drawing would fail with UnknownPicture
 ```
 
 Atlases with the same id can't be trusted to tell each other's pictures apart, so passing one to the
@@ -77,9 +91,10 @@ demo/main.stet prints a tiny atlas as pictures come and go. Build it with
 | `Atlas(options)` | Makes an empty atlas, or fails with `TooSmall` if the records would leave no room. |
 | `place(width, height)` | Returns a `Picture`, with `x`, `y`, `width`, `height` and `atlas_id`. It fails with `:too_large`, `:too_many_pictures` or `:no_room`. |
 | `draw(picture, pixels)` | Copies the pixels in, and sets the border to zeros. It fails with `UnknownPicture`, or else with `WrongSize`. |
+| `draw_tile(picture, pixels)` | Copies the pixels in, and gives each pixel of the border the bytes of the picture's nearest. With a width or a height of 0, the border gets zeros. It fails just as `draw` does. |
 | `free(picture)` | Gives the space back, or fails with `UnknownPicture`. |
 | `place_batch(sizes)` | Returns a `Picture` for each of a list of `Dimensions`, in the list's order. They're placed tallest first, then widest, then earliest. It fails with `:too_large` if any is, or else with `:too_many_pictures`, or else with `:no_room`. |
-| `repack(pictures)` | Takes every picture that the atlas has, each once, and returns their replacements in the same order. They're laid out as one batch in an empty atlas, with their old bytes and borders of zeros. The other usable pixels may be anything. It fails with `UnknownPicture`, or else with `NotEachPictureOnce`, or else with `:no_room`. |
+| `repack(pictures)` | Takes every picture that the atlas has, each once, and returns their replacements in the same order. They're laid out as one batch in an empty atlas, with their old bytes. A tile keeps its border, and the others get zeros. The other usable pixels may be anything. It fails with `UnknownPicture`, or else with `NotEachPictureOnce`, or else with `:no_room`. |
 | `has(picture)` | Says whether the picture is still placed in this atlas. |
 | `pixels()`, `row_size()` | The whole buffer, and the number of bytes in each row. |
 | `usable_height`, `picture_count`, `options` | Fields that you can read. |
@@ -123,6 +138,17 @@ place and free about 11 million pictures and ask about 50 million, in 1.8 s. Dra
 too makes that 7 to 8 s, most of which is spent waiting for memory. Checking the pictures' ids is
 about 2% of the time without drawing.
 
+A tile takes up to about twice as long as the ordinary draw. These times are from bench/tiles.stet,
+in a 4000 x 4000 atlas. The worst shape that was tried took 2.3 times as long: a strip of 1 x 200,
+with 9 bytes a pixel and a padding of 32.
+
+| Pictures | Bytes a pixel | Padding | `draw` | `draw_tile` |
+|-|-:|-:|-:|-:|
+| 45,000 of 16 x 16 | 4 | 1 | 90 ns | 110 ns |
+| 4 of 16 x 16, which stay in the cache | 4 | 1 | 55 ns | 95 ns |
+| 38,000 of 16 x 16 | 3 | 2 | 85 ns | 130 ns |
+| 6,600 of 32 x 32 | 4 | 8 | 650 ns | 650 ns |
+
 A batch and a repack use the heap, and are meant for a loading screen. Each copies the reserved rows
 so that it can undo itself, so even a small batch costs more with a larger `max_pictures`. A repack
 also copies the pictures' pixels, and so borrows up to about as much memory as the atlas takes. These
@@ -148,33 +174,40 @@ tuned code itself, down to the bytes of the reserved rows.
   after. Placing, freeing or drawing doesn't change that for any other of this atlas's pictures.
   It can also be true of a picture from another atlas with the same id, as above.
 - A picture has the id of the atlas that placed it, and no call changes an atlas's id. In an atlas
-  with another id, `has` is false, and `free` and `draw` fail with `UnknownPicture`, whatever the
+  with another id, `has` is false, and freeing or drawing fails with `UnknownPicture`, whatever the
   pixels' size. Pictures with different ids are never equal.
-- `free` is refused exactly when `has` is false, and `draw` exactly when `has` is false or the
-  pixels are the wrong size.
+- `free` is refused exactly when `has` is false. `draw` and `draw_tile` fail with `UnknownPicture`
+  exactly when `has` is false, and otherwise with `WrongSize` exactly when the pixels are the
+  wrong size.
 - `draw` puts the pixels in the picture's rectangle and zeros in its border, and changes no other
   byte. `place` and `free` change no pixel outside the reserved rows.
-- `place`, `free` and `draw` never use the heap, and change nothing when they're refused.
+- `draw_tile` puts the pixels in the picture's rectangle and the nearest one's bytes in each pixel
+  of its border, or zeros if the picture has no pixels. It changes no other byte of the usable area.
+- `place`, `free`, `draw` and `draw_tile` never use the heap, and change nothing when they're
+  refused.
 - A batch that succeeds adds one new picture of each size, in the list's order, and no others. No
   batch moves a picture or changes a pixel outside the reserved rows.
 - A batch is refused as too large exactly when a size is, and otherwise as too many exactly when it
   would pass `max_pictures`. Any other refusal is for lack of room, and an empty batch succeeds.
 - A repack that succeeds was given every picture that the atlas had, and leaves it with just their
-  replacements. Each has its old picture's size, id and bytes, and a border of zeros. The options,
-  `usable_height` and `picture_count` stay the same.
+  replacements. Each has its old picture's size, id and bytes. The options, `usable_height` and
+  `picture_count` stay the same.
+- Once a picture with pixels has been drawn as a tile, every repack gives it the border that it had,
+  byte for byte, whatever is placed, freed or drawn in between. A picture that has never been drawn
+  as a tile gets a border of zeros.
 - After a repack, `has` is false for good of every picture that the atlas had, or had freed.
 - A repack fails with `UnknownPicture` exactly when `has` is false of a picture in its list, and
   otherwise with `NotEachPictureOnce` exactly when the list repeats one or its length isn't
   `picture_count`. Any other refusal is for lack of room. An empty list repacks an empty atlas.
 - A refused batch or repack leaves the whole atlas as it was, its reserved rows included.
 - The tables fit in the reserved rows, and no write to one of them changes another.
-- No index, sum or conversion can fail, and `place`, `free`, `draw`, `place_batch` and `repack`
-  always end. `stet add` still mentions 1 guard and 3 loops, which the claims rule out.
+- No index, sum or conversion can fail, and `place`, `free`, `draw`, `draw_tile`, `place_batch` and
+  `repack` always end. `stet add` still mentions 1 guard and 3 loops, which the claims rule out.
 
 The proofs stop at a panic: they're about calls that return or fail. The package has five panics,
-for running out of records, sets, forks, a count of shelves, or 64-bit serial numbers, and a sixth
-in repacking that's proved never to happen. The proofs of batches and repacking assume that Stet's
-own library, such as its sort and its Set, does what it says.
+for running out of records, sets, forks, a count of shelves, or 63-bit serial numbers. The proofs of
+batches and repacking assume that Stet's own library, such as its sort and its Set, does what it
+says.
 
 If you change the code, these are the layers of the proof, from the bottom up:
 
@@ -198,11 +231,11 @@ If you change the code, these are the layers of the proof, from the bottom up:
   in a new atlas for a repack, is tested in tests/rules.tests, tests/batches.tests and
   tests/repacking.tests.
 - When `Atlas(options)` is refused, and how many rows it reserves.
-- That `pixels()` returns the buffer that was drawn in, and which of its two errors `draw` gives for
-  a picture with this atlas's id.
+- That `pixels()` returns the buffer that was drawn in, and the two numbers in a `WrongSize`.
 - That the id changes no position, pixel or `usable_height`, and that a copy of an atlas keeps its
   id and its pictures. Both are in tests/ids.tests, and tests/rules.tests also tries random ids.
 - Speed and borrowed memory are only measured. test/large.stet fills a large atlas and reads every
-  picture back, and test/loading.stet does that after a large batch and a repack.
+  picture back, test/loading.stet does that after a large batch and a repack, and test/tiles.stet
+  does it for 45,000 tiles.
 - The ranges of the sizes and options that you pass are checked at run time, so a negative width,
   for example, panics.
