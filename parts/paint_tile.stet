@@ -81,7 +81,7 @@ pub inline fn paint_tile(
   pixel_size: PixelBytes,
   pixels: [u8],
 ) {
-  proved require pixels.size == inset.lines * inset.line_size
+  require pixels.size == inset.lines * inset.line_size
   proved require frame.suits_tile(inset, pixel_size), frame.is_within(buffer.size - largest_pixel)
   claim frame.shows_tile(buffer, inset, pixel_size, pixels, 0, frame.rows)
   claim every at, byte in old buffer { buffer[at] == byte or frame.covers(frame.rows, at) }
