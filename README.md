@@ -161,67 +161,80 @@ times are from bench/loading.stet.
 | 8192 x 8192 | 1,200,000 | 1,100,000 of 5 x 5 | 160 ms | 12 ms | 370 ms |
 
 ## What's proved
-These hold for every atlas and any order of calls. Most are claims in atlas.stet, proved of the
-tuned code itself, down to the bytes of the reserved rows.
+These hold for any options and any order of calls, with two limits:
+- **They assume that you never give an atlas a picture from another with the same id,** which
+  includes one that a copy of the atlas placed. The atlas can take it for the picture that's in the
+  same place, and then free that one, draw over it, or lose it in a repack.
+- **They don't rule out a panic from the package's own five checks.** Four are for running out of
+  records or other entries in the reserved rows, and that there are enough is only tested. The fifth
+  is for placing 2^63 pictures.
+
+Placing and freeing:
 - Pictures and their borders never overlap, leave the atlas or touch the reserved rows.
-- A picture that goes on a shelf in use goes on the one with room that wastes the least height. It
-  gets a new shelf exactly when one can be cut, and every shelf with room would waste more than
-  `max_waste_percent`. parts/model/rules.stet says what "room" means.
+- Of the shelves in use that have room, `place` picks the one that wastes the least height. A shelf
+  has room if it's tall enough, and has a free stretch wide enough, for the picture and its border.
+- It cuts a new shelf instead exactly when one can be cut, and every shelf with room would waste
+  more than `max_waste_percent`.
 - `place` refuses a picture exactly when it's too large, the atlas has its `max_pictures`, or no
   shelf has room and none can be cut, and it says which.
-- Once everything is freed, any picture up to the whole usable area fits, unless `max_pictures` is 0.
+- Once everything is freed, a picture that fills the usable area with its border fits, and so does
+  any smaller one, unless `max_pictures` is 0.
 - `has` is true of a picture from when it's placed until it's freed or repacked, and false ever
-  after. Placing, freeing or drawing doesn't change that for any other of this atlas's pictures.
-  It can also be true of a picture from another atlas with the same id, as above.
-- A picture has the id of the atlas that placed it, and no call changes an atlas's id. In an atlas
-  with another id, `has` is false, and freeing or drawing fails with `UnknownPicture`, whatever the
-  pixels' size. Pictures with different ids are never equal.
-- `free` is refused exactly when `has` is false. `draw` and `draw_tile` fail with `UnknownPicture`
-  exactly when `has` is false, and otherwise with `WrongSize` exactly when the pixels are the
-  wrong size.
-- `draw` puts the pixels in the picture's rectangle and zeros in its border, and changes no other
-  byte. `place` and `free` change no pixel outside the reserved rows.
-- `draw_tile` puts the pixels in the picture's rectangle and the nearest one's bytes in each pixel
-  of its border, or zeros if the picture has no pixels. It changes no other byte of the usable area.
-- `place`, `free`, `draw` and `draw_tile` never use the heap, and change nothing when they're
-  refused.
-- A batch that succeeds adds one new picture of each size, in the list's order, and no others. No
-  batch moves a picture or changes a pixel outside the reserved rows.
+  after. `free` is refused exactly when `has` is false.
+- `place` and `free` change no pixel of the usable area.
+
+Drawing:
+- `draw` puts the pixels in the picture's rectangle, and zeros in its border.
+- `draw_tile` puts the pixels in the rectangle, and the nearest one's bytes in each pixel of the
+  border. If the picture has no pixels, the border gets zeros.
+- Neither changes any other pixel of the usable area, except that with no padding, a picture with a
+  width or a height of 0 may clear the one column or row that it takes.
+- Both fail with `UnknownPicture` exactly when `has` is false, and otherwise with `WrongSize`
+  exactly when the pixels are the wrong size.
+
+Batches and repacking:
+- A batch that succeeds adds one new picture for each size and no others, and returns them in the
+  list's order. No batch moves a picture or changes a pixel of the usable area.
 - A batch is refused as too large exactly when a size is, and otherwise as too many exactly when it
-  would pass `max_pictures`. Any other refusal is for lack of room, and an empty batch succeeds.
+  would pass `max_pictures`.
 - A repack that succeeds was given every picture that the atlas had, and leaves it with just their
   replacements. Each has its old picture's size, id and bytes. The options, `usable_height` and
   `picture_count` stay the same.
-- Once a picture with pixels has been drawn as a tile, every repack gives it the border that it had,
-  byte for byte, whatever is placed, freed or drawn in between. A picture that has never been drawn
-  as a tile gets a border of zeros.
-- After a repack, `has` is false for good of every picture that the atlas had, or had freed.
+- A repack keeps the border that a picture's latest draw gave it. A picture that has never been
+  drawn gets a border of zeros.
 - A repack fails with `UnknownPicture` exactly when `has` is false of a picture in its list, and
   otherwise with `NotEachPictureOnce` exactly when the list repeats one or its length isn't
-  `picture_count`. Any other refusal is for lack of room. An empty list repacks an empty atlas.
-- A refused batch or repack leaves the whole atlas as it was, its reserved rows included.
-- The tables fit in the reserved rows, and no write to one of them changes another.
-- No index, sum or conversion can fail, and `place`, `free`, `draw`, `draw_tile`, `place_batch` and
-  `repack` always end. `stet add` still mentions 1 guard and 3 loops, which the claims rule out.
+  `picture_count`.
+- Any other refusal of a batch or a repack is `:no_room`, which an empty list never gets. That it
+  comes only when the pictures don't fit, tallest first, is only tested.
 
-The proofs stop at a panic: they're about calls that return or fail. The package has five panics,
-for running out of records, sets, forks, a count of shelves, or 63-bit serial numbers. The proofs of
-batches and repacking assume that Stet's own library, such as its sort and its Set, does what it
-says.
+For all of those calls:
+- A refused call leaves the whole atlas as it was, its reserved rows included.
+- A picture has the id of the atlas that placed it, and no call changes an atlas's id. In an atlas
+  with another id, `has` is false of it. Pictures with different ids are never equal.
+- `place`, `free`, `draw` and `draw_tile` never use the heap. The compiler checks that when it
+  builds this package, but not again in your program, and not for JavaScript.
+- Every call ends, and no index, sum or conversion in it can fail. `stet add` still mentions 1 guard
+  and 3 loops, which the claims rule out.
+
+Most of the claims are in atlas.stet, and they're proved of the tuned code itself, down to the bytes
+of the reserved rows. Those for batches and repacking assume that Stet's own library, such as its
+sort and its Set, does what it says.
 
 If you change the code, these are the layers of the proof, from the bottom up:
 
 | In parts/ | What it shows |
 |-|-|
-| layout.stet, model/columns.stet | The reserved rows can be read as separate columns of numbers. |
+| layout.stet, model/columns.stet | The tables fit in the reserved rows, and no write to one of them changes another. |
 | model/chains, shape, tries and gaps, and gap_set_proofs.stet | A set finds its tightest fit and its largest gap. |
 | gap_index_proofs.stet | Each height has one set, whose widest gap is never stale. |
 | model/floor and shelving, and shelves_proofs.stet | Blocks don't overlap, and the index has exactly their gaps. |
 | model/rules.stet | SPEC.md's rules follow from that. |
 
 ## What's only tested, or checked at run time
-- That there are always enough records, sets and forks is only tested, in tests/capacity.tests.
-  Each is checked as it's taken, so one too many would panic, and wouldn't run into the next table.
+- That the tables in the reserved rows always have enough entries is only tested, in
+  tests/capacity.tests. Each is checked as it's taken, so one too many would panic, and wouldn't run
+  into the next table.
 - That a picture takes the narrowest gap among shelves of one height, and that a new shelf is cut
   to its height from the shortest empty one that's tall enough. tests/rules.tests checks those and
   the rules above at each step of random runs, against a plain version. tests/answers.tests pins the
