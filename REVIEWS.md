@@ -35,3 +35,38 @@ The first three are in a 256 x 256 atlas for 50 pictures.
    4096 x 4096 at one byte a pixel, which is 16 MB, the peak rose by 19 MB for 45,000 of 16 x 16, by
    23 MB for 155,000 of 5 x 7, by about 37 MB for 290,000 of 2 x 2, and by 50 MB for 400,000 of 1 x 1
    with no padding.
+
+## 2027-01-07, at 2bb126e
+**No bug found.** The code is as it was for the review above, and its four questions still stand.
+
+### What I tried
+- The choice of gap, which is only partly proved. In 1,400 random atlases, up to 65,535 wide or tall
+  and with up to 162 heights of shelf at once, I checked 590,000 calls of `place`, and each batch and
+  repack that succeeded, against a model of my own. Every picture took the lowest shelf and narrowest
+  gap, and every refusal of `place`, drawn pixel and `WrongSize` was right.
+- Other targets. I replayed 600 of those atlases in JavaScript and in Wasm. Every answer matched the
+  native one, as did each checksum of the whole buffer, reserved rows included.
+- Running out of entries in the reserved rows. I cut 7,170 atlases into as many wide gaps of
+  different sizes as they would take, used up the rest of `max_pictures`, repacked and freed
+  everything. None panicked, in an ordinary build or a development one.
+- Changing only the height, from 1 to 1,199, for 24 sets of options. A taller atlas can have fewer
+  usable rows, but never by more than 3. The README's figures of 33 reserved and 25 usable rows hold.
+- Tiles in atlases whose side is a power of two, which bench/tiles.stet avoids, in over 1,000 cases.
+
+### For the owner to decide
+5. **In a JavaScript build, rules 7 and 12 in NOTES.md don't hold.** The spec doesn't ask for
+   JavaScript, but the rules make no exception for it, and the README only says that the heap isn't
+   checked there. If your game may run as JavaScript, treat these as bugs. They're from a release of
+   an importing library under node 22, with 1024 x 1024 and four bytes a pixel.
+   - A tile takes up to 6 times as long as `draw`. For 200 of 32 x 32 with a padding of 4, it's 18 µs
+     against 2.9. For 50 of 64 x 64 with the default padding, it's 20 µs against 4.5. In Wasm, the
+     worst of eight shapes was about twice.
+   - All four calls use the heap. With 2,000 of 16 x 16, a free and a place leave 1 KB of garbage,
+     `draw` leaves 8 KB, and `draw_tile` 28 KB. Collecting it mostly paused for 1 ms or less, but the
+     longest pause in 500,000 tiles was 50 ms, on a noisy machine.
+6. **A power of two can make a tile's cost worse, where bench/tiles.stet says that it would hide it.**
+   Draw four 16 x 64 pictures in turn in 512 x 512, with the default options. In native code the
+   best times were about 215 ns for `draw` and 520 to 560 for a tile, which is 2.4 to 2.6 times. In
+   500 x 500 it's 1.4 to 1.5 times. The median in 512 x 512 went from 1.6 to 2.5 times between runs,
+   so I count this as "about twice", though the README's worst is 2.3. Case 8's 45,000 tiles in
+   4096 x 4096 took 1.2 times as long.
