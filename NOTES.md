@@ -26,8 +26,9 @@
     taken for one from after it.
 11. A refused batch or repack changes nothing: the whole buffer and every later answer are as if I
     hadn't asked.
-12. Drawing a tile changes no pixel of the usable area outside its own rectangle and border. It
-    doesn't use the heap, and takes no more than about twice as long as the ordinary draw.
+12. Drawing a picture, either way, changes no pixel of the usable area outside its own rectangle and
+    border, whatever its size and padding. It doesn't use the heap, and a tile takes no more than
+    about twice as long as the ordinary draw.
 13. The latest draw of a picture decides its border, even after a repack.
 
 ## Other rules
@@ -41,7 +42,7 @@
   same options, but never fewer.
 - Each picture has a border of its own, so neighbors are two paddings apart.
 - A picture may have a width or a height of 0, as a font's space does. With no border it still takes
-  one pixel in that direction.
+  one pixel in that direction, but those pixels aren't its own, so drawing it changes nothing.
 - Placing and freeing leave old pixels where they are. Only drawing and a repack write a border.
 - A batch is sorted by the sizes that I give, without their borders. So with no border, a height of
   1 goes before a height of 0, though both take one row.

@@ -292,11 +292,7 @@ pub simd fn Atlas.draw(edit self, picture: Picture, pixels: [u8]) fails UnknownP
   }
 
   claim if fails { identical(self, old self) }
-  claim every at, byte in old @buffer {
-    bottom = picture.y - @options.padding + max(picture.height + 2 * @options.padding, 1)
-    @buffer[at] == byte or covers(@options, picture, bottom, at)
-  }
-
+  claim @keeps_pixels_around(old self, picture)
   claim if succeeds { shows(@options, @buffer, picture, pixels, 0) }
 
   // Drawing never touches the reserved rows, so it changes no picture's place.
@@ -841,9 +837,8 @@ pub spec fn Atlas.keeps_other_rims(self, before: Atlas, changed: Picture) -> Boo
 
 // No byte of the usable area has changed outside this picture and its border.
 pub spec fn Atlas.keeps_pixels_around(self, before: Atlas, picture: Picture) -> Bool {
-  bottom = picture.y - @options.padding + @bordered(picture.height)
   @buffer.size == before.buffer.size and every at in 0..before.reserved_start {
-    @buffer[at] == before.buffer[at] or covers(@options, picture, bottom, at)
+    @buffer[at] == before.buffer[at] or covers(@options, picture, at)
   }
 }
 
@@ -957,12 +952,14 @@ spec fn Atlas.usable_rows(self) -> [u8] {
   @buffer[..@usable_height * (@options.width * @options.bytes_per_pixel)]
 }
 
-// Whether a byte of the buffer is part of a picture or its border, in a row above `end_row`.
-spec fn covers(options: Options, picture: Picture, end_row: Int, byte: Int) -> Bool {
+// Whether a byte of the buffer is part of a picture or its border.
+spec fn covers(options: Options, picture: Picture, byte: Int) -> Bool {
   row_size = options.width * options.bytes_per_pixel
   left = (picture.x - options.padding) * options.bytes_per_pixel
-  size = max(picture.width + 2 * options.padding, 1) * options.bytes_per_pixel
-  any y in picture.y - options.padding..end_row { 0 <= byte - (y * row_size + left) < size }
+  size = (picture.width + 2 * options.padding) * options.bytes_per_pixel
+  any y in picture.y - options.padding..picture.y + picture.height + options.padding {
+    0 <= byte - (y * row_size + left) < size
+  }
 }
 
 spec fn byte_count(options: Options, picture: Picture, rim: Int) -> Int {

@@ -39,7 +39,7 @@ fn Trial.area_of(self, picture: Picture) -> Area {
   }
 }
 
-fn Trial.place(edit self, width: Size, height: Size) {
+fn Trial.place(edit self, width: Size, height: Size, as_tile: Bool = false) {
   corners = @plain.best_corners(@bordered(width), @bordered(height))
   if @bordered(width) > @plain.width or @bordered(height) > @plain.height {
     expect @real.place(width, height) fails :too_large
@@ -58,7 +58,7 @@ fn Trial.place(edit self, width: Size, height: Size) {
     expect corners.has((area.x, area.y))
     @plain.add(area)
     @live.push(picture)
-    @draw(picture)
+    @draw(picture, as_tile)
   }
 
   expect @real.picture_count == @live.size
@@ -70,9 +70,9 @@ fn Trial.draw(edit self, picture: Picture, as_tile: Bool = false) {
   pixels = rng.bytes(picture.width * picture.height * pixel_size)
   if as_tile { @real.draw_tile(picture, pixels) } else { @real.draw(picture, pixels) }
 
-  area = @area_of(picture)
-  for y in area.y..area.y + area.height {
-    for x in area.x..area.x + area.width {
+  padding = @real.options.padding
+  for y in picture.y - padding..picture.y + picture.height + padding {
+    for x in picture.x - padding..picture.x + picture.width + padding {
       is_inside = 0 <= x - picture.x < picture.width and 0 <= y - picture.y < picture.height
       edit pixel = @canvas[(y * @plain.width + x) * pixel_size..][..pixel_size]
       if is_inside or (as_tile and not pixels.is_empty()) {
@@ -222,6 +222,22 @@ test "any steps keep the rules" (
   }
 
   trial.finish(steps.size)
+}
+
+test "a picture of any size changes only its own rectangle and border, over what was there" {
+  (padding, bytes_per_pixel) = (each(0, 1, 2), each(1, 3, 4))
+  var trial = Trial(Options { width: 64, height: 100, max_pictures: 1, padding, bytes_per_pixel })
+  for width in 0..4 {
+    for height in 0..4 {
+      for as_tile in [false, true] {
+        trial.place(10, 10)
+        trial.draw_again(0, as_tile: true)
+        trial.free(0)
+        trial.place(width, height, as_tile)
+        trial.free(0)
+      }
+    }
+  }
 }
 
 // Fills the atlas and drains it by turns, so that shelves are cut, worn into gaps and joined.
