@@ -187,8 +187,8 @@ Drawing:
 - `draw` puts the pixels in the picture's rectangle, and zeros in its border.
 - `draw_tile` puts the pixels in the rectangle, and the nearest one's bytes in each pixel of the
   border. If the picture has no pixels, the border gets zeros.
-- Neither changes any other pixel of the usable area, except that with no padding, a picture with a
-  width or a height of 0 may clear the one column or row that it takes.
+- Neither changes any other pixel of the usable area, whatever the picture's size and padding. So
+  with no padding, drawing a picture with a width or a height of 0 changes none.
 - Both fail with `UnknownPicture` exactly when `has` is false, and otherwise with `WrongSize`
   exactly when the pixels are the wrong size.
 

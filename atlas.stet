@@ -381,25 +381,25 @@ inline fn Atlas.check_drawing(self, picture: Picture, pixels: [u8])
   if pixels.size != expected { fail WrongSize { expected, given: pixels.size } }
 }
 
-// Where a picture's bytes go, if they include `rim` pixels of its border on each side.
+// Where a picture's bytes go, if they include `rim` pixels of its border on each side. A blank
+// picture with no border has an empty frame, though its cell isn't empty.
 inline fn Atlas.frame_of(self, picture: Picture, rim: Padding = 0) -> (Frame, Inset) {
   proved require @holds(picture), rim <= @options.padding
 
   proof pictures_stay_inside(self, picture)
-  cell = @cell_of(picture)
-  (zeros, pixel_size) = (@options.padding - rim, @options.bytes_per_pixel)
+  (padding, pixel_size) = (@options.padding, @options.bytes_per_pixel)
   frame = Frame {
-    top: cell.y,
-    left: cell.x * pixel_size,
+    top: picture.y - padding,
+    left: (picture.x - padding) * pixel_size,
     stride: @row_size(),
-    size: cell.width * pixel_size,
-    rows: cell.height,
+    size: (picture.width + 2 * padding) * pixel_size,
+    rows: picture.height + 2 * padding,
   }
 
   inset = Inset {
-    top: zeros,
+    top: padding - rim,
     lines: picture.height + 2 * rim,
-    margin: zeros * pixel_size,
+    margin: (padding - rim) * pixel_size,
     line_size: (picture.width + 2 * rim) * pixel_size,
   }
 

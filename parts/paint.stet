@@ -44,10 +44,9 @@ pub spec fn Frame.shows(self, buffer: [u8], inset: Inset, pixels: [u8], end: Int
   }
 }
 
-// The rows don't overlap, and are as wide as a line and its margins, or else have neither.
+// The rows don't overlap, and are as wide as a line and its margins.
 pub spec fn Frame.suits(self, inset: Inset) -> Bool {
-  @size <= @stride
-    and (@size == inset.line_size + 2 * inset.margin or inset.line_size + inset.margin == 0)
+  @size <= @stride and @size == inset.line_size + 2 * inset.margin
 }
 
 pub spec fn Frame.is_within(self, size: Int) -> Bool {
@@ -133,7 +132,7 @@ inline fn copy_any_lines(edit buffer: [u8], frame: Frame, inset: Inset, pixels: 
 }
 
 inline fn copy_any_line(edit row: [u8], line: [u8], margin: RowBytes) {
-  proved require row.size == line.size + 2 * margin or line.size + margin == 0
+  proved require row.size == line.size + 2 * margin
   claim every x in 0..row.size { row[x] == (line.get(x - margin) else 0) }
 
   clear_margins(edit row, margin, line.size)
@@ -142,7 +141,7 @@ inline fn copy_any_line(edit row: [u8], line: [u8], margin: RowBytes) {
 
 // Makes as few calls as it can. The usual margin is one pixel of four bytes, which needs none.
 inline fn clear_margins(edit row: [u8], margin: RowBytes, line_size: RowBytes) {
-  proved require row.size == line_size + 2 * margin or line_size + margin == 0
+  proved require row.size == line_size + 2 * margin
   claim every x in 0..row.size { margin <= x < margin + line_size or row[x] == 0 }
 
   if row.size == line_size { return }

@@ -16,14 +16,8 @@ fn plain_paint(edit buffer: [u8], frame: Frame, inset: Inset, pixels: [u8]) {
 
 // The frame ends at the buffer's last byte, and has three bytes of a neighbor before each row.
 fn compare(inset: Inset) {
-  size = max(inset.line_size + 2 * inset.margin, 1)
-  frame = Frame {
-    top: 1,
-    left: 3,
-    stride: size + 3,
-    size,
-    rows: max(inset.lines + 2 * inset.top, 1),
-  }
+  size = inset.line_size + 2 * inset.margin
+  frame = Frame { top: 1, left: 3, stride: size + 3, size, rows: inset.lines + 2 * inset.top }
 
   var rng = random.new(size)
   pixels = rng.bytes(inset.lines * inset.line_size)

@@ -171,10 +171,11 @@ fn Trial.repack(edit self, seed: Int) {
 
 // The bytes of a picture and its border.
 fn Trial.bytes_in(self, buffer: [u8], picture: Picture) -> List<u8> {
-  (area, pixel_size) = (@area_of(picture), @real.options.bytes_per_pixel)
+  (padding, pixel_size) = (@real.options.padding, @real.options.bytes_per_pixel)
   var bytes = List<u8>()
-  for y in area.y..area.y + area.height {
-    bytes.extend(buffer[(y * @plain.width + area.x) * pixel_size..][..area.width * pixel_size])
+  for y in picture.y - padding..picture.y + picture.height + padding {
+    start = (y * @plain.width + picture.x - padding) * pixel_size
+    bytes.extend(buffer[start..][..(picture.width + 2 * padding) * pixel_size])
   }
 
   bytes
