@@ -30,6 +30,7 @@
     border, whatever its size and padding. It doesn't use the heap, and a tile takes no more than
     about twice as long as the ordinary draw.
 13. The latest draw of a picture decides its border, even after a repack.
+14. A repack borrows no more memory than the bound in README.md, which includes the returned list.
 
 ## Other rules
 - Among shelves of the same height, the narrowest gap that fits is chosen, and the picture goes at

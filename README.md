@@ -151,14 +151,35 @@ with 9 bytes a pixel and a padding of 32.
 
 A batch and a repack use the heap, and are meant for a loading screen. Each copies the reserved rows
 so that it can undo itself, so even a small batch costs more with a larger `max_pictures`. A repack
-also copies the pictures' pixels, and so borrows up to about as much memory as the atlas takes. These
-times are from bench/loading.stet.
+also copies the pictures' pixels. These times are from bench/loading.stet.
 
 | Atlas | `max_pictures` | Pictures | As one batch | A batch of 4 more | A repack |
 |-|-:|-:|-:|-:|-:|
 | 4096 x 4096 | 5,000 | 3,000 of 65 x 65 | 1 ms | 0.02 ms | 30 ms |
 | 4096 x 4096 | 50,000 | 45,000 of 16 x 16 | 9 ms | 0.3 ms | 90 ms |
 | 8192 x 8192 | 1,200,000 | 1,100,000 of 5 x 5 | 160 ms | 12 ms | 370 ms |
+
+## Memory for a repack
+On top of the atlas's own buffer, and including the list that it returns, a repack borrows at most:
+
+**1.6 times the atlas's bytes, plus 150 bytes for each picture, plus 4 MB.**
+
+The atlas's bytes are `width * height * bytes_per_pixel`, and a MB here is a million. The factor is
+above 1 because each picture is copied to a block of its own, which the heap rounds up, by over half
+for some sizes. The bound comes from measuring native builds on x86-64 Linux. These figures are from
+bench/memory.stet, for tiles in a 4096 x 4096 atlas.
+
+| Pictures | Bytes a pixel | Padding | The atlas | The peak rose by | The bound |
+|-|-:|-:|-:|-:|-:|
+| 155,000 of 5 x 7 | 1 | 1 | 17 MB | 25 MB | 54 MB |
+| 290,000 of 2 x 2 | 1 | 1 | 17 MB | 38 MB | 74 MB |
+| 400,000 of 1 x 1 | 1 | 0 | 17 MB | 51 MB | 91 MB |
+| 45,000 of 16 x 16 | 4 | 1 | 67 MB | 72 MB | 118 MB |
+| 47,000 of 17 x 16 | 4 | 1 | 67 MB | 108 MB | 118 MB |
+
+Budget for the whole buffer too, even if little of it is in use. The system may only count a page
+once it's been written, and a repack can be the first to write the reserved rows, or a picture that
+was never drawn.
 
 ## What's proved
 These hold for any options and any order of calls, with two limits:
@@ -249,6 +270,7 @@ If you change the code, these are the layers of the proof, from the bottom up:
   id and its pictures. Both are in tests/ids.tests, and tests/rules.tests also tries random ids.
 - Speed and borrowed memory are only measured. test/large.stet fills a large atlas and reads every
   picture back, test/loading.stet does that after a large batch and a repack, and test/tiles.stet
-  does it for 45,000 tiles.
+  does it for 45,000 tiles. test/memory.sh checks the bound on a repack's memory, for the rows of its
+  table and for one picture that nearly fills the atlas.
 - The ranges of the sizes and options that you pass are checked at run time, so a negative width,
   for example, panics.
