@@ -4,6 +4,10 @@
 1. Should a repack keep a tile's border? The ticket for repacking gives every replacement a border
    of zeros, and the one for tiles doesn't mention repacking. Zeros would bring the seams back,
    which rule 10 forbids, so a tile keeps its border. Every other picture still gets zeros.
+2. Is 3 times still "about twice" in rule 12? You accepted 2.5, but a tall, narrow tile can take 3
+   times as long as `draw` in an atlas whose side is a power of two. For a 256 x 256 that's full of
+   16 x 64 tiles, with the default options, it's 2.7 to 3.0. README.md says so, and drawing hasn't
+   been tuned for it.
 
 ## Rules that must always hold
 1. No picture or border overlaps another, leaves the atlas or touches the reserved rows.
@@ -28,7 +32,7 @@
     hadn't asked.
 12. Drawing a picture, either way, changes no pixel of the usable area outside its own rectangle and
     border, whatever its size and padding. It doesn't use the heap, and a tile takes no more than
-    about twice as long as the ordinary draw.
+    about twice as long as the ordinary draw, and 2.5 times counts as that.
 13. The latest draw of a picture decides its border, even after a repack.
 14. A repack borrows no more memory than the bound in README.md, which includes the returned list.
 

@@ -138,16 +138,31 @@ place and free about 11 million pictures and ask about 50 million, in 1.8 s. Dra
 too makes that 7 to 8 s, most of which is spent waiting for memory. Checking the pictures' ids is
 about 2% of the time without drawing.
 
-A tile takes up to about twice as long as the ordinary draw. These times are from bench/tiles.stet,
-in a 4000 x 4000 atlas. The worst shape that was tried took 2.3 times as long: a strip of 1 x 200,
-with 9 bytes a pixel and a padding of 32.
+A tile usually takes up to about twice as long as the ordinary draw. In an atlas whose side is a
+power of two, a picture's rows compete for the cache. Both ways to draw can then take over 4 times
+as long as in a slightly smaller atlas, and **a tall, narrow tile can take 3 times as long as
+`draw`.** These times are the medians of nine runs of bench/tiles.stet. The last column has the
+range over those runs.
 
-| Pictures | Bytes a pixel | Padding | `draw` | `draw_tile` |
-|-|-:|-:|-:|-:|
-| 45,000 of 16 x 16 | 4 | 1 | 90 ns | 110 ns |
-| 4 of 16 x 16, which stay in the cache | 4 | 1 | 55 ns | 95 ns |
-| 38,000 of 16 x 16 | 3 | 2 | 85 ns | 130 ns |
-| 6,600 of 32 x 32 | 4 | 8 | 650 ns | 650 ns |
+| Atlas | Pictures | Bytes a pixel | Padding | `draw` | `draw_tile` | Times as long |
+|-|-|-:|-:|-:|-:|-:|
+| 4000 x 4000 | 47,508 of 16 x 16 | 4 | 1 | 65 ns | 90 ns | 1.2 to 1.5 |
+| 4096 x 4096 | 49,713 of 16 x 16 | 4 | 1 | 200 ns | 240 ns | 1.2 to 1.3 |
+| 1000 x 1000 | 4 of 16 x 16 | 4 | 1 | 55 ns | 85 ns | 1.5 to 1.6 |
+| 1024 x 1024 | 4 of 16 x 16 | 4 | 1 | 200 ns | 230 ns | 1.1 to 1.3 |
+| 500 x 500 | 4 of 16 x 64 | 4 | 1 | 170 ns | 240 ns | 1.4 to 1.5 |
+| 512 x 512 | 4 of 16 x 64 | 4 | 1 | 610 ns | 970 ns | 1.5 to 2.4 |
+| 250 x 250 | 39 of 16 x 64 | 4 | 1 | 170 ns | 240 ns | 1.4 to 1.5 |
+| 256 x 256 | 42 of 16 x 64 | 4 | 1 | 240 ns | 670 ns | 2.7 to 3.0 |
+| 500 x 500 | 4 of 64 x 64 | 4 | 1 | 570 ns | 620 ns | 1.1 |
+| 512 x 512 | 4 of 64 x 64 | 4 | 1 | 580 ns | 1,200 ns | 1.9 to 2.1 |
+| 4000 x 4000 | 38,400 of 16 x 16 | 3 | 2 | 65 ns | 110 ns | 1.4 to 1.7 |
+| 4096 x 4096 | 40,188 of 16 x 16 | 3 | 2 | 210 ns | 240 ns | 1.1 |
+| 4000 x 4000 | 6,806 of 32 x 32 | 4 | 8 | 440 ns | 490 ns | 0.9 to 1.1 |
+| 4096 x 4096 | 7,140 of 32 x 32 | 4 | 8 | 750 ns | 870 ns | 1.1 |
+
+Of about 2,800 cases that were tried in powers of two, the worst took 3.1 times as long: strips of
+1 x 200 in 1024 x 1024, with 9 bytes a pixel and a padding of 8.
 
 A batch and a repack use the heap, and are meant for a loading screen. Each copies the reserved rows
 so that it can undo itself, so even a small batch costs more with a larger `max_pictures`. A repack
