@@ -15,8 +15,8 @@
 3. Space that I free comes back: freed neighbors merge, empty shelves join, and once everything is
    freed, a rectangle that fills the whole usable area, its border included, fits again.
 4. A picture isn't refused for lack of room while some shelf, in use or empty, has room for it.
-5. My pictures stay as I drew them. Placing, freeing or drawing another of the same atlas never moves
-   or changes them, and nor does placing a batch. Only a repack moves pictures.
+5. My pictures stay as I drew them. Placing, freeing or drawing another of the same atlas never
+   moves or changes them, and nor does placing a batch. Only a repack moves pictures.
 6. A call that's refused changes nothing, so freeing a picture twice can't free somebody else's.
    That includes a draw, whichever way I asked for.
 7. Placing or freeing one picture never holds up a frame: it doesn't use the heap or search through
@@ -35,6 +35,10 @@
     about twice as long as the ordinary draw, and 2.5 times counts as that.
 13. The latest draw of a picture decides its border, even after a repack.
 14. A repack borrows no more memory than the bound in README.md, which includes the returned list.
+
+Built as a script for node, the package gives the same answers, but what rules 7, 12 and 14 say of
+time and memory doesn't hold. Placing, freeing and drawing use the heap there. In 1024 x 1024, with
+a padding of 4 and 200 pictures of 32 x 32, a tile took 19 µs against 2.9 µs for the ordinary draw.
 
 ## Other rules
 - Among shelves of the same height, the narrowest gap that fits is chosen, and the picture goes at

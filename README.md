@@ -2,7 +2,8 @@
 A Stet package that carves rectangles for glyphs and sprites from one pixel buffer. Pictures go on
 shelves, which are horizontal strips that pictures of similar height share. Freed neighbors merge,
 and empty shelves join so that they can be cut to new heights. The records are kept in the buffer's
-last rows, so placing, drawing or freeing a picture allocates nothing.
+last rows, so placing, drawing or freeing a picture allocates nothing, except
+[in JavaScript](#in-javascript).
 
 Add it to your program with `stet add PATH-TO-THIS-FOLDER game/atlas`, and then:
 
@@ -131,7 +132,8 @@ own list of pictures.
 | 8192 x 8192, specks | 1,100,000 | 90% | 120 ns |
 
 A refusal that has to look at 89 heights takes about 15 ns. The table is from before the code was
-rearranged for its proofs, which made those calls 4 to 12% slower, and left the load below as it was.
+rearranged for its proofs, which made those calls 4 to 12% slower, and left the load below as it
+was.
 
 bench/levels.stet plays a game's cache of glyphs and sprites in a 4096 x 4096 atlas. Its 100 levels
 place and free about 11 million pictures and ask about 50 million, in 1.8 s. Drawing every picture
@@ -173,6 +175,17 @@ also copies the pictures' pixels. These times are from bench/loading.stet.
 | 4096 x 4096 | 5,000 | 3,000 of 65 x 65 | 1 ms | 0.02 ms | 30 ms |
 | 4096 x 4096 | 50,000 | 45,000 of 16 x 16 | 9 ms | 0.3 ms | 90 ms |
 | 8192 x 8192 | 1,200,000 | 1,100,000 of 5 x 5 | 160 ms | 12 ms | 370 ms |
+
+## In JavaScript
+**Built as a script for node, the package gives the same answers, but doesn't keep its promises
+about frames.** Placing, freeing and drawing all use the heap there, so garbage is collected over
+and over, and a tile can take far more than twice as long as the ordinary draw. The times above and
+the bound below don't apply.
+
+In 1024 x 1024, with a padding of 4 and 200 pictures of 32 x 32, a tile took 19 µs under node 22,
+against 2.9 µs for `draw`, which is over 6 times as long. In native code they took 0.7 and 0.5 µs.
+To measure that, run `stet build bench/tiles.stet --js tmp/js`, and then
+`node tmp/js/tiles.js 1024 4 4 32 32 200`.
 
 ## Memory for a repack
 On top of the atlas's own buffer, and including the list that it returns, a repack borrows at most:
@@ -248,8 +261,8 @@ For all of those calls:
 - A refused call leaves the whole atlas as it was, its reserved rows included.
 - A picture has the id of the atlas that placed it, and no call changes an atlas's id. In an atlas
   with another id, `has` is false of it. Pictures with different ids are never equal.
-- `place`, `free`, `draw` and `draw_tile` never use the heap. The compiler checks that when it
-  builds this package, but not again in your program, and not for JavaScript.
+- `place`, `free`, `draw` and `draw_tile` never use the heap, except in JavaScript, where they do.
+  The compiler checks that when it builds this package, but not again in your program.
 - Every call ends, and no index, sum or conversion in it can fail. `stet add` still mentions 1 guard
   and 3 loops, which the claims rule out.
 
@@ -283,9 +296,10 @@ If you change the code, these are the layers of the proof, from the bottom up:
 - That `pixels()` returns the buffer that was drawn in, and the two numbers in a `WrongSize`.
 - That the id changes no position, pixel or `usable_height`, and that a copy of an atlas keeps its
   id and its pictures. Both are in tests/ids.tests, and tests/rules.tests also tries random ids.
+- That a JavaScript build gives the same answers, which test/javascript.sh checks.
 - Speed and borrowed memory are only measured. test/large.stet fills a large atlas and reads every
   picture back, test/loading.stet does that after a large batch and a repack, and test/tiles.stet
-  does it for 45,000 tiles. test/memory.sh checks the bound on a repack's memory, for the rows of its
-  table and for one picture that nearly fills the atlas.
+  does it for 45,000 tiles. test/memory.sh checks the bound on a repack's memory, for the rows of
+  its table and for one picture that nearly fills the atlas.
 - The ranges of the sizes and options that you pass are checked at run time, so a negative width,
   for example, panics.
