@@ -64,6 +64,10 @@ one.** That's so even if the second batch is refused too, since `kept` has moved
 can itself fail with `:no_room`, because tallest first isn't always the tightest layout, and then
 nothing has changed.
 
+**A repack that succeeds can leave less room, so repack only once something has been refused.** For
+example, in 256 x 256 for 50 pictures, place 100 x 100, 152 x 70, 100 x 80 and 152 x 60, one by one.
+A 254 x 48 would now fit, but after a repack it finds no room.
+
 If you have several atlases, give each an `id` of its own. A picture's `atlas_id` then tells you
 which texture to use, and every other atlas refuses it:
 

@@ -443,6 +443,8 @@ pub fn Atlas.place_batch(edit self, sizes: [Dimensions]) -> List<Picture> fails 
 // Returns their replacements in the same order. The old pictures are gone, as if they'd been freed,
 // and the texture has to be uploaded again. A tile keeps its border, and the others get zeros. The
 // only PlaceError that it fails with is :no_room.
+//
+// The new layout can have less room than the old, so repack only once something has been refused.
 pub fn Atlas.repack(edit self, pictures: [Picture]) -> List<Picture>
     fails UnknownPicture | NotEachPictureOnce | PlaceError {
   claim terminates

@@ -122,6 +122,17 @@ test "a repack that wouldn't fit changes nothing" {
   expect sheet.place(50, 50) == unasked.place(50, 50)
 }
 
+test "a repack that succeeds can leave less room" {
+  var sheet = small_atlas()
+  sizes = [(100, 100), (152, 70), (100, 80), (152, 60)]
+  pictures = sizes.map(((width, height)) => sheet.place(width, height))
+  var unpacked = copy sheet
+  expect corner(unpacked.place(254, 48)) == (1, 185)
+
+  expect sheet.repack(pictures).map(corner) == [(1, 1), (1, 103), (103, 1), (1, 175)]
+  expect sheet.place(254, 48) fails :no_room
+}
+
 test "an empty atlas can be repacked, and what was freed stays gone" {
   var sheet = small_atlas()
   expect sheet.repack([]).is_empty()
