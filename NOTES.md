@@ -1,22 +1,23 @@
 # Notes
 
 ## Open questions
-1. Should a repack keep a tile's border? The ticket for repacking gives every replacement a border
-   of zeros, and the one for tiles doesn't mention repacking. Zeros would bring the seams back,
-   which rule 10 forbids, so a tile keeps its border. Every other picture still gets zeros.
-2. Is 3 times still "about twice" in rule 12? You accepted 2.5, but a tall, narrow tile can take 3
+1. Is 3 times still "about twice" in rule 12? You accepted 2.5, but a tall, narrow tile can take 3
    times as long as `draw` in an atlas whose side is a power of two. For a 256 x 256 that's full of
    16 x 64 tiles, with the default options, it's 2.7 to 3.0. README.md says so, and drawing hasn't
    been tuned for it.
 
 ## Rules that must always hold
+These assume that I never give an atlas a picture from another with the same id, which includes one
+that a saved copy of the atlas placed. The atlas can take it for the picture that's in the same
+place, and then free that one, draw over it, or lose it in a repack.
+
 1. No picture or border overlaps another, leaves the atlas or touches the reserved rows.
 2. My picture never goes on a shelf if another in use has room and would waste less height.
 3. Space that I free comes back: freed neighbors merge, empty shelves join, and once everything is
    freed, a rectangle that fills the whole usable area, its border included, fits again.
 4. A picture isn't refused for lack of room while some shelf, in use or empty, has room for it.
-5. My pictures stay as I drew them. Placing, freeing or drawing another of the same atlas never
-   moves or changes them, and nor does placing a batch. Only a repack moves pictures.
+5. My pictures stay as I drew them. Placing, freeing or drawing another never moves or changes them,
+   and nor does placing a batch. Only a repack moves pictures.
 6. A call that's refused changes nothing, so freeing a picture twice can't free somebody else's.
    That includes a draw, whichever way I asked for.
 7. Placing or freeing one picture never holds up a frame: it doesn't use the heap or search through
@@ -33,7 +34,8 @@
 12. Drawing a picture, either way, changes no pixel of the usable area outside its own rectangle and
     border, whatever its size and padding. It doesn't use the heap, and a tile takes no more than
     about twice as long as the ordinary draw, and 2.5 times counts as that.
-13. The latest draw of a picture decides its border, even after a repack.
+13. The latest draw of a picture decides its border, even after a repack. So a repack keeps a tile's
+    border, and every other picture gets zeros.
 14. A repack borrows no more memory than the bound in README.md, which includes the returned list.
 
 Built as a script for node, the package gives the same answers, but what rules 7, 12 and 14 say of

@@ -81,12 +81,13 @@ Console.print("{walls.has(coin)}")  // false, and freeing or drawing would fail 
 ```
 
 Atlases with the same id can't be trusted to tell each other's pictures apart, so passing one to the
-wrong atlas can free or draw over the picture that's in the same place there. That includes:
+wrong atlas can free or draw over the picture that's in the same place there, or lose it in a
+repack. That includes:
 - Two atlases that were given no id, since both have 0.
 - An atlas and the one that it replaces. When you remake an atlas, as for a new level, give it a new
   id too.
 - A copy of an atlas and its original. The copy keeps the id, and has the pictures that the original
-  had then.
+  had then. Going back to a saved copy is the same, for the pictures that were placed since.
 
 demo/main.stet prints a tiny atlas as pictures come and go. Build it with
 `stet build demo/main.stet -o tmp/demo`, and run `tmp/demo`.

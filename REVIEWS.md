@@ -1,4 +1,6 @@
 # Reviews
+The owner has since decided all six questions below. Number 3 is fixed, and README.md and NOTES.md
+now say what holds for the others.
 
 ## 2027-01-07, at ccce5b0
 **No bug found.**
