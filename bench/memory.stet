@@ -3,8 +3,9 @@
 //
 // Usage: memory COUNT WIDTH HEIGHT BYTES-PER-PIXEL PADDING. A peak never falls, so each run
 // measures one repack.
-import atlas { Atlas, Options, Picture }
+import atlas { Atlas, Options }
 import unix { Process }
+import ../tests/readback { shows_only }
 
 data Failed { what: Text }
 
@@ -24,17 +25,6 @@ fn peak() -> Int {
 fn megabytes(bytes: Int) -> Text { "{(F64(bytes) / 1e6).to_fixed(0)} MB" }
 
 fn byte_of(number: Int) -> u8 { u8(1 + number % 255) }
-
-fn is_solid(sheet: Atlas, tile: Picture, byte: u8) -> Bool {
-  (padding, pixel_size) = (sheet.options.padding, sheet.options.bytes_per_pixel)
-  for y in tile.y - padding..tile.y + tile.height + padding {
-    start = y * sheet.row_size() + (tile.x - padding) * pixel_size
-    row = sheet.pixels()[start..][..(tile.width + 2 * padding) * pixel_size]
-    if row.any(found => found != byte) { return false }
-  }
-
-  true
-}
 
 fn measure(count: Int, width: Int, height: Int, bytes_per_pixel: Int, padding: Int) {
   var sheet =
@@ -57,7 +47,7 @@ fn measure(count: Int, width: Int, height: Int, bytes_per_pixel: Int, padding: I
   if rise > limit { fail Failed { what: "the repack borrowed too much" } }
   if rise < count * art.size / 2 { fail Failed { what: "the peak missed the repack" } }
   for number in 0..count {
-    if not is_solid(sheet, moved[number], byte_of(number)) {
+    if not shows_only(sheet, moved[number], byte_of(number)) {
       fail Failed { what: "tile {number} has the wrong bytes" }
     }
   }

@@ -4,6 +4,7 @@
 // The side is 4096 unless it's given as an argument.
 import atlas { Atlas, Options, Picture }
 import random
+import ../tests/readback { shows_in_zeros }
 
 data Failed { what: Text }
 
@@ -11,17 +12,21 @@ data Colored { picture: Picture, color: u32 }
 
 type Run { sheet: Atlas, rng: random.Rng, live: List<Colored> = [], last_color: u32 = 0 }
 
+fn Colored.pixels(self) -> List<u8> {
+  var pixels = List<u8>()
+  for _ in 0..@picture.width * @picture.height { pixels.put_le32(@color) }
+  pixels
+}
+
 // Adds pictures until one is refused.
 fn Run.fill(edit self) {
-  var pixels = List<u8>()
   loop {
     (width, height) = (@rng.between(1, 12), @rng.between(1, 12))
     picture = @sheet.place(width, height) catch :no_room { return }
     @last_color += 1
-    pixels.clear()
-    for _ in 0..width * height { pixels.put_le32(@last_color) }
-    @sheet.draw(picture, pixels)
-    @live.push(Colored { picture, color: @last_color })
+    entry = Colored { picture, color: @last_color }
+    @sheet.draw(picture, entry.pixels())
+    @live.push(entry)
   }
 }
 
@@ -32,17 +37,10 @@ fn Run.free_some(edit self, count: Size) {
 }
 
 fn Run.check_pixels(self) {
-  pixels = @sheet.pixels()
   for entry in @live {
     picture = entry.picture
-    for y in -1..=picture.height {
-      for x in -1..=picture.width {
-        is_inside = 0 <= x < picture.width and 0 <= y < picture.height
-        found = pixels.load_le32((picture.y + y) * @sheet.row_size() + 4 * (picture.x + x))
-        if found != if is_inside { entry.color } else { 0 } {
-          fail Failed { what: "the picture at ({picture.x}, {picture.y}) was overwritten" }
-        }
-      }
+    if not shows_in_zeros(@sheet, picture, entry.pixels()) {
+      fail Failed { what: "the picture at ({picture.x}, {picture.y}) was overwritten" }
     }
   }
 }

@@ -1,6 +1,7 @@
 // Places 45,000 tiles as one batch, frees every other one, and repacks the rest. Each has bytes of
 // its own, which are read back afterward.
-import atlas { Atlas, Dimensions, Options, Picture }
+import atlas { Atlas, Dimensions, Options }
+import ../tests/readback { shows_in_zeros }
 
 const side = 16
 
@@ -22,18 +23,6 @@ fn art(tile: Int) -> List<u8> {
   pixels
 }
 
-fn shows(sheet: Atlas, picture: Picture, tile: Int) -> Bool {
-  for y in -1..=side {
-    for x in -1..=side {
-      found = sheet.pixels().load_le32((picture.y + y) * sheet.row_size() + 4 * (picture.x + x))
-      wanted = if 0 <= x < side and 0 <= y < side { color(tile, x, y) } else { 0 }
-      if found != wanted { return false }
-    }
-  }
-
-  true
-}
-
 fn main() {
   var sheet = Atlas(Options { width: 4096, height: 4096, max_pictures: 50_000 })
 
@@ -52,6 +41,7 @@ fn main() {
   check((moved[22_499].x, moved[22_499].y) == (469, 1783), "the repack ends in the wrong place")
   check(not tiles.any(tile => sheet.has(tile)), "an old tile is still there")
   for at, picture in moved {
-    check(shows(sheet, picture, 2 * at + 1), "tile {2 * at + 1} has the wrong bytes")
+    number = 2 * at + 1
+    check(shows_in_zeros(sheet, picture, art(number)), "tile {number} has the wrong bytes")
   }
 }

@@ -1,6 +1,7 @@
 // Draws 45,000 tiles, and checks that each square of picture and border has only its own byte. Then
 // it frees the first, so that a repack moves all the others, and checks them again.
 import atlas { Atlas, Options, Picture }
+import ../tests/readback { shows_only }
 
 const side = 16
 
@@ -9,11 +10,8 @@ data Failed { what: Text }
 fn byte_of(number: Int) -> u8 { u8(1 + number % 255) }
 
 fn check_square(sheet: Atlas, tile: Picture, number: Int) {
-  for y in tile.y - 1..=tile.y + side {
-    row = sheet.pixels()[y * sheet.row_size() + 4 * (tile.x - 1)..][..4 * (side + 2)]
-    if row.any(byte => byte != byte_of(number)) {
-      fail Failed { what: "tile {number} has the wrong bytes in row {y}" }
-    }
+  if (tile.width, tile.height) != (side, side) or not shows_only(sheet, tile, byte_of(number)) {
+    fail Failed { what: "tile {number} has the wrong bytes" }
   }
 }
 

@@ -1,5 +1,6 @@
 // Laying an atlas's pictures out afresh. tests/rules.tests compares that with the plain version.
 import atlas { Atlas, AtlasId, Dimensions, NotEachPictureOnce, Options, Picture, UnknownPicture }
+import ./readback { shows_in_zeros }
 
 // It has 244 usable rows.
 fn small_atlas(id: AtlasId = 0) -> Atlas {
@@ -16,20 +17,6 @@ fn counting(picture: Picture, modulus: Int) -> List<u8> {
   List.filled_by(4 * picture.width * picture.height, i => u8(i % modulus))
 }
 
-// Whether the picture's rectangle has these bytes, and its border has zeros.
-fn shows(sheet: Atlas, picture: Picture, bytes: [u8]) -> Bool {
-  line_size = 4 * picture.width
-  for y in -1..=picture.height {
-    for x in -4..line_size + 4 {
-      is_inside = 0 <= y < picture.height and 0 <= x < line_size
-      found = sheet.pixels()[(picture.y + y) * sheet.row_size() + 4 * picture.x + x]
-      if found != if is_inside { bytes[y * line_size + x] } else { 0 } { return false }
-    }
-  }
-
-  true
-}
-
 test "glyphs that outlive a level give its tall shelves back" {
   var sheet = small_atlas()
   sprites = [sheet.place(244, 119), sheet.place(244, 120)]
@@ -43,7 +30,8 @@ test "glyphs that outlive a level give its tall shelves back" {
 
   moved = sheet.repack(glyphs)
   expect moved.map(corner) == [(11, 1), (1, 1)]
-  expect shows(sheet, moved[0], solid(glyphs[0], 7)) and shows(sheet, moved[1], solid(glyphs[1], 9))
+  expect shows_in_zeros(sheet, moved[0], solid(glyphs[0], 7))
+    and shows_in_zeros(sheet, moved[1], solid(glyphs[1], 9))
   expect not glyphs.any(glyph => sheet.has(glyph)) and not sprites.any(sprite => sheet.has(sprite))
   expect corner(sheet.place(200, 200)) == (1, 15)
 }
@@ -61,7 +49,7 @@ test "pictures can change places, and are new even when they stay put" {
     latest = sheet.repack(latest)
     expect latest.map(corner) == [(1, 143), (1, 1)]
     for at, picture in latest {
-      expect picture.atlas_id == 6 and shows(sheet, picture, bytes[at])
+      expect picture.atlas_id == 6 and shows_in_zeros(sheet, picture, bytes[at])
     }
   }
 
@@ -151,7 +139,7 @@ test "a picture that was never drawn keeps the bytes that it had" {
   undrawn = sheet.place(10, 10)
   sheet.free(first)
   moved = sheet.repack([undrawn])
-  expect shows(sheet, moved[0], solid(undrawn, 3))
+  expect shows_in_zeros(sheet, moved[0], solid(undrawn, 3))
 }
 
 // The example in README.md.

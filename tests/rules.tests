@@ -2,6 +2,7 @@
 import atlas { Atlas, AtlasId, Dimensions, Options, Picture, UnknownPicture }
 import random
 import ./plain { Area, Plain, overlap, turns }
+import ./readback { looks, looks_in }
 
 type Trial {
   real: Atlas,
@@ -159,7 +160,7 @@ fn Trial.repack(edit self, seed: Int) {
   expect replacements.all(picture => picture.atlas_id == @real.options.id)
   for at, picture in replacements {
     // Every picture has been drawn, so its border has to come along too.
-    expect @bytes_in(@real.pixels(), picture) == @bytes_in(@canvas, @live[at])
+    expect looks(@real, picture) == looks_in(@canvas, @real.options, @live[at])
   }
 
   @freed.extend(@live)
@@ -167,18 +168,6 @@ fn Trial.repack(edit self, seed: Int) {
   expect @real.picture_count == @live.size
   (@plain, @live) = (fresh.plain, replacements)
   @canvas = copy @real.pixels()[..@canvas.size]
-}
-
-// The bytes of a picture and its border.
-fn Trial.bytes_in(self, buffer: [u8], picture: Picture) -> List<u8> {
-  (padding, pixel_size) = (@real.options.padding, @real.options.bytes_per_pixel)
-  var bytes = List<u8>()
-  for y in picture.y - padding..picture.y + picture.height + padding {
-    start = (y * @plain.width + picture.x - padding) * pixel_size
-    bytes.extend(buffer[start..][..(picture.width + 2 * padding) * pixel_size])
-  }
-
-  bytes
 }
 
 // Frees everything, and then fills the usable area with one picture.

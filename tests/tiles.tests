@@ -1,6 +1,7 @@
 // Drawing a picture with its edges repeated into its border. tests/rules.tests compares that with
 // the plain version.
 import atlas { Atlas, Dimensions, Options, Picture, UnknownPicture, WrongSize }
+import ./readback { looks }
 
 // With four bytes a pixel and a padding of 1, it has 244 usable rows.
 const small = Options { width: 256, height: 256, max_pictures: 50 }
@@ -111,18 +112,6 @@ test "a tile is refused as an ordinary drawing is, and that changes nothing" {
   expect sheet.draw_tile(tile, [u8(9); 5]) fails UnknownPicture {}
   expect sheet.draw_tile(foreign, solid(foreign, 9)) fails UnknownPicture {}
   expect sheet.pixels() == freed
-}
-
-// The bytes of a picture and its border.
-fn looks(sheet: Atlas, picture: Picture) -> List<u8> {
-  (padding, pixel_size) = (sheet.options.padding, sheet.options.bytes_per_pixel)
-  var bytes = List<u8>()
-  for y in picture.y - padding..picture.y + picture.height + padding {
-    start = y * sheet.row_size() + (picture.x - padding) * pixel_size
-    bytes.extend(sheet.pixels()[start..][..(picture.width + 2 * padding) * pixel_size])
-  }
-
-  bytes
 }
 
 test "the latest draw still decides each border after any number of repacks" {
