@@ -308,3 +308,11 @@ If you change the code, these are the layers of the proof, from the bottom up:
   its table and for one picture that nearly fills the atlas.
 - The ranges of the sizes and options that you pass are checked at run time, so a negative width,
   for example, panics.
+
+## Where the tests go
+| Place | What belongs there |
+|-|-|
+| atlas.tests | Tests of the basic calls, one at a time, and any that need a private name. |
+| tests/ | A file for each larger subject, which uses only the public calls. They share helpers.tests, and readback.stet reads a picture and its border back. |
+| parts/NAME.tests | Tests of that private module alone. |
+| test/ | Programs and scripts for what only a built program shows, such as large loads and memory. `stet test --scripts` runs them. |

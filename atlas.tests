@@ -1,11 +1,13 @@
-fn small_atlas(padding: Padding = 0, max_waste_percent: u16? = 50) -> Atlas {
+// The basic calls, one at a time. Only this file can see the package's private names.
+import ./tests/helpers { corner, place_each }
+
+// At 100 wide, it makes the sums across a shelf easy to follow.
+fn narrow_atlas(padding: Padding = 0, max_waste_percent: u16? = 50) -> Atlas {
   Atlas(Options { width: 100, height: 120, max_pictures: 40, padding, max_waste_percent })
 }
 
-fn corner(picture: Picture) -> (Int, Int) { (picture.x, picture.y) }
-
 test "each picture has a border of its own" {
-  var atlas = small_atlas(padding: 2)
+  var atlas = narrow_atlas(padding: 2)
   first = atlas.place(10, 8)
   expect corner(first) == (2, 2) and first.width == 10 and first.height == 8
   expect corner(atlas.place(5, 8)) == (16, 2)
@@ -14,7 +16,7 @@ test "each picture has a border of its own" {
 }
 
 test "the shelf with room that wastes the least height is chosen" {
-  var atlas = small_atlas(max_waste_percent: each(some(u16(50)), none))
+  var atlas = narrow_atlas(max_waste_percent: each(some(u16(50)), none))
   expect [atlas.place(90, 14).y, atlas.place(95, 10).y, atlas.place(80, 12).y] == [0, 14, 24]
   expect corner(atlas.place(5, 10)) == (95, 14)
   expect corner(atlas.place(15, 10)) == (80, 24)
@@ -23,7 +25,7 @@ test "the shelf with room that wastes the least height is chosen" {
 }
 
 test "a much shorter picture gets a new shelf while one can be cut" {
-  var atlas = small_atlas()
+  var atlas = narrow_atlas()
   _ = atlas.place(10, 30)
   expect corner(atlas.place(10, 20)) == (10, 0)
   expect corner(atlas.place(100, 19)) == (0, 30)
@@ -33,14 +35,14 @@ test "a much shorter picture gets a new shelf while one can be cut" {
 }
 
 test "with no limit on waste, a shelf is only cut when none has room" {
-  var atlas = small_atlas(max_waste_percent: none)
+  var atlas = narrow_atlas(max_waste_percent: none)
   _ = atlas.place(10, 90)
   expect corner(atlas.place(90, 1)) == (10, 0)
   expect corner(atlas.place(1, 1)) == (0, 90)
 }
 
 test "a refusal says why" {
-  var atlas = small_atlas(padding: 1)
+  var atlas = narrow_atlas(padding: 1)
   expect atlas.place(99, 1) fails :too_large
   expect atlas.place(1, atlas.usable_height - 1) fails :too_large
   expect atlas.place(1 << 56, 1 << 56) fails :too_large
@@ -49,13 +51,13 @@ test "a refusal says why" {
 }
 
 test "there are records for max_pictures, even if each has a shelf to itself" {
-  var atlas = small_atlas()
+  var atlas = narrow_atlas()
   for row in 0..40 { expect corner(atlas.place(100, 1)) == (0, row) }
   expect atlas.place(1, 1) fails :too_many_pictures
 }
 
 test "a blank picture has a place too" {
-  var atlas = small_atlas()
+  var atlas = narrow_atlas()
   expect corner(atlas.place(0, 0)) == (0, 0) and corner(atlas.place(0, 0)) == (1, 0)
 }
 
@@ -86,7 +88,7 @@ test "the reserved rows depend only on the options" {
 }
 
 test "freed neighbors merge, in any order" {
-  var atlas = small_atlas()
+  var atlas = narrow_atlas()
   row = List.filled_by(5, _ => atlas.place(20, atlas.usable_height))
   for at in each([1, 2, 3], [3, 2, 1], [1, 3, 2], [2, 1, 3]) {
     expect atlas.place(60, 1) fails :no_room
@@ -98,7 +100,7 @@ test "freed neighbors merge, in any order" {
 }
 
 test "empty shelves join, and are cut to new heights" {
-  var atlas = small_atlas()
+  var atlas = narrow_atlas()
   column = List.filled_by(4, _ => atlas.place(100, 10))
   _ = atlas.place(100, atlas.usable_height - 40)
   for at in each([1, 2, 3], [3, 2, 1], [1, 3, 2], [2, 1, 3]) {
@@ -111,7 +113,7 @@ test "empty shelves join, and are cut to new heights" {
 }
 
 test "once everything is freed, the whole usable area fits again" {
-  var atlas = small_atlas(padding: 1)
+  var atlas = narrow_atlas(padding: 1)
   pictures = List.filled_by(30, i => atlas.place(1 + i % 7, 1 + i % 11))
   for i in 0..30 { atlas.free(pictures[i * 7 % 30]) }
   expect atlas.picture_count == 0
@@ -119,7 +121,7 @@ test "once everything is freed, the whole usable area fits again" {
 }
 
 test "freeing twice doesn't free the picture that took the same place" {
-  var atlas = small_atlas()
+  var atlas = narrow_atlas()
   first = atlas.place(10, 10)
   atlas.free(first)
   expect atlas.free(first) fails UnknownPicture {}
@@ -131,7 +133,7 @@ test "freeing twice doesn't free the picture that took the same place" {
 }
 
 test "a picture from another atlas with the same id isn't mistaken for a different one here" {
-  var atlas = small_atlas(), other = small_atlas(), padded = small_atlas(padding: 1)
+  var atlas = narrow_atlas(), other = narrow_atlas(), padded = narrow_atlas(padding: 1)
   _ = atlas.place(10, 10)
   (width, height) = each((9, 10), (11, 10), (10, 11))
   expect atlas.free(other.place(width, height)) fails UnknownPicture {}
@@ -145,9 +147,9 @@ test "a picture from another atlas with the same id has to match on every side" 
     ([(100, 10), (10, 10)], [(100, 11), (10, 10)]),
     ([(10, 10), (10, 10)], [(5, 10), (15, 10)]),
   )
-  var atlas = small_atlas(), other = small_atlas()
-  own = here.map(((width, height)) => atlas.place(width, height))
-  foreign = there.map(((width, height)) => other.place(width, height))
+  var atlas = narrow_atlas(), other = narrow_atlas()
+  own = place_each(edit atlas, here)
+  foreign = place_each(edit other, there)
   expect own[1].ticket() == foreign[1].ticket()
   expect atlas.has(own[1]) and not atlas.has(foreign[1])
 }
@@ -155,7 +157,7 @@ test "a picture from another atlas with the same id has to match on every side" 
 test "a picture from a larger atlas doesn't lead outside the records" {
   var large = Atlas(Options { width: 256, height: 256, max_pictures: 1000 })
   pictures = List.filled_by(1000, _ => large.place(1, 1))
-  atlas = small_atlas()
+  atlas = narrow_atlas()
   expect not pictures.any(picture => atlas.has(picture))
 }
 
@@ -177,7 +179,7 @@ test "drawing clears the border of what was there before, and nothing else" {
 }
 
 test "a drawing that's refused changes nothing" {
-  var atlas = small_atlas()
+  var atlas = narrow_atlas()
   gone = atlas.place(1, 2)
   atlas.free(gone)
   picture = atlas.place(1, 2)

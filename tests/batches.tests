@@ -1,16 +1,5 @@
 // Placing a list of sizes at once. tests/rules.tests compares batches with the plain version.
-import atlas { Atlas, Dimensions, Options, Picture }
-
-// It has 244 usable rows.
-fn small_atlas(padding: Int = 1) -> Atlas {
-  Atlas(Options { width: 256, height: 256, max_pictures: 50, padding })
-}
-
-fn batch(sizes: [(Int, Int)]) -> List<Dimensions> {
-  sizes.map(((width, height)) => Dimensions { width, height })
-}
-
-fn corner(picture: Picture) -> (Int, Int) { (picture.x, picture.y) }
+import ./helpers { batch, corner, small_atlas, solid }
 
 test "a batch goes tallest first, then widest, then earliest, and comes back in my order" {
   var sheet = small_atlas()
@@ -24,7 +13,7 @@ test "a batch goes tallest first, then widest, then earliest, and comes back in 
 
   for picture in pictures + [coin] {
     expect sheet.has(picture)
-    sheet.draw(picture, List.filled(4 * picture.width * picture.height, u8(7)))
+    sheet.draw(picture, solid(picture, 7))
     sheet.free(picture)
   }
 

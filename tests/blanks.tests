@@ -1,13 +1,10 @@
 // Drawing a picture with a width or a height of 0, such as a font's space.
-import atlas { Atlas, Options, Padding, Picture, UnknownPicture, WrongSize }
-
-fn small_atlas(padding: Padding = 0) -> Atlas {
-  Atlas(Options { width: 256, height: 256, max_pictures: 50, bytes_per_pixel: 1, padding })
-}
+import atlas { Atlas, Padding, Picture, UnknownPicture, WrongSize }
+import ./helpers { corner, row, small_atlas }
 
 // An empty atlas in which a 4 x 4 tile of 255s has been left behind.
 fn used_atlas(padding: Padding = 0) -> Atlas {
-  var sheet = small_atlas(padding)
+  var sheet = small_atlas(padding, bytes_per_pixel: 1)
   before = sheet.place(4, 4)
   sheet.draw_tile(before, [u8(255); 16])
   sheet.free(before)
@@ -17,10 +14,6 @@ fn used_atlas(padding: Padding = 0) -> Atlas {
 fn draw(edit sheet: Atlas, picture: Picture, pixels: [u8], as_tile: Bool) {
   if as_tile { sheet.draw_tile(picture, pixels) } else { sheet.draw(picture, pixels) }
 }
-
-fn corner(picture: Picture) -> (Int, Int) { (picture.x, picture.y) }
-
-fn row(sheet: Atlas, y: Int) -> [u8] { sheet.pixels().chunk(y, sheet.row_size()) }
 
 fn usable(sheet: Atlas) -> List<u8> {
   copy sheet.pixels()[..sheet.usable_height * sheet.row_size()]
@@ -61,7 +54,7 @@ test "with a padding, a blank picture has a border, which gets zeros" {
 }
 
 test "a blank picture is repacked with the others, and drawing its replacement changes no pixel" {
-  var sheet = small_atlas()
+  var sheet = small_atlas(padding: 0, bytes_per_pixel: 1)
   pictures = [sheet.place(0, 4), sheet.place(4, 4)]
   expect pictures.map(corner) == [(0, 0), (1, 0)]
   sheet.draw(pictures[1], List.filled_by(16, at => u8(1 + at)))

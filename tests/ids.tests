@@ -1,17 +1,12 @@
 // Several atlases, and the ids that tell their pictures apart.
-import atlas { Atlas, AtlasId, Options, Picture, UnknownPicture, WrongSize }
-
-fn small_atlas(id: AtlasId, padding: Int = 1) -> Atlas {
-  Atlas(Options { width: 256, height: 256, max_pictures: 50, padding, id })
-}
+import atlas { Atlas, AtlasId, Options, UnknownPicture, WrongSize }
+import ./helpers { corner, small_atlas }
 
 fn large_atlas(id: AtlasId) -> Atlas {
   Atlas(Options { width: 512, height: 512, max_pictures: 100, id })
 }
 
-fn corner(picture: Picture) -> (Int, Int) { (picture.x, picture.y) }
-
-test "an id marks an atlas's pictures, and changes nothing else" {
+test "an id decides which atlas has a picture, and changes nothing else" {
   options = Options { width: 1024, height: 1024, max_pictures: 2000 }
   var unnamed = Atlas(options), named = Atlas(Options { ..options, id: 4_294_967_295 })
   expect unnamed.usable_height == 991 and named.usable_height == 991
@@ -22,6 +17,8 @@ test "an id marks an atlas's pictures, and changes nothing else" {
   expect firsts.all(picture => picture.atlas_id == 0)
   expect seconds.all(picture => picture.atlas_id == 4_294_967_295)
   expect not firsts.any(picture => seconds.has(picture))
+  expect firsts.all(picture => unnamed.has(picture) and not named.has(picture))
+  expect seconds.all(picture => named.has(picture) and not unnamed.has(picture))
 
   for picture in firsts { unnamed.draw(picture, [u8(7); 1024]) }
   for picture in seconds { named.draw(picture, [u8(7); 1024]) }
@@ -29,7 +26,7 @@ test "an id marks an atlas's pictures, and changes nothing else" {
 }
 
 test "a copy of an atlas keeps its id and its pictures" {
-  var original = small_atlas(3)
+  var original = small_atlas(id: 3)
   coin = original.place(16, 16)
   var twin = copy original
   expect twin.has(coin)
@@ -44,7 +41,7 @@ test "an id is from 0 to 4,294,967,295" {
 }
 
 test "another atlas's coin isn't taken for the door that's in its place" {
-  var coins = small_atlas(1), doors = large_atlas(2)
+  var coins = small_atlas(id: 1), doors = large_atlas(2)
   (coin, door) = (coins.place(16, 16), doors.place(16, 32))
   expect corner(coin) == (1, 1) and corner(door) == (1, 1)
   expect coin.atlas_id == 1 and door.atlas_id == 2
@@ -60,33 +57,24 @@ test "another atlas's coin isn't taken for the door that's in its place" {
 }
 
 test "another atlas's picture is unknown, even with pixels of the wrong size" {
-  var coins = small_atlas(1), doors = large_atlas(2)
+  var coins = small_atlas(id: 1), doors = large_atlas(2)
   coin = coins.place(16, 16)
   _ = doors.place(16, 32)
   expect doors.draw(coin, [u8(9); 5]) fails UnknownPicture {}
   expect coins.draw(coin, [u8(9); 5]) fails WrongSize { expected: 1024, given: 5 }
 }
 
-test "atlases of equal tiles each have only their own" {
-  options = Options { width: 1024, height: 1024, max_pictures: 2000 }
-  var unnamed = Atlas(options), named = Atlas(Options { ..options, id: 4_294_967_295 })
-  firsts = List.filled_by(2000, _ => unnamed.place(16, 16))
-  seconds = List.filled_by(2000, _ => named.place(16, 16))
-  expect firsts.all(picture => unnamed.has(picture) and not named.has(picture))
-  expect seconds.all(picture => named.has(picture) and not unnamed.has(picture))
-}
-
 test "a remade atlas refuses a picture that's left over from the old one" {
-  var atlas = small_atlas(1)
+  var atlas = small_atlas(id: 1)
   leftover = atlas.place(16, 16)
-  atlas = small_atlas(65_537)
+  atlas = small_atlas(id: 65_537)
   picture = atlas.place(16, 16)
   expect atlas.free(leftover) fails UnknownPicture {}
   expect atlas.has(picture)
 }
 
 test "a blank picture is only drawn in its own atlas" {
-  var first = small_atlas(1, padding: 0), second = small_atlas(2, padding: 0)
+  var first = small_atlas(padding: 0, id: 1), second = small_atlas(padding: 0, id: 2)
   blank = first.place(0, 0)
   expect corner(blank) == (0, 0) and corner(second.place(0, 0)) == (0, 0)
   expect second.draw(blank, []) fails UnknownPicture {}

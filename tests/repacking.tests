@@ -1,17 +1,7 @@
 // Laying an atlas's pictures out afresh. tests/rules.tests compares that with the plain version.
-import atlas { Atlas, AtlasId, Dimensions, NotEachPictureOnce, Options, Picture, UnknownPicture }
+import atlas { Atlas, Dimensions, NotEachPictureOnce, Picture, UnknownPicture }
+import ./helpers { corner, place_each, small_atlas, solid }
 import ./readback { shows_in_zeros }
-
-// It has 244 usable rows.
-fn small_atlas(id: AtlasId = 0) -> Atlas {
-  Atlas(Options { width: 256, height: 256, max_pictures: 50, id })
-}
-
-fn corner(picture: Picture) -> (Int, Int) { (picture.x, picture.y) }
-
-fn solid(picture: Picture, byte: u8) -> List<u8> {
-  List.filled(4 * picture.width * picture.height, byte)
-}
 
 fn counting(picture: Picture, modulus: Int) -> List<u8> {
   List.filled_by(4 * picture.width * picture.height, i => u8(i % modulus))
@@ -98,7 +88,7 @@ test "a lookalike from an atlas with the same id doesn't hide a repeat" {
 test "a repack that wouldn't fit changes nothing" {
   var sheet = small_atlas()
   sizes = [(100, 120), (152, 100), (100, 119), (152, 99)]
-  pictures = sizes.map(((width, height)) => sheet.place(width, height))
+  pictures = place_each(edit sheet, sizes)
   expect pictures.map(corner) == [(1, 1), (103, 1), (1, 123), (103, 123)]
   for picture in pictures { sheet.draw(picture, counting(picture, 251)) }
   var unasked = copy sheet
@@ -113,7 +103,7 @@ test "a repack that wouldn't fit changes nothing" {
 test "a repack that succeeds can leave less room" {
   var sheet = small_atlas()
   sizes = [(100, 100), (152, 70), (100, 80), (152, 60)]
-  pictures = sizes.map(((width, height)) => sheet.place(width, height))
+  pictures = place_each(edit sheet, sizes)
   var unpacked = copy sheet
   expect corner(unpacked.place(254, 48)) == (1, 185)
 

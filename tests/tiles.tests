@@ -1,16 +1,8 @@
 // Drawing a picture with its edges repeated into its border. tests/rules.tests compares that with
 // the plain version.
-import atlas { Atlas, Dimensions, Options, Picture, UnknownPicture, WrongSize }
+import atlas { Atlas, UnknownPicture, WrongSize }
+import ./helpers { batch, corner, place_each, small_atlas, solid }
 import ./readback { looks }
-
-// With four bytes a pixel and a padding of 1, it has 244 usable rows.
-const small = Options { width: 256, height: 256, max_pictures: 50 }
-
-fn corner(picture: Picture) -> (Int, Int) { (picture.x, picture.y) }
-
-fn solid(picture: Picture, byte: u8) -> List<u8> {
-  List.filled(4 * picture.width * picture.height, byte)
-}
 
 // The bytes of `count` pixels that have this in each channel.
 fn run(count: Int, byte: u8) -> List<u8> { List.filled(4 * count, byte) }
@@ -23,7 +15,7 @@ fn has_only(sheet: Atlas, rows: [List<u8>]) -> Bool {
 }
 
 test "each side repeats the edge beside it, and each corner the picture's corner" {
-  var sheet = Atlas(Options { ..small, bytes_per_pixel: 1 })
+  var sheet = small_atlas(bytes_per_pixel: 1)
   tile = sheet.place(3, 2)
   expect corner(tile) == (1, 1)
   sheet.draw_tile(tile, [1, 2, 3, 4, 5, 6])
@@ -31,7 +23,7 @@ test "each side repeats the edge beside it, and each corner the picture's corner
 }
 
 test "whole pixels are repeated, for the border's full width" {
-  var sheet = Atlas(Options { ..small, bytes_per_pixel: 3, padding: 2 })
+  var sheet = small_atlas(padding: 2, bytes_per_pixel: 3)
   tile = sheet.place(2, 1)
   expect corner(tile) == (2, 2)
   sheet.draw_tile(tile, [1, 2, 3, 4, 5, 6])
@@ -49,7 +41,7 @@ fn neighbors(inside: u8, border: u8) -> List<List<u8>> {
 }
 
 test "the latest draw decides a border, and the neighbor never changes" {
-  var sheet = Atlas(small)
+  var sheet = small_atlas()
   (first, second) = (sheet.place(16, 16), sheet.place(16, 16))
   expect corner(first) == (1, 1) and corner(second) == (19, 1)
   sheet.draw(first, solid(first, 7))
@@ -63,7 +55,7 @@ test "the latest draw decides a border, and the neighbor never changes" {
 }
 
 test "a tile can fill the usable area without harming the records" {
-  var sheet = Atlas(small)
+  var sheet = small_atlas()
   tile = sheet.place(254, 242)
   sheet.draw_tile(tile, solid(tile, 255))
   expect sheet.usable_height == 244 and has_only(sheet, List.filled(244, run(256, 255)))
@@ -73,7 +65,7 @@ test "a tile can fill the usable area without harming the records" {
 }
 
 test "a blank tile has no edge to repeat, so its border gets zeros" {
-  var sheet = Atlas(small)
+  var sheet = small_atlas()
   before = sheet.place(16, 16)
   sheet.draw_tile(before, solid(before, 255))
   sheet.free(before)
@@ -89,7 +81,7 @@ test "a blank tile has no edge to repeat, so its border gets zeros" {
 }
 
 test "with no padding, the two ways give the same pixels" {
-  var sheet = Atlas(Options { ..small, bytes_per_pixel: 1, padding: 0 })
+  var sheet = small_atlas(padding: 0, bytes_per_pixel: 1)
   tile = sheet.place(2, 2)
   expect corner(tile) == (0, 0)
   var ordinary = copy sheet
@@ -99,8 +91,8 @@ test "with no padding, the two ways give the same pixels" {
 }
 
 test "a tile is refused as an ordinary drawing is, and that changes nothing" {
-  options = Options { ..small, padding: each(1, 0) }
-  var sheet = Atlas(options), other = Atlas(Options { ..options, id: 1 })
+  padding = each(1, 0)
+  var sheet = small_atlas(padding), other = small_atlas(padding, id: 1)
   (tile, foreign) = (sheet.place(16, 16), other.place(16, 16))
   placed = copy sheet.pixels()
   expect sheet.draw_tile(tile, [u8(9); 5]) fails WrongSize { expected: 1024, given: 5 }
@@ -116,7 +108,7 @@ test "a tile is refused as an ordinary drawing is, and that changes nothing" {
 
 test "the latest draw still decides each border after any number of repacks" {
   (padding, bytes_per_pixel) = each((1, 4), (3, 3))
-  var sheet = Atlas(Options { ..small, padding, bytes_per_pixel })
+  var sheet = small_atlas(padding, bytes_per_pixel)
   var pictures = List.filled_by(4, n => sheet.place(9, 5 + n))
   art = pictures.map(picture => {
     List.filled_by(9 * picture.height * bytes_per_pixel, at => u8(1 + at % 251))
@@ -135,7 +127,7 @@ test "the latest draw still decides each border after any number of repacks" {
 }
 
 test "a picture that was never drawn isn't repacked as the tile that was in its place" {
-  var sheet = Atlas(small)
+  var sheet = small_atlas()
   tile = sheet.place(16, 16)
   sheet.draw_tile(tile, solid(tile, 7))
   sheet.free(tile)
@@ -147,13 +139,13 @@ test "a picture that was never drawn isn't repacked as the tile that was in its 
 }
 
 test "a tile is still one after a batch or a repack is refused" {
-  var sheet = Atlas(small)
+  var sheet = small_atlas()
   sizes = [(100, 120), (152, 100), (100, 119), (152, 99)]
-  pictures = sizes.map(((width, height)) => sheet.place(width, height))
+  pictures = place_each(edit sheet, sizes)
   tile = pictures[3]
   sheet.draw_tile(tile, solid(tile, 5))
   expect sheet.repack(pictures) fails :no_room
-  expect sheet.place_batch([Dimensions { width: 50, height: 50 }]) fails :no_room
+  expect sheet.place_batch(batch([(50, 50)])) fails :no_room
 
   for picture in pictures[..3] { sheet.free(picture) }
   moved = sheet.repack([tile])
