@@ -1,5 +1,5 @@
 // The basic calls, one at a time. Only this file can see the package's private names.
-import ./tests/helpers { corner, place_each }
+import ./tests/helpers { batch, corner, place_each, small_atlas }
 
 // At 100 wide, it makes the sums across a shelf easy to follow.
 fn narrow_atlas(padding: Padding = 0, max_waste_percent: u16? = 50) -> Atlas {
@@ -22,6 +22,26 @@ test "the shelf with room that wastes the least height is chosen" {
   expect corner(atlas.place(15, 10)) == (80, 24)
   expect corner(atlas.place(6, 10)) == (90, 0)
   expect corner(atlas.place(5, 11)) == (95, 24)
+}
+
+test "a picture takes the narrowest gap that fits" {
+  var atlas = small_atlas(padding: 0, bytes_per_pixel: 1)
+  pictures = place_each(edit atlas, [(30, 10), (10, 10), (20, 10), (10, 10), (186, 10)])
+  expect pictures.map(corner) == [(0, 0), (30, 0), (40, 0), (60, 0), (70, 0)]
+  for at in [0, 2] { atlas.free(pictures[at]) }
+
+  later = place_each(edit atlas, [(15, 10), (15, 10), (5, 10)])
+  expect later.map(corner) == [(40, 0), (0, 0), (55, 0)]
+}
+
+test "a new shelf is cut from the shortest empty one that's tall enough" {
+  var atlas = small_atlas(padding: 0, bytes_per_pixel: 1)
+  pictures = place_each(edit atlas, [(256, 30), (256, 10), (256, 20), (256, 10)])
+  expect pictures.map(corner) == [(0, 0), (0, 30), (0, 40), (0, 60)]
+  for at in [0, 2] { atlas.free(pictures[at]) }
+
+  later = place_each(edit atlas, [(256, 15), (256, 15), (256, 16)])
+  expect later.map(corner) == [(0, 40), (0, 0), (0, 70)]
 }
 
 test "a much shorter picture gets a new shelf while one can be cut" {
@@ -48,6 +68,30 @@ test "a refusal says why" {
   expect atlas.place(1 << 56, 1 << 56) fails :too_large
   expect corner(atlas.place(98, atlas.usable_height - 2)) == (1, 1)
   expect atlas.place(0, 0) fails :no_room
+}
+
+test "each refusal has its text" {
+  expect "{TooSmall {}}" == "the atlas is too small for its max_pictures and padding"
+  expect "{PlaceError.too_large}" == "the picture wouldn't fit even in an empty atlas"
+  expect "{PlaceError.too_many_pictures}" == "the atlas already has its max_pictures"
+  expect "{PlaceError.no_room}" == "no shelf has room for the picture"
+  expect "{UnknownPicture {}}" == "the picture isn't in this atlas"
+  expect "{NotEachPictureOnce {}}"
+    == "the list repeats one of the atlas's pictures, or leaves one out"
+
+  var atlas = small_atlas(padding: 0, bytes_per_pixel: 1), text = ""
+  atlas.draw(atlas.place(2, 1), [1, 2, 3]) catch WrongSize(wrong) { text = "{wrong}" }
+  expect text == "the picture takes 2 bytes, but was given 3"
+}
+
+test "an atlas for no pictures takes only empty lists" {
+  var atlas =
+    Atlas(Options { width: 256, height: 256, max_pictures: 0, bytes_per_pixel: 1, padding: 0 })
+  expect atlas.place(1, 1) fails :too_many_pictures
+  expect atlas.place_batch(batch([(1, 1)])) fails :too_many_pictures
+  expect atlas.place(257, 1) fails :too_large
+  expect atlas.place_batch(batch([(257, 1)])) fails :too_large
+  expect atlas.place_batch([]).is_empty() and atlas.repack([]).is_empty()
 }
 
 test "there are records for max_pictures, even if each has a shelf to itself" {

@@ -67,3 +67,13 @@ test "a blank picture is repacked with the others, and drawing its replacement c
   draw(edit sheet, moved[0], [], as_tile: each(false, true))
   expect usable(sheet) == before
 }
+
+test "a blank picture that was never drawn gets a border of zeros from a repack" {
+  var sheet = used_atlas(padding: 1)
+  blank = sheet.place(0, 4)
+  expect corner(blank) == (1, 1)
+  for y in 0..=5 { expect row(sheet, y)[..2] == [255, 255] }
+
+  expect sheet.repack([blank]).map(corner) == [(1, 1)]
+  for y in 0..=5 { expect row(sheet, y)[..2] == [0, 0] }
+}

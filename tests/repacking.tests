@@ -52,6 +52,17 @@ test "pictures can change places, and are new even when they stay put" {
   expect sheet.options == small_atlas(id: 6).options
 }
 
+test "a repack follows the limit on waste" {
+  (max_waste_percent, corners) = each(
+    (some(u16(50)), [(0, 30), (10, 0), (0, 0)]),
+    (some(u16(0)), [(0, 50), (0, 30), (0, 0)]),
+    (none, [(20, 0), (10, 0), (0, 0)]),
+  )
+  var sheet = small_atlas(padding: 0, bytes_per_pixel: 1, max_waste_percent: max_waste_percent)
+  pictures = place_each(edit sheet, [(10, 19), (10, 20), (10, 30)])
+  expect sheet.repack(pictures).map(corner) == corners
+}
+
 test "the list has to have each picture once, and no other" {
   var sheet = small_atlas(), other = small_atlas(id: 1)
   (a, b, c) = (sheet.place(16, 16), sheet.place(16, 16), sheet.place(16, 16))

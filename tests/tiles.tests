@@ -1,7 +1,7 @@
 // Drawing a picture with its edges repeated into its border. tests/rules.tests compares that with
 // the plain version.
 import atlas { Atlas, UnknownPicture, WrongSize }
-import ./helpers { batch, corner, place_each, small_atlas, solid }
+import ./helpers { batch, corner, place_each, row, small_atlas, solid }
 import ./readback { looks }
 
 // The bytes of `count` pixels that have this in each channel.
@@ -150,4 +150,33 @@ test "a tile is still one after a batch or a repack is refused" {
   for picture in pictures[..3] { sheet.free(picture) }
   moved = sheet.repack([tile])
   expect corner(moved[0]) == (1, 1) and looks(sheet, moved[0]) == run(154 * 101, 5)
+}
+
+test "a draw that's refused doesn't change which border a repack gives" {
+  var sheet = small_atlas(bytes_per_pixel: 1)
+  (tile, sprite) = (sheet.place(2, 1), sheet.place(2, 3))
+  expect corner(tile) == (1, 1) and corner(sprite) == (1, 4)
+  sheet.draw_tile(tile, [1, 2])
+  sheet.draw(sprite, [u8(9); 6])
+  expect sheet.draw(tile, [7, 7, 7]) fails WrongSize { expected: 2, given: 3 }
+  expect sheet.draw_tile(sprite, [7, 7, 7]) fails WrongSize { expected: 6, given: 3 }
+
+  expect sheet.repack([tile, sprite]).map(corner) == [(1, 6), (1, 1)]
+  for y in [0, 4] { expect row(sheet, y)[..4] == [0, 0, 0, 0] }
+  for y in 1..=3 { expect row(sheet, y)[..4] == [0, 9, 9, 0] }
+  for y in 5..=7 { expect row(sheet, y)[..4] == [1, 1, 2, 2] }
+}
+
+test "a tile is still one in a copy of its atlas, whose repack leaves the original alone" {
+  var original = small_atlas(bytes_per_pixel: 1)
+  (first, tile) = (original.place(4, 1), original.place(2, 1))
+  expect corner(first) == (1, 1) and corner(tile) == (7, 1)
+  original.draw_tile(tile, [1, 2])
+  original.free(first)
+  before = copy original.pixels()
+
+  var twin = copy original
+  expect twin.repack([tile]).map(corner) == [(1, 1)]
+  for y in 0..=2 { expect row(twin, y)[..4] == [1, 1, 2, 2] }
+  expect not twin.has(tile) and original.has(tile) and original.pixels() == before
 }
