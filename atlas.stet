@@ -5,7 +5,7 @@
 
 pub module
 
-part atlas/drawing, atlas/drawing_proofs
+part atlas/drawing, atlas/drawing_proofs, atlas/repacking, atlas/repacking_proofs
 
 must only panic explicitly
 
@@ -491,125 +491,6 @@ pub fn Atlas.repack(edit self, pictures: [Picture]) -> List<Picture>
   replacements
 }
 
-// Among the pictures that an atlas has, each has a record of its own.
-fn has_repeats(pictures: [Picture]) -> Bool {
-  claim result == not pictures.all_distinct(picture => picture.record)
-
-  var seen = Set<u32>()
-  for at, picture in pictures {
-    invariant every record: u32 {
-      seen.has(record) == any k in 0..at { pictures[k].record == record }
-    }
-
-    if seen.has(picture.record) { return true }
-    seen.add(picture.record)
-  }
-
-  false
-}
-
-// Frees everything and places a batch of these pictures' sizes, or else does neither.
-fn Atlas.place_afresh(edit self, pictures: [Picture]) -> List<Picture> fails PlaceError {
-  proved require pictures.size == @picture_count, every picture in pictures { @holds(picture) }
-  claim terminates
-  claim succeeds or (fails :no_room and not pictures.is_empty())
-  claim if fails { identical(self, old self) }
-  claim @has_canvas_of(old self)
-  claim if succeeds {
-    @has_replacements(result, pictures)
-      and @has_dropped(old self)
-      and every picture in result { @rim(picture) == 0 }
-  }
-
-  prove every picture in pictures { not @is_too_large(picture.width, picture.height) } by {
-    pictures_stay_inside(self, picture)
-  }
-
-  saved = @checkpoint()
-  @shelves.clear(edit @buffer[@reserved_start..])
-  @picture_count = 0
-
-  sizes = pictures.map(picture => Dimensions { width: picture.width, height: picture.height })
-  @place_in_turn(sizes) catch e {
-    @restore(saved)
-    fail e
-  }
-}
-
-// The bytes in a picture's rectangle and `rim` pixels around it, row by row from the top.
-fn Atlas.pixels_of(self, picture: Picture, rim: Padding) -> List<u8> {
-  proved require rim <= picture.x <= @options.width - picture.width - rim,
-    rim <= picture.y <= @usable_height - picture.height - rim
-  claim result.size == byte_count(@options, picture, rim)
-  claim is_copy(@options, @usable_rows(), picture, result, rim)
-
-  pixel_size = @options.bytes_per_pixel
-  (top, left) = (picture.y - rim, (picture.x - rim) * pixel_size)
-  (lines, line_size) = (picture.height + 2 * rim, (picture.width + 2 * rim) * pixel_size)
-  var pixels = List<u8>()
-  pixels.reserve(lines * line_size)
-  for y in 0..lines {
-    invariant pixels.size == y * line_size
-    invariant has_lines(@options, @usable_rows(), picture, pixels, rim, y)
-
-    pixels.extend(@buffer[(top + y) * @row_size() + left..][..line_size])
-  }
-
-  pixels
-}
-
-// Draws each picture with the pixels and the rim at its position in the other lists.
-fn Atlas.draw_all(edit self, pictures: [Picture], contents: [List<u8>], rims: [Padding]) {
-  proved require are_distinct(pictures), contents.size == pictures.size, rims.size == pictures.size
-  proved require every at, picture in pictures {
-    @holds(picture)
-      and @rim(picture) == 0
-      and (rims[at] == 0 or rims[at] == @options.padding)
-      and contents[at].size == byte_count(@options, picture, rims[at])
-  }
-
-  claim terminates
-  claim never panics
-  claim @has_pictures_of(old self)
-  claim every at, picture in pictures { @rim(picture) == rims[at] }
-  claim every at, picture in pictures { shows(@options, @buffer, picture, contents[at], rims[at]) }
-
-  for at, picture in pictures {
-    invariant @has_pictures_of(old self)
-    invariant every k in 0..pictures.size {
-      @rim(pictures[k]) == if k < at { rims[k] } else { 0 }
-    }
-
-    // Those that have been drawn stay as they are.
-    invariant every k in 0..at { shows(@options, @buffer, pictures[k], contents[k], rims[k]) }
-
-    spec before = self
-    @redraw(picture, contents[at], rims[at])
-    prove every k in 0..at { shows(@options, @buffer, pictures[k], contents[k], rims[k]) } by {
-      drawing_spares_others(before, self, picture, pictures[k], contents[k], rims[k])
-    }
-  }
-}
-
-// Puts back what `pixels_of` returned. A picture with a rim is marked for the next repack.
-simd fn Atlas.redraw(edit self, picture: Picture, pixels: [u8], rim: Padding) {
-  proved require @holds(picture), @rim(picture) == 0, rim == 0 or rim == @options.padding
-  proved require pixels.size == byte_count(@options, picture, rim)
-  claim terminates
-  claim never panics
-  claim shows(@options, @buffer, picture, pixels, rim), @rim(picture) == rim
-  claim @has_pictures_of(old self), @keeps_other_rims(old self, picture)
-  claim @keeps_pixels_around(old self, picture)
-
-  if rim > 0 { @mark(picture) }
-  spec marked = self
-  (frame, inset) = @frame_of(picture, rim)
-  proof ends_above(frame, @usable_height, @reserved_start)
-  paint(edit @buffer, frame, inset, pixels)
-  prove @reserved() == marked.reserved()
-  proof frame_shows_the_picture(@options, @buffer, picture, pixels, rim, frame, inset)
-}
-
 // If one is refused, those that went before it stay placed.
 fn Atlas.place_in_turn(edit self, sizes: [Dimensions]) -> List<Picture> fails PlaceError {
   proved require every size in sizes { not @is_too_large(size.width, size.height) }
@@ -845,30 +726,6 @@ pub spec fn Atlas.keeps_pictures_of(self, before: Atlas) -> Bool {
     }
 }
 
-// The atlas has just these pictures, and each is the size of the one that it replaces.
-pub spec fn Atlas.has_replacements(self, replacements: [Picture], originals: [Picture]) -> Bool {
-  replacements.size == originals.size
-    and @picture_count == originals.size
-    and are_distinct(replacements)
-    and (every at, picture in replacements {
-      @holds(picture)
-        and picture.width == originals[at].width
-        and picture.height == originals[at].height
-    })
-    and every other: Picture {
-      if @holds(other) {
-        any picture in replacements { picture.is_same_as(other) }
-      }
-    }
-}
-
-// All that `before` had, or had once had, is gone for good.
-pub spec fn Atlas.has_dropped(self, before: Atlas) -> Bool {
-  every other: Picture {
-    if before.holds(other) or before.is_gone(other) { @is_gone(other) }
-  }
-}
-
 // The two have the same pictures in the same places, whatever their pixels and rims.
 pub spec fn Atlas.has_pictures_of(self, other: Atlas) -> Bool {
   @options == other.options
@@ -915,74 +772,4 @@ pub fn Atlas.row_size(self) -> Int { @options.width * @options.bytes_per_pixel }
 
 spec fn Atlas.usable_rows(self) -> [u8] {
   @buffer[..@usable_height * (@options.width * @options.bytes_per_pixel)]
-}
-
-// Whether a picture's rectangle and `rim` pixels around it have the bytes that the original's had,
-// and the rest of its border has zeros.
-spec fn looks_like(
-  options: Options,
-  buffer: [u8],
-  picture: Picture,
-  was: [u8],
-  original: Picture,
-  rim: Int,
-) -> Bool {
-  (padding, pixel_size) = (options.padding, options.bytes_per_pixel)
-  (margin, line_size) = (padding * pixel_size, picture.width * pixel_size)
-  every y in 0..picture.height + 2 * padding {
-    every x in 0..line_size + 2 * margin {
-      found = byte_of(options, buffer, picture, y - padding, x - margin)
-      if -rim <= y - padding < picture.height + rim
-          and -rim * pixel_size <= x - margin < line_size + rim * pixel_size {
-        found is not none and found == byte_of(options, was, original, y - padding, x - margin)
-      } else {
-        found == 0
-      }
-    }
-  }
-}
-
-spec fn is_copy(options: Options, buffer: [u8], picture: Picture, pixels: [u8], rim: Int) -> Bool {
-  has_lines(options, buffer, picture, pixels, rim, picture.height + 2 * rim)
-}
-
-// Whether `pixels` starts with this many lines of a picture and its rim.
-spec fn has_lines(
-  options: Options,
-  buffer: [u8],
-  picture: Picture,
-  pixels: [u8],
-  rim: Int,
-  lines: Int,
-) -> Bool {
-  line_size = (picture.width + 2 * rim) * options.bytes_per_pixel
-  every y in 0..lines {
-    every x in 0..line_size {
-      pixels.get(y * line_size + x) is some(byte)
-        and byte_of(options, buffer, picture, y - rim, x - rim * options.bytes_per_pixel) == byte
-    }
-  }
-}
-
-proof fn lists_every_picture(atlas: Atlas, pictures: [Picture], other: Picture) {
-  require atlas.holds(other), every picture in pictures { atlas.holds(picture) }
-  require are_distinct(pictures), pictures.size == atlas.picture_count
-  claim any picture in pictures { picture.is_same_as(other) }
-
-  tickets = pictures.map(picture => picture.ticket())
-  shelves.has_every_ticket(atlas.shelves, atlas.reserved(), tickets, other.ticket())
-}
-
-proof fn showing_a_copy(
-  options: Options,
-  buffer: [u8],
-  picture: Picture,
-  was: [u8],
-  original: Picture,
-  pixels: [u8],
-  rim: Padding,
-) {
-  require picture.width == original.width, picture.height == original.height
-  require is_copy(options, was, original, pixels, rim), shows(options, buffer, picture, pixels, rim)
-  claim looks_like(options, buffer, picture, was, original, rim)
 }
