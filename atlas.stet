@@ -2,10 +2,14 @@
 //
 // Pictures are placed on shelves, which are horizontal strips that pictures of similar height
 // share. The records of what's where are kept in the buffer's last rows.
+//
+// This file has the public types and calls, with their claims. Their helpers and the terms that the
+// claims use are in atlas/, by subject, and the private modules that do the work are in parts/.
 
 pub module
 
-part atlas/drawing, atlas/drawing_proofs, atlas/repacking, atlas/repacking_proofs, atlas/batches
+part atlas/cells, atlas/terms, atlas/tiles, atlas/batches
+part atlas/drawing, atlas/drawing_proofs, atlas/repacking, atlas/repacking_proofs
 
 must only panic explicitly
 
@@ -105,8 +109,6 @@ pub type Picture {
 
 Picture is Equal
 
-fn Picture.ticket(self) -> Ticket { Ticket(@record, @serial) }
-
 pub type Atlas {
   pub readonly options: Options,
   // The rows above this one are for pictures, and the rest are reserved.
@@ -158,8 +160,28 @@ pub fn Atlas.max_picture_width(self) -> Int { @options.width - 2 * @options.padd
 
 pub fn Atlas.max_picture_height(self) -> Int { @usable_height - 2 * @options.padding }
 
-inline fn Atlas.is_too_large(self, width: Size, height: Size) -> Bool {
-  width > @max_picture_width() or height > @max_picture_height()
+// The whole buffer, row by row from the top, to upload as a texture. The reserved rows look like
+// noise.
+pub fn Atlas.pixels(self) -> [u8] { @buffer }
+
+// The number of bytes in each row of the buffer.
+pub fn Atlas.row_size(self) -> Int { @options.width * @options.bytes_per_pixel }
+
+// Whether a picture has been placed here and not yet freed.
+pub inline fn Atlas.has(self, picture: Picture) -> Bool {
+  claim result == @holds(picture)
+  claim if @is_gone(picture) { not result }
+  claim if picture.atlas_id != @options.id { not result }
+
+  found = @shelves.find(@buffer[@reserved_start..], picture.ticket()) else return false
+  if picture.atlas_id != @options.id { return false }
+
+  // A ticket from another atlas with the same id can have the right numbers by chance.
+  cell = @cell_of(picture)
+  cell.x == found.x
+    and cell.y == found.y
+    and cell.width == found.width
+    and cell.height <= found.height
 }
 
 // Finds a place for a picture and its border. It doesn't touch the pixels there.
@@ -354,28 +376,6 @@ pub simd fn Atlas.draw_tile(edit self, picture: Picture, pixels: [u8])
   proof frame_shows_the_tile(@options, painted, @usable_rows(), picture, pixels, frame, inset)
 }
 
-// Tells a repack to carry this picture's border along.
-inline fn Atlas.mark(edit self, picture: Picture) {
-  proved require @holds(picture)
-  claim @has_canvas_of(old self), @has_pictures_of(old self)
-  claim @rim(picture) == @options.padding, @keeps_other_rims(old self, picture)
-
-  @shelves.mark(edit @buffer[@reserved_start..], picture.ticket())
-}
-
-// How many pixels of a picture's border a repack has to carry along. A picture is marked once it's
-// been drawn as a tile. `draw` can leave the mark, since the border that's carried is then zeros.
-fn Atlas.rim_of(self, picture: Picture) -> Padding {
-  proved require @holds(picture)
-  claim result == @rim(picture)
-
-  if @shelves.is_marked(@buffer[@reserved_start..], picture.ticket()) {
-    @options.padding
-  } else {
-    0
-  }
-}
-
 // Places all of these sizes or none, and returns their pictures in the same order. The tallest go
 // first, which leaves far less unused than placing them as they come.
 pub fn Atlas.place_batch(edit self, sizes: [Dimensions]) -> List<Picture> fails PlaceError {
@@ -491,27 +491,6 @@ pub fn Atlas.repack(edit self, pictures: [Picture]) -> List<Picture>
   replacements
 }
 
-// The whole buffer, row by row from the top, to upload as a texture. The reserved rows look like
-// noise.
-pub fn Atlas.pixels(self) -> [u8] { @buffer }
-
-// Whether a picture has been placed here and not yet freed.
-pub inline fn Atlas.has(self, picture: Picture) -> Bool {
-  claim result == @holds(picture)
-  claim if @is_gone(picture) { not result }
-  claim if picture.atlas_id != @options.id { not result }
-
-  found = @shelves.find(@buffer[@reserved_start..], picture.ticket()) else return false
-  if picture.atlas_id != @options.id { return false }
-
-  // A ticket from another atlas with the same id can have the right numbers by chance.
-  cell = @cell_of(picture)
-  cell.x == found.x
-    and cell.y == found.y
-    and cell.width == found.width
-    and cell.height <= found.height
-}
-
 // A picture and its border never leave the atlas, or touch the reserved rows.
 pub proof fn pictures_stay_inside(atlas: Atlas, picture: Picture) {
   padding = atlas.options.padding
@@ -548,114 +527,4 @@ pub proof fn pictures_never_overlap(atlas: Atlas, a: Picture, b: Picture) {
 pub proof fn ids_tell_pictures_apart(a: Picture, b: Picture) {
   require a.atlas_id != b.atlas_id
   claim a != b
-}
-
-// What `has` returns.
-pub spec fn Atlas.holds(self, picture: Picture) -> Bool {
-  (x, y) = (picture.x - @options.padding, picture.y - @options.padding)
-  picture.atlas_id == @options.id
-    and @shelves.holds(
-      @reserved(),
-      picture.ticket(),
-      x,
-      y,
-      @bordered(picture.width),
-      @bordered(picture.height),
-    )
-}
-
-// The picture isn't here, and no later one will be taken for it.
-pub spec fn Atlas.is_gone(self, picture: Picture) -> Bool {
-  picture.atlas_id != @options.id or @shelves.is_gone(@reserved(), picture.ticket())
-}
-
-pub spec fn Picture.is_same_as(self, other: Picture) -> Bool {
-  @atlas_id == other.atlas_id and @ticket() == other.ticket()
-}
-
-// What `rim_of` returns.
-pub spec fn Atlas.rim(self, picture: Picture) -> Int {
-  if @shelves.has_mark(@reserved(), picture.ticket()) { @options.padding } else { 0 }
-}
-
-// Each picture that both have would be repacked in the same way.
-pub spec fn Atlas.keeps_rims_of(self, before: Atlas) -> Bool {
-  every other: Picture {
-    if before.holds(other) and @holds(other) { @rim(other) == before.rim(other) }
-  }
-}
-
-pub spec fn Atlas.keeps_other_rims(self, before: Atlas, changed: Picture) -> Bool {
-  every other: Picture {
-    if before.holds(other) and not other.is_same_as(changed) { @rim(other) == before.rim(other) }
-  }
-}
-
-// These pictures are new since `before`, and no others are.
-pub spec fn Atlas.adds_only(self, before: Atlas, added: [Picture]) -> Bool {
-  @picture_count == before.picture_count + added.size
-    and (every picture in added { not before.holds(picture) })
-    and every other: Picture {
-      if @holds(other) {
-        before.holds(other) or any picture in added { picture.is_same_as(other) }
-      }
-    }
-}
-
-// What `before` had is still in its place with the same rim, and what was gone is still gone.
-pub spec fn Atlas.keeps_pictures_of(self, before: Atlas) -> Bool {
-  (every other: Picture {
-    if before.holds(other) { @holds(other) and @rim(other) == before.rim(other) }
-  })
-    and every other: Picture {
-      if before.is_gone(other) { @is_gone(other) }
-    }
-}
-
-// The two have the same pictures in the same places, whatever their pixels and rims.
-pub spec fn Atlas.has_pictures_of(self, other: Atlas) -> Bool {
-  @options == other.options
-    and @usable_height == other.usable_height
-    and @picture_count == other.picture_count
-    and identical(@shelves, other.shelves)
-    and every picture: Picture {
-      @holds(picture) == other.holds(picture) and @is_gone(picture) == other.is_gone(picture)
-    }
-}
-
-// The two can differ only in what a Checkpoint saves.
-spec fn Atlas.has_canvas_of(self, other: Atlas) -> Bool {
-  @options == other.options
-    and @usable_height == other.usable_height
-    and @usable_rows() == other.usable_rows()
-}
-
-pub spec fn Atlas.bordered(self, side: Int) -> Int { max(side + 2 * @options.padding, 1) }
-
-spec fn Atlas.reserved(self) -> [u8] { @buffer[@reserved_start..] }
-
-spec fn Atlas.floor(self) -> Floor { @shelves.floor(@reserved()) }
-
-inline fn Atlas.cell_of(self, picture: Picture) -> Cell {
-  padding = @options.padding
-  Cell {
-    x: picture.x - padding,
-    y: picture.y - padding,
-    width: cell_side(picture.width, padding),
-    height: cell_side(picture.height, padding),
-  }
-}
-
-// A blank picture, such as a font's space, still takes up a pixel if it has no border.
-fn cell_side(side: Int, padding: Padding) -> Int {
-  proved require 0 <= side <= 65_535
-
-  max(side + 2 * padding, 1)
-}
-
-// The number of bytes in each row of the buffer.
-pub fn Atlas.row_size(self) -> Int { @options.width * @options.bytes_per_pixel }
-
-spec fn Atlas.usable_rows(self) -> [u8] {
-  @buffer[..@usable_height * (@options.width * @options.bytes_per_pixel)]
 }
