@@ -225,8 +225,8 @@ pub simd fn Atlas.place(edit self, width: Size, height: Size) -> Picture fails P
 
   // The picture is a new one, and the others are unaffected.
   claim if succeeds { @holds(result) and @picture_count == old @picture_count + 1 }
-  claim if succeeds { @rim(result) == 0 }
-  claim @keeps_rims_of(old self)
+  claim if succeeds { not @is_tile(result) }
+  claim @keeps_tiles_of(old self)
   claim every other: Picture {
     if (old self).holds(other) { @holds(other) and (fails or not other.is_same_as(result)) }
   }
@@ -293,7 +293,7 @@ pub simd fn Atlas.free(edit self, picture: Picture) fails UnknownPicture {
     if (old self).is_gone(other) { @is_gone(other) }
   }
 
-  claim @keeps_rims_of(old self)
+  claim @keeps_tiles_of(old self)
 
   if not @has(picture) { fail UnknownPicture {} }
   @shelves.free(edit @buffer[@reserved_start..], picture.ticket())
@@ -305,9 +305,7 @@ pub simd fn Atlas.free(edit self, picture: Picture) fails UnknownPicture {
 pub simd fn Atlas.draw(edit self, picture: Picture, pixels: [u8]) fails UnknownPicture | WrongSize {
   claim terminates
   claim never allocates
-  claim succeeds
-    == ((old self).holds(picture)
-      and pixels.size == picture.height * (picture.width * @options.bytes_per_pixel))
+  claim succeeds == ((old self).holds(picture) and pixels.size == byte_count(@options, picture))
   claim if picture.atlas_id != @options.id { fails UnknownPicture }
   claim if not (old self).holds(picture) {
     fails UnknownPicture
@@ -317,7 +315,7 @@ pub simd fn Atlas.draw(edit self, picture: Picture, pixels: [u8]) fails UnknownP
 
   claim if fails { identical(self, old self) }
   claim @keeps_pixels_around(old self, picture)
-  claim if succeeds { shows(@options, @buffer, picture, pixels, 0) }
+  claim if succeeds { shows(@options, @buffer, picture, pixels) }
 
   // Drawing never touches the reserved rows, so it changes no picture's place.
   claim @reserved() == (old self).reserved() and identical(@shelves, old @shelves)
@@ -326,7 +324,7 @@ pub simd fn Atlas.draw(edit self, picture: Picture, pixels: [u8]) fails UnknownP
   (frame, inset) = @frame_of(picture)
   proof ends_above(frame, @usable_height, @reserved_start)
   paint(edit @buffer, frame, inset, pixels)
-  proof frame_shows_the_picture(@options, @buffer, picture, pixels, 0, frame, inset)
+  proof frame_shows_the_picture(@options, @buffer, picture, pixels, frame, inset)
 }
 
 // Copies a picture's pixels in as `draw` does, but gives each pixel of its border the bytes of the
@@ -337,7 +335,7 @@ pub simd fn Atlas.draw_tile(edit self, picture: Picture, pixels: [u8])
   claim never allocates
   claim if not (old self).holds(picture) {
     fails UnknownPicture
-  } else if pixels.size != picture.height * (picture.width * @options.bytes_per_pixel) {
+  } else if pixels.size != byte_count(@options, picture) {
     fails WrongSize
   } else {
     succeeds
@@ -346,18 +344,18 @@ pub simd fn Atlas.draw_tile(edit self, picture: Picture, pixels: [u8])
   claim if fails { identical(self, old self) }
 
   // With no border, or no edge to repeat, the two ways are the same. Otherwise each pixel has the
-  // bytes of the picture's nearest, and a repack will carry the whole border along.
+  // bytes of the picture's nearest, and a repack will keep the border.
   claim if succeeds {
     if @options.padding == 0 or picture.width == 0 or picture.height == 0 {
-      shows(@options, @buffer, picture, pixels, 0)
+      shows(@options, @buffer, picture, pixels)
     } else {
-      shows_tile(@options, @usable_rows(), picture, pixels) and @rim(picture) == @options.padding
+      shows_tile(@options, @usable_rows(), picture, pixels) and @is_tile(picture)
     }
   }
 
   // No other picture's pixels, place or border changes.
   claim @keeps_pixels_around(old self, picture)
-  claim @has_pictures_of(old self), @keeps_other_rims(old self, picture)
+  claim @has_pictures_of(old self), @keeps_other_tiles(old self, picture)
 
   if @options.padding == 0 or picture.width == 0 or picture.height == 0 {
     return @draw(picture, pixels)
@@ -372,7 +370,7 @@ pub simd fn Atlas.draw_tile(edit self, picture: Picture, pixels: [u8])
   paint_tile(edit @buffer, frame, inset, @options.bytes_per_pixel, pixels)
   prove @reserved() == (old self).reserved()
   spec painted = @buffer
-  @mark(picture)
+  @set_tile_bit(picture)
   proof frame_shows_the_tile(@options, painted, @usable_rows(), picture, pixels, frame, inset)
 }
 
@@ -442,12 +440,12 @@ pub fn Atlas.repack(edit self, pictures: [Picture]) -> List<Picture>
     lists_every_picture(old self, pictures, other)
   }
 
-  // Each looks as it did. Its border is zeros, unless it has been drawn as a tile.
+  // Each looks as it did. Its border is zeros, unless it's a tile.
   claim if succeeds {
     every at, picture in result {
-      rim = (old self).rim(pictures[at])
-      looks_like(@options, @buffer, picture, (old self).usable_rows(), pictures[at], rim)
-        and @rim(picture) == rim
+      is_tile = (old self).is_tile(pictures[at])
+      looks_like(@options, @buffer, picture, (old self).usable_rows(), pictures[at], is_tile)
+        and @is_tile(picture) == is_tile
     }
   }
 
@@ -457,35 +455,30 @@ pub fn Atlas.repack(edit self, pictures: [Picture]) -> List<Picture>
   if not pictures.all(picture => @has(picture)) { fail UnknownPicture {} }
   if pictures.size != @picture_count or has_repeats(pictures) { fail NotEachPictureOnce {} }
 
-  prove every picture in pictures {
-    @options.padding <= picture.x <= @options.width - picture.width - @options.padding
-      and @options.padding <= picture.y <= @usable_height - picture.height - @options.padding
-  } by {
-    pictures_stay_inside(self, picture)
-  }
+  prove every picture in pictures { @is_inside(picture) } by { pictures_stay_inside(self, picture) }
 
-  rims = pictures.map(picture => @rim_of(picture))
+  // Placing overwrites the tile bits, but no pixels, so a refused repack needn't copy any.
+  var cutouts = pictures.map(picture => Cutout { is_tile: @has_tile_bit(picture) })
   replacements = @place_afresh(pictures)
 
   // A replacement may lie over any of the old pictures, so all are read before one is drawn.
-  contents = List.filled_by(pictures.size, at => @pixels_of(pictures[at], rims[at]))
+  @cut_out_all(pictures, edit cutouts)
   prove every at, picture in pictures {
-    is_copy(@options, (old self).usable_rows(), picture, contents[at], rims[at])
+    is_copy(@options, (old self).usable_rows(), picture, cutouts[at])
   }
 
-  @draw_all(replacements, contents, rims)
+  @redraw_all(replacements, cutouts)
   prove every at, picture in replacements {
-    looks_like(@options, @buffer, picture, (old self).usable_rows(), pictures[at], rims[at])
-  } by {
-    showing_a_copy(
+    looks_like(
       @options,
       @buffer,
       picture,
       (old self).usable_rows(),
       pictures[at],
-      contents[at],
-      rims[at],
+      cutouts[at].is_tile,
     )
+  } by {
+    showing_a_copy(@options, @buffer, picture, (old self).usable_rows(), pictures[at], cutouts[at])
   }
 
   replacements

@@ -20,7 +20,7 @@ fn Atlas.place_in_turn(edit self, sizes: [Dimensions]) -> List<Picture> fails Pl
     invariant every k in 0..turn {
       picture = pictures[order[k]]
       @holds(picture)
-        and @rim(picture) == 0
+        and not @is_tile(picture)
         and not (old self).holds(picture)
         and picture.width == sizes[order[k]].width
         and picture.height == sizes[order[k]].height
@@ -103,7 +103,7 @@ fn Atlas.restore(edit self, saved: Checkpoint) {
 pub spec fn Atlas.has_batch(self, pictures: [Picture], sizes: [Dimensions]) -> Bool {
   pictures.size == sizes.size and are_distinct(pictures) and every at, picture in pictures {
     @holds(picture)
-      and @rim(picture) == 0
+      and not @is_tile(picture)
       and picture.width == sizes[at].width
       and picture.height == sizes[at].height
   }

@@ -8,10 +8,10 @@ inline fn Atlas.check_drawing(self, picture: Picture, pixels: [u8])
   if pixels.size != expected { fail WrongSize { expected, given: pixels.size } }
 }
 
-// Where a picture's bytes go, if they include `rim` pixels of its border on each side. A blank
-// picture with no border has an empty frame, though its cell isn't empty.
-inline fn Atlas.frame_of(self, picture: Picture, rim: Padding = 0) -> (Frame, Inset) {
-  proved require @holds(picture), rim <= @options.padding
+// Where a picture's bytes go. A blank picture with no border has an empty frame, though its cell
+// isn't empty.
+inline fn Atlas.frame_of(self, picture: Picture) -> (Frame, Inset) {
+  proved require @holds(picture)
 
   proof pictures_stay_inside(self, picture)
   (padding, pixel_size) = (@options.padding, @options.bytes_per_pixel)
@@ -24,10 +24,10 @@ inline fn Atlas.frame_of(self, picture: Picture, rim: Padding = 0) -> (Frame, In
   }
 
   inset = Inset {
-    top: padding - rim,
-    lines: picture.height + 2 * rim,
-    margin: (padding - rim) * pixel_size,
-    line_size: (picture.width + 2 * rim) * pixel_size,
+    top: padding,
+    lines: picture.height,
+    margin: padding * pixel_size,
+    line_size: picture.width * pixel_size,
   }
 
   (frame, inset)

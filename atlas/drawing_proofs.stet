@@ -18,21 +18,20 @@ spec fn covers(options: Options, picture: Picture, byte: Int) -> Bool {
   }
 }
 
-spec fn byte_count(options: Options, picture: Picture, rim: Int) -> Int {
-  (picture.height + 2 * rim) * ((picture.width + 2 * rim) * options.bytes_per_pixel)
+spec fn byte_count(options: Options, picture: Picture) -> Int {
+  picture.height * (picture.width * options.bytes_per_pixel)
 }
 
-// Whether the buffer has these pixels in a picture's rectangle and `rim` pixels around it, and
-// zeros in the rest of its border.
-spec fn shows(options: Options, buffer: [u8], picture: Picture, pixels: [u8], rim: Int) -> Bool {
+// Whether the buffer has these pixels in a picture's rectangle, and zeros in its border.
+spec fn shows(options: Options, buffer: [u8], picture: Picture, pixels: [u8]) -> Bool {
   (padding, pixel_size) = (options.padding, options.bytes_per_pixel)
-  (top, lines) = (padding - rim, picture.height + 2 * rim)
-  (margin, line_size) = (top * pixel_size, (picture.width + 2 * rim) * pixel_size)
+  (margin, line_size) = (padding * pixel_size, picture.width * pixel_size)
   every y in 0..picture.height + 2 * padding {
     every x in 0..line_size + 2 * margin {
       row_start = (picture.y - padding + y) * (options.width * pixel_size)
-      is_inside = 0 <= y - top < lines and 0 <= x - margin < line_size
-      wanted: u8 = if is_inside { pixels.get((y - top) * line_size + x - margin) else 0 } else { 0 }
+      (line, column) = (y - padding, x - margin)
+      is_inside = 0 <= line < picture.height and 0 <= column < line_size
+      wanted: u8 = if is_inside { pixels.get(line * line_size + column) else 0 } else { 0 }
 
       buffer.get(row_start + (picture.x - padding) * pixel_size + x) == wanted
     }
@@ -71,43 +70,6 @@ spec fn byte_of(options: Options, buffer: [u8], picture: Picture, y: Int, x: Int
   buffer.get((picture.y + y) * (options.width * pixel_size) + picture.x * pixel_size + x)
 }
 
-// Drawing one picture leaves another as it was.
-proof fn drawing_spares_others(
-  atlas: Atlas,
-  after: Atlas,
-  drawn: Picture,
-  other: Picture,
-  pixels: [u8],
-  rim: Padding,
-) {
-  options = atlas.options
-
-  require atlas.holds(drawn), atlas.holds(other), not drawn.is_same_as(other)
-  require after.options == options, after.keeps_pixels_around(atlas, drawn)
-  require shows(options, atlas.buffer, other, pixels, rim)
-
-  claim shows(options, after.buffer, other, pixels, rim)
-
-  pictures_stay_inside(atlas, other)
-  pictures_never_overlap(atlas, drawn, other)
-  prove every y in 0..other.height + 2 * options.padding {
-    every x in 0..(other.width + 2 * options.padding) * options.bytes_per_pixel {
-      at = (other.y - options.padding + y) * (options.width * options.bytes_per_pixel)
-        + (other.x - options.padding) * options.bytes_per_pixel
-        + x
-      after.buffer.get(at) == atlas.buffer.get(at)
-    }
-  } by {
-    drawing_spares_a_byte(
-      atlas,
-      after,
-      drawn,
-      other.y - options.padding + y,
-      (other.x - options.padding) * options.bytes_per_pixel + x,
-    )
-  }
-}
-
 // Byte `x` of row `y` is left alone if it's above, below or beside what's drawn.
 proof fn drawing_spares_a_byte(atlas: Atlas, after: Atlas, drawn: Picture, y: Int, x: Int) {
   (padding, pixel_size) = (atlas.options.padding, atlas.options.bytes_per_pixel)
@@ -136,7 +98,6 @@ proof fn frame_shows_the_picture(
   buffer: [u8],
   picture: Picture,
   pixels: [u8],
-  rim: Padding,
   frame: Frame,
   inset: Inset,
 ) {
@@ -146,12 +107,12 @@ proof fn frame_shows_the_picture(
   require frame.top == picture.y - padding, frame.left == (picture.x - padding) * pixel_size
   require frame.rows >= picture.height + 2 * padding,
     frame.size >= inset.line_size + 2 * inset.margin
-  require inset.top == padding - rim,
-    inset.lines == picture.height + 2 * rim,
-    inset.margin == (padding - rim) * pixel_size,
-    inset.line_size == (picture.width + 2 * rim) * pixel_size
+  require inset.top == padding,
+    inset.lines == picture.height,
+    inset.margin == padding * pixel_size,
+    inset.line_size == picture.width * pixel_size
 
-  claim shows(options, buffer, picture, pixels, rim)
+  claim shows(options, buffer, picture, pixels)
 }
 
 // The frame is the picture and its border, and its rows are the first of `buffer`'s.

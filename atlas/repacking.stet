@@ -1,6 +1,13 @@
 // The steps of a repack: place every picture again, copy their pixels out, and draw them back.
 part of atlas
 
+// What a repack carries from a picture to its replacement.
+type Cutout {
+  is_tile: Bool,
+  // The bytes in its rectangle, row by row from the top. A tile's include its border.
+  pixels: List<u8> = [],
+}
+
 // Among the pictures that an atlas has, each has a record of its own.
 fn has_repeats(pictures: [Picture]) -> Bool {
   claim result == not pictures.all_distinct(picture => picture.record)
@@ -28,7 +35,7 @@ fn Atlas.place_afresh(edit self, pictures: [Picture]) -> List<Picture> fails Pla
   claim if succeeds {
     @has_replacements(result, pictures)
       and @has_dropped(old self)
-      and every picture in result { @rim(picture) == 0 }
+      and every picture in result { not @is_tile(picture) }
   }
 
   prove every picture in pictures { not @is_too_large(picture.width, picture.height) } by {
@@ -46,76 +53,86 @@ fn Atlas.place_afresh(edit self, pictures: [Picture]) -> List<Picture> fails Pla
   }
 }
 
-// The bytes in a picture's rectangle and `rim` pixels around it, row by row from the top.
-fn Atlas.pixels_of(self, picture: Picture, rim: Padding) -> List<u8> {
-  proved require rim <= picture.x <= @options.width - picture.width - rim,
-    rim <= picture.y <= @usable_height - picture.height - rim
-  claim result.size == byte_count(@options, picture, rim)
-  claim is_copy(@options, @usable_rows(), picture, result, rim)
+// Gives each cutout the pixels of the picture that's at its position in the other list.
+fn Atlas.cut_out_all(self, pictures: [Picture], edit cutouts: [Cutout]) {
+  proved require cutouts.size == pictures.size, every picture in pictures { @is_inside(picture) }
+  claim every at, picture in pictures {
+    cutouts[at].is_tile == (old cutouts)[at].is_tile
+      and is_copy(@options, @usable_rows(), picture, cutouts[at])
+  }
 
-  pixel_size = @options.bytes_per_pixel
-  (top, left) = (picture.y - rim, (picture.x - rim) * pixel_size)
-  (lines, line_size) = (picture.height + 2 * rim, (picture.width + 2 * rim) * pixel_size)
+  for at, picture in pictures {
+    invariant every k in 0..pictures.size { cutouts[k].is_tile == (old cutouts)[k].is_tile }
+    invariant every k in 0..at { is_copy(@options, @usable_rows(), pictures[k], cutouts[k]) }
+
+    @cut_out(picture, edit cutouts[at])
+  }
+}
+
+fn Atlas.cut_out(self, picture: Picture, edit cutout: Cutout) {
+  proved require @is_inside(picture)
+  claim cutout.is_tile == old cutout.is_tile, is_copy(@options, @usable_rows(), picture, cutout)
+
+  (border, pixel_size) =
+    (if cutout.is_tile { @options.padding } else { 0 }, @options.bytes_per_pixel)
+  (top, left) = (picture.y - border, (picture.x - border) * pixel_size)
+  (lines, line_size) = (picture.height + 2 * border, (picture.width + 2 * border) * pixel_size)
   var pixels = List<u8>()
   pixels.reserve(lines * line_size)
   for y in 0..lines {
     invariant pixels.size == y * line_size
-    invariant has_lines(@options, @usable_rows(), picture, pixels, rim, y)
+    invariant has_lines(@options, @usable_rows(), picture, pixels, border, y)
 
     pixels.extend(@buffer[(top + y) * @row_size() + left..][..line_size])
   }
 
-  pixels
+  cutout.pixels = pixels
 }
 
-// Draws each picture with the pixels and the rim at its position in the other lists.
-fn Atlas.draw_all(edit self, pictures: [Picture], contents: [List<u8>], rims: [Padding]) {
-  proved require are_distinct(pictures), contents.size == pictures.size, rims.size == pictures.size
+// Draws each picture with the cutout that's at its position in the other list.
+fn Atlas.redraw_all(edit self, pictures: [Picture], cutouts: [Cutout]) {
+  proved require are_distinct(pictures), cutouts.size == pictures.size
   proved require every at, picture in pictures {
-    @holds(picture)
-      and @rim(picture) == 0
-      and (rims[at] == 0 or rims[at] == @options.padding)
-      and contents[at].size == byte_count(@options, picture, rims[at])
+    @holds(picture) and not @is_tile(picture) and cutouts[at].suits(@options, picture)
   }
 
   claim terminates
   claim never panics
   claim @has_pictures_of(old self)
-  claim every at, picture in pictures { @rim(picture) == rims[at] }
-  claim every at, picture in pictures { shows(@options, @buffer, picture, contents[at], rims[at]) }
+  claim every at, picture in pictures { @is_tile(picture) == cutouts[at].is_tile }
+  claim every at, picture in pictures { shows_cutout(@options, @buffer, picture, cutouts[at]) }
 
   for at, picture in pictures {
     invariant @has_pictures_of(old self)
     invariant every k in 0..pictures.size {
-      @rim(pictures[k]) == if k < at { rims[k] } else { 0 }
+      @is_tile(pictures[k]) == (k < at and cutouts[k].is_tile)
     }
 
     // Those that have been drawn stay as they are.
-    invariant every k in 0..at { shows(@options, @buffer, pictures[k], contents[k], rims[k]) }
+    invariant every k in 0..at { shows_cutout(@options, @buffer, pictures[k], cutouts[k]) }
 
     spec before = self
-    @redraw(picture, contents[at], rims[at])
-    prove every k in 0..at { shows(@options, @buffer, pictures[k], contents[k], rims[k]) } by {
-      drawing_spares_others(before, self, picture, pictures[k], contents[k], rims[k])
+    @redraw(picture, cutouts[at])
+    prove every k in 0..at { shows_cutout(@options, @buffer, pictures[k], cutouts[k]) } by {
+      drawing_spares_others(before, self, picture, pictures[k], cutouts[k])
     }
   }
 }
 
-// Puts back what `pixels_of` returned. A picture with a rim is marked for the next repack.
-simd fn Atlas.redraw(edit self, picture: Picture, pixels: [u8], rim: Padding) {
-  proved require @holds(picture), @rim(picture) == 0, rim == 0 or rim == @options.padding
-  proved require pixels.size == byte_count(@options, picture, rim)
+simd fn Atlas.redraw(edit self, picture: Picture, cutout: Cutout) {
+  proved require @holds(picture), not @is_tile(picture), cutout.suits(@options, picture)
   claim terminates
   claim never panics
-  claim shows(@options, @buffer, picture, pixels, rim), @rim(picture) == rim
-  claim @has_pictures_of(old self), @keeps_other_rims(old self, picture)
+  claim shows_cutout(@options, @buffer, picture, cutout), @is_tile(picture) == cutout.is_tile
+  claim @has_pictures_of(old self), @keeps_other_tiles(old self, picture)
   claim @keeps_pixels_around(old self, picture)
 
-  if rim > 0 { @mark(picture) }
-  spec marked = self
-  (frame, inset) = @frame_of(picture, rim)
+  if cutout.is_tile { @set_tile_bit(picture) }
+  spec unpainted = self
+  (frame, rectangle) = @frame_of(picture)
+  inset = if cutout.is_tile { frame.whole() } else { rectangle }
   proof ends_above(frame, @usable_height, @reserved_start)
-  paint(edit @buffer, frame, inset, pixels)
-  prove @reserved() == marked.reserved()
-  proof frame_shows_the_picture(@options, @buffer, picture, pixels, rim, frame, inset)
+  paint(edit @buffer, frame, inset, cutout.pixels)
+  prove @reserved() == unpainted.reserved()
+  proof frame_shows_the_cutout(@options, @buffer, picture, cutout, frame, inset)
 }

@@ -34,10 +34,10 @@ spec fn Atlas.reserved(self) -> [u8] { @buffer[@reserved_start..] }
 
 spec fn Atlas.floor(self) -> Floor { @shelves.floor(@reserved()) }
 
-// What `before` had is still in its place with the same rim, and what was gone is still gone.
+// What `before` had is still in its place, a tile or not as it was, and what was gone is gone.
 pub spec fn Atlas.keeps_pictures_of(self, before: Atlas) -> Bool {
   (every other: Picture {
-    if before.holds(other) { @holds(other) and @rim(other) == before.rim(other) }
+    if before.holds(other) { @holds(other) and @is_tile(other) == before.is_tile(other) }
   })
     and every other: Picture {
       if before.is_gone(other) { @is_gone(other) }
@@ -45,15 +45,17 @@ pub spec fn Atlas.keeps_pictures_of(self, before: Atlas) -> Bool {
 }
 
 // Each picture that both have would be repacked in the same way.
-pub spec fn Atlas.keeps_rims_of(self, before: Atlas) -> Bool {
+pub spec fn Atlas.keeps_tiles_of(self, before: Atlas) -> Bool {
   every other: Picture {
-    if before.holds(other) and @holds(other) { @rim(other) == before.rim(other) }
+    if before.holds(other) and @holds(other) { @is_tile(other) == before.is_tile(other) }
   }
 }
 
-pub spec fn Atlas.keeps_other_rims(self, before: Atlas, changed: Picture) -> Bool {
+pub spec fn Atlas.keeps_other_tiles(self, before: Atlas, changed: Picture) -> Bool {
   every other: Picture {
-    if before.holds(other) and not other.is_same_as(changed) { @rim(other) == before.rim(other) }
+    if before.holds(other) and not other.is_same_as(changed) {
+      @is_tile(other) == before.is_tile(other)
+    }
   }
 }
 
@@ -68,7 +70,7 @@ pub spec fn Atlas.adds_only(self, before: Atlas, added: [Picture]) -> Bool {
     }
 }
 
-// The two have the same pictures in the same places, whatever their pixels and rims.
+// The two have the same pictures in the same places, whatever has been drawn in them.
 pub spec fn Atlas.has_pictures_of(self, other: Atlas) -> Bool {
   @options == other.options
     and @usable_height == other.usable_height

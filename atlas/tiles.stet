@@ -1,29 +1,26 @@
-// Remembers which pictures have been drawn as tiles.
+// Remembers which pictures are tiles.
+//
+// A repack copies a tile's border along with its rectangle, and gives any other picture a border of
+// zeros. So `draw_tile` sets a bit in the picture's record, which stays until the picture is freed,
+// and which a repack passes on to its replacement. `draw` needn't clear the bit, since the border
+// that's copied is then the zeros that it wrote.
 part of atlas
 
-// Tells a repack to carry this picture's border along.
-inline fn Atlas.mark(edit self, picture: Picture) {
+pub spec fn Atlas.is_tile(self, picture: Picture) -> Bool {
+  @shelves.is_tile(@reserved(), picture.ticket())
+}
+
+inline fn Atlas.has_tile_bit(self, picture: Picture) -> Bool {
+  proved require @holds(picture)
+  claim result == @is_tile(picture)
+
+  @shelves.has_tile_bit(@buffer[@reserved_start..], picture.ticket())
+}
+
+inline fn Atlas.set_tile_bit(edit self, picture: Picture) {
   proved require @holds(picture)
   claim @has_canvas_of(old self), @has_pictures_of(old self)
-  claim @rim(picture) == @options.padding, @keeps_other_rims(old self, picture)
+  claim @is_tile(picture), @keeps_other_tiles(old self, picture)
 
-  @shelves.mark(edit @buffer[@reserved_start..], picture.ticket())
-}
-
-// How many pixels of a picture's border a repack has to carry along. A picture is marked once it's
-// been drawn as a tile. `draw` can leave the mark, since the border that's carried is then zeros.
-fn Atlas.rim_of(self, picture: Picture) -> Padding {
-  proved require @holds(picture)
-  claim result == @rim(picture)
-
-  if @shelves.is_marked(@buffer[@reserved_start..], picture.ticket()) {
-    @options.padding
-  } else {
-    0
-  }
-}
-
-// What `rim_of` returns.
-pub spec fn Atlas.rim(self, picture: Picture) -> Int {
-  if @shelves.has_mark(@reserved(), picture.ticket()) { @options.padding } else { 0 }
+  @shelves.set_tile_bit(edit @buffer[@reserved_start..], picture.ticket())
 }

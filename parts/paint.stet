@@ -23,6 +23,11 @@ pub spec fn Frame.covers(self, end_row: Int, byte: Int) -> Bool {
 // border and after `margin` bytes of it.
 pub data Inset { top: RowCount, lines: RowCount, margin: RowBytes, line_size: RowBytes }
 
+// For pixels that fill the whole frame, its border included.
+pub inline fn Frame.whole(self) -> Inset {
+  Inset { top: 0, lines: @rows, margin: 0, line_size: @size }
+}
+
 // What byte `x` of the frame's row `y` should be: one of the picture's, or 0 in the border.
 pub spec fn Inset.byte_at(self, pixels: [u8], y: Int, x: Int) -> u8 {
   (line, column) = (y - @top, x - @margin)
@@ -190,13 +195,13 @@ inline fn copy_short_line<step, count>(edit row: [u8], line: [u8], margin: RowBy
   proved require margin <= min(step, short_margin), row.size == line.size + 2 * margin
   claim every x in 0..row.size { row[x] == (line.get(x - margin) else 0) }
 
-  (size, rim) = (line.size, min(step, short_margin))
-  row[..rim].fill(0)
+  (size, store_size) = (line.size, min(step, short_margin))
+  row[..store_size].fill(0)
   for k in 0..count - 1 {
     row[margin + k * step..][..step].copy_from(line[k * step..][..step])
   }
 
-  row[row.size - rim..].fill(0)
+  row[row.size - store_size..].fill(0)
   row[margin + size - step..][..step].copy_from(line[size - step..])
 }
 

@@ -82,7 +82,7 @@ pub inline fn set_link(edit memory: [u8], record: Record, field: Link, to: Recor
 }
 
 // Says which placement a picture's record belongs to. It's 0 in every other record. The top
-// bit isn't part of the number, but is the mark that shelves.stet can put on a cell.
+// bit isn't part of the number, but is `tile_bit` in shelves.stet.
 pub inline fn serial(memory: [u8], record: Record) -> u64 {
   require has_record(memory, record)
   claim holds(memory, :serial, record, result) by { reads_record(memory, :serial, record, result) }

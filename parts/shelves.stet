@@ -24,8 +24,8 @@ import ./records { Record, Reserved, link, measure, no_record, set_link, set_mea
 // bottom of the usable area.
 const top_edge: Record = 1
 
-// A record has no spare byte, so a cell's mark is this bit of its serial number.
-const mark_bit: u64 = 1 << 63
+// A record has no spare byte, so this bit of a cell's serial number says that it's a tile.
+const tile_bit: u64 = 1 << 63
 
 // A picture's rectangle together with its border.
 pub data Cell { x: Int, y: Int, width: Int, height: Int }
@@ -161,7 +161,7 @@ pub inline fn Shelves.place(
   claim if result is some((cell, ticket)) {
     is_best_place(was, @request(width, height), cell.x, cell.y)
       and @holds(memory, ticket, cell.x, cell.y, width, height)
-      and not @has_mark(memory, ticket)
+      and not @is_tile(memory, ticket)
       and not (old self).has(old memory, ticket)
       and not (old self).is_gone(old memory, ticket)
       and @keeps_others(memory, old self, old memory, ticket)
@@ -170,7 +170,7 @@ pub inline fn Shelves.place(
 
   set = try @choose_shelves(edit memory, width, height)
   record = @add_cell(edit memory, set, width, proof_only(height), proof_only(was))
-  if @last_serial >= mark_bit - 1 { panic("the atlas has placed 2^63 pictures") }
+  if @last_serial >= tile_bit - 1 { panic("the atlas has placed 2^63 pictures") }
   proof renumbering(
     was,
     @floor(memory),
@@ -200,7 +200,7 @@ pub inline fn Shelves.find(self, memory: [u8], ticket: Ticket) -> Cell? {
   }
 
   record = ticket.record
-  if record >= @first_fresh or records.serial(memory, record) % mark_bit != ticket.serial {
+  if record >= @first_fresh or records.serial(memory, record) % tile_bit != ticket.serial {
     return none
   }
 
@@ -213,13 +213,13 @@ pub inline fn Shelves.find(self, memory: [u8], ticket: Ticket) -> Cell? {
   }
 }
 
-// Marks a cell until it's freed. What a mark means is up to the caller.
-pub inline fn Shelves.mark(self, edit memory: [u8], ticket: Ticket) {
+// The bit stays set until the cell is freed. atlas/tiles.stet says what it's for.
+pub inline fn Shelves.set_tile_bit(self, edit memory: [u8], ticket: Ticket) {
   spec area = @floor(old memory)
   proved require @is_right(memory), @has(memory, ticket)
   claim @is_right(memory), @floor(memory) == area
   claim @has(memory, ticket),
-    @has_mark(memory, ticket),
+    @is_tile(memory, ticket),
     @keeps_others(memory, self, old memory, ticket)
 
   proof names_a_cell(self, memory, ticket)
@@ -229,16 +229,16 @@ pub inline fn Shelves.mark(self, edit memory: [u8], ticket: Ticket) {
     @tables(memory).serial,
     @last_serial,
     ticket.record,
-    ticket.serial + mark_bit,
+    ticket.serial + tile_bit,
   )
-  records.set_serial(edit memory, ticket.record, ticket.serial + mark_bit)
+  records.set_serial(edit memory, ticket.record, ticket.serial + tile_bit)
 }
 
-pub inline fn Shelves.is_marked(self, memory: [u8], ticket: Ticket) -> Bool {
+pub inline fn Shelves.has_tile_bit(self, memory: [u8], ticket: Ticket) -> Bool {
   proved require @is_right(memory), @has(memory, ticket)
-  claim result == @has_mark(memory, ticket)
+  claim result == @is_tile(memory, ticket)
 
-  records.serial(memory, ticket.record) >= mark_bit
+  records.serial(memory, ticket.record) >= tile_bit
 }
 
 // Frees a cell, and its shelf too if that leaves it empty.

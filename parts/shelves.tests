@@ -44,17 +44,17 @@ test "cleared shelves start again from the top, with tickets that are new" {
   expect shelves.find(memory, ticket) == cell
 }
 
-test "the last serial number can be marked, and the next panics before it's taken for a mark" {
+test "the last serial number can be a tile's, and the next panics before it sets the tile bit" {
   message = panic_of(() => {
     index = plan_memory(capacity_for(10, 10, 2, 1))
     var memory = List.filled(index.layout().end, u8(0))
     var shelves = Shelves.new(edit memory, index, 10, 10, none)
-    shelves.last_serial = mark_bit - 2
+    shelves.last_serial = tile_bit - 2
     (cell, ticket) = shelves.place(edit memory, 1, 1) else panic("no room")
-    if shelves.is_marked(memory, ticket) { panic("a new cell is marked") }
-    shelves.mark(edit memory, ticket)
-    if not shelves.is_marked(memory, ticket) or shelves.find(memory, ticket) != cell {
-      panic("the mark or the cell is lost")
+    if shelves.has_tile_bit(memory, ticket) { panic("a new cell is a tile") }
+    shelves.set_tile_bit(edit memory, ticket)
+    if not shelves.has_tile_bit(memory, ticket) or shelves.find(memory, ticket) != cell {
+      panic("the tile bit or the cell is lost")
     }
 
     _ = shelves.place(edit memory, 1, 1)

@@ -59,7 +59,7 @@ spec fn are_counted(area: Floor, sets: Sets) -> Bool {
 spec fn are_numbered(area: Floor, serials: Column, last: Int) -> Bool {
   opaque
   every r: u32 {
-    (serials.at(r) % mark_bit != 0) == area.is_cell(r) and serials.at(r) % mark_bit <= last
+    (serials.at(r) % tile_bit != 0) == area.is_cell(r) and serials.at(r) % tile_bit <= last
   }
 }
 
@@ -83,11 +83,11 @@ spec fn Shelves.keeps_serials(self, memory: [u8], before: Shelves, was: [u8]) ->
 }
 
 pub spec fn Shelves.has(self, memory: [u8], ticket: Ticket) -> Bool {
-  @tables(memory).serial.at(ticket.record) % mark_bit == ticket.serial
+  @tables(memory).serial.at(ticket.record) % tile_bit == ticket.serial
 }
 
-pub spec fn Shelves.has_mark(self, memory: [u8], ticket: Ticket) -> Bool {
-  @tables(memory).serial.at(ticket.record) >= mark_bit
+pub spec fn Shelves.is_tile(self, memory: [u8], ticket: Ticket) -> Bool {
+  @tables(memory).serial.at(ticket.record) >= tile_bit
 }
 
 // A ticket's number has been given out, but it names no cell now.
@@ -113,7 +113,7 @@ pub spec fn Shelves.holds(
     and height <= area.shelf_height(r)
 }
 
-// Every ticket but one names what it did before, with the same mark.
+// Every ticket but one names what it did before, and is a tile if it was.
 pub spec fn Shelves.keeps_others(
   self,
   memory: [u8],
@@ -131,7 +131,7 @@ pub spec fn Shelves.keeps_others(
             and now.end(r) == then.end(r)
             and now.top(r) == then.top(r)
             and now.shelf_height(r) == then.shelf_height(r)
-            and @has_mark(memory, other) == before.has_mark(was, other))))
+            and @is_tile(memory, other) == before.is_tile(was, other))))
   }
 }
 
@@ -535,13 +535,13 @@ proof fn names_a_cell(shelves: Shelves, memory: [u8], ticket: Ticket) {
   }
 }
 
-// A new cell gets the next number, a marked one keeps its own, and a freed one gets 0.
+// A new cell gets the next number, a tile keeps its own, and a freed one gets 0.
 proof fn renumbering(was: Floor, now: Floor, serials: Column, last: Int, cell: u32, number: Int) {
   require are_numbered(was, serials, last),
     keeps_cells(now, was, cell),
-    now.is_cell(cell) == (number % mark_bit != 0)
-  claim are_numbered(now, serials.put(cell, number), max(last, number % mark_bit))
-  claim every r: u32 { (serials.at(r) % mark_bit != 0) == was.is_cell(r) }
+    now.is_cell(cell) == (number % tile_bit != 0)
+  claim are_numbered(now, serials.put(cell, number), max(last, number % tile_bit))
+  claim every r: u32 { (serials.at(r) % tile_bit != 0) == was.is_cell(r) }
 }
 
 // With no cells, the serial numbers can carry on from anywhere.
@@ -550,7 +550,7 @@ proof fn none_are_numbered(shelves: Shelves, memory: [u8], last: u64) {
 
   require shelves.is_right(memory), shelves.cell_count(memory) == 0
 
-  claim are_numbered(area, serials, last), every r: u32 { serials.at(r) % mark_bit == 0 }
+  claim are_numbered(area, serials, last), every r: u32 { serials.at(r) % tile_bit == 0 }
 
   prove every r: u32 { not area.is_cell(r) }
 }
