@@ -195,8 +195,8 @@ pub simd fn Atlas.place(edit self, width: Size, height: Size) -> Picture fails P
 
   // A picture is refused for these reasons and no others, and never for lack of room while some
   // shelf, in use or empty, has room for it.
-  spec across = max(width + 2 * old @options.padding, 1)
-  spec down = max(height + 2 * old @options.padding, 1)
+  spec across = (old self).bordered(width)
+  spec down = (old self).bordered(height)
   claim if across > @options.width or down > @usable_height {
     fails :too_large
   } else if old @picture_count == @options.max_pictures {
@@ -224,22 +224,11 @@ pub simd fn Atlas.place(edit self, width: Size, height: Size) -> Picture fails P
   }
 
   // The picture is a new one, and the others are unaffected.
-  claim if succeeds { @holds(result) and @picture_count == old @picture_count + 1 }
-  claim if succeeds { not @is_tile(result) }
-  claim @keeps_tiles_of(old self)
-  claim every other: Picture {
-    if (old self).holds(other) { @holds(other) and (fails or not other.is_same_as(result)) }
-  }
-
   claim if succeeds {
-    every other: Picture {
-      other.is_same_as(result) or @holds(other) == (old self).holds(other)
-    }
+    @holds(result) and not @is_tile(result) and @adds_only(old self, [result])
   }
 
-  claim every other: Picture {
-    if (old self).is_gone(other) { @is_gone(other) }
-  }
+  claim @keeps_every_picture(old self)
 
   proof shelves.everything_fits(@shelves, @reserved(), across, down)
   if @is_too_large(width, height) { fail :too_large }
@@ -285,15 +274,7 @@ pub simd fn Atlas.free(edit self, picture: Picture) fails UnknownPicture {
     @is_gone(picture) and @picture_count == old @picture_count - 1
   }
 
-  claim every other: Picture {
-    other.is_same_as(picture) or @holds(other) == (old self).holds(other)
-  }
-
-  claim every other: Picture {
-    if (old self).is_gone(other) { @is_gone(other) }
-  }
-
-  claim @keeps_tiles_of(old self)
+  claim @changes_only(old self, picture)
 
   if not @has(picture) { fail UnknownPicture {} }
   @shelves.free(edit @buffer[@reserved_start..], picture.ticket())
@@ -305,14 +286,15 @@ pub simd fn Atlas.free(edit self, picture: Picture) fails UnknownPicture {
 pub simd fn Atlas.draw(edit self, picture: Picture, pixels: [u8]) fails UnknownPicture | WrongSize {
   claim terminates
   claim never allocates
-  claim succeeds == ((old self).holds(picture) and pixels.size == byte_count(@options, picture))
-  claim if picture.atlas_id != @options.id { fails UnknownPicture }
   claim if not (old self).holds(picture) {
     fails UnknownPicture
+  } else if pixels.size != byte_count(@options, picture) {
+    fails WrongSize
   } else {
-    succeeds or fails WrongSize
+    succeeds
   }
 
+  claim if picture.atlas_id != @options.id { fails UnknownPicture }
   claim if fails { identical(self, old self) }
   claim @keeps_pixels_around(old self, picture)
   claim if succeeds { shows(@options, @buffer, picture, pixels) }
@@ -341,6 +323,7 @@ pub simd fn Atlas.draw_tile(edit self, picture: Picture, pixels: [u8])
     succeeds
   }
 
+  claim if picture.atlas_id != @options.id { fails UnknownPicture }
   claim if fails { identical(self, old self) }
 
   // With no border, or no edge to repeat, the two ways are the same. Otherwise each pixel has the
@@ -355,7 +338,7 @@ pub simd fn Atlas.draw_tile(edit self, picture: Picture, pixels: [u8])
 
   // No other picture's pixels, place or border changes.
   claim @keeps_pixels_around(old self, picture)
-  claim @has_pictures_of(old self), @keeps_other_tiles(old self, picture)
+  claim @has_same_placements(old self), @changes_only(old self, picture)
 
   if @options.padding == 0 or picture.width == 0 or picture.height == 0 {
     return @draw(picture, pixels)
@@ -395,7 +378,7 @@ pub fn Atlas.place_batch(edit self, sizes: [Dimensions]) -> List<Picture> fails 
 
   // There's a new picture for each size, and the others are unaffected.
   claim if succeeds { @has_batch(result, sizes) and @adds_only(old self, result) }
-  claim @keeps_pictures_of(old self)
+  claim @keeps_every_picture(old self)
 
   if sizes.any(size => @is_too_large(size.width, size.height)) { fail :too_large }
   if sizes.size > @options.max_pictures - @picture_count { fail :too_many_pictures }

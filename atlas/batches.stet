@@ -7,7 +7,7 @@ fn Atlas.place_in_turn(edit self, sizes: [Dimensions]) -> List<Picture> fails Pl
   proved require @picture_count + sizes.size <= @options.max_pictures
   claim terminates
   claim succeeds or (fails :no_room and not sizes.is_empty())
-  claim @has_canvas_of(old self), @keeps_pictures_of(old self)
+  claim @has_same_pixels(old self), @keeps_every_picture(old self)
   claim if succeeds { @has_batch(result, sizes) and @adds_only(old self, result) }
 
   // No atlas has this picture. It stands in for each one until its turn comes.
@@ -15,13 +15,13 @@ fn Atlas.place_in_turn(edit self, sizes: [Dimensions]) -> List<Picture> fails Pl
   var pictures = List.filled(sizes.size, unplaced)
   order = placing_order(sizes)
   for turn, at in order {
-    invariant @has_canvas_of(old self) and @keeps_pictures_of(old self)
+    invariant @has_same_pixels(old self) and @keeps_every_picture(old self)
     invariant pictures.size == sizes.size and @picture_count == old @picture_count + turn
     invariant every k in 0..turn {
       picture = pictures[order[k]]
       @holds(picture)
         and not @is_tile(picture)
-        and not (old self).holds(picture)
+        and (old self).has_nothing_like(picture)
         and picture.width == sizes[order[k]].width
         and picture.height == sizes[order[k]].height
     }
@@ -90,7 +90,7 @@ fn Atlas.checkpoint(self) -> Checkpoint {
 }
 
 fn Atlas.restore(edit self, saved: Checkpoint) {
-  proved require @has_canvas_of(saved.original)
+  proved require @has_same_pixels(saved.original)
   claim identical<Atlas>(self, saved.original)
 
   @picture_count = saved.picture_count

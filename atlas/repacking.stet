@@ -31,7 +31,7 @@ fn Atlas.place_afresh(edit self, pictures: [Picture]) -> List<Picture> fails Pla
   claim terminates
   claim succeeds or (fails :no_room and not pictures.is_empty())
   claim if fails { identical(self, old self) }
-  claim @has_canvas_of(old self)
+  claim @has_same_pixels(old self)
   claim if succeeds {
     @has_replacements(result, pictures)
       and @has_dropped(old self)
@@ -98,12 +98,12 @@ fn Atlas.redraw_all(edit self, pictures: [Picture], cutouts: [Cutout]) {
 
   claim terminates
   claim never panics
-  claim @has_pictures_of(old self)
+  claim @has_same_placements(old self)
   claim every at, picture in pictures { @is_tile(picture) == cutouts[at].is_tile }
   claim every at, picture in pictures { shows_cutout(@options, @buffer, picture, cutouts[at]) }
 
   for at, picture in pictures {
-    invariant @has_pictures_of(old self)
+    invariant @has_same_placements(old self)
     invariant every k in 0..pictures.size {
       @is_tile(pictures[k]) == (k < at and cutouts[k].is_tile)
     }
@@ -124,7 +124,7 @@ simd fn Atlas.redraw(edit self, picture: Picture, cutout: Cutout) {
   claim terminates
   claim never panics
   claim shows_cutout(@options, @buffer, picture, cutout), @is_tile(picture) == cutout.is_tile
-  claim @has_pictures_of(old self), @keeps_other_tiles(old self, picture)
+  claim @has_same_placements(old self), @changes_only(old self, picture)
   claim @keeps_pixels_around(old self, picture)
 
   if cutout.is_tile { @set_tile_bit(picture) }

@@ -34,35 +34,28 @@ spec fn Atlas.reserved(self) -> [u8] { @buffer[@reserved_start..] }
 
 spec fn Atlas.floor(self) -> Floor { @shelves.floor(@reserved()) }
 
-// What `before` had is still in its place, a tile or not as it was, and what was gone is gone.
-pub spec fn Atlas.keeps_pictures_of(self, before: Atlas) -> Bool {
-  (every other: Picture {
-    if before.holds(other) { @holds(other) and @is_tile(other) == before.is_tile(other) }
-  })
-    and every other: Picture {
-      if before.is_gone(other) { @is_gone(other) }
-    }
+// If `before` had this picture, it's still in its place, and is a tile only if it was. If it was
+// gone, it still is.
+pub spec fn Atlas.keeps(self, before: Atlas, picture: Picture) -> Bool {
+  (not before.holds(picture) or (@holds(picture) and @is_tile(picture) == before.is_tile(picture)))
+    and (not before.is_gone(picture) or @is_gone(picture))
 }
 
-// Each picture that both have would be repacked in the same way.
-pub spec fn Atlas.keeps_tiles_of(self, before: Atlas) -> Bool {
-  every other: Picture {
-    if before.holds(other) and @holds(other) { @is_tile(other) == before.is_tile(other) }
-  }
+pub spec fn Atlas.keeps_every_picture(self, before: Atlas) -> Bool {
+  every picture: Picture { @keeps(before, picture) }
 }
 
-pub spec fn Atlas.keeps_other_tiles(self, before: Atlas, changed: Picture) -> Bool {
+// Every other picture is kept, and no other is new.
+pub spec fn Atlas.changes_only(self, before: Atlas, changed: Picture) -> Bool {
   every other: Picture {
-    if before.holds(other) and not other.is_same_as(changed) {
-      @is_tile(other) == before.is_tile(other)
-    }
+    other.is_same_as(changed) or (@keeps(before, other) and @holds(other) == before.holds(other))
   }
 }
 
 // These pictures are new since `before`, and no others are.
 pub spec fn Atlas.adds_only(self, before: Atlas, added: [Picture]) -> Bool {
   @picture_count == before.picture_count + added.size
-    and (every picture in added { not before.holds(picture) })
+    and (every picture in added { before.has_nothing_like(picture) })
     and every other: Picture {
       if @holds(other) {
         before.holds(other) or any picture in added { picture.is_same_as(other) }
@@ -70,8 +63,15 @@ pub spec fn Atlas.adds_only(self, before: Atlas, added: [Picture]) -> Bool {
     }
 }
 
+// No picture that the atlas has could be taken for this one.
+pub spec fn Atlas.has_nothing_like(self, picture: Picture) -> Bool {
+  every other: Picture {
+    if @holds(other) { not other.is_same_as(picture) }
+  }
+}
+
 // The two have the same pictures in the same places, whatever has been drawn in them.
-pub spec fn Atlas.has_pictures_of(self, other: Atlas) -> Bool {
+pub spec fn Atlas.has_same_placements(self, other: Atlas) -> Bool {
   @options == other.options
     and @usable_height == other.usable_height
     and @picture_count == other.picture_count
@@ -81,8 +81,8 @@ pub spec fn Atlas.has_pictures_of(self, other: Atlas) -> Bool {
     }
 }
 
-// The two can differ only in what a Checkpoint saves.
-spec fn Atlas.has_canvas_of(self, other: Atlas) -> Bool {
+// The two have the same options and usable pixels, whatever has been placed in them.
+spec fn Atlas.has_same_pixels(self, other: Atlas) -> Bool {
   @options == other.options
     and @usable_height == other.usable_height
     and @usable_rows() == other.usable_rows()

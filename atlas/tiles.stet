@@ -19,8 +19,8 @@ inline fn Atlas.has_tile_bit(self, picture: Picture) -> Bool {
 
 inline fn Atlas.set_tile_bit(edit self, picture: Picture) {
   proved require @holds(picture)
-  claim @has_canvas_of(old self), @has_pictures_of(old self)
-  claim @is_tile(picture), @keeps_other_tiles(old self, picture)
+  claim @has_same_pixels(old self), @has_same_placements(old self)
+  claim @is_tile(picture), @changes_only(old self, picture)
 
   @shelves.set_tile_bit(edit @buffer[@reserved_start..], picture.ticket())
 }
