@@ -103,7 +103,8 @@ proof fn frame_shows_the_picture(
 ) {
   (padding, pixel_size) = (options.padding, options.bytes_per_pixel)
 
-  require frame.shows(buffer, inset, pixels, frame.rows), frame.stride == options.width * pixel_size
+  require frame.is_painted(buffer, inset, pixels, frame.rows),
+    frame.stride == options.width * pixel_size
   require frame.top == picture.y - padding, frame.left == (picture.x - padding) * pixel_size
   require frame.rows >= picture.height + 2 * padding,
     frame.size >= inset.line_size + 2 * inset.margin
@@ -147,7 +148,7 @@ proof fn frame_shows_the_tile(
   require is_tile_frame(options, usable, picture, frame, inset),
     pixels.size == inset.lines * inset.line_size
   require usable.size <= buffer.size, usable == buffer[..usable.size]
-  require frame.shows_tile(buffer, inset, options.bytes_per_pixel, pixels, 0, frame.rows)
+  require frame.is_painted_as_tile(buffer, inset, options.bytes_per_pixel, pixels, 0, frame.rows)
   claim shows_tile(options, usable, picture, pixels)
 
   prove every y in -options.padding..picture.height + options.padding {
@@ -178,7 +179,7 @@ proof fn frame_has_nearest(
 
   require is_tile_frame(options, buffer, picture, frame, inset),
     pixels.size == inset.lines * inset.line_size
-  require frame.shows_tile(buffer, inset, pixel_size, pixels, 0, frame.rows)
+  require frame.is_painted_as_tile(buffer, inset, pixel_size, pixels, 0, frame.rows)
   require -padding <= y < picture.height + padding,
     -padding <= x < picture.width + padding,
     0 <= channel < pixel_size

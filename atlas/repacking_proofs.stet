@@ -119,7 +119,7 @@ proof fn frame_shows_the_cutout(
 ) {
   (padding, pixel_size) = (options.padding, options.bytes_per_pixel)
 
-  require frame.shows(buffer, inset, cutout.pixels, frame.rows), cutout.suits(options, picture)
+  require frame.is_painted(buffer, inset, cutout.pixels, frame.rows), cutout.suits(options, picture)
   require frame.stride == options.width * pixel_size,
     frame.top == picture.y - padding,
     frame.left == (picture.x - padding) * pixel_size

@@ -15,7 +15,7 @@ pub data Frame { top: RowCount, left: RowBytes, stride: RowBytes, size: RowBytes
 inline fn Frame.row_start(self, y: Int) -> Int { (@top + y) * @stride + @left }
 
 // Whether a byte of the buffer is in the frame, in a row above `end_row`.
-pub spec fn Frame.covers(self, end_row: Int, byte: Int) -> Bool {
+pub spec fn Frame.contains(self, end_row: Int, byte: Int) -> Bool {
   any y in @top..@top + end_row { 0 <= byte - (y * @stride + @left) < @size }
 }
 
@@ -43,7 +43,7 @@ pub spec fn Frame.byte_at(self, buffer: [u8], y: Int, x: Int) -> u8? {
 }
 
 // Whether the frame's rows above `end` are as they should be.
-pub spec fn Frame.shows(self, buffer: [u8], inset: Inset, pixels: [u8], end: Int) -> Bool {
+pub spec fn Frame.is_painted(self, buffer: [u8], inset: Inset, pixels: [u8], end: Int) -> Bool {
   every y in 0..end {
     every x in 0..@size { @byte_at(buffer, y, x) == inset.byte_at(pixels, y, x) }
   }
@@ -68,8 +68,8 @@ const short_margin = 8
 pub inline fn paint(edit buffer: [u8], frame: Frame, inset: Inset, pixels: [u8]) {
   require pixels.size == inset.lines * inset.line_size, inset.top + inset.lines <= frame.rows
   proved require frame.suits(inset), frame.is_within(buffer.size)
-  claim frame.shows(buffer, inset, pixels, frame.rows)
-  claim every at, byte in old buffer { buffer[at] == byte or frame.covers(frame.rows, at) }
+  claim frame.is_painted(buffer, inset, pixels, frame.rows)
+  claim every at, byte in old buffer { buffer[at] == byte or frame.contains(frame.rows, at) }
 
   for y in 0..rows_ahead { prefetch_row(buffer, frame.row_start(y), frame.size) }
 
@@ -104,14 +104,14 @@ inline fn clear_rows(
   end: RowCount,
 ) {
   proved require first <= end, end <= inset.top or first >= inset.top + inset.lines
-  proved require frame.suits(inset), frame.shows(buffer, inset, pixels, first)
+  proved require frame.suits(inset), frame.is_painted(buffer, inset, pixels, first)
   proved require frame.is_within(buffer.size), end <= frame.rows
-  claim frame.shows(buffer, inset, pixels, end)
-  claim every at, byte in old buffer { buffer[at] == byte or frame.covers(end, at) }
+  claim frame.is_painted(buffer, inset, pixels, end)
+  claim every at, byte in old buffer { buffer[at] == byte or frame.contains(end, at) }
 
   for y in first..end {
-    invariant every at, byte in old buffer { buffer[at] == byte or frame.covers(y, at) }
-    invariant frame.shows(buffer, inset, pixels, y)  // The rows above are finished.
+    invariant every at, byte in old buffer { buffer[at] == byte or frame.contains(y, at) }
+    invariant frame.is_painted(buffer, inset, pixels, y)  // The rows above are finished.
 
     start = begin_row(buffer, frame, y)
     buffer[start..][..frame.size].fill(0)
@@ -119,16 +119,16 @@ inline fn clear_rows(
 }
 
 inline fn copy_any_lines(edit buffer: [u8], frame: Frame, inset: Inset, pixels: [u8]) {
-  proved require frame.suits(inset), frame.shows(buffer, inset, pixels, inset.top)
+  proved require frame.suits(inset), frame.is_painted(buffer, inset, pixels, inset.top)
   proved require frame.is_within(buffer.size), inset.top + inset.lines <= frame.rows
-  claim frame.shows(buffer, inset, pixels, inset.top + inset.lines)
+  claim frame.is_painted(buffer, inset, pixels, inset.top + inset.lines)
   claim every at, byte in old buffer {
-    buffer[at] == byte or frame.covers(inset.top + inset.lines, at)
+    buffer[at] == byte or frame.contains(inset.top + inset.lines, at)
   }
 
   for y in inset.top..inset.top + inset.lines {
-    invariant every at, byte in old buffer { buffer[at] == byte or frame.covers(y, at) }
-    invariant frame.shows(buffer, inset, pixels, y)  // The rows above are finished.
+    invariant every at, byte in old buffer { buffer[at] == byte or frame.contains(y, at) }
+    invariant frame.is_painted(buffer, inset, pixels, y)  // The rows above are finished.
 
     start = begin_row(buffer, frame, y)
     line = pixels[(y - inset.top) * inset.line_size..][..inset.line_size]
@@ -171,16 +171,16 @@ inline fn copy_short_lines<step, count>(
   require (count - 1) * step <= inset.line_size <= count * step
   require inset.margin <= min(step, short_margin), frame.size == inset.line_size + 2 * inset.margin
   require pixels.size == inset.lines * inset.line_size
-  proved require frame.suits(inset), frame.shows(buffer, inset, pixels, inset.top)
+  proved require frame.suits(inset), frame.is_painted(buffer, inset, pixels, inset.top)
   proved require frame.is_within(buffer.size), inset.top + inset.lines <= frame.rows
-  claim frame.shows(buffer, inset, pixels, inset.top + inset.lines)
+  claim frame.is_painted(buffer, inset, pixels, inset.top + inset.lines)
   claim every at, byte in old buffer {
-    buffer[at] == byte or frame.covers(inset.top + inset.lines, at)
+    buffer[at] == byte or frame.contains(inset.top + inset.lines, at)
   }
 
   for y in inset.top..inset.top + inset.lines {
-    invariant every at, byte in old buffer { buffer[at] == byte or frame.covers(y, at) }
-    invariant frame.shows(buffer, inset, pixels, y)  // The rows above are finished.
+    invariant every at, byte in old buffer { buffer[at] == byte or frame.contains(y, at) }
+    invariant frame.is_painted(buffer, inset, pixels, y)  // The rows above are finished.
 
     start = begin_row(buffer, frame, y)
     line = pixels[(y - inset.top) * inset.line_size..][..inset.line_size]
@@ -233,6 +233,6 @@ pub proof fn ends_above(frame: Frame, row: Int, start: Int) {
     start == row * frame.stride
   claim frame.is_within(start)
   claim every at: Int {
-    if frame.covers(frame.rows, at) { at < start }
+    if frame.contains(frame.rows, at) { at < start }
   }
 }

@@ -40,7 +40,7 @@ pub spec fn Inset.tile_byte_at(self, pixels: [u8], pixel_size: PixelBytes, y: In
 }
 
 // Whether these rows of a tile are as they should be.
-pub spec fn Frame.shows_tile(
+pub spec fn Frame.is_painted_as_tile(
   self,
   buffer: [u8],
   inset: Inset,
@@ -57,7 +57,7 @@ pub spec fn Frame.shows_tile(
 }
 
 // Whether the picture's own rectangle is as it should be, whatever is in its border.
-spec fn Frame.shows_inside(self, buffer: [u8], inset: Inset, pixels: [u8]) -> Bool {
+spec fn Frame.is_painted_inside(self, buffer: [u8], inset: Inset, pixels: [u8]) -> Bool {
   every y in inset.top..inset.top + inset.lines {
     every x in inset.margin..inset.margin + inset.line_size {
       @byte_at(buffer, y, x) == inset.byte_at(pixels, y, x)
@@ -83,8 +83,8 @@ pub inline fn paint_tile(
 ) {
   require pixels.size == inset.lines * inset.line_size
   proved require frame.suits_tile(inset, pixel_size), frame.is_within(buffer.size - largest_pixel)
-  claim frame.shows_tile(buffer, inset, pixel_size, pixels, 0, frame.rows)
-  claim every at, byte in old buffer { buffer[at] == byte or frame.covers(frame.rows, at) }
+  claim frame.is_painted_as_tile(buffer, inset, pixel_size, pixels, 0, frame.rows)
+  claim every at, byte in old buffer { buffer[at] == byte or frame.contains(frame.rows, at) }
 
   paint_inside(edit buffer, frame, inset, pixels)
 
@@ -103,15 +103,15 @@ pub inline fn paint_tile(
 
   bottom = inset.top + inset.lines
   repeat_row(edit buffer, frame, inset.top, 0, inset.top)
-  prove frame.shows_tile(buffer, inset, pixel_size, pixels, 0, bottom)
+  prove frame.is_painted_as_tile(buffer, inset, pixel_size, pixels, 0, bottom)
   repeat_row(edit buffer, frame, bottom - 1, bottom, frame.rows)
 }
 
 inline fn paint_inside(edit buffer: [u8], frame: Frame, inset: Inset, pixels: [u8]) {
   proved require pixels.size == inset.lines * inset.line_size
   proved require frame.suits_tile(inset, 1), frame.is_within(buffer.size)
-  claim frame.shows_inside(buffer, inset, pixels)
-  claim every at, byte in old buffer { buffer[at] == byte or frame.covers(frame.rows, at) }
+  claim frame.is_painted_inside(buffer, inset, pixels)
+  claim every at, byte in old buffer { buffer[at] == byte or frame.contains(frame.rows, at) }
 
   inside = Frame {
     top: frame.top + inset.top,
@@ -143,13 +143,13 @@ inline fn repeat_row(
   proved require frame.is_within(buffer.size), first <= end <= frame.rows
   proved require source < frame.rows, not first <= source < end
   claim frame.has_copies(buffer, old buffer, source, first, end)
-  claim every at, byte in old buffer { buffer[at] == byte or frame.covers(frame.rows, at) }
+  claim every at, byte in old buffer { buffer[at] == byte or frame.contains(frame.rows, at) }
 
   from = begin_row(buffer, frame, source)
   for y in first..end {
     invariant frame.has_copies(buffer, old buffer, source, first, y)
 
-    proof covers_row(frame, frame.top + y)
+    proof contains_row(frame, frame.top + y)
     buffer.copy_items(from, begin_row(buffer, frame, y), frame.size)
   }
 }
@@ -171,17 +171,24 @@ inline fn repeat_sides<step>(
   pixels: ProofOnly<[u8]>,
 ) {
   proved require frame.suits_tile(inset, pixel_size), frame.is_within(buffer.size - largest_pixel)
-  proved require frame.shows_inside(buffer, inset, pixels), can_fill(step, inset.margin)
-  claim frame.shows_tile(buffer, inset, pixel_size, pixels, inset.top, inset.top + inset.lines)
-  claim every at, byte in old buffer { buffer[at] == byte or frame.covers(frame.rows, at) }
+  proved require frame.is_painted_inside(buffer, inset, pixels), can_fill(step, inset.margin)
+  claim frame.is_painted_as_tile(
+    buffer,
+    inset,
+    pixel_size,
+    pixels,
+    inset.top,
+    inset.top + inset.lines,
+  )
+  claim every at, byte in old buffer { buffer[at] == byte or frame.contains(frame.rows, at) }
 
   margin = inset.margin
   pattern = Pattern<step>.new(pixel_size, margin)
   for y in inset.top..inset.top + inset.lines {
-    invariant frame.shows_inside(buffer, inset, pixels)
-    invariant frame.shows_tile(buffer, inset, pixel_size, pixels, inset.top, y)
+    invariant frame.is_painted_inside(buffer, inset, pixels)
+    invariant frame.is_painted_as_tile(buffer, inset, pixel_size, pixels, inset.top, y)
 
-    proof covers_row(frame, frame.top + y)
+    proof contains_row(frame, frame.top + y)
     left = frame.row_start(y)
     right = left + margin + inset.line_size
     first = vector_at(buffer, left + margin)
@@ -278,9 +285,9 @@ inline fn store<step>(edit to: [u8], pixel: Vector, order: Vector) {
   for k in 0..step { to[k] = bytes[k] }
 }
 
-proof fn covers_row(frame: Frame, row: Int) {
+proof fn contains_row(frame: Frame, row: Int) {
   require frame.top <= row < frame.top + frame.rows
   claim every at: Int {
-    if 0 <= at - (row * frame.stride + frame.left) < frame.size { frame.covers(frame.rows, at) }
+    if 0 <= at - (row * frame.stride + frame.left) < frame.size { frame.contains(frame.rows, at) }
   }
 }

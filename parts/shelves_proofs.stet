@@ -21,9 +21,9 @@ spec fn Shelves.listing(self, memory: [u8]) -> Listing {
   Listing { sizes: chains.size, sets: chains.set, set_numbers: @tables(memory).sets.set_number }
 }
 
-spec fn Listing.covers(self, area: Floor) -> Bool { is_indexed(area, @sizes, @sets, @set_numbers) }
+spec fn Listing.matches(self, area: Floor) -> Bool { is_indexed(area, @sizes, @sets, @set_numbers) }
 
-spec fn Listing.covers_at(self, area: Floor, r: Int) -> Bool {
+spec fn Listing.matches_at(self, area: Floor, r: Int) -> Bool {
   is_indexed_at(area, @sizes, @sets, @set_numbers, r)
 }
 
@@ -31,7 +31,7 @@ spec fn Listing.covers_at(self, area: Floor, r: Int) -> Bool {
 spec fn Shelves.has_lists(self, memory: [u8]) -> Bool {
   @index.is_right(memory)
     and @floor(memory).has_lists()
-    and @listing(memory).covers(@floor(memory))
+    and @listing(memory).matches(@floor(memory))
     and @has_pool()
     and @height <= @index.layout().tallest_shelf
 }
@@ -337,19 +337,19 @@ proof fn after_adding(
 }
 
 proof fn listed(listing: Listing, area: Floor, r: u32) {
-  require listing.covers(area)
-  claim listing.covers_at(area, r)
+  require listing.matches(area)
+  claim listing.matches_at(area, r)
 }
 
 proof fn all_listed(listing: Listing, area: Floor) {
-  require every r: u32 { listing.covers_at(area, r) }
-  claim listing.covers(area)
+  require every r: u32 { listing.matches_at(area, r) }
+  claim listing.matches(area)
 }
 
 // A gap that the index has is a real one, in a shelf of its set's height.
 spec fn Shelves.indexes(self, memory: [u8], r: Int) -> Bool {
   (area, model, sets) = (@floor(memory), @index.model(), @tables(memory).sets)
-  @listing(memory).covers_at(area, r)
+  @listing(memory).matches_at(area, r)
     and (model.size(r) <= 0
       or (sets.height.at(model.set(r)) == area.shelf_height(r)
         and (model.set(r) == empty_shelves) == (area.list(r) == top_edge)
@@ -387,7 +387,7 @@ proof fn listing_a_split(
     sets: listing.sets.put(block, set),
   }
 
-  require listing.covers(was),
+  require listing.matches(was),
     was.has_lists(),
     was.has_a_spare(),
     was.list(host) != 0,
@@ -396,13 +396,13 @@ proof fn listing_a_split(
 
   claim now.has_lists(),
     agree(taken, now.blocks, now.record_count),
-    changed.covers(now),
+    changed.matches(now),
     taken.at(block) <= 0
 
   floors.splitting(was, now, host, size)
   next_record(was)
   listed(listing, was, block)
-  prove every r: u32 { changed.covers_at(now, r) } by { listed(listing, was, r) }
+  prove every r: u32 { changed.matches_at(now, r) } by { listed(listing, was, r) }
 }
 
 proof fn listing_an_edge(
@@ -420,7 +420,7 @@ proof fn listing_an_edge(
     set_numbers: numbers,
   }
 
-  require listing.covers(was),
+  require listing.matches(was),
     was.has_lists(),
     was.has_a_spare(),
     was.is_shelf(shelf),
@@ -434,12 +434,12 @@ proof fn listing_an_edge(
 
   claim now.has_lists(),
     agree(listing.sizes, now.blocks, now.record_count),
-    changed.covers(now),
+    changed.matches(now),
     listing.sizes.at(edge) <= 0
 
   floors.opening(was, now, shelf)
   next_record(was)
-  prove every r: u32 { changed.covers_at(now, r) } by { listed(listing, was, r) }
+  prove every r: u32 { changed.matches_at(now, r) } by { listed(listing, was, r) }
 }
 
 proof fn listing_a_merge(listing: Listing, was: Floor, host: u32, block: u32, size: u16) {
@@ -451,17 +451,17 @@ proof fn listing_a_merge(listing: Listing, was: Floor, host: u32, block: u32, si
     sets: listing.sets.put(host, set),
   }
 
-  require listing.covers(was),
+  require listing.matches(was),
     was.has_lists(),
     was.is_block(block),
     host == was.previous(block),
     size == was.start(was.next(block)) - was.end(host)
 
-  claim now.has_lists(), changed.covers(now)
+  claim now.has_lists(), changed.matches(now)
 
   floors.unlinking(was, now, host, block)
   at_block(was, block)
-  prove every r: u32 { changed.covers_at(now, r) } by { listed(listing, was, r) }
+  prove every r: u32 { changed.matches_at(now, r) } by { listed(listing, was, r) }
   all_listed(changed, now)
 }
 
@@ -480,7 +480,7 @@ proof fn unlisting_a_shelf(
     set_numbers: after.set_number,
   }
 
-  require listing.covers(was),
+  require listing.matches(was),
     listing.set_numbers == before.set_number,
     before.set_number.at(0) == after.set_number.at(0)
   require are_counted(was, before), has_one_fewer(after, before, was.shelf_height(cell))
@@ -492,13 +492,13 @@ proof fn unlisting_a_shelf(
   require now == was.unlinked(cell).given_back(edge)
 
   claim now.has_lists(),
-    changed.covers(now),
+    changed.matches(now),
     are_counted(now, after),
     count_of(now, cells) == count_of(was, cells) - 1
 
   shelving.emptying_a_shelf(was, now, edge, cell)
   prove are_counted(now, after)
-  prove every r: u32 { changed.covers_at(now, r) } by {
+  prove every r: u32 { changed.matches_at(now, r) } by {
     listed(listing, was, r)
     is_counted(now, r)
   }
