@@ -64,10 +64,25 @@ pub fn capacity_for(width: u16, rows: u16, max_cells: u32, lowest_cell: Int) -> 
 }
 
 // The bytes to reserve. Callers see this in the usable height, so it's fixed, and the layout adapts
-// to it: whatever the records and the smallest index don't need goes on a faster index.
+// to it: whatever the records and the smallest index don't need goes on a faster index. That's why
+// these numbers aren't worked out from layout.stet's.
 pub fn allowance(capacity: Capacity) -> Size {
+  // A record takes 32, and each may need a fork of 8.
+  record_and_fork = 40
+
+  // The smallest set takes 160, and its entries in the four tables of sets take 8. The rest pays
+  // for rounding two of those tables up to whole steps, and then for more exact sizes.
+  set_and_entries = 226
+
+  // The first version had a bit for each height, in words of 64. Nothing is kept there now, but an
+  // index with only one set needs 2 of these bytes for that rounding.
   rows = Int(capacity.rows)
-  40 * (capacity.gaps + 1) + 226 * capacity.sets() + 8 * (rows / 64 + 1) + 2 * (rows + 1)
+  slack = 8 * (rows / 64 + 1)
+
+  // Each height from 0 up has a u16.
+  set_numbers = 2 * (rows + 1)
+
+  record_and_fork * (capacity.gaps + 1) + set_and_entries * capacity.sets() + slack + set_numbers
 }
 
 // Lays out a record for each gap, and then the fastest index that fits in the allowance.

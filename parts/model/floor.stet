@@ -3,7 +3,7 @@ import ./columns { Blocks, Column }
 import ./pool { Pool }
 
 // The start of the list that runs down the atlas.
-const top_edge = 1
+pub const top_edge = 1
 
 // What proofs know about the records, besides their fields.
 pub spec data Roles {

@@ -1,5 +1,5 @@
 // What it means for gap_set's links to be right: its chains and its tries together.
-import ../layout { Layout }
+import ../layout { Layout, bin_count }
 import ./chains { Chains, clearing, linking, removed, unlinking }
 import ./columns { Bins, Blocks, Column }
 import ./shape { Spot, putting }
@@ -62,7 +62,7 @@ spec fn Gaps.roots_are_heads(self, root: Column, previous: Column, exact_sizes: 
   every set: u16 {
     every size in 0..exact_sizes {
       head = @chains.head(set, size)
-      head == root.at(256 * set + size) and (head == 0 or previous.at(head) == 0)
+      head == root.at(bin_count * set + size) and (head == 0 or previous.at(head) == 0)
     }
   }
 }
@@ -127,7 +127,8 @@ pub proof fn at_head(gaps: Gaps, bins: Bins, plan: Layout, set: u16, size: u16) 
       and gaps.is_in(set, head)
       and gaps.size(head) == size)
   claim if size < plan.exact_sizes {
-    head == bins.root.at(256 * set + size) and (head == 0 or bins.previous_equal.at(head) == 0)
+    head == bins.root.at(bin_count * set + size)
+      and (head == 0 or bins.previous_equal.at(head) == 0)
   }
 }
 
@@ -168,7 +169,7 @@ pub proof fn inserting_small(
 ) {
   head = gaps.chains.head(set, size)
   after = if head == 0 { 0 } else { was.next_equal.at(head) }
-  root = if head == 0 { was.root.put(256 * set + size, record) } else { was.root }
+  root = if head == 0 { was.root.put(bin_count * set + size, record) } else { was.root }
   next = if head == 0 { was.next_equal } else { was.next_equal.put(head, record) }
   changed = gaps.chained(record, set, size)
 
@@ -178,7 +179,7 @@ pub proof fn inserting_small(
     size < plan.exact_sizes
   require now == Bins {
     ..was,
-    root: root.put(256 * set, 0),
+    root: root.put(bin_count * set, 0),
     next_equal: next.put(record, after),
     previous_equal: was.previous_equal.put(record, head).put(after, record),
   }
@@ -267,7 +268,7 @@ pub proof fn inserting_node(
   planting(gaps.tries, was, plan.exact_sizes, spot, record, size)
   prove every set: u16 {
     every small in 0..plan.exact_sizes {
-      now.root.at(256 * set + small) == was.root.at(256 * set + small)
+      now.root.at(bin_count * set + small) == was.root.at(bin_count * set + small)
     }
   }
 
@@ -290,7 +291,7 @@ pub proof fn removing_small(
   size: u16,
 ) {
   (before, after) = (was.previous_equal.at(record), was.next_equal.at(record))
-  root = if before == 0 { was.root.put(256 * set + size, after) } else { was.root }
+  root = if before == 0 { was.root.put(bin_count * set + size, after) } else { was.root }
   next_equal = if before == 0 { was.next_equal } else { was.next_equal.put(before, after) }
   changed = gaps.unchained(record, after, removed)
 
@@ -340,7 +341,7 @@ pub proof fn taking_small(
     size < plan.exact_sizes
   require now == Bins {
     ..was,
-    root: was.root.put(256 * set + size, after),
+    root: was.root.put(bin_count * set + size, after),
     next_equal: was.next_equal.put(record, 0),
     previous_equal: was.previous_equal.put(after, 0),
   }
@@ -526,7 +527,7 @@ pub proof fn removing_node(
   replacing(rest, cut, plan.exact_sizes, spot, heir, u16(size))
   prove every set: u16 {
     every small in 0..plan.exact_sizes {
-      now.root.at(256 * set + small) == was.root.at(256 * set + small)
+      now.root.at(bin_count * set + small) == was.root.at(bin_count * set + small)
     }
   }
 
@@ -552,7 +553,7 @@ proof fn small_heads_stay(
 
   require every set: u16 {
     every small in 0..plan.exact_sizes {
-      now.root.at(256 * set + small) == was.root.at(256 * set + small)
+      now.root.at(bin_count * set + small) == was.root.at(bin_count * set + small)
     }
   }
 

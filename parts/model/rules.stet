@@ -1,9 +1,7 @@
 // SPEC.md's rules for where a cell goes. They speak only of where the shelves and cells are, and
 // not of the gaps, the links or the index.
-import ./floor { Floor, in_order }
+import ./floor { Floor, in_order, top_edge }
 import ./shelving { are_occupied, cells, count_of, has_shelves, is_counted, is_paired }
-
-const top_edge = 1
 
 // Whether a stretch of a list is inside the atlas, and has no block in it.
 pub spec fn is_free(floor: Floor, list: Int, from: Int, size: Int) -> Bool {

@@ -1,7 +1,7 @@
 // How the lists fit together as shelves, how many of each there are, and what the index has of
 // them.
 import ./columns { Column }
-import ./floor { Floor, Roles, at_block, closing, keeps_gaps, next_record, unlinking }
+import ./floor { Floor, Roles, at_block, closing, keeps_gaps, next_record, top_edge, unlinking }
 import ./gaps { agree }
 
 // Each shelf's block is paired with a left edge, and the two agree on its rows.
@@ -117,7 +117,7 @@ pub proof fn is_counted(floor: Floor, r: u32) {
   }
 
   claim if floor.list(r) != 0 and not floor.is_across(r) {
-    floor.shelf_height(r) == 0 and floor.list(r) == 1
+    floor.shelf_height(r) == 0 and floor.list(r) == top_edge
   }
 
   at_block(floor, r)
@@ -206,7 +206,7 @@ pub proof fn adding_a_shelf(
     are_occupied(was, 0),
     cut.has_lists(),
     cut.has_a_spare(),
-    was.list(host) == 1,
+    was.list(host) == top_edge,
     height >= 1
   require cut == was.split(host, height),
     shelf == was.roles.pool.next(),
@@ -353,7 +353,7 @@ spec fn is_unmoved(now: Floor, was: Floor, r: Int) -> Bool {
 }
 
 proof fn splitting_moves_nothing(was: Floor, now: Floor, host: u32, height: u16) {
-  require was.has_lists(), was.list(host) == 1, now == was.split(host, height)
+  require was.has_lists(), was.list(host) == top_edge, now == was.split(host, height)
   claim every r: u32 { r == was.roles.pool.next() or is_unmoved(now, was, r) }
 
   at_block(was, host)

@@ -1,4 +1,5 @@
 // What it means for the roots and forks to spell out the tries, and why each change keeps them so.
+import ../layout { bin_count, most_exact_sizes }
 import ./columns { Bins, Column }
 import ./grid { Grid }
 import ./pool { Pool }
@@ -19,7 +20,7 @@ pub spec fn Tries.fork(self, spot: Spot) -> Int { @forks.at(spot.set, spot.level
 spec fn Tries.have_roots(self, root: Column, exact_sizes: Int) -> Bool {
   every set: u16 {
     every level in 4..16 {
-      @node(Spot { set, level, path: 1 }) == root.at(256 * set + exact_sizes + level - 4)
+      @node(Spot { set, level, path: 1 }) == root.at(bin_count * set + exact_sizes + level - 4)
     }
   }
 }
@@ -71,7 +72,7 @@ pub spec fn Tries.has_link(self, spot: Spot) -> Bool {
 // That link's index among the roots or the children.
 pub spec fn Tries.link(self, spot: Spot, exact_sizes: Int) -> Int {
   if spot.path == 1 {
-    256 * spot.set + exact_sizes + spot.level - 4
+    bin_count * spot.set + exact_sizes + spot.level - 4
   } else {
     2 * @fork(spot.parent()) + spot.path % 2
   }
@@ -226,9 +227,9 @@ pub proof fn pruning(tries: Tries, bins: Bins, exact_sizes: Size, spot: Spot) {
 pub proof fn other_roots(tries: Tries, was: Bins, now: Bins, exact_sizes: Size, set: u16) {
   require tries.are_right(was.root, was.child, exact_sizes),
     now.child == was.child,
-    exact_sizes <= 244
+    exact_sizes <= most_exact_sizes
   require every i: u32 {
-    0 <= i - 256 * set < exact_sizes or now.root.at(i) == was.root.at(i)
+    0 <= i - bin_count * set < exact_sizes or now.root.at(i) == was.root.at(i)
   }
 
   claim tries.are_right(now.root, now.child, exact_sizes)
