@@ -63,7 +63,7 @@ PlaceError is Shown {
   }
 }
 
-// The picture has already been freed, or was placed in another atlas.
+// The picture has been freed, or replaced by a repack, or was placed in another atlas.
 pub data UnknownPicture {}
 
 UnknownPicture is Shown {
@@ -136,8 +136,8 @@ pub fn Atlas.new(options: Options) -> Atlas fails TooSmall {
 
   // More records than this wouldn't fit in the largest buffer.
   max_cells = u32.of(options.max_pictures) else fail TooSmall {}
-  lowest_cell = cell_side(0, options.padding)
-  capacity = shelves.capacity_for(u16(options.width), u16(options.height), max_cells, lowest_cell)
+  shortest_cell = cell_side(0, options.padding)
+  capacity = shelves.capacity_for(u16(options.width), u16(options.height), max_cells, shortest_cell)
 
   row_size = options.width * options.bytes_per_pixel
   usable_height = options.height - shelves.allowance(capacity).ceil_div(row_size)
@@ -167,7 +167,7 @@ pub fn Atlas.pixels(self) -> [u8] { @buffer }
 // The number of bytes in each row of the buffer.
 pub fn Atlas.row_size(self) -> Int { @options.width * @options.bytes_per_pixel }
 
-// Whether a picture has been placed here and not yet freed.
+// Whether a picture has been placed here, and hasn't since been freed or replaced by a repack.
 pub inline fn Atlas.has(self, picture: Picture) -> Bool {
   claim result == @holds(picture)
   claim if @is_gone(picture) { not result }

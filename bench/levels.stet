@@ -1,4 +1,4 @@
-// Plays the load in TICKET.md: a game's cache of glyphs and sprites, level after level.
+// Plays a game's cache of glyphs and sprites in a 4096 x 4096 atlas, level after level.
 //
 // Usage: levels [place | draw] [LEVELS]. With no arguments it plays 100 levels each way. The
 // checksum covers every answer, so two builds that print the same one behaved alike.

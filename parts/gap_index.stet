@@ -1,4 +1,4 @@
-// Finds the lowest shelf with a wide enough gap, by keeping a gap_set for each height of shelf.
+// Finds the shortest shelf with a wide enough gap, by keeping a gap_set for each height of shelf.
 // The empty shelves are kept as the gaps of height 0.
 //
 // Each set's height and its widest gap are in two short tables, so a search compares all of the
@@ -270,21 +270,21 @@ inline fn GapIndex.remeasure(self, edit memory: [u8], set: SetNumber) {
   @layout().set_entry(edit memory, :widest, set, @gaps.largest(Reserved { memory }, set))
 }
 
-// Returns the height of the lowest shelves that are this tall and have a gap this wide, or none.
-pub inline fn GapIndex.lowest_with_room(self, rows: Reserved, width: u16, height: u16) -> u16? {
+// Returns the height of the shortest shelves that are this tall and have a gap this wide, or none.
+pub inline fn GapIndex.shortest_with_room(self, rows: Reserved, width: u16, height: u16) -> u16? {
   spec tables = @tables(rows.memory)
   spec model = @model()
   proved require @is_right(rows.memory), width >= 1, height >= 1
-  claim if result is some(lowest) {
-    lowest >= height and any r: u32 {
-      model.size(r) >= width and tables.sets.height.at(model.set(r)) == lowest
+  claim if result is some(shortest) {
+    shortest >= height and any r: u32 {
+      model.size(r) >= width and tables.sets.height.at(model.set(r)) == shortest
     }
   }
 
   claim every r: u32 {
     its_height = tables.sets.height.at(model.set(r))
     if model.size(r) >= width and its_height >= height {
-      result is some(lowest) and lowest <= its_height
+      result is some(shortest) and shortest <= its_height
     }
   }
 

@@ -24,9 +24,9 @@ fn Trial.drop_shelf(edit self, record: Record, height: u16, width: u16) {
 }
 
 fn Trial.find(self, width: u16, height: u16) -> Record {
-  lowest =
-    @index.lowest_with_room(Reserved { memory: @memory }, width, height) else return no_record
-  @best_fit(@index.set_for(@memory, lowest), width)
+  shortest =
+    @index.shortest_with_room(Reserved { memory: @memory }, width, height) else return no_record
+  @best_fit(@index.set_for(@memory, shortest), width)
 }
 
 fn Trial.find_empty_shelf(self, height: u16) -> Record {
@@ -39,7 +39,7 @@ fn Trial.best_fit(self, set: SetNumber, size: u16) -> Record {
   index.take_best_fit(edit scratch, set, size).0
 }
 
-test "the lowest shelf with room wins, and then the narrowest gap" {
+test "the shortest shelf with room wins, and then the narrowest gap" {
   trial = Trial(1000, [(10, 5), (63, 90), (63, 20), (64, 100), (700, 300)])
   expect trial.find(5, 1) == 1
   expect trial.find(6, 1) == 3

@@ -88,7 +88,7 @@ spec fn are_widest(model: Gaps, widest: Column) -> Bool {
   every set: u16 { is_widest(model, set, widest.at(set)) }
 }
 
-// For a shelf that's too low, the waste wraps around to more than any shelf could waste.
+// For a shelf that's too short, the waste wraps around to more than any shelf could waste.
 spec fn waste_in(tables: Tables, set: Int, width: Int, height: Int) -> Int {
   excess = tables.sets.height.at(set) - height
   if tables.widest.at(set) < width { 65_535 } else if excess < 0 { excess + 65_536 } else { excess }

@@ -26,6 +26,9 @@ inline fn bin_of(exact_sizes: ExactSizes, size: u16) -> Int {
   if size < exact_sizes { size } else { exact_sizes + low_bits(size) - 4 }
 }
 
+// No proof calls the next two lemmas. They stay because they say what any `bin_of` has to do, so a
+// change that breaks it fails here, and not only deep in the proof of a search.
+//
 // A search can skip the earlier bins, and take anything in a later one.
 pub proof fn bins_are_in_order(exact_sizes: ExactSizes, a: u16, b: u16) {
   claim if a <= b { bin_of(exact_sizes, a) <= bin_of(exact_sizes, b) }

@@ -14,7 +14,7 @@ import ./model/chains as chained { removed }
 import ./model/columns { Column, Sets, Tables }
 import ./model/floor as floors { Floor, Roles, at_block, next_record }
 import ./model/gaps { agree, is_zeros }
-import ./model/rules { Request, fits, has_tall_gap, is_best_place, is_lowest }
+import ./model/rules { Request, fits, has_tall_gap, is_best_place, is_shortest }
 import ./model/shelving {
   are_occupied, cells, count_of, has_shelves, is_counted, is_indexed, is_indexed_at, keeps_cells,
 }
@@ -56,10 +56,10 @@ pub type Shelves {
 }
 
 // Counts the most shelves and gaps that `max_cells` cells can make.
-pub fn capacity_for(width: u16, rows: u16, max_cells: u32, lowest_cell: Int) -> Capacity {
-  require lowest_cell >= 1
+pub fn capacity_for(width: u16, rows: u16, max_cells: u32, shortest_cell: Int) -> Capacity {
+  require shortest_cell >= 1
 
-  shelves = min(Int(max_cells), Int(rows) / lowest_cell)
+  shelves = min(Int(max_cells), Int(rows) / shortest_cell)
   Capacity { width, rows, shelves: u16(shelves), gaps: 1 + Int(max_cells) + 2 * shelves }
 }
 
@@ -287,32 +287,32 @@ inline fn Shelves.choose_shelves(
     not fits(was, width, height) and self == old self and memory == old memory
   }
 
-  lowest = @lowest_with_room(memory, width, height)
+  shortest = @shortest_with_room(memory, width, height)
   can_cut = @can_cut(memory, height)
-  if lowest is some(shelf_height) and (not can_cut or @is_similar(shelf_height, height)) {
+  if shortest is some(shelf_height) and (not can_cut or @is_similar(shelf_height, height)) {
     return @share_shelves(memory, shelf_height, proof_only(@request(width, height)))
   }
 
   if can_cut {
-    return @cut_for(edit memory, proof_only(width), height, proof_only(lowest else 0))
+    return @cut_for(edit memory, proof_only(width), height, proof_only(shortest else 0))
   }
 
   proof rules.refusing(was, width, height)
   none
 }
 
-inline fn Shelves.lowest_with_room(self, memory: [u8], width: u16, height: u16) -> u16? {
+inline fn Shelves.shortest_with_room(self, memory: [u8], width: u16, height: u16) -> u16? {
   spec area = @floor(memory)
   proved require @has_shelves(memory, 0), width >= 1, height >= 1
-  claim is_lowest(area, width, height, result else 0)
-  claim if result is some(lowest) {
-    lowest >= height and any r: u32 {
-      area.is_across(r) and area.gap(r) >= width and area.shelf_height(r) == lowest
+  claim is_shortest(area, width, height, result else 0)
+  claim if result is some(shortest) {
+    shortest >= height and any r: u32 {
+      area.is_across(r) and area.gap(r) >= width and area.shelf_height(r) == shortest
     }
   }
 
   proof all_in_the_index(self, memory)
-  @index.lowest_with_room(Reserved { memory }, width, height)
+  @index.shortest_with_room(Reserved { memory }, width, height)
 }
 
 inline fn Shelves.can_cut(self, memory: [u8], height: u16) -> Bool {
@@ -342,7 +342,7 @@ inline fn Shelves.share_shelves(
     request.width >= 1,
     request.height >= 1,
     request.max_waste_percent == @max_waste_percent
-  proved require is_lowest(area, request.width, request.height, shelf_height),
+  proved require is_shortest(area, request.width, request.height, shelf_height),
     request.accepts(shelf_height) or not has_tall_gap(area, request.height)
   proved require any r: u32 {
     area.is_across(r) and area.gap(r) >= request.width and area.shelf_height(r) == shelf_height
@@ -376,7 +376,7 @@ inline fn Shelves.cut_for(
   edit memory: [u8],
   width: ProofOnly<u16>,
   height: u16,
-  lowest: ProofOnly<u16>,
+  shortest: ProofOnly<u16>,
 ) -> SetNumber {
   spec was = (old self).floor(old memory)
   spec request = (old self).request(width, height)
@@ -384,11 +384,12 @@ inline fn Shelves.cut_for(
     1 <= width <= @width,
     1 <= height <= @height,
     has_tall_gap(was, height)
-  proved require is_lowest(was, width, height, lowest), lowest == 0 or not request.accepts(lowest)
+  proved require is_shortest(was, width, height, shortest),
+    shortest == 0 or not request.accepts(shortest)
   claim @keeps_serials(memory, old self, old memory), @is_ready(memory, was, result, width, height)
 
   (set, edge, above) = @cut_shelf(edit memory, height)
-  proof rules.cutting(was, request, above, lowest)
+  proof rules.cutting(was, request, above, shortest)
   prove every r: u32 {
     if @is_roomy(set, r, width) { r == edge }
   } by {
@@ -399,8 +400,8 @@ inline fn Shelves.cut_for(
   set
 }
 
-// Cuts a shelf from the top of the lowest empty one that's tall enough, and returns its set. Proofs
-// also get its left edge, and the block above it.
+// Cuts a shelf from the top of the shortest empty one that's tall enough, and returns its set.
+// Proofs also get its left edge, and the block above it.
 fn Shelves.cut_shelf(
   edit self,
   edit memory: [u8],

@@ -95,7 +95,7 @@ pub spec fn Shelves.is_gone(self, memory: [u8], ticket: Ticket) -> Bool {
   ticket.serial <= @last_serial and not @has(memory, ticket)
 }
 
-// Whether a ticket names this cell, which may be lower than its shelf.
+// Whether a ticket names this cell, which may be shorter than its shelf.
 pub spec fn Shelves.holds(
   self,
   memory: [u8],

@@ -66,11 +66,11 @@ spec fn is_new_shelf(floor: Floor, request: Request, x: Int, y: Int) -> Bool {
   }
 }
 
-// What the index says: `lowest` is the height of the lowest shelves that have room, or 0.
-pub spec fn is_lowest(floor: Floor, width: Int, height: Int, lowest: Int) -> Bool {
-  (lowest == 0 or lowest >= height) and every r: u32 {
+// What the index says: `shortest` is the height of the shortest shelves that have room, or 0.
+pub spec fn is_shortest(floor: Floor, width: Int, height: Int, shortest: Int) -> Bool {
+  (shortest == 0 or shortest >= height) and every r: u32 {
     if floor.is_across(r) and floor.gap(r) >= width and floor.shelf_height(r) >= height {
-      1 <= lowest <= floor.shelf_height(r)
+      1 <= shortest <= floor.shelf_height(r)
     }
   }
 }
@@ -120,10 +120,10 @@ proof fn room_is_a_gap(floor: Floor, list: u32, size: Int) {
   }
 }
 
-proof fn gaps_show_all_room(floor: Floor, width: Int, height: Int, lowest: Int) {
-  require floor.has_lists(), width >= 1, height >= 1, is_lowest(floor, width, height, lowest)
+proof fn gaps_show_all_room(floor: Floor, width: Int, height: Int, shortest: Int) {
+  require floor.has_lists(), width >= 1, height >= 1, is_shortest(floor, width, height, shortest)
   claim every shelf: u32 {
-    if has_room(floor, shelf, width, height) { 1 <= lowest <= floor.shelf_height(shelf) }
+    if has_room(floor, shelf, width, height) { 1 <= shortest <= floor.shelf_height(shelf) }
   } by {
     room_is_a_gap(floor, shelf, width)
   }
@@ -137,7 +137,7 @@ pub proof fn refusing(floor: Floor, width: Int, height: Int) {
   require floor.has_lists(),
     width >= 1,
     height >= 1,
-    is_lowest(floor, width, height, 0),
+    is_shortest(floor, width, height, 0),
     not has_tall_gap(floor, height)
   claim not fits(floor, width, height)
 
@@ -145,31 +145,31 @@ pub proof fn refusing(floor: Floor, width: Int, height: Int) {
 }
 
 pub proof fn sharing(floor: Floor, request: Request, host: u32) {
-  (width, height, lowest) = (request.width, request.height, floor.shelf_height(host))
+  (width, height, shortest) = (request.width, request.height, floor.shelf_height(host))
 
-  require floor.has_lists(), width >= 1, height >= 1, is_lowest(floor, width, height, lowest)
+  require floor.has_lists(), width >= 1, height >= 1, is_shortest(floor, width, height, shortest)
   require floor.is_across(host),
     floor.gap(host) >= width,
-    request.accepts(lowest) or not has_tall_gap(floor, height)
+    request.accepts(shortest) or not has_tall_gap(floor, height)
 
   claim fits(floor, width, height), is_best_place(floor, request, floor.end(host), floor.top(host))
 
   gaps_are_free(floor, host, width)
-  gaps_show_all_room(floor, width, height, lowest)
+  gaps_show_all_room(floor, width, height, shortest)
 }
 
-pub proof fn cutting(floor: Floor, request: Request, host: u32, lowest: Int) {
+pub proof fn cutting(floor: Floor, request: Request, host: u32, shortest: Int) {
   (width, height) = (request.width, request.height)
 
-  require floor.has_lists(), width >= 1, height >= 1, is_lowest(floor, width, height, lowest)
+  require floor.has_lists(), width >= 1, height >= 1, is_shortest(floor, width, height, shortest)
   require floor.list(host) == top_edge,
     floor.gap(host) >= height,
-    lowest == 0 or not request.accepts(lowest)
+    shortest == 0 or not request.accepts(shortest)
 
   claim fits(floor, width, height), is_best_place(floor, request, 0, floor.end(host))
 
   gaps_are_free(floor, host, height)
-  gaps_show_all_room(floor, width, height, lowest)
+  gaps_show_all_room(floor, width, height, shortest)
 }
 
 proof fn on_its_shelf(floor: Floor, cell: u32) {
