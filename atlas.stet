@@ -440,7 +440,7 @@ pub fn Atlas.repack(edit self, pictures: [Picture]) -> List<Picture>
 
   prove every picture in pictures { @is_inside(picture) } by { pictures_stay_inside(self, picture) }
 
-  // Placing overwrites the tile bits, but no pixels, so a refused repack needn't copy any.
+  // Placing clears the tile bits, so they're read first. The pixels can wait until it succeeds.
   var cutouts = pictures.map(picture => Cutout { is_tile: @has_tile_bit(picture) })
   replacements = @place_afresh(pictures)
 
