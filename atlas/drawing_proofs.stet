@@ -87,7 +87,6 @@ proof fn drawing_spares_a_byte(atlas: Atlas, after: Atlas, drawn: Picture, y: In
 
   pictures_stay_inside(atlas, drawn)
   prove 0 <= y * row_size + x < atlas.reserved_start
-  prove left >= 0 and left + atlas.bordered(drawn.width) * pixel_size <= row_size
   prove every row: Int {
     row == y or not 0 <= y * row_size + x - row * row_size < row_size
   }
@@ -186,7 +185,6 @@ proof fn frame_has_nearest(
 
   claim has_nearest(options, buffer, picture, pixels, y, x, channel)
 
-  prove frame.byte_at(buffer, row, at) == inset.tile_byte_at(pixels, pixel_size, row, at)
   prove inset.tile_byte_at(pixels, pixel_size, row, at)
     == pixels[line * inset.line_size + column * pixel_size + channel]
 }

@@ -61,12 +61,7 @@ fn Atlas.cut_out_all(self, pictures: [Picture], edit cutouts: [Cutout]) {
       and is_copy(@options, @usable_rows(), picture, cutouts[at])
   }
 
-  for at, picture in pictures {
-    invariant every k in 0..pictures.size { cutouts[k].is_tile == (old cutouts)[k].is_tile }
-    invariant every k in 0..at { is_copy(@options, @usable_rows(), pictures[k], cutouts[k]) }
-
-    @cut_out(picture, edit cutouts[at])
-  }
+  for at, picture in pictures { @cut_out(picture, edit cutouts[at]) }
 }
 
 fn Atlas.cut_out(self, picture: Picture, edit cutout: Cutout) {

@@ -145,8 +145,6 @@ proof fn frame_shows_the_cutout(
           and cutout.pixels.get(y * frame.size + x) == inset.byte_at(cutout.pixels, y, x)
       }
     }
-
-    prove has_lines(options, buffer, picture, cutout.pixels, padding, frame.rows)
   }
 }
 

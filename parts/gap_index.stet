@@ -309,6 +309,7 @@ inline fn GapIndex.least_waste(self, rows: Reserved, width: u16, height: u16) ->
     heights = @layout().step(rows.memory, :height, u16(first))
     widest = @layout().step(rows.memory, :widest, u16(first))
     for lane in 0..lanes {
+      // Each lane has the least waste of the sets that have passed through it.
       invariant every set in 0..first + lane {
         least[set % lanes] <= waste_in(tables, set, width, height)
       }

@@ -244,20 +244,11 @@ pub proof fn splitting(was: Floor, now: Floor, host: u32, size: u16) {
     in_order(was, host, other)
   }
 
-  prove now.all_are_placed() by {
-    unfold was.all_are_placed()
-    unfold now.all_are_placed()
-  }
+  prove now.all_are_placed()
 
-  prove now.all_lead_on() by {
-    unfold was.all_lead_on()
-    unfold now.all_lead_on()
-  }
+  prove now.all_lead_on()
 
-  prove now.all_lead_back() by {
-    unfold was.all_lead_back()
-    unfold now.all_lead_back()
-  }
+  prove now.all_lead_back()
 
   prove every r: u32 {
     r == host or was.list(r) == 0 or now.start(now.next(r)) == was.start(was.next(r))

@@ -422,17 +422,11 @@ pub proof fn removing_head(
 
   at_spot(gaps, was, plan, spot)
   at_record(gaps, was, plan, record)
-  unfold gaps.are_right(was, plan)
   unlinking(gaps.chains, was, now, plan.record_count, record, removed)
   replacing(gaps.tries, was, plan.exact_sizes, spot, heir, u16(gaps.size(record)))
   succeeded_heads(gaps, was.previous_equal, plan, spot, u32(heir))
   prove now.previous_equal == ready.previous_equal
-  prove changed.roots_are_heads(now.root, now.previous_equal, plan.exact_sizes) by {
-    unfold gaps.roots_are_heads(was.root, was.previous_equal, plan.exact_sizes)
-    unfold changed.roots_are_heads(now.root, now.previous_equal, plan.exact_sizes)
-  }
-
-  unfold changed.are_right(now, plan)
+  prove changed.roots_are_heads(now.root, now.previous_equal, plan.exact_sizes)
 }
 
 pub spec fn Gaps.is_leaf(self, spot: Spot) -> Bool {
@@ -628,7 +622,6 @@ proof fn moved_heads(gaps: Gaps, previous: Column, plan: Layout, spot: Spot, lea
 
   claim changed.nodes_are_heads(now, plan.exact_sizes)
 
-  shape.sizes_differ(was, spot)
   shape.sizes_differ(was, leaf)
   putting(was, leaf, 0)
   putting(was.put(leaf, 0), spot, u16(size))

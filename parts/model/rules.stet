@@ -193,8 +193,10 @@ pub proof fn cells_are_apart(floor: Floor, a: u32, b: u32) {
   on_its_shelf(floor, a)
   on_its_shelf(floor, b)
 
-  // Either they're side by side on one shelf, or one's shelf is above the other's.
+  // Either they're side by side on one shelf,
   in_order(floor, a, b)
+
+  // or one's shelf is above the other's.
   in_order(floor, u32(floor.previous(floor.list(a))), u32(floor.previous(floor.list(b))))
 }
 
