@@ -1,11 +1,19 @@
 # atlas
-A Stet package that carves rectangles for glyphs and sprites from one pixel buffer. Pictures go on
-shelves, which are horizontal strips that pictures of similar height share. Freed neighbors merge,
-and empty shelves join so that they can be cut to new heights. The records are kept in the buffer's
-last rows, so placing, drawing or freeing a picture allocates nothing, except
-[in JavaScript](#in-javascript).
+This Stet package is for a game that keeps its glyphs and sprites in one large pixel buffer, called
+an atlas. You give it a picture's width and height, and it finds a place for the picture, with a
+border around it. When you free the picture, that space can be used again.
 
-Add it to your program with `stet add PATH-TO-THIS-FOLDER game/atlas`, and then:
+Pictures go on shelves, which are horizontal strips that pictures of similar height share. Freed
+neighbors merge, and empty shelves join so that they can be cut to new heights. The records are kept
+in the buffer's last rows, so you can place, draw or free a picture in the middle of a frame without
+using the heap, except [in JavaScript](#in-javascript).
+
+It's proved that pictures never overlap or leave the atlas, and that the space you free comes back.
+[What's proved](#whats-proved) has the full list and its limits.
+
+## Placing and drawing a picture
+Add the package to your program with `stet add PATH-TO-THIS-FOLDER game/atlas`. This is then a whole
+program:
 
 ```stet
 import game/atlas { Atlas, Options }
@@ -18,8 +26,8 @@ fn main() {
     return
   }
 
-  sheet.draw(coin, List.filled(16 * 16 * 4, u8(255)))
-  Console.print("the coin is at ({coin.x}, {coin.y})")  // (1, 1), inside its border
+  sheet.draw(coin, List.filled(16 * 16 * 4, u8(255)))  // A pixel is four bytes by default.
+  Console.print("the coin is at ({coin.x}, {coin.y})")
 
   texture = sheet.pixels()  // Upload this to the GPU.
   Console.print("{texture.size} bytes, of which {sheet.usable_height} rows are for pictures")
@@ -27,6 +35,18 @@ fn main() {
 }
 ```
 
+It prints these lines. The coin isn't at (0, 0) because it has a border of one pixel.
+
+```text
+the coin is at (1, 1)
+4194304 bytes, of which 991 rows are for pictures
+```
+
+Placing and freeing leave the old pixels where they are, so draw a picture before you show it.
+
+To watch a tiny atlas as pictures come and go, run `stet run demo/main.stet` in this folder.
+
+## Drawing tiles
 There are two ways to draw, and you choose each time. When a picture is scaled, the graphics card
 blends its edge pixels with the border beside them.
 - Use `draw` for glyphs and sprites. It sets the border to zeros, so their edges fade to nothing.
@@ -34,18 +54,21 @@ blends its edge pixels with the border beside them.
   picture's edges into the border. **A tile needs a `padding` of at least 1,** which is the default.
   With 0 there's no border, and the two ways give the same pixels.
 
+The latest draw decides a picture's border, and a repack keeps it. These lines go in the `main`
+above, anywhere after `sheet` is made:
+
 ```stet
 grass = sheet.place(16, 16)
 sheet.draw_tile(grass, List.filled(16 * 16 * 4, u8(255)))  // Its border is 255s too.
 ```
 
-The latest draw decides a picture's border, and a repack keeps it.
-
-To load a level, place its sprites as one batch. They go tallest first, which packs them far better,
-and either all are placed or none is. If there's no room, repack and try again:
+## Loading a level
+Place a level's sprites as one batch. They go tallest first, which packs them far better, and either
+all are placed or none is. If there's no room, repack and try again. This function goes beside the
+`main` above, and its import replaces the one there:
 
 ```stet
-import game/atlas { Atlas, Dimensions, Picture }
+import game/atlas { Atlas, Dimensions, Options, Picture }
 
 // `kept` is every picture that the atlas still has, such as the glyphs.
 fn load_level(edit sheet: Atlas, edit kept: List<Picture>, sizes: [Dimensions]) -> List<Picture> {
@@ -56,8 +79,16 @@ fn load_level(edit sheet: Atlas, edit kept: List<Picture>, sizes: [Dimensions]) 
 }
 ```
 
-A size is written `Dimensions { width: 32, height: 64 }`. Draw the new sprites as usual. The kept
-pictures take their pixels with them, and tiles their borders too.
+Call it from `main` like this, once the coin is drawn and before it's freed:
+
+```stet
+var kept: List<Picture> = [coin]
+sprites = load_level(edit sheet, edit kept, [Dimensions { width: 32, height: 64 }])
+sheet.draw(sprites[0], List.filled(32 * 64 * 4, u8(255)))
+```
+
+From then on, use the pictures in `kept`, since a repack may have replaced them. They take their
+pixels with them, and tiles their borders too.
 
 **A repack is the only call that moves pictures, and you have to upload the texture again after
 one.** That's so even if the second batch is refused too, since `kept` has moved by then. A repack
@@ -68,16 +99,17 @@ nothing has changed.
 example, in 256 x 256 for 50 pictures, place 100 x 100, 152 x 70, 100 x 80 and 152 x 60, one by one.
 A 254 x 48 would now fit, but after a repack it finds no room.
 
-If you have several atlases, give each an `id` of its own. A picture's `atlas_id` then tells you
-which texture to use, and every other atlas refuses it:
+## Using several atlases
+Give each atlas an `id` of its own. A picture's `atlas_id` then tells you which texture to use, and
+every other atlas refuses it. These lines go in a `main`, with the first example's import:
 
 ```stet
 var items = Atlas(Options { width: 256, height: 256, max_pictures: 50, id: 1 })
 var walls = Atlas(Options { width: 512, height: 512, max_pictures: 100, id: 2 })
-coin = items.place(16, 16)
+key = items.place(16, 16)
 door = walls.place(16, 32)
-Console.print("{coin.atlas_id} and {door.atlas_id}")  // 1 and 2
-Console.print("{walls.has(coin)}")  // false, and freeing or drawing would fail with UnknownPicture
+Console.print("{key.atlas_id} and {door.atlas_id}")  // 1 and 2
+Console.print("{walls.has(key)}")  // false, and freeing or drawing would fail with UnknownPicture
 ```
 
 Atlases with the same id can't be trusted to tell each other's pictures apart, so passing one to the
@@ -89,9 +121,7 @@ repack. That includes:
 - A copy of an atlas and its original. The copy keeps the id, and has the pictures that the original
   had then. Going back to a saved copy is the same, for the pictures that were placed since.
 
-demo/main.stet prints a tiny atlas as pictures come and go. Build it with
-`stet build demo/main.stet -o tmp/demo`, and run `tmp/demo`.
-
+## The calls and options
 | Call | What it does |
 |-|-|
 | `Atlas(options)` | Makes an empty atlas, or fails with `TooSmall` if the records would leave no room. |
@@ -101,10 +131,10 @@ demo/main.stet prints a tiny atlas as pictures come and go. Build it with
 | `free(picture)` | Gives the space back, or fails with `UnknownPicture`. |
 | `place_batch(sizes)` | Returns a `Picture` for each of a list of `Dimensions`, in the list's order. They're placed tallest first, then widest, then earliest. It fails with `:too_large` if any is, or else with `:too_many_pictures`, or else with `:no_room`. |
 | `repack(pictures)` | Takes every picture that the atlas has, each once, and returns their replacements in the same order. They're laid out as one batch in an empty atlas, with their old bytes. A tile keeps its border, and the others get zeros. The other usable pixels may be anything. It fails with `UnknownPicture`, or else with `NotEachPictureOnce`, or else with `:no_room`. |
-| `has(picture)` | Says whether the picture is still placed in this atlas. |
-| `pixels()`, `row_size()` | The whole buffer, and the number of bytes in each row. |
-| `usable_height`, `picture_count`, `options` | Fields that you can read. |
-| `max_picture_width()`, `max_picture_height()` | The size that, with its border, fills the usable area. |
+| `has(picture)` | Says whether this atlas placed the picture, and hasn't since freed it or replaced it in a repack. |
+| `pixels()`, `row_size()` | Return the whole buffer, and the number of bytes in each row. |
+| `usable_height`, `picture_count`, `options` | These are fields that you can read. |
+| `max_picture_width()`, `max_picture_height()` | Return the size that, with its border, fills the usable area. |
 
 | Option | Default | Meaning |
 |-|-|-|
@@ -117,102 +147,12 @@ demo/main.stet prints a tiny atlas as pictures come and go. Build it with
 
 The reserved rows take 40 bytes for each picture, 80 for each shelf that there could be, and more
 that depends on the buffer's height: about 4 KB for 128 rows, 13 KB for 1,024 and 29 KB for 4,096.
-In the example that's 33 rows of the 1,024. With one byte a pixel it's four times as many, so make
-such a buffer taller, especially a small one: 128 x 128 with room for 95 pictures has only 25 usable
-rows. Only the first `usable_height` rows need to be uploaded.
+In the first example that's 33 rows of the 1,024. With one byte a pixel it's four times as many, so
+make such a buffer taller, especially a small one: 128 x 128 with room for 95 pictures has only 25
+usable rows. Only the first `usable_height` rows need to be uploaded.
 
-## Speed
-A placement compares every height of shelf at once, 16 to a step, and then takes the tightest gap of
-the best height. A 4096 x 4096 atlas can't have more than 90 different heights. The work is bounded
-by the atlas's size, however many pictures there are. These times are from bench/main.stet, on one
-x86-64 machine, for a full atlas whose pictures are replaced at random. They include the benchmark's
-own list of pictures.
-
-| Atlas | Pictures | Area covered | A place or a free |
-|-|-:|-:|-:|
-| 1024 x 1024, glyphs | 2,100 | 83% | 45 ns |
-| 4096 x 4096, glyphs | 36,000 | 88% | 40 ns |
-| 4096 x 4096, sprites | 600 | 68% | 40 ns |
-| 4096 x 4096, both | 14,000 | 69% | 30 ns |
-| 8192 x 8192, specks | 1,100,000 | 90% | 120 ns |
-
-A refusal that has to look at 89 heights takes about 15 ns. The table is from before the code was
-rearranged for its proofs, which made those calls 4 to 12% slower, and left the load below as it
-was.
-
-bench/levels.stet plays a game's cache of glyphs and sprites in a 4096 x 4096 atlas. Its 100 levels
-place and free about 11 million pictures and ask about 50 million, in 1.8 s. Drawing every picture
-too makes that 7 to 8 s, most of which is spent waiting for memory. Checking the pictures' ids is
-about 2% of the time without drawing.
-
-A tile usually takes up to about twice as long as the ordinary draw. In an atlas whose side is a
-power of two, a picture's rows compete for the cache. Both ways to draw can then take over 4 times
-as long as in a slightly smaller atlas, and **a tall, narrow tile can take 3 times as long as
-`draw`.** These times are the medians of nine runs of bench/tiles.stet. The last column has the
-range over those runs.
-
-| Atlas | Pictures | Bytes a pixel | Padding | `draw` | `draw_tile` | Times as long |
-|-|-|-:|-:|-:|-:|-:|
-| 4000 x 4000 | 47,508 of 16 x 16 | 4 | 1 | 65 ns | 90 ns | 1.2 to 1.5 |
-| 4096 x 4096 | 49,713 of 16 x 16 | 4 | 1 | 200 ns | 240 ns | 1.2 to 1.3 |
-| 1000 x 1000 | 4 of 16 x 16 | 4 | 1 | 55 ns | 85 ns | 1.5 to 1.6 |
-| 1024 x 1024 | 4 of 16 x 16 | 4 | 1 | 200 ns | 230 ns | 1.1 to 1.3 |
-| 500 x 500 | 4 of 16 x 64 | 4 | 1 | 170 ns | 240 ns | 1.4 to 1.5 |
-| 512 x 512 | 4 of 16 x 64 | 4 | 1 | 610 ns | 970 ns | 1.5 to 2.4 |
-| 250 x 250 | 39 of 16 x 64 | 4 | 1 | 170 ns | 240 ns | 1.4 to 1.5 |
-| 256 x 256 | 42 of 16 x 64 | 4 | 1 | 240 ns | 670 ns | 2.7 to 3.0 |
-| 500 x 500 | 4 of 64 x 64 | 4 | 1 | 570 ns | 620 ns | 1.1 |
-| 512 x 512 | 4 of 64 x 64 | 4 | 1 | 580 ns | 1,200 ns | 1.9 to 2.1 |
-| 4000 x 4000 | 38,400 of 16 x 16 | 3 | 2 | 65 ns | 110 ns | 1.4 to 1.7 |
-| 4096 x 4096 | 40,188 of 16 x 16 | 3 | 2 | 210 ns | 240 ns | 1.1 |
-| 4000 x 4000 | 6,806 of 32 x 32 | 4 | 8 | 440 ns | 490 ns | 0.9 to 1.1 |
-| 4096 x 4096 | 7,140 of 32 x 32 | 4 | 8 | 750 ns | 870 ns | 1.1 |
-
-Of about 2,800 cases that were tried in powers of two, the worst took 3.1 times as long: strips of
-1 x 200 in 1024 x 1024, with 9 bytes a pixel and a padding of 8.
-
-A batch and a repack use the heap, and are meant for a loading screen. Each copies the reserved rows
-so that it can undo itself, so even a small batch costs more with a larger `max_pictures`. A repack
-also copies the pictures' pixels. These times are from bench/loading.stet.
-
-| Atlas | `max_pictures` | Pictures | As one batch | A batch of 4 more | A repack |
-|-|-:|-:|-:|-:|-:|
-| 4096 x 4096 | 5,000 | 3,000 of 65 x 65 | 1 ms | 0.02 ms | 30 ms |
-| 4096 x 4096 | 50,000 | 45,000 of 16 x 16 | 9 ms | 0.3 ms | 90 ms |
-| 8192 x 8192 | 1,200,000 | 1,100,000 of 5 x 5 | 160 ms | 12 ms | 370 ms |
-
-## In JavaScript
-**Built as a script for node, the package gives the same answers, but doesn't keep its promises
-about frames.** Placing, freeing and drawing all use the heap there, so garbage is collected over
-and over, and a tile can take far more than twice as long as the ordinary draw. The times above and
-the bound below don't apply.
-
-In 1024 x 1024, with a padding of 4 and 200 pictures of 32 x 32, a tile took 19 µs under node 22,
-against 2.9 µs for `draw`, which is over 6 times as long. In native code they took 0.7 and 0.5 µs.
-To measure that, run `stet build bench/tiles.stet --js tmp/js`, and then
-`node tmp/js/tiles.js 1024 4 4 32 32 200`.
-
-## Memory for a repack
-On top of the atlas's own buffer, and including the list that it returns, a repack borrows at most:
-
-**1.6 times the atlas's bytes, plus 150 bytes for each picture, plus 4 MB.**
-
-The atlas's bytes are `width * height * bytes_per_pixel`, and a MB here is a million. The factor is
-above 1 because each picture is copied to a block of its own, which the heap rounds up, by over half
-for some sizes. The bound comes from measuring native builds on x86-64 Linux. These figures are from
-bench/memory.stet, for tiles in a 4096 x 4096 atlas.
-
-| Pictures | Bytes a pixel | Padding | The atlas | The peak rose by | The bound |
-|-|-:|-:|-:|-:|-:|
-| 155,000 of 5 x 7 | 1 | 1 | 17 MB | 25 MB | 54 MB |
-| 290,000 of 2 x 2 | 1 | 1 | 17 MB | 38 MB | 74 MB |
-| 400,000 of 1 x 1 | 1 | 0 | 17 MB | 51 MB | 91 MB |
-| 45,000 of 16 x 16 | 4 | 1 | 67 MB | 72 MB | 118 MB |
-| 47,000 of 17 x 16 | 4 | 1 | 67 MB | 108 MB | 118 MB |
-
-Budget for the whole buffer too, even if little of it is in use. The system may only count a page
-once it's been written, and a repack can be the first to write the reserved rows, or a picture that
-was never drawn.
+The sizes and options that you pass are checked against their ranges at run time, so a negative
+width, for example, panics.
 
 ## What's proved
 These hold for any options and any order of calls, with two limits:
@@ -271,11 +211,82 @@ For all of those calls:
 - Every call ends, and no index, sum or conversion in it can fail. `stet add` still mentions 1 guard
   and 3 loops, which the claims rule out.
 
-Most of the claims are in atlas.stet, and they're proved of the tuned code itself, down to the bytes
-of the reserved rows. Those for batches and repacking assume that Stet's own library, such as its
-sort and its Set, does what it says.
+The claims are proved of the tuned code itself, down to the bytes of the reserved rows. Those for
+batches and repacking assume that Stet's own library, such as its sort and its Set, does what it
+says.
 
-If you change the code, these are the layers of the proof, from the bottom up:
+## What's only tested
+- The tables in the reserved rows always have enough entries, which tests/capacity.tests tries. Each
+  entry is checked as it's taken, so one too many would panic, and wouldn't run into the next table.
+- A picture takes the narrowest gap among shelves of one height. A new shelf is exactly as tall as
+  its first picture and border, and is cut from the shortest empty one that's tall enough.
+  tests/rules.tests checks those and the rules above at each step of random runs, against a plain
+  version, and tests/answers.tests pins the choice among equal gaps.
+- A batch puts its pictures where placing them one by one, in its order, would put them, and finds
+  no room only when that would. A repack does the same in an empty atlas. The order is proved, and
+  so is each `place` that's made, but the result as a whole is only tested.
+- `Atlas(options)` is refused only when it's too small, and reserves the rows described above.
+- `pixels()` returns the buffer that was drawn in, and a `WrongSize` has the right two numbers.
+- The id changes no position, pixel or `usable_height`, and a copy of an atlas keeps its id and its
+  pictures.
+- A JavaScript build gives the same answers, which test/javascript.sh checks.
+- Speed and borrowed memory are only measured. test/memory.sh checks the bound on a repack's memory
+  for six loads.
+
+## Speed and memory
+These times are for native code on one x86-64 machine, at four bytes a pixel and a padding of 1.
+They come from main.stet, tiles.stet and loading.stet in bench/, which you can build with
+`stet build` to time your own machine.
+
+| Job | Atlas | Time |
+|-|-|-:|
+| Place or free one of 36,000 glyphs | 4096 x 4096 | 40 ns |
+| Place or free one of 1,100,000 specks | 8192 x 8192 | 110 ns |
+| Draw a 16 x 16, or draw it as a tile | 4000 x 4000 | 60 or 85 ns |
+| Draw a 16 x 16, or draw it as a tile | 4096 x 4096 | 190 or 240 ns |
+| Place 45,000 of 16 x 16 as one batch | 4096 x 4096 | 8 ms |
+| Repack those | 4096 x 4096 | 45 ms |
+
+The work of placing a picture is bounded by the atlas's size, however many pictures there are. When
+pictures keep coming and going in a full 4096 x 4096 atlas, glyphs and their borders cover about 88%
+of it, and sprites of up to 256 x 256 cover about 68%.
+
+A tile usually takes up to about twice as long as the ordinary draw. In an atlas whose side is a
+power of two, a picture's rows compete for the cache. Both ways to draw can then take 3 or 4 times
+as long as in a slightly smaller atlas, or more, and **a tall, narrow tile can take about 3 times as
+long as `draw`.**
+
+A batch and a repack use the heap, and are meant for a loading screen. Each copies the reserved rows
+so that it can undo itself, so even a small batch costs more with a larger `max_pictures`. A batch
+of four takes 0.2 ms when that's 50,000.
+
+### Memory for a repack
+On top of the atlas's own buffer, and including the list that it returns, a repack borrows at most:
+
+**1.6 times the atlas's bytes, plus 150 bytes for each picture, plus 4 MB.**
+
+The atlas's bytes are `width * height * bytes_per_pixel`, and a MB here is a million. The factor is
+above 1 because each picture is copied to a block of its own, which the heap rounds up, by over half
+for some sizes. In a 4096 x 4096 atlas of 67 MB, 45,000 tiles of 16 x 16 borrow 74 MB, and 47,000 of
+17 x 16 borrow 109 MB. The bound comes from measuring native builds on x86-64 Linux.
+
+Budget for the whole buffer too, even if little of it is in use. The system may only count a page
+once it's been written, and a repack can be the first to write the reserved rows, or a picture that
+was never drawn.
+
+### In JavaScript
+**Built as a script for node, the package gives the same answers, but doesn't keep its promises
+about frames.** Placing, freeing and drawing all use the heap there, so garbage is collected over
+and over. The times and the bound above don't apply, and a tile can take far more than twice as long
+as the ordinary draw. With a padding of 4, a 32 x 32 tile takes about 20 µs under node 22, against
+3 µs for `draw`.
+
+## Changing the package
+atlas.stet has the public calls and their claims. The files in atlas/ are parts of that module, with
+its helpers and the terms that its claims use, by subject. Start with atlas/terms.stet. The private
+modules in parts/ keep the shelves, find the gaps and paint the pixels.
+
+These are the layers of the shelves' proof, from the bottom up:
 
 | In parts/ | What it shows |
 |-|-|
@@ -285,34 +296,13 @@ If you change the code, these are the layers of the proof, from the bottom up:
 | model/floor and shelving, and shelves_proofs.stet | Blocks don't overlap, and the index has exactly their gaps. |
 | model/rules.stet | SPEC.md's rules follow from that. |
 
-## What's only tested, or checked at run time
-- That the tables in the reserved rows always have enough entries is only tested, in
-  tests/capacity.tests. Each is checked as it's taken, so one too many would panic, and wouldn't run
-  into the next table.
-- That a picture takes the narrowest gap among shelves of one height, and that a new shelf is cut
-  to its height from the shortest empty one that's tall enough. tests/rules.tests checks those and
-  the rules above at each step of random runs, against a plain version. tests/answers.tests pins the
-  choice among equal gaps.
-- Where a batch or a repack puts each picture, and so when it finds no room. The sort's order is
-  proved, and so is each `place` that's made. That the result matches placing the sizes one by one,
-  in a new atlas for a repack, is tested in tests/rules.tests, tests/batches.tests and
-  tests/repacking.tests.
-- When `Atlas(options)` is refused, and how many rows it reserves.
-- That `pixels()` returns the buffer that was drawn in, and the two numbers in a `WrongSize`.
-- That the id changes no position, pixel or `usable_height`, and that a copy of an atlas keeps its
-  id and its pictures. Both are in tests/ids.tests, and tests/rules.tests also tries random ids.
-- That a JavaScript build gives the same answers, which test/javascript.sh checks.
-- Speed and borrowed memory are only measured. test/large.stet fills a large atlas and reads every
-  picture back, test/loading.stet does that after a large batch and a repack, and test/tiles.stet
-  does it for 45,000 tiles. test/memory.sh checks the bound on a repack's memory, for the rows of
-  its table and for one picture that nearly fills the atlas.
-- The ranges of the sizes and options that you pass are checked at run time, so a negative width,
-  for example, panics.
+Each kind of test has its place:
 
-## Where the tests go
 | Place | What belongs there |
 |-|-|
 | atlas.tests | Tests of the basic calls, one at a time, and any that need a private name. |
 | tests/ | A file for each larger subject, which uses only the public calls. They share helpers.tests, and readback.stet reads a picture and its border back. |
 | parts/NAME.tests | Tests of that private module alone. |
 | test/ | Programs and scripts for what only a built program shows, such as large loads and memory. `stet test --scripts` runs them. |
+
+Before you commit a change, run `stet prove --thorough` and `stet test --thorough --scripts`.
